@@ -1,0 +1,88 @@
+// A reply, read into a form that is easy to compare.
+
+import fnv
+import json
+import splitmix
+
+// Replies are compared by recursion, so their depth has to fit on the stack.
+pub const max_levels = 1000
+
+pub type Type = null | bool | number | string | list | object | not_json
+
+pub type Value =
+  // A scalar has one spelling for each value, so 1.0 is spelled as 1.
+  | scalar(Type, Text)
+  | list(List<Value>)
+  | object(Map<Text, Value>)
+  // A reply that isn't JSON, such as an error page, is still a reply, and is compared whole.
+  | not_json(List<u8>)
+
+// A reply that can't be compared.
+pub type Unreadable = too_deep | too_large
+
+pub Unreadable is Shown {
+  fn text(self) -> Text {
+    match self {
+      :too_deep => "a reply is nested more than {max_levels} levels deep"
+      :too_large => "a reply is 1 GiB or more"
+    }
+  }
+}
+
+pub fn parse(reply: [u8]) -> Value fails Unreadable {
+  options = json.Options { max_depth: max_levels, allow_duplicates: true }
+  document = json.parse_with(reply, options) catch e {
+    if e.cause is :too_deep { fail :too_deep }
+    if e.cause is :too_large { fail :too_large }
+    return :not_json(copy reply)
+  }
+
+  from_node(document.root())
+}
+
+fn from_node(node: json.Node) -> Value {
+  match node.value() {
+    :null => :scalar(:null, "null")
+    :bool(truth) => :scalar(:bool, "{truth}")
+    :number(written) => :scalar(:number, normal_spelling(written))
+    :text(text) => :scalar(:string, text)
+    :list(items) => :list(items.map(from_node))
+    :object(members) => {
+      var fields = Map<Text, Value>()
+      for member in members { fields[member.name] = from_node(member.value) }
+      :object(fields)
+    }
+    :missing | :raw => panic("the whole document was parsed")
+  }
+}
+
+fn normal_spelling(number: Str) -> Text {
+  // Most numbers are small integers, which can only be written in one way.
+  if number.to_u64() is not none { return number }
+  json.normalize(number) catch _ { panic("a JSON number is JSON") }
+}
+
+pub fn Value.type_of(self) -> Type {
+  match self {
+    :scalar(of_type, _) => of_type
+    :list(_) => :list
+    :object(_) => :object
+    :not_json(_) => :not_json
+  }
+}
+
+// A hash that ignores the order of keys and of list items, at every level. It only guides which
+// items are paired, and is never taken as proof that two values are equal.
+pub fn Value.digest(self) -> u64 {
+  var sum = u64(Int(@type_of()))
+  match self {
+    :scalar(_, spelling) => sum = sum +% fnv.hash_64(spelling)
+    :not_json(bytes) => sum = sum +% fnv.hash_64(bytes)
+    :list(items) => for item in items { sum = sum +% item.digest() }
+    :object(fields) => for key, field in fields {
+      sum = sum +% splitmix.mix(fnv.hash_64(key) ^ field.digest())
+    }
+  }
+
+  splitmix.mix(sum +% splitmix.increment)
+}
