@@ -1,0 +1,81 @@
+// Paths are text, such as `GET /orders $.items[].price`. A character that could be mistaken for
+// punctuation is percent-encoded, so two places never share a path.
+
+pub type Step =
+  | key(Text)
+  | item            // Any item of a list.
+  | unmatched_item  // An item that the other reply's list doesn't have.
+  | any_key         // Any of an object's changing keys.
+  | unmatched_key   // A key that the other reply's object doesn't have.
+
+const separators = ascii_set(".[")
+const plain_in_key = ascii_set_where(c => c is ' '..='~' and c is not '.' | '[' | '*' | '?' | '%')
+const plain_in_route = ascii_set_where(c => c is ' '..='~' and c is not '$' | '%')
+
+// The path of a whole reply.
+pub fn root(route: Str) -> Text {
+  if route.is_empty() { return "$" }
+  var path = ""
+  add_escaped(edit path, route, plain_in_route)
+  path + " $"
+}
+
+pub fn add_key(edit path: Text, key: Str) {
+  path.push('.')
+  add_escaped(edit path, key, plain_in_key)
+}
+
+pub fn add_step(edit path: Text, step: Step) {
+  match step {
+    :key(key) => add_key(edit path, key)
+    :item => path.add("[]")
+    :unmatched_item => path.add("[?]")
+    :any_key => path.add(".*")
+    :unmatched_key => path.add(".?")
+  }
+}
+
+pub fn child(parent: Str, step: Step) -> Text {
+  var path: Text = parent
+  add_step(edit path, step)
+  path
+}
+
+// Undoes `child`. Returns none for a root.
+pub fn split_last(path: Str) -> (Str, Step)? {
+  steps = try path.cut('$').1
+  at = try steps.bytes.find_last_where(byte => separators.has(byte))
+  step: Step = match steps[at..] {
+    "[]" => :item
+    "[?]" => :unmatched_item
+    ".*" => :any_key
+    ".?" => :unmatched_key
+    else => :key(try steps[at + 1..].percent_decode())
+  }
+
+  (path[..path.size - steps.size + at], step)
+}
+
+// The number of steps from the root.
+pub fn depth(path: Str) -> Int {
+  steps = path.cut('$').1 else ""
+  steps.bytes.count(byte => separators.has(byte))
+}
+
+fn add_escaped(edit path: Text, name: Str, plain: AsciiSet) {
+  if name.bytes.skip(0, plain) == name.size { return path.add(name) }
+
+  for char in name.chars {
+    is_plain = if Int(char) < 128 {
+      plain.has(u8(Int(char)))
+    } else {
+      not char.is_unsafe_to_print()
+    }
+
+    if is_plain {
+      path.push_char(char)
+    } else {
+      for byte in "{char}".bytes { path.add("%{Int(byte).hex(2).upper_ascii()}") }
+    }
+  }
+}

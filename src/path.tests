@@ -1,0 +1,23 @@
+test "paths read as one would write them" {
+  expect child(child(child(root(""), :key("items")), :item), :key("名前")) == "$.items[].名前"
+  expect child(root("GET /v1.2/orders"), :any_key) == "GET /v1.2/orders $.*"
+}
+
+test "a key can't pass for punctuation, or reach a terminal" {
+  expect child("$", :key("a.b[]")) == "$.a%2Eb%5B]"
+  expect child("$", :key("*")) == "$.%2A"
+  expect child("$", :key("\n")) == "$.%0A"
+}
+
+test "any path can be taken apart again" (route: Text, steps: List<Step>) {
+  var path = root(route)
+  expect split_last(path) is none
+  for step in steps {
+    next = child(path, step)
+    (parent, last) = try split_last(next)
+    expect parent == path and last == step
+    path = next
+  }
+
+  expect depth(path) == steps.size
+}
