@@ -71,16 +71,19 @@ pub fn Value.type_of(self) -> Type {
   }
 }
 
-// A hash that ignores the order of keys and of list items, at every level. It only guides which
-// items are paired, and is never taken as proof that two values are equal.
-pub fn Value.digest(self) -> u64 {
+// A hash that ignores the order of keys and, if asked, of list items at every level. It only guides
+// which items are paired, and is never taken as proof that two values are equal.
+pub fn Value.digest(self, ignores_order: Bool = false) -> u64 {
   var sum = u64(Int(@type_of()))
   match self {
     :scalar(_, spelling) => sum = sum +% fnv.hash_64(spelling)
     :not_json(bytes) => sum = sum +% fnv.hash_64(bytes)
-    :list(items) => for item in items { sum = sum +% item.digest() }
+    :list(items) => for item in items {
+      sum = sum +% item.digest(ignores_order)
+      if not ignores_order { sum = splitmix.mix(sum) }
+    }
     :object(fields) => for key, field in fields {
-      sum = sum +% splitmix.mix(fnv.hash_64(key) ^ field.digest())
+      sum = sum +% splitmix.mix(fnv.hash_64(key) ^ field.digest(ignores_order))
     }
   }
 

@@ -20,9 +20,11 @@ test "a reply that is too deep is refused" {
   expect parse("[".repeat(1001) + "]".repeat(1001)) fails :too_deep
 }
 
-test "a digest ignores order, and notices the rest" {
-  digest = parse(`{"a": [1, [2, 3]], "b": 4}`).digest()
-  expect parse(`{"b": 4, "a": [[3, 2], 1]}`).digest() == digest
+test "a digest can ignore order, and notices the rest" {
+  value = parse(`{"a": [1, [2, 3]], "b": 4}`)
+  shuffled = parse(`{"b": 4, "a": [[3, 2], 1]}`)
+  expect shuffled.digest() != value.digest()
+  expect shuffled.digest(ignores_order: true) == value.digest(ignores_order: true)
   other = each(`{"a": [2, [1, 3]], "b": 4}`, `{"b": [1, [2, 3]], "a": 4}`, `{"a": [1, [2, 3]]}`)
-  expect parse(other).digest() != digest
+  expect parse(other).digest(ignores_order: true) != value.digest(ignores_order: true)
 }
