@@ -1,0 +1,119 @@
+// Finds every way in which two replies differ.
+
+import ./excerpt
+import ./pairing { Pair }
+import ./path { Step }
+import ./value { Value }
+
+// The ways in which a path can differ. Each has its own background, so noise in one never excuses a
+// difference in another.
+pub type Aspect =
+  | presence   // Only one reply has the key.
+  | json_type  // Such as a string in one reply, and null in the other.
+  | value
+  | length  // Of a list.
+  | order   // Of a list.
+
+pub data Site { path: Text, aspect: Aspect }
+
+pub data Difference {
+  amount: Int,  // How many values differ here. For a length, by how many items.
+  left: Text,   // These two quote the first of them.
+  right: Text,
+}
+
+// Compares two replies whose path is `root`, and adds each path that it looks at to `visited`.
+pub fn compare(
+  left: Value,
+  right: Value,
+  root: Str,
+  edit visited: Set<Text>,
+) -> Map<Site, Difference> {
+  var walk = Walk { here: root, visited: replace(edit visited, Set()), found: Map() }
+  walk.compare(left, right)
+  visited = take walk.visited
+  take walk.found
+}
+
+type Walk { here: Text, visited: Set<Text>, found: Map<Site, Difference> }
+
+fn Walk.compare(edit self, left: Value, right: Value) {
+  @visited.add(@here)
+  match (left, right) {
+    (:object(a), :object(b)) => @compare_objects(a, b)
+    (:list(a), :list(b)) => @compare_lists(a, b)
+    else => if left != right {
+      aspect: Aspect = if left.type_of() == right.type_of() { :value } else { :json_type }
+      @note(aspect, 1, () => excerpt.of_pair(left, right))
+    }
+  }
+}
+
+fn Walk.compare_under(edit self, step: Step, left: Value, right: Value) {
+  size = @here.size
+  path.add_step(edit @here, step)
+  @compare(left, right)
+  @here.truncate(size)
+}
+
+fn Walk.compare_objects(edit self, left: Map<Text, Value>, right: Map<Text, Value>) {
+  size = @here.size
+  for key, field in left {
+    path.add_key(edit @here, key)
+    if right.get(key) is some(other) {
+      @compare(field, other)
+    } else {
+      @note(:presence, 1, () => (excerpt.of(field), absent))
+    }
+
+    @here.truncate(size)
+  }
+
+  for key, field in right {
+    if left.has(key) { continue }
+    path.add_key(edit @here, key)
+    @note(:presence, 1, () => (absent, excerpt.of(field)))
+    @here.truncate(size)
+  }
+}
+
+const absent: Text = "absent"
+
+fn Walk.compare_lists(edit self, left: [Value], right: [Value]) {
+  if left.size != right.size {
+    @note(:length, (left.size - right.size).abs(), () => {
+      (left.size.with_noun("item", "items"), right.size.with_noun("item", "items"))
+    })
+  }
+
+  pairs = pairing.pair_up(left, right)
+  if first_crossing(pairs) is some((earlier, later)) {
+    @note(:order, 1, () => {
+      a = excerpt.of(left[earlier.left])
+      b = excerpt.of(left[later.left])
+      ("{a} before {b}", "{b} before {a}")
+    })
+  }
+
+  for pair in pairs { @compare_under(:item, left[pair.left], right[pair.right]) }
+}
+
+// Finds two items that come in one order on the left, and in the other on the right.
+fn first_crossing(pairs: [Pair]) -> (Pair, Pair)? {
+  firm = pairs.filter(pair => pair.bond is :firm)
+  for at in 1..firm.size {
+    if firm[at - 1].right > firm[at].right { return (firm[at - 1], firm[at]) }
+  }
+
+  none
+}
+
+fn Walk.note(edit self, aspect: Aspect, amount: Int, quote: fn() -> (Text, Text)) {
+  @visited.add(@here)
+  edit difference = @found.get_or_insert_by(Site { path: @here, aspect }, () => {
+    (left, right) = quote()
+    Difference { amount: 0, left, right }
+  })
+
+  difference.amount += amount
+}

@@ -1,0 +1,81 @@
+import json { Sample }
+import random
+
+fn differences(left: Str, right: Str) -> Map<Site, Difference> {
+  var visited = Set<Text>()
+  compare(value.parse(left), value.parse(right), "$", edit visited)
+}
+
+fn sites(left: Str, right: Str) -> Text {
+  differences(left, right).map((site, _) => "{site.path} {site.aspect.name}").sorted().join(", ")
+}
+
+test sites {
+  `{"a": 1, "b": 2}`, `{"b": 2.0, "a": 1}`   => ""
+  `{"a": {"b": 1}}`, `{"a": {"b": 2}}`       => "$.a.b value"
+  `{"a": {"b": 1}}`, `{"a": null}`           => "$.a json_type"
+  `{"a": null, "b": 1}`, `{"b": 1, "c": []}` => "$.a presence, $.c presence"
+  `{"a": {"b": 1}}`, `{"a.b": 1}`            => "$.a presence, $.a%2Eb presence"
+  "[]", "Bad gateway"                        => "$ json_type"
+  "Not found", "Bad gateway"                 => "$ value"
+  "[1, 2, 3]", "[3, 1, 2]"                   => "$ order"
+  "[1, 2, 3]", "[2, 3]"                      => "$ length"
+  "[1, 2, 1]", "[2, 1]"                      => "$ length"
+  "[1, 2, 3]", "[2, 2, 3]"                   => "$[] value"
+  "[1, 2, 3]", "[3, 9, 1]"                   => "$ order, $[] value"
+  "[1, 1, 2]", "[2, 2, 1]"                   => "$[] value"
+  "[[1, 2], [3, 4]]", "[[1, 2], [4, 3]]"     => "$[] order"
+}
+
+test "a difference is counted, and its first case is quoted" {
+  found = differences("[1, 2, 3, 4, 5, 6]", "[2, 1, 7, 8]")
+  at = Site { path: "$", aspect: :length }
+  expect found[at] == Difference { amount: 2, left: "6 items", right: "4 items" }
+  expect found[Site { ..at, aspect: :order }].right == "2 before 1"
+  expect found[Site { path: "$[]", aspect: :value }]
+    == Difference { amount: 2, left: "3", right: "7" }
+}
+
+// Makes a small reply out of few parts, so that two of them have much in common.
+fn small_reply(edit rng: random.Rng, levels: Int) -> Sample {
+  if levels == 0 or rng.chance(0.2) { return :int(rng.below(2)) }
+  if rng.chance(0.6) {
+    return :list(List.filled_by(rng.below(4), _ => small_reply(edit rng, levels - 1)))
+  }
+
+  :object(
+    ["a", "b"].filter(_ => rng.chance(0.7)).map(key => (key, small_reply(edit rng, levels - 1)))
+  )
+}
+
+fn shuffle_lists(edit reply: Sample, edit rng: random.Rng) {
+  if edit reply is :list(items) {
+    rng.shuffle(edit items)
+    for edit item in items { shuffle_lists(edit item, edit rng) }
+  } else if edit reply is :object(members) {
+    for edit member in members { shuffle_lists(edit member.1, edit rng) }
+  }
+}
+
+fn expect_difference_unless_equal(a: Sample, b: Sample) -> Map<Site, Difference> {
+  (left, right) = (a.tree().json(), b.tree().json())
+  found = differences(left, right)
+  expect found.is_empty() == (json.normalize(left) == json.normalize(right))
+  found
+}
+
+test "replies differ somewhere unless they are equal" (a: Sample, b: Sample, seed: Int) {
+  _ = expect_difference_unless_equal(a, b)
+  var rng = random.new(seed)
+  for levels in 1..=3 {
+    _ = expect_difference_unless_equal(small_reply(edit rng, levels), small_reply(edit rng, levels))
+  }
+}
+
+test "shuffling lists changes their order, and nothing else" (seed: Int) {
+  var rng = random.new(seed)
+  reply = small_reply(edit rng, 4)
+  var shuffled = copy reply
+  shuffle_lists(edit shuffled, edit rng)
+  expect expect_difference_unless_equal(reply, shuffled).all((site, _) => site.aspect is :order)
+}
