@@ -1,6 +1,11 @@
 // Decides which item of one list to compare with which item of another, whatever their order.
 
+import ./clues { Clues }
 import ./value { Value }
+
+// How many possible partners an item is measured against. This keeps the work on a long list
+// linear.
+const max_candidates = 256
 
 pub type Bond =
   | firm   // These are the same item, so their positions say whether the order changed.
@@ -18,7 +23,16 @@ pub fn pair_up(left: [Value], right: [Value]) -> List<Pair> {
     pairing.pair_equal(at => left[at].digest(ignores_order), at => right[at].digest(ignores_order))
   }
 
-  pairing.pair_the_rest()
+  if pairing.missing > 0 {
+    found = clues.gather(left, right)
+    pairing.pair_equal(
+      at => found.digest(found.of_left[at]),
+      at => found.digest(found.of_right[at]),
+    )
+    pairing.pair_alike(found)
+    pairing.pair_the_rest()
+  }
+
   pairing.pairs.filter_map(pair => pair)
 }
 
@@ -79,6 +93,67 @@ fn Pairing.pair_equal(edit self, left_hash: fn(Size) -> u64, right_hash: fn(Size
       @join(group.left[at], group.right[at], bond)
     }
   }
+}
+
+type Offer { left: Size, right: Size, likeness: F64 }
+
+// Pairs each free item with the one that it's most like, beginning with the closest likenesses.
+fn Pairing.pair_alike(edit self, found: Clues) {
+  if @missing == 0 { return }
+
+  var holders = found.all.map(clue => clue.right.reversed())
+  var offers = @free_left().filter_map(left => @best_offer(left, found, edit holders))
+
+  // An item whose best partner has gone waits a turn, so that it can't take another's best.
+  for is_last_turn in [false, true] {
+    offers.sort_by(offer => -offer.likeness)
+    var waiting = List<Offer>()
+    for offer in offers {
+      best = @best_offer(offer.left, found, edit holders) else continue
+      if is_last_turn or best.likeness >= offer.likeness {
+        @join(best.left, best.right, :firm)
+      } else {
+        waiting.push(best)
+      }
+    }
+
+    offers = waiting
+  }
+}
+
+// `holders` has the items on the right that have each clue, last first. Taken ones are dropped from
+// it as they're met.
+fn Pairing.best_offer(self, left: Size, found: Clues, edit holders: [List<Size>]) -> Offer? {
+  var best: Offer? = none, tried = 0
+  var unexplored = 0.0
+  for clue in found.of_left[left] { unexplored += found.weights[clue] }
+
+  for clue in found.of_left[left].sorted_by(clue => -found.weights[clue]) {
+    // An item that hasn't been met yet can only share the clues that are left.
+    if best is some(offer) and offer.likeness > unexplored { break }
+    unexplored -= found.weights[clue]
+
+    for at in reverse 0..holders[clue].size {
+      right = holders[clue][at]
+      if @is_taken[right] {
+        _ = holders[clue].swap_remove(at)
+        continue
+      }
+
+      offer = Offer { left, right, likeness: found.likeness(left, right) }
+      if best.map(rival => offer.beats(rival)) else true { best = offer }
+      tried += 1
+      if tried == max_candidates { return best }
+    }
+  }
+
+  best
+}
+
+// Of two partners that are equally alike, the nearer is better.
+fn Offer.beats(self, rival: Offer) -> Bool {
+  if @likeness != rival.likeness { return @likeness > rival.likeness }
+  (@left - @right).abs() < (rival.left - rival.right).abs()
 }
 
 fn Pairing.pair_the_rest(edit self) {

@@ -1,0 +1,115 @@
+// Measures how alike the items of two lists are. A clue is one scalar in one field of an item, such
+// as `"id": 7`, and items that share telling clues are probably the same item.
+
+import fnv
+import splitmix
+import ./value { Value }
+
+// Fields that usually say which item is meant. They settle what would otherwise be a tie.
+const naming_keys: List<Text> = ["id", "_id", "uuid", "key", "name", "sku"]
+
+pub data Clue {
+  field: Size,
+  left: List<Size> = [],  // The items that have this clue, on each side.
+  right: List<Size> = [],
+}
+
+type Field {
+  is_naming: Bool,
+  left_count: Int = 0,  // How many clues each side has in this field.
+  right_count: Int = 0,
+  shared_count: Int = 0,
+}
+
+pub type Clues {
+  pub readonly all: List<Clue>,
+  pub readonly of_left: List<List<Size>>,  // For each item, its clues' indexes in order.
+  pub readonly of_right: List<List<Size>>,
+  pub readonly weights: List<F64>,  // For each clue, what it says for a pair that shares it.
+}
+
+pub fn gather(left: [Value], right: [Value]) -> Clues {
+  var index = Index {}
+  of_left = left.map(item => index.clues_of(item))
+  of_right = right.map(item => index.clues_of(item))
+
+  var all = index.clues.values(), fields = index.fields.values()
+  for item, clues in of_left {
+    for clue in clues { all[clue].left.push(item) }
+  }
+
+  for item, clues in of_right {
+    for clue in clues { all[clue].right.push(item) }
+  }
+
+  for clue in all {
+    edit field = fields[clue.field]
+    field.left_count += clue.left.size
+    field.right_count += clue.right.size
+    field.shared_count += min(clue.left.size, clue.right.size)
+  }
+
+  weights = all.map(clue => weight(clue, fields[clue.field], max(left.size, right.size)))
+  Clues { all, of_left, of_right, weights }
+}
+
+// A clue counts for more if few items have it. It counts for far less if its field holds different
+// values in the two lists, as a timestamp does, since a match there is probably chance.
+fn weight(clue: Clue, field: Field, list_size: Int) -> F64 {
+  if not clue.is_shared() { return 0.0 }
+  rarity = ((F64(list_size) + 0.5) / F64(max(clue.left.size, clue.right.size))).log2()
+  steadiness = F64(field.shared_count) / F64(min(field.left_count, field.right_count))
+  rarity * steadiness.powi(4) * if field.is_naming { 2.0 } else { 1.0 }
+}
+
+pub fn Clue.is_shared(self) -> Bool { not @left.is_empty() and not @right.is_empty() }
+
+// Items with the same digest differ only in clues that the other list doesn't have at all.
+pub fn Clues.digest(self, clues: [Size]) -> u64 {
+  var sum: u64 = 0
+  for clue in clues {
+    if @all[clue].is_shared() { sum = sum +% splitmix.mix(u64(clue) +% splitmix.increment) }
+  }
+
+  sum
+}
+
+pub fn Clues.likeness(self, left: Size, right: Size) -> F64 {
+  var total = 0.0
+  @each_shared(left, right, clue => total += @weights[clue])
+  total
+}
+
+fn Clues.each_shared(self, left: Size, right: Size, visit: fn(Size)) {
+  others = @of_right[right]
+  var at = 0
+  for clue in @of_left[left] {
+    while at < others.size and others[at] < clue { at += 1 }
+    if others.get(at) == clue { visit(clue) }
+  }
+}
+
+// Numbers the fields and the clues, which it knows by their hashes.
+type Index { fields: Map<u64, Field> = Map(), clues: Map<u64, Clue> = Map() }
+
+fn Index.clues_of(edit self, item: Value) -> List<Size> {
+  var clues = List<Size>()
+  @collect(item, 0, false, edit clues)
+  clues.sort()
+  clues.dedup()
+  clues
+}
+
+fn Index.collect(edit self, value: Value, field: u64, is_naming: Bool, edit clues: List<Size>) {
+  inner = splitmix.mix(field +% splitmix.increment)
+  match value {
+    :object(members) => for key, member in members {
+      @collect(member, fnv.hash_64(key, inner), naming_keys.has(key), edit clues)
+    }
+    :list(items) => for item in items { @collect(item, inner, false, edit clues) }
+    :scalar(_, _) | :not_json(_) => {
+      clue = Clue { field: @fields.position_or_insert(field, Field { is_naming }) }
+      clues.push(@clues.position_or_insert(inner ^ value.digest(), clue))
+    }
+  }
+}
