@@ -19,6 +19,7 @@ type Field {
   left_count: Int = 0,  // How many clues each side has in this field.
   right_count: Int = 0,
   shared_count: Int = 0,
+  has_repeats: Bool = false,  // Two items of one list have the same clue in it.
 }
 
 pub type Clues {
@@ -26,6 +27,7 @@ pub type Clues {
   pub readonly of_left: List<List<Size>>,  // For each item, its clues' indexes in order.
   pub readonly of_right: List<List<Size>>,
   pub readonly weights: List<F64>,  // For each clue, what it says for a pair that shares it.
+  identifies: List<Bool>,           // For each field, whether it tells which item this is.
 }
 
 pub fn gather(left: [Value], right: [Value]) -> Clues {
@@ -47,10 +49,22 @@ pub fn gather(left: [Value], right: [Value]) -> Clues {
     field.left_count += clue.left.size
     field.right_count += clue.right.size
     field.shared_count += min(clue.left.size, clue.right.size)
+    if max(clue.left.size, clue.right.size) > 1 { field.has_repeats = true }
   }
 
   weights = all.map(clue => weight(clue, fields[clue.field], max(left.size, right.size)))
-  Clues { all, of_left, of_right, weights }
+  Clues { all, of_left, of_right, weights, identifies: identifying(fields) }
+}
+
+// A field can identify items if no two in a list have the same value there, and enough of its
+// values are in both lists to show that they aren't made up for each reply.
+fn identifying(fields: [Field]) -> List<Bool> {
+  named = fields.map(field => field.is_naming and not field.has_repeats and field.shared_count > 0)
+  if named.has(true) { return named }
+  fields.map(field => {
+    not field.has_repeats
+      and field.shared_count >= max(2, min(field.left_count, field.right_count) / 2)
+  })
 }
 
 // A clue counts for more if few items have it. It counts for far less if its field holds different
@@ -79,6 +93,18 @@ pub fn Clues.likeness(self, left: Size, right: Size) -> F64 {
   @each_shared(left, right, clue => total += @weights[clue])
   total
 }
+
+// Whether these are two different things, and not two versions of one thing.
+pub fn Clues.are_strangers(self, left: Size, right: Size) -> Bool {
+  if not @of_left[left].any(clue => @is_identity(clue)) { return false }
+  if not @of_right[right].any(clue => @is_identity(clue)) { return false }
+
+  var shares_identity = false
+  @each_shared(left, right, clue => if @is_identity(clue) { shares_identity = true })
+  not shares_identity
+}
+
+fn Clues.is_identity(self, clue: Size) -> Bool { @identifies[@all[clue].field] }
 
 fn Clues.each_shared(self, left: Size, right: Size, visit: fn(Size)) {
   others = @of_right[right]

@@ -95,7 +95,11 @@ fn Walk.compare_lists(edit self, left: [Value], right: [Value]) {
     })
   }
 
-  for pair in pairs { @compare_under(:item, left[pair.left], right[pair.right]) }
+  for pair in pairs {
+    // Strangers differ in most fields. On the items' own path, that would make all of them noisy.
+    step: Step = if pair.bond is :strangers { :unmatched_item } else { :item }
+    @compare_under(step, left[pair.left], right[pair.right])
+  }
 }
 
 // Finds two items that come in one order on the left, and in the other on the right.

@@ -23,8 +23,20 @@ test sites {
   "[1, 2, 1]", "[2, 1]"                      => "$ length"
   "[1, 2, 3]", "[2, 2, 3]"                   => "$[] value"
   "[1, 2, 3]", "[3, 9, 1]"                   => "$ order, $[] value"
+  "[1, 2, 3]", "[2, 3, 4]"                   => "$[] value"
   "[1, 1, 2]", "[2, 2, 1]"                   => "$[] value"
   "[[1, 2], [3, 4]]", "[[1, 2], [4, 3]]"     => "$[] order"
+}
+
+test "an item that changed is told from one that was replaced" {
+  left = `[{"id": 1, "cents": 5}, {"id": 2, "cents": 6}]`
+  expect sites(left, `[{"id": 2, "cents": 7}, {"id": 1, "cents": 5}]`) == "$ order, $[].cents value"
+  expect sites(left, `[{"id": 3, "cents": 6}, {"id": 1, "cents": 5}]`) == "$[?].id value"
+}
+
+test "ids that are made up for each reply don't make items strangers" {
+  left = `[{"id": 1, "cents": 5}, {"id": 2, "cents": 6}]`
+  expect sites(left, `[{"id": 3, "cents": 5}, {"id": 4, "cents": 6}]`) == "$[].id value"
 }
 
 test "a difference is counted, and its first case is quoted" {

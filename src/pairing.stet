@@ -8,8 +8,9 @@ import ./value { Value }
 const max_candidates = 256
 
 pub type Bond =
-  | firm   // These are the same item, so their positions say whether the order changed.
-  | loose  // Others would have paired as well, so their positions say nothing.
+  | firm       // These are the same item, so their positions say whether the order changed.
+  | loose      // Others would have paired as well, so their positions say nothing.
+  | strangers  // These are different things, each of which only one list has.
 
 pub data Pair { left: Size, right: Size, bond: Bond }
 
@@ -31,9 +32,22 @@ pub fn pair_up(left: [Value], right: [Value]) -> List<Pair> {
     )
     pairing.pair_alike(found)
     pairing.pair_the_rest()
+    for edit slot in pairing.pairs {
+      if edit slot is some(pair) { pair.bond = checked_bond(pair, left[pair.left], found) }
+    }
   }
 
   pairing.pairs.filter_map(pair => pair)
+}
+
+// Every item that can have a partner gets one, so some pairs have little in common.
+fn checked_bond(pair: Pair, item: Value, found: Clues) -> Bond {
+  // A scalar has no fields, so nothing is gained by telling a changed one from a new one.
+  if item is not :scalar(_, _) and found.are_strangers(pair.left, pair.right) { return :strangers }
+
+  // An empty list or object has no clues, but is still the same item as its equal.
+  has_clues = not found.of_left[pair.left].is_empty()
+  if has_clues and found.likeness(pair.left, pair.right) == 0.0 { :loose } else { pair.bond }
 }
 
 type Pairing {
