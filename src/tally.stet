@@ -1,0 +1,73 @@
+// What is known about one aspect of one path, over any number of requests.
+
+pub const max_samples = 3
+
+// Each count is of requests. A copy *stands out* in a request if the other two are closer to each
+// other than either is to it. If the new version behaves like the old, it stands out no more often
+// than an old copy does.
+pub data Counts {
+  old_differed: Size = 0,  // The old copies disagreed.
+  new_differed: Size = 0,  // The new version disagreed with them.
+  first_old_stood_out: Size = 0,
+  second_old_stood_out: Size = 0,
+  new_stood_out: Size = 0,
+}
+
+// A request in which the new version disagreed.
+pub data Sample {
+  request: Text,
+  path: Text,
+  old_value: Text,
+  new_value: Text,
+  old_copies_agreed: Bool,
+}
+
+pub data Tally { counts: Counts = Counts {}, samples: List<Sample> = [] }
+
+// Counts one request, from how far apart each two of its replies are.
+pub fn Counts.of_request(between_old: Int, first_to_new: Int, second_to_new: Int) -> Counts {
+  // If one old copy lacks the path's parent, the new version can only be compared with the other.
+  new_differed = if between_old > 0 {
+    first_to_new > 0 and second_to_new > 0
+  } else {
+    first_to_new > 0 or second_to_new > 0
+  }
+
+  Counts {
+    old_differed: Int(between_old > 0),
+    new_differed: Int(new_differed),
+    first_old_stood_out: Int(second_to_new < min(between_old, first_to_new)),
+    second_old_stood_out: Int(first_to_new < min(between_old, second_to_new)),
+    new_stood_out: Int(between_old < min(first_to_new, second_to_new)),
+  }
+}
+
+pub fn Counts.add(edit self, other: Counts) {
+  @old_differed += other.old_differed
+  @new_differed += other.new_differed
+  @first_old_stood_out += other.first_old_stood_out
+  @second_old_stood_out += other.second_old_stood_out
+  @new_stood_out += other.new_stood_out
+}
+
+pub fn Tally.add(edit self, other: Tally) {
+  @counts.add(other.counts)
+  for sample in other.samples { keep_sample(edit @samples, sample) }
+}
+
+// Keeps the best sample of each of the best few requests. Which those are doesn't depend on the
+// order in which they come, so merged summaries have the same samples as one.
+fn keep_sample(edit samples: List<Sample>, sample: Sample) {
+  at = samples.partition_point(kept => not sample.is_better_than(kept))
+  if at >= max_samples or samples[..at].any(kept => kept.request == sample.request) { return }
+  samples.retain(kept => kept.request != sample.request)
+  samples.insert(at, sample)
+  samples.truncate(max_samples)
+}
+
+// A request in which the old copies agreed makes the clearest sample. The rest only breaks ties.
+fn Sample.is_better_than(self, other: Sample) -> Bool { @rank() < other.rank() }
+
+fn Sample.rank(self) -> (Bool, Str, Str, Str, Str) {
+  (not @old_copies_agreed, @request, @path, @old_value, @new_value)
+}

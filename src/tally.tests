@@ -1,0 +1,30 @@
+test "one request is counted by which replies disagree" {
+  expect Counts.of_request(0, 0, 0) == Counts {}
+  expect Counts.of_request(0, 1, 1) == Counts { new_differed: 1, new_stood_out: 1 }
+  expect Counts.of_request(1, 1, 0) == Counts { old_differed: 1, first_old_stood_out: 1 }
+  expect Counts.of_request(1, 0, 1) == Counts { old_differed: 1, second_old_stood_out: 1 }
+  expect Counts.of_request(1, 1, 1) == Counts { old_differed: 1, new_differed: 1 }
+  expect Counts.of_request(0, 1, 0) == Counts { new_differed: 1 }
+}
+
+test "the new version stands out if it is further off than the old copies are" {
+  expect Counts.of_request(2, 9, 8) == Counts { old_differed: 1, new_differed: 1, new_stood_out: 1 }
+}
+
+type Request = a | b | c | d | e
+
+test "samples are the best of the best requests, in any order" (drawn: List<(Request, Bool)>) {
+  samples = drawn.map(((request, old_copies_agreed)) => {
+    Sample { request: request.name, path: "$", old_value: "1", new_value: "2", old_copies_agreed }
+  })
+
+  var tally = Tally {}
+  for sample in samples { tally.add(Tally { samples: [sample] }) }
+
+  var expected = List<Sample>()
+  for sample in samples.sorted_by(sample => (not sample.old_copies_agreed, sample.request[..])) {
+    if not expected.any(kept => kept.request == sample.request) { expected.push(sample) }
+  }
+
+  expect tally.samples == expected.first_items(3)
+}
