@@ -1,0 +1,73 @@
+// The counts for a batch of requests. Nothing here depends on what has been learned so far, and
+// every decision waits for the report. That is why batches can be merged in any order.
+
+import ./diff { Difference, Site }
+import ./path
+import ./tally { Counts, Sample, Tally }
+import ./value
+
+// One request, and the three replies to it.
+pub data Triple {
+  request: Str,     // Anything that lets you find the request again. It's quoted in samples.
+  route: Str = "",  // Such as "GET /orders/:id". Routes don't share what's learned about noise.
+  first_old: [u8],
+  second_old: [u8],
+  new: [u8],
+}
+
+pub data Evidence {
+  requests: Size = 0,
+  seen: Map<Text, Size> = Map(),      // How many requests had each path.
+  tallies: Map<Site, Tally> = Map(),  // Only where some two replies have differed.
+}
+
+// Compares each two of the three replies.
+pub fn of_triple(triple: Triple) -> Evidence {
+  first = value.parse(triple.first_old)
+  second = value.parse(triple.second_old)
+  new = value.parse(triple.new)
+  root = path.root(triple.route)
+
+  var visited = Set<Text>()
+  between_old = diff.compare(first, second, root, edit visited)
+  first_to_new = diff.compare(first, new, root, edit visited)
+  second_to_new = diff.compare(second, new, root, edit visited)
+
+  var tallies = Map<Site, Tally>()
+  for site in between_old.keys() + first_to_new.keys() + second_to_new.keys() {
+    if tallies.has(site) { continue }
+    counts = Counts.of_request(
+      amount(between_old, site),
+      amount(first_to_new, site),
+      amount(second_to_new, site),
+    )
+
+    var samples = List<Sample>()
+    if counts.new_differed > 0
+        and (first_to_new.get(site) else second_to_new.get(site)) is some(shown) {
+      samples.push(Sample {
+        request: triple.request,
+        path: site.path,
+        old_value: shown.left,
+        new_value: shown.right,
+        old_copies_agreed: counts.old_differed == 0,
+      })
+    }
+
+    tallies[site] = Tally { counts, samples }
+  }
+
+  var seen = Map<Text, Size>()
+  for each_path in visited { seen[each_path] = 1 }
+  Evidence { requests: 1, seen, tallies }
+}
+
+fn amount(differences: Map<Site, Difference>, site: Site) -> Int {
+  differences.get(site)?.amount else 0
+}
+
+pub fn Evidence.merge(edit self, other: Evidence) {
+  @requests += other.requests
+  for each_path, count in other.seen { @seen.get_or_insert(each_path, 0) += count }
+  for site, tally in other.tallies { @tallies.get_or_insert(site, Tally {}).add(tally) }
+}

@@ -1,0 +1,30 @@
+fn of_replies(first_old: Str, second_old: Str, new: Str) -> Evidence {
+  of_triple(Triple { request: "r", first_old, second_old, new })
+}
+
+test "a request counts once, however many items differ" {
+  found = of_replies(`{"a": [1, 2, 3]}`, `{"a": [1, 2, 3]}`, `{"a": [4, 5, 6]}`)
+  expect found.seen == Map.of_pairs([("$", 1), ("$.a", 1), ("$.a[]", 1)])
+  expect found.tallies.size == 1
+  tally = found.tallies[Site { path: "$.a[]", aspect: :value }]
+  expect tally.counts == Counts { new_differed: 1, new_stood_out: 1 }
+  expect tally.samples == [
+    Sample { request: "r", path: "$.a[]", old_value: "1", new_value: "4", old_copies_agreed: true },
+  ]
+}
+
+test "a path that one old copy lacks is compared with the other" {
+  found = of_replies(`{}`, `{"a": {"b": 1}}`, `{"a": {"b": 2}}`)
+  tally = found.tallies[Site { path: "$.a.b", aspect: :value }]
+  expect tally.counts == Counts { new_differed: 1 }
+  expect tally.samples[0].old_value == "1"
+}
+
+test "merging adds up the counts" {
+  var total = of_replies("1", "2", "2")
+  total.merge(of_replies("1", "1", "2"))
+  total.merge(of_replies("1", "1", "1"))
+  expect total.requests == 3 and total.seen["$"] == 3
+  expect total.tallies[Site { path: "$", aspect: :value }].counts
+    == Counts { old_differed: 1, new_differed: 1, first_old_stood_out: 1, new_stood_out: 1 }
+}
