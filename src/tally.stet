@@ -42,6 +42,9 @@ pub fn Counts.of_request(between_old: Int, first_to_new: Int, second_to_new: Int
   }
 }
 
+// Whether the new version differed where the old copies always agreed.
+pub fn Counts.is_unexplained(self) -> Bool { @old_differed == 0 and @new_differed > 0 }
+
 pub fn Counts.add(edit self, other: Counts) {
   @old_differed += other.old_differed
   @new_differed += other.new_differed

@@ -1,0 +1,123 @@
+import shadow { Counts, Options, Summary, Triple }
+import ./helpers { shuffled, sites, summarize, suspects }
+
+test "an empty summary has nothing to report" {
+  report = Summary.new().report()
+  expect report.requests == 0 and report.suspects.is_empty() and report.noise.is_empty()
+}
+
+test "each kind of noise is learned, and none is a suspect" {
+  report = summarize(100, each(0..5), (_, _, edit rng) => {
+    "<'at': {rng.next()}, 'tags': {shuffled(["1", "2", "3"], edit rng)},"
+      + " 'pad': [0{",0".repeat(rng.below(3))}] {if rng.chance(0.3) { ", 'hit': true" } else { "" }}>"
+  }).report()
+
+  expect report.suspects.is_empty()
+  expect sites(report.noise) == ["$.at value", "$.hit presence", "$.pad length", "$.tags order"]
+}
+
+test "one difference in a thousand is reported if the old copies always agreed" {
+  summary = summarize(1000, 1, (request, server, edit rng) => {
+    "<'at': {rng.next()}, 'cents': {if server is :new and request == 617 { 4 } else { 5 }}>"
+  })
+
+  [finding] = summary.report(Options { threshold: each(3.0, 1e300) }).suspects else panic("not one")
+  expect finding.path == "$.cents" and finding.verdict == :always_agreed and finding.seen == 1000
+  expect finding.counts == Counts { new_differed: 1, new_stood_out: 1 }
+  expect finding.samples.map(s => "{s.request}: {s.old_value} {s.new_value}")
+    == ["request 617: 5 4"]
+}
+
+test "a shuffled list with noisy items is still checked for its contents" {
+  summary = summarize(50, each(0..5), (request, server, edit rng) => {
+    items = List.filled_by(6, n => {
+      cents = if server is :new and request == 20 and n == 3 { 0 } else { n % 3 + 1 }
+      "<'n': {n}, 'cents': {cents}, 'ms': {rng.below(40)}>"
+    })
+
+    shuffled(items, edit rng)
+  })
+
+  expect suspects(summary) == ["$[].cents value always_agreed"]
+}
+
+test "an item that is lost or doubled in a shuffled list is found" {
+  (changed, expected) = each(("1,2", "$ length"), ("1,2,2", "$[] value"))
+  summary = summarize(30, 1, (request, server, edit rng) => {
+    items = if server is :new and request == 7 { changed } else { "1,2,3" }
+    shuffled(items.split(',').map(item => "{item}"), edit rng)
+  })
+
+  expect sites(summary.report().suspects) == [expected]
+}
+
+test "noise in a value doesn't excuse its loss" {
+  (broken, expected) =
+    each(("<'at': null>", "$.at json_type"), ("<>", "$.at presence"), ("502!", "$ json_type"))
+  summary = summarize(30, 1, (request, server, edit rng) => {
+    if server is :new and request == 7 { broken } else { "<'at': {rng.next()}>" }
+  })
+
+  expect sites(summary.report().suspects) == [expected]
+}
+
+test "a noisy path is a suspect if the new version is much noisier" {
+  summary = summarize(300, each(0..5), (_, server, edit rng) => {
+    "<'stale': {rng.chance(if server is :new { 0.3 } else { 0.05 })}, 'hit': {rng.chance(0.3)}>"
+  })
+
+  expect suspects(summary) == ["$.stale value beyond_noise"]
+  expect summary.report(Options { threshold: 20.0 }).suspects.is_empty()
+}
+
+test "a list whose length varies a little can't be emptied" {
+  summary = summarize(30, 1, (_, server, edit rng) => {
+    if server is :new { "[]" } else { "[0{",0".repeat(rng.between(8, 12))}]" }
+  })
+
+  expect suspects(summary) == ["$ length beyond_noise"]
+}
+
+test "a clock that ticks between the three calls isn't a suspect" {
+  summary = summarize(1000, 1, (request, server, _) => "{(request * 7 + Int(server)) / 5}")
+  expect suspects(summary).is_empty()
+}
+
+test "suspects are ranked by their evidence" {
+  summary = summarize(100, 1, (request, server, _) => {
+    is_new = server is :new
+    is_flaky = server is :first_old and request == 99
+    "<'a': {is_new and request < 2}, 'b': {is_new and request < 90},"
+      + " 'c': {is_flaky or (is_new and request < 40)}>"
+  })
+
+  expect suspects(summary)
+    == ["$.b value always_agreed", "$.c value beyond_noise", "$.a value always_agreed"]
+}
+
+test "one route's noise doesn't excuse another's difference" {
+  var summary = Summary.new()
+  summary.add(Triple {
+    request: "a",
+    route: "GET /time",
+    first_old: "1",
+    second_old: "2",
+    new: "3",
+  })
+
+  summary.add(Triple { request: "b", route: "GET /sum", first_old: "1", second_old: "1", new: "3" })
+  expect suspects(summary) == ["GET /sum $ value always_agreed"]
+}
+
+test "a triple that is refused isn't counted" {
+  var summary = Summary.new()
+  deep = "[".repeat(1001) + "]".repeat(1001)
+  expect summary.add(Triple {
+    request: "a",
+    first_old: "1",
+    second_old: "2",
+    new: deep,
+  }) fails :too_deep
+
+  expect summary.report().requests == 0 and summary.report().noise.is_empty()
+}
