@@ -91,3 +91,27 @@ test "shuffling lists changes their order, and nothing else" (seed: Int) {
   shuffle_lists(edit shuffled, edit rng)
   expect expect_difference_unless_equal(reply, shuffled).all((site, _) => site.aspect is :order)
 }
+
+test "it makes no difference which reply comes first, or how its keys are ordered" (seed: Int) {
+  var rng = random.new(seed)
+  for _ in 0..20 {
+    a = Sample.list(List.filled_by(4, _ => small_reply(edit rng, 2)))
+    b = Sample.list(List.filled_by(4, _ => small_reply(edit rng, 2)))
+    found = amounts(a, b)
+    expect amounts(b, a) == found and amounts(with_keys_reversed(a), b) == found
+  }
+}
+
+fn amounts(a: Sample, b: Sample) -> Map<Site, Int> {
+  found = differences(a.tree().json(), b.tree().json())
+  Map.of_pairs(found.map((site, difference) => (site, difference.amount)))
+}
+
+fn with_keys_reversed(reply: Sample) -> Sample {
+  match reply {
+    :list(items) => :list(items.map(with_keys_reversed))
+    :object(members) =>
+      :object(members.reversed().map(((key, each)) => (key, with_keys_reversed(each))))
+    else => reply
+  }
+}

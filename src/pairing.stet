@@ -15,14 +15,39 @@ pub type Bond =
 pub data Pair { left: Size, right: Size, bond: Bond }
 
 // Pairs each item of the shorter list with a different item of the longer. The pairs are in the
-// order of `left`.
+// order of `left`, and swapping the two lists gives the same pairs.
 pub fn pair_up(left: [Value], right: [Value]) -> List<Pair> {
   if left.size == 1 and right.size == 1 { return [Pair { left: 0, right: 0, bond: :firm }] }
 
-  var pairing = Pairing.new(left.size, right.size)
-  for ignores_order in [false, true] {
-    pairing.pair_equal(at => left[at].digest(ignores_order), at => right[at].digest(ignores_order))
+  left_digests = left.map(item => item.digest())
+  right_digests = right.map(item => item.digest())
+  if left_digests == right_digests {
+    return List.filled_by(left.size, at => Pair { left: at, right: at, bond: :firm })
   }
+
+  // Ties are broken from one side. If that were always the old reply's, a new version that copies
+  // an old one could be charged with differences that the old copies' own comparison didn't show.
+  if left_digests < right_digests {
+    return pair_from_left(left, right, left_digests, right_digests)
+  }
+
+  pair_from_left(right, left, right_digests, left_digests)
+    .map(pair => Pair { left: pair.right, right: pair.left, bond: pair.bond })
+    .sorted_by(pair => pair.left)
+}
+
+fn pair_from_left(
+  left: [Value],
+  right: [Value],
+  left_digests: [u64],
+  right_digests: [u64],
+) -> List<Pair> {
+  var pairing = Pairing.new(left.size, right.size)
+  pairing.pair_equal(at => left_digests[at], at => right_digests[at])
+  pairing.pair_equal(
+    at => left[at].digest(ignores_order: true),
+    at => right[at].digest(ignores_order: true),
+  )
 
   if pairing.missing > 0 {
     found = clues.gather(left, right)

@@ -13,6 +13,7 @@ pub type Value =
   // A scalar has one spelling for each value, so 1.0 is spelled as 1.
   | scalar(Type, Text)
   | list(List<Value>)
+  // The keys are sorted, so the order in which they were sent can't affect any result.
   | object(Map<Text, Value>)
   // A reply that isn't JSON, such as an error page, is still a reply, and is compared whole.
   | not_json(List<u8>)
@@ -49,7 +50,10 @@ fn from_node(node: json.Node) -> Value {
     :list(items) => :list(items.map(from_node))
     :object(members) => {
       var fields = Map<Text, Value>()
-      for member in members { fields[member.name] = from_node(member.value) }
+      for member in members.list().sorted_by(each => each.name) {
+        fields[member.name] = from_node(member.value)
+      }
+
       :object(fields)
     }
     :missing | :raw => panic("the whole document was parsed")
