@@ -22,23 +22,26 @@ pub data Difference {
   right: Text,
 }
 
+// The paths that have been looked at, and whether each held objects with keys to compare.
+pub type Visited = Map<Text, Bool>
+
 // Compares two replies whose path is `root`, and adds each path that it looks at to `visited`.
 pub fn compare(
   left: Value,
   right: Value,
   root: Str,
-  edit visited: Set<Text>,
+  edit visited: Visited,
 ) -> Map<Site, Difference> {
-  var walk = Walk { here: root, visited: replace(edit visited, Set()), found: Map() }
+  var walk = Walk { here: root, visited: replace(edit visited, Map()), found: Map() }
   walk.compare(left, right)
   visited = take walk.visited
   take walk.found
 }
 
-type Walk { here: Text, visited: Set<Text>, found: Map<Site, Difference> }
+type Walk { here: Text, visited: Visited, found: Map<Site, Difference> }
 
 fn Walk.compare(edit self, left: Value, right: Value) {
-  @visited.add(@here)
+  _ = @visited.get_or_insert(@here, false)
   match (left, right) {
     (:object(a), :object(b)) => @compare_objects(a, b)
     (:list(a), :list(b)) => @compare_lists(a, b)
@@ -57,6 +60,8 @@ fn Walk.compare_under(edit self, step: Step, left: Value, right: Value) {
 }
 
 fn Walk.compare_objects(edit self, left: Map<Text, Value>, right: Map<Text, Value>) {
+  if left.size + right.size > 0 { @visited[@here] = true }
+
   size = @here.size
   for key, field in left {
     path.add_key(edit @here, key)
@@ -113,7 +118,7 @@ fn first_crossing(pairs: [Pair]) -> (Pair, Pair)? {
 }
 
 fn Walk.note(edit self, aspect: Aspect, amount: Int, quote: fn() -> (Text, Text)) {
-  @visited.add(@here)
+  _ = @visited.get_or_insert(@here, false)
   edit difference = @found.get_or_insert_by(Site { path: @here, aspect }, () => {
     (left, right) = quote()
     Difference { amount: 0, left, right }

@@ -2,7 +2,7 @@ import json { Sample }
 import random
 
 fn differences(left: Str, right: Str) -> Map<Site, Difference> {
-  var visited = Set<Text>()
+  var visited = Visited()
   compare(value.parse(left), value.parse(right), "$", edit visited)
 }
 

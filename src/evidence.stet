@@ -15,9 +15,17 @@ pub data Triple {
   new: [u8],
 }
 
+// How many requests had a path, and in how many it held an object with keys.
+pub data Seen { requests: Size = 0, as_object: Size = 0 }
+
+pub fn Seen.add(edit self, other: Seen) {
+  @requests += other.requests
+  @as_object += other.as_object
+}
+
 pub data Evidence {
   requests: Size = 0,
-  seen: Map<Text, Size> = Map(),      // How many requests had each path.
+  seen: Map<Text, Seen> = Map(),
   tallies: Map<Site, Tally> = Map(),  // Only where some two replies have differed.
 }
 
@@ -28,7 +36,7 @@ pub fn of_triple(triple: Triple) -> Evidence {
   new = value.parse(triple.new)
   root = path.root(triple.route)
 
-  var visited = Set<Text>()
+  var visited = diff.Visited()
   between_old = diff.compare(first, second, root, edit visited)
   first_to_new = diff.compare(first, new, root, edit visited)
   second_to_new = diff.compare(second, new, root, edit visited)
@@ -57,8 +65,11 @@ pub fn of_triple(triple: Triple) -> Evidence {
     tallies[site] = Tally { counts, samples }
   }
 
-  var seen = Map<Text, Size>()
-  for each_path in visited { seen[each_path] = 1 }
+  var seen = Map<Text, Seen>()
+  for each_path, is_object in visited {
+    seen[each_path] = Seen { requests: 1, as_object: Int(is_object) }
+  }
+
   Evidence { requests: 1, seen, tallies }
 }
 
@@ -68,6 +79,6 @@ fn amount(differences: Map<Site, Difference>, site: Site) -> Int {
 
 pub fn Evidence.merge(edit self, other: Evidence) {
   @requests += other.requests
-  for each_path, count in other.seen { @seen.get_or_insert(each_path, 0) += count }
+  for each_path, seen in other.seen { @seen.get_or_insert(each_path, Seen {}).add(seen) }
   for site, tally in other.tallies { @tallies.get_or_insert(site, Tally {}).add(tally) }
 }

@@ -4,7 +4,8 @@ fn of_replies(first_old: Str, second_old: Str, new: Str) -> Evidence {
 
 test "a request counts once, however many items differ" {
   found = of_replies(`{"a": [1, 2, 3]}`, `{"a": [1, 2, 3]}`, `{"a": [4, 5, 6]}`)
-  expect found.seen == Map.of_pairs([("$", 1), ("$.a", 1), ("$.a[]", 1)])
+  expect found.seen.map((at, seen) => (at, seen.requests, seen.as_object))
+    == [("$", 1, 1), ("$.a", 1, 0), ("$.a[]", 1, 0)]
   expect found.tallies.size == 1
   tally = found.tallies[Site { path: "$.a[]", aspect: :value }]
   expect tally.counts == Counts { new_differed: 1, new_stood_out: 1 }
@@ -24,7 +25,7 @@ test "merging adds up the counts" {
   var total = of_replies("1", "2", "2")
   total.merge(of_replies("1", "1", "2"))
   total.merge(of_replies("1", "1", "1"))
-  expect total.requests == 3 and total.seen["$"] == 3
+  expect total.requests == 3 and total.seen["$"].requests == 3
   expect total.tallies[Site { path: "$", aspect: :value }].counts
     == Counts { old_differed: 1, new_differed: 1, first_old_stood_out: 1, new_stood_out: 1 }
 }

@@ -35,7 +35,7 @@ pub data Report {
 
 pub fn build(evidence: Evidence, options: Options) -> Report {
   var findings = evidence.tallies.map((site, tally) => {
-    judge(site, tally, evidence.seen[site.path], options.threshold)
+    judge(site, tally, evidence.seen[site.path].requests, options.threshold)
   })
 
   findings.sort_by(
