@@ -5,6 +5,7 @@ pub module
 
 import ./src/diff
 import ./src/evidence { Evidence }
+import ./src/pool
 import ./src/report
 import ./src/tally
 import ./src/value
@@ -16,7 +17,7 @@ pub type Unreadable = value.Unreadable
 pub type Options = report.Options
 pub type Report = report.Report
 pub type Finding = report.Finding
-pub type Verdict = report.Verdict
+pub type Verdict = pool.Verdict
 pub type Aspect = diff.Aspect
 pub type Counts = tally.Counts
 pub type Sample = tally.Sample

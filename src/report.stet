@@ -1,8 +1,10 @@
 // Weighs the new version's disagreements against those of the old copies.
 
+import ./collapse { Collapsed }
 import ./diff { Aspect, Site }
 import ./evidence { Evidence }
-import ./tally { Counts, Sample, Tally }
+import ./pool { Pool, Verdict }
+import ./tally { Counts, Sample }
 
 pub type Threshold = F64 where it > 0.0
 
@@ -12,11 +14,7 @@ pub data Options {
   threshold: Threshold = 3.0,
 }
 
-pub type Verdict =
-  | always_agreed  // The old copies never disagreed here, and the new version did.
-  | beyond_noise   // The old copies vary here, but the new version stands out too often.
-  | noise          // The new version varies here no more than the old copies do.
-
+// On a collapsed path, `seen` and `counts` take a request once for each of its keys.
 pub data Finding {
   path: Text,
   aspect: Aspect,
@@ -34,8 +32,9 @@ pub data Report {
 }
 
 pub fn build(evidence: Evidence, options: Options) -> Report {
-  var findings = evidence.tallies.map((site, tally) => {
-    judge(site, tally, evidence.seen[site.path].requests, options.threshold)
+  collapsed = collapse.collapse(evidence)
+  var findings = pools(evidence, collapsed).map((site, each) => {
+    judge(site, each, collapsed.seen[site.path].requests, options.threshold)
   })
 
   findings.sort_by(
@@ -48,31 +47,26 @@ pub fn build(evidence: Evidence, options: Options) -> Report {
   }
 }
 
-fn judge(site: Site, tally: Tally, seen: Size, threshold: Threshold) -> Finding {
-  score = score_of(tally.counts)
-  verdict: Verdict = if tally.counts.is_unexplained() {
-    :always_agreed
-  } else if score >= threshold {
-    :beyond_noise
-  } else {
-    :noise
+fn pools(evidence: Evidence, collapsed: Collapsed) -> Map<Site, Pool> {
+  var found = Map<Site, Pool>()
+  for site, tally in evidence.tallies {
+    placement = collapsed.placements[site.path]
+    edit each = found.get_or_insert(Site { path: placement.path, aspect: site.aspect }, Pool {})
+    each.add(tally, placement.is_anonymous)
   }
 
+  found
+}
+
+fn judge(site: Site, pooled: Pool, seen: Size, threshold: Threshold) -> Finding {
+  verdict = pooled.verdict(threshold)
   Finding {
     path: site.path,
     aspect: site.aspect,
     verdict,
-    score,
+    score: pooled.score(),
     seen,
-    counts: tally.counts,
-    samples: tally.samples,
+    counts: pooled.all.counts,
+    samples: pooled.samples(verdict),
   }
-}
-
-// A sign test of the new version against the noisier old copy. Taking the noisier one allows for
-// copies that aren't quite alike, as when the one that's asked second is seldom alone in its clock.
-fn score_of(counts: Counts) -> F64 {
-  by_new = F64(counts.new_stood_out)
-  by_old = F64(max(counts.first_old_stood_out, counts.second_old_stood_out))
-  if by_new <= by_old { 0.0 } else { (by_new - by_old) / (by_new + by_old).sqrt() }
 }

@@ -1,0 +1,39 @@
+import ./helpers { sites, summarize, suspects }
+
+test "a change under many ids is one suspect, whose samples name the ids" {
+  summary = summarize(40, 1, (request, server, edit rng) => {
+    "<'users': <'u{request}': <'hit': {rng.chance(0.2)}, 'admin': {server is :new}>>>"
+  })
+
+  expect suspects(summary) == ["$.users.*.admin value always_agreed"]
+  report = summary.report()
+  expect sites(report.noise) == ["$.users.*.hit value"]
+  expect report.suspects[0].seen == 40 and report.suspects[0].counts.new_differed == 40
+  expect report.suspects[0].samples[0].path == "$.users.u0.admin"
+}
+
+test "noise under other keys doesn't excuse a key on which the old copies always agreed" {
+  summary = summarize(400, 1, (request, server, edit rng) => {
+    key = request % 20
+    level = if key == 7 { Int(server is :new and request == 207) } else { rng.below(2) }
+    "<'host{key}': {level}>"
+  })
+
+  expect suspects(summary) == ["$.* value agreed_for_key"]
+  expect summary.report().suspects[0].samples.map(sample => sample.path) == ["$.host7"]
+}
+
+test "a field beside changing keys isn't collapsed with them, however rare it is" {
+  summary = summarize(200, 1, (request, server, edit rng) => {
+    error = if request == 9 { ", 'error': {Int(server is :new)}" } else { "" }
+    "<'job{request}': {rng.below(3)}, 'total': {Int(server is :new and request == 5)} {error}>"
+  })
+
+  expect suspects(summary) == ["$.error value always_agreed", "$.total value always_agreed"]
+}
+
+test "keys that each copy makes up are noise" {
+  summary = summarize(100, each(0..5), (_, _, edit rng) => "<'sessions': <'s{rng.next()}': 1>>")
+  expect suspects(summary).is_empty()
+  expect sites(summary.report().noise) == ["$.sessions.* presence"]
+}
