@@ -1,7 +1,7 @@
 // The counts for a batch of requests. Nothing here depends on what has been learned so far, and
 // every decision waits for the report. That is why batches can be merged in any order.
 
-import ./diff { Difference, Site }
+import ./diff { Aspect, Difference, Site }
 import ./path
 import ./tally { Counts, Sample, Tally }
 import ./value
@@ -65,12 +65,30 @@ pub fn of_triple(triple: Triple) -> Evidence {
     tallies[site] = Tally { counts, samples }
   }
 
+  count_crowds(edit tallies)
+
   var seen = Map<Text, Seen>()
   for each_path, is_object in visited {
     seen[each_path] = Seen { requests: 1, as_object: Int(is_object) }
   }
 
   Evidence { requests: 1, seen, tallies }
+}
+
+// Which paths will be collapsed together isn't known yet, so a crowd is all that could be.
+type Crowd { depth: Int, aspect: Aspect, stood_out: (Int, Int, Int) }
+
+fn crowd_of(site: Site, counts: Counts) -> Crowd {
+  stood_out = (counts.first_old_stood_out, counts.second_old_stood_out, counts.new_stood_out)
+  Crowd { depth: path.depth(site.path), aspect: site.aspect, stood_out }
+}
+
+fn count_crowds(edit tallies: Map<Site, Tally>) {
+  var sizes = Map<Crowd, Int>()
+  for site, tally in tallies { sizes.increment(crowd_of(site, tally.counts)) }
+  for site, edit tally in tallies {
+    if tally.counts.any_stood_out() > 0 { tally.crowding = sizes[crowd_of(site, tally.counts)] }
+  }
 }
 
 fn amount(differences: Map<Site, Difference>, site: Site) -> Int {

@@ -10,6 +10,7 @@ pub type Verdict =
 
 pub data Pool {
   all: Tally = Tally {},
+  members: Int = 0,
 
   // The part of `all` from members on which the old copies always agreed and the new one didn't,
   // and the best score of any of them. Noise under other keys mustn't explain these away.
@@ -19,6 +20,7 @@ pub data Pool {
 
 pub fn Pool.add(edit self, member: Tally, is_anonymous: Bool) {
   @all.add(member)
+  @members += 1
   if member.counts.is_unexplained() and not is_anonymous {
     @unexplained.add(member)
     @unexplained_score = max(@unexplained_score, sign_test(member.counts))
@@ -38,7 +40,13 @@ pub fn Pool.samples(self, verdict: Verdict) -> List<Sample> {
   if verdict is :agreed_for_key { @unexplained.samples } else { @all.samples }
 }
 
-fn Pool.pooled_score(self) -> F64 { sign_test(@all.counts) }
+// Members that stand out in the same request aren't independent, so the variance is taken to be
+// larger by the size of the average crowd.
+fn Pool.pooled_score(self) -> F64 {
+  if @all.crowding == 0 { return 0.0 }
+  crowd = min(F64(@all.crowding) / F64(@all.counts.any_stood_out()), F64(@members))
+  sign_test(@all.counts) / crowd.sqrt()
+}
 
 // Tests the new version against the noisier old copy. Taking the noisier one allows for copies that
 // aren't quite alike, as when the one that's asked second is seldom alone in its clock's reading.

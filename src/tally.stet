@@ -22,7 +22,14 @@ pub data Sample {
   old_copies_agreed: Bool,
 }
 
-pub data Tally { counts: Counts = Counts {}, samples: List<Sample> = [] }
+pub data Tally {
+  counts: Counts = Counts {},
+
+  // For each request in which a copy stood out here, the number of paths like this one on which it
+  // did. A hundred keys that hold one timestamp are one piece of evidence, and not a hundred.
+  crowding: Size = 0,
+  samples: List<Sample> = [],
+}
 
 // Counts one request, from how far apart each two of its replies are.
 pub fn Counts.of_request(between_old: Int, first_to_new: Int, second_to_new: Int) -> Counts {
@@ -45,6 +52,10 @@ pub fn Counts.of_request(between_old: Int, first_to_new: Int, second_to_new: Int
 // Whether the new version differed where the old copies always agreed.
 pub fn Counts.is_unexplained(self) -> Bool { @old_differed == 0 and @new_differed > 0 }
 
+pub fn Counts.any_stood_out(self) -> Int {
+  @first_old_stood_out + @second_old_stood_out + @new_stood_out
+}
+
 pub fn Counts.add(edit self, other: Counts) {
   @old_differed += other.old_differed
   @new_differed += other.new_differed
@@ -55,6 +66,7 @@ pub fn Counts.add(edit self, other: Counts) {
 
 pub fn Tally.add(edit self, other: Tally) {
   @counts.add(other.counts)
+  @crowding += other.crowding
   for sample in other.samples { keep_sample(edit @samples, sample) }
 }
 

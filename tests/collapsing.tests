@@ -37,3 +37,21 @@ test "keys that each copy makes up are noise" {
   expect suspects(summary).is_empty()
   expect sites(summary.report().noise) == ["$.sessions.* presence"]
 }
+
+test "many keys that move together count as one request" {
+  summary = summarize(30, each(0..10), (request, _, edit rng) => {
+    is_cached = rng.chance(0.3)
+    "<{List.filled_by(60, at => "'u{request}-{at}': {is_cached}").join(",")}>"
+  })
+
+  expect suspects(summary).is_empty()
+}
+
+test "a collapsed path is still a suspect if the new version is much noisier" {
+  summary = summarize(60, each(0..3), (request, server, edit rng) => {
+    chance = if server is :new { 0.5 } else { 0.03 }
+    "<{List.filled_by(20, at => "'u{request}-{at}': {rng.chance(chance)}").join(",")}>"
+  })
+
+  expect suspects(summary) == ["$.* value beyond_noise"]
+}
