@@ -20,8 +20,17 @@ pub data Placement {
 }
 
 pub data Collapsed {
-  placements: Map<Text, Placement> = Map(),  // For each path in the evidence.
-  seen: Map<Text, Seen> = Map(),             // For each collapsed path.
+  // For each path in the evidence, except those under a `?` among keys that don't change.
+  placements: Map<Text, Placement> = Map(),
+  seen: Map<Text, Seen> = Map(),          // For each collapsed path.
+  with_changing_keys: Set<Text> = Set(),  // The collapsed paths of such objects.
+}
+
+// Returns none for what only matters among changing keys, if the object has none.
+pub fn Collapsed.placement(self, site: Site) -> Placement? {
+  found = try @placements.get(site.path)
+  if site.aspect is :key_count and not @with_changing_keys.has(found.path) { return none }
+  found
 }
 
 // Each level is done before the next, so that the objects under collapsed keys are studied as one.
@@ -36,8 +45,14 @@ pub fn collapse(evidence: Evidence) -> Collapsed {
   var collapsed = Collapsed {}
   for level in levels {
     objects = study_objects(level, evidence, collapsed)
+    for object_path, census in objects {
+      if census.keys.any((key, _) => census.role(key) is not :fixed) {
+        collapsed.with_changing_keys.add(object_path)
+      }
+    }
+
     for each_path in level {
-      placement = place(each_path, objects, collapsed)
+      placement = place(each_path, objects, collapsed) else continue
       collapsed.seen.get_or_insert(placement.path, Seen {}).add(evidence.seen[each_path])
       collapsed.placements[each_path] = placement
     }
@@ -46,9 +61,11 @@ pub fn collapse(evidence: Evidence) -> Collapsed {
   collapsed
 }
 
-fn place(each_path: Str, objects: Map<Text, Census>, collapsed: Collapsed) -> Placement {
+fn place(each_path: Str, objects: Map<Text, Census>, collapsed: Collapsed) -> Placement? {
   (parent_path, step) = path.split_last(each_path) else return Placement { path: each_path }
-  parent = collapsed.placements[parent_path]
+  parent = try collapsed.placements.get(parent_path)
+  if step is :unmatched_key and not collapsed.with_changing_keys.has(parent.path) { return none }
+
   role: Role = if step is :key(key) { objects[parent.path].role(key) } else { :fixed }
   Placement {
     path: path.child(parent.path, if role is :fixed { step } else { :any_key }),
@@ -61,7 +78,7 @@ fn study_objects(level: [Str], evidence: Evidence, collapsed: Collapsed) -> Map<
   var objects = Map<Text, Census>()
   for each_path in level {
     some((parent_path, :key(key))) = path.split_last(each_path) else continue
-    parent = collapsed.placements[parent_path].path
+    parent = collapsed.placements.get(parent_path)?.path else continue
     edit census =
       objects.get_or_insert_by(parent, () => Census { objects: collapsed.seen[parent].as_object })
     edit history = census.keys.get_or_insert(key, History {})

@@ -11,8 +11,9 @@ pub type Aspect =
   | presence   // Only one reply has the key.
   | json_type  // Such as a string in one reply, and null in the other.
   | value
-  | length  // Of a list.
-  | order   // Of a list.
+  | length     // Of a list.
+  | order      // Of a list.
+  | key_count  // Of an object. It's only reported where keys change, since presence says the rest.
 
 pub data Site { path: Text, aspect: Aspect }
 
@@ -80,6 +81,29 @@ fn Walk.compare_objects(edit self, left: Map<Text, Value>, right: Map<Text, Valu
     @note(:presence, 1, () => (absent, excerpt.of(field)))
     @here.truncate(size)
   }
+
+  @compare_unmatched_keys(left, right)
+}
+
+// If each copy makes up its own keys, their presence is always noisy. What can still be checked is
+// how many there are and what they hold. The report ignores these unless the keys prove to change.
+fn Walk.compare_unmatched_keys(edit self, left: Map<Text, Value>, right: Map<Text, Value>) {
+  if left.size != right.size {
+    @note(:key_count, (left.size - right.size).abs(), () => {
+      (left.size.with_noun("key", "keys"), right.size.with_noun("key", "keys"))
+    })
+  }
+
+  only_left = unmatched_values(left, right)
+  if only_left.is_empty() { return }
+  only_right = unmatched_values(right, left)
+  for pair in pairing.pair_up(only_left, only_right) {
+    @compare_under(:unmatched_key, only_left[pair.left], only_right[pair.right])
+  }
+}
+
+fn unmatched_values(object: Map<Text, Value>, other: Map<Text, Value>) -> List<Value> {
+  object.filter_map((key, field) => if other.has(key) { none } else { field })
 }
 
 const absent: Text = "absent"

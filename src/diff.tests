@@ -14,8 +14,9 @@ test sites {
   `{"a": 1, "b": 2}`, `{"b": 2.0, "a": 1}`   => ""
   `{"a": {"b": 1}}`, `{"a": {"b": 2}}`       => "$.a.b value"
   `{"a": {"b": 1}}`, `{"a": null}`           => "$.a json_type"
-  `{"a": null, "b": 1}`, `{"b": 1, "c": []}` => "$.a presence, $.c presence"
-  `{"a": {"b": 1}}`, `{"a.b": 1}`            => "$.a presence, $.a%2Eb presence"
+  `{"a": null, "b": 1}`, `{"b": 1, "c": []}` => "$.? json_type, $.a presence, $.c presence"
+  `{"a": {"b": 1}}`, `{"a.b": 1}`            => "$.? json_type, $.a presence, $.a%2Eb presence"
+  `{"a": 1}`, `{"b": 1, "c": 2}`             => "$ key_count, $.a presence, $.b presence, $.c presence"
   "[]", "Bad gateway"                        => "$ json_type"
   "Not found", "Bad gateway"                 => "$ value"
   "[1, 2, 3]", "[3, 1, 2]"                   => "$ order"

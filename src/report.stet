@@ -50,7 +50,7 @@ pub fn build(evidence: Evidence, options: Options) -> Report {
 fn pools(evidence: Evidence, collapsed: Collapsed) -> Map<Site, Pool> {
   var found = Map<Site, Pool>()
   for site, tally in evidence.tallies {
-    placement = collapsed.placements[site.path]
+    placement = collapsed.placement(site) else continue
     edit each = found.get_or_insert(Site { path: placement.path, aspect: site.aspect }, Pool {})
     each.add(tally, placement.is_anonymous)
   }

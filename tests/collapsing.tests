@@ -55,3 +55,23 @@ test "a collapsed path is still a suspect if the new version is much noisier" {
 
   expect suspects(summary) == ["$.* value beyond_noise"]
 }
+
+test "what made-up keys hold is still checked, and so is their number" {
+  summary = summarize(50, each(0..3), (request, server, edit rng) => {
+    sessions = ["reader", "writer"].map(role => {
+      is_wrong = server is :new and request == 9 and role == "reader"
+      "'s{rng.next()}': <'role': '{if is_wrong { "admin" } else { role }}', 'at': {rng.next()}>"
+    })
+
+    extra = if server is :new and request == 30 { ", 's{rng.next()}': <>" } else { "" }
+    "<{sessions.join(",")}{extra}>"
+  })
+
+  expect suspects(summary) == ["$ key_count always_agreed", "$.?.role value always_agreed"]
+  expect sites(summary.report().noise) == ["$.* presence", "$.?.at value"]
+}
+
+test "a renamed field is reported by its two names alone" {
+  summary = summarize(10, 1, (_, server, _) => if server is :new { "<'b': 2>" } else { "<'a': 1>" })
+  expect sites(summary.report().suspects) == ["$.a presence", "$.b presence"]
+}
