@@ -34,7 +34,8 @@ pub fn Collapsed.placement(self, site: Site) -> Placement? {
 }
 
 // Each level is done before the next, so that the objects under collapsed keys are studied as one.
-pub fn collapse(evidence: Evidence) -> Collapsed {
+// `interchangeable` has paths such as `$.users.*`, whose keys are all anonymous.
+pub fn collapse(evidence: Evidence, interchangeable: [Text] = []) -> Collapsed {
   var levels = List<List<Str>>()
   for each_path, _ in evidence.seen {
     depth = path.depth(each_path)
@@ -44,8 +45,9 @@ pub fn collapse(evidence: Evidence) -> Collapsed {
 
   var collapsed = Collapsed {}
   for level in levels {
-    objects = study_objects(level, evidence, collapsed)
-    for object_path, census in objects {
+    var objects = study_objects(level, evidence, collapsed)
+    for object_path, edit census in objects {
+      census.is_interchangeable = interchangeable.has(path.child(object_path, :any_key))
       if census.keys.any((key, _) => census.role(key) is not :fixed) {
         collapsed.with_changing_keys.add(object_path)
       }
@@ -102,6 +104,7 @@ type History { seen: Int = 0, in_one_old_copy: Int = 0 }
 // The keys of the objects at one path.
 type Census {
   objects: Int,
+  is_interchangeable: Bool = false,
   keys: Map<Text, History> = Map(),
   total_seen: Int = 0,
   ids: Int = 0,  // These three count different rare keys.
@@ -123,6 +126,8 @@ fn Census.count_rare_keys(edit self) {
 }
 
 fn Census.role(self, key: Str) -> Role {
+  if @is_interchangeable { return :anonymous }
+
   history = @keys[key]
   if not is_rare(history, @objects) { return :fixed }
 

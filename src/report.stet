@@ -12,6 +12,10 @@ pub data Options {
   // The score at which a noisy path becomes a suspect. By chance alone, about one noisy path in a
   // thousand reaches 3.
   threshold: Threshold = 3.0,
+
+  // Paths such as `$.users.*`, whose keys you know to be alike. All of them are collapsed, however
+  // few there are, and noise under one counts as noise under every other.
+  interchangeable: List<Text> = [],
 }
 
 // On a collapsed path, `seen` and `counts` take a request once for each of its keys.
@@ -32,7 +36,7 @@ pub data Report {
 }
 
 pub fn build(evidence: Evidence, options: Options) -> Report {
-  collapsed = collapse.collapse(evidence)
+  collapsed = collapse.collapse(evidence, options.interchangeable)
   var findings = pools(evidence, collapsed).map((site, each) => {
     judge(site, each, collapsed.seen[site.path].requests, options.threshold)
   })

@@ -1,3 +1,4 @@
+import shadow { Options }
 import ./helpers { sites, summarize, suspects }
 
 test "a change under many ids is one suspect, whose samples name the ids" {
@@ -74,4 +75,14 @@ test "what made-up keys hold is still checked, and so is their number" {
 test "a renamed field is reported by its two names alone" {
   summary = summarize(10, 1, (_, server, _) => if server is :new { "<'b': 2>" } else { "<'a': 1>" })
   expect sites(summary.report().suspects) == ["$.a presence", "$.b presence"]
+}
+
+test "keys that are declared interchangeable share their noise" {
+  summary = summarize(10, 1, (request, server, _) => {
+    "<'ann': {server is :first_old and request == 1}, 'bo': {server is :new and request == 2}>"
+  })
+
+  expect suspects(summary) == ["$.bo value always_agreed"]
+  report = summary.report(Options { interchangeable: ["$.*"] })
+  expect report.suspects.is_empty() and sites(report.noise) == ["$.* value"]
 }
