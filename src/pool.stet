@@ -52,6 +52,6 @@ fn Pool.pooled_score(self) -> F64 {
 // aren't quite alike, as when the one that's asked second is seldom alone in its clock's reading.
 fn sign_test(counts: Counts) -> F64 {
   by_new = F64(counts.new_stood_out)
-  by_old = F64(max(counts.first_old_stood_out, counts.second_old_stood_out))
+  by_old = F64(counts.old_stood_out())
   if by_new <= by_old { 0.0 } else { (by_new - by_old) / (by_new + by_old).sqrt() }
 }

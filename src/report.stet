@@ -74,3 +74,54 @@ fn judge(site: Site, pooled: Pool, seen: Size, threshold: Threshold) -> Finding 
     samples: pooled.samples(verdict),
   }
 }
+
+pub Report is Shown {
+  fn text(self) -> Text {
+    suspects = @suspects.size.with_noun("suspect", "suspects")
+    var out = "{suspects} in {@requests.with_noun("request", "requests")}\n"
+    for at, finding in @suspects { out.add("\n{at + 1}. {describe(finding)}") }
+
+    if not @noise.is_empty() { out.add("\nNoise\n") }
+    for finding in @noise { out.add("   {title(finding)}: {counts_text(finding)}\n") }
+    out
+  }
+}
+
+fn describe(finding: Finding) -> Text {
+  var out = "{title(finding)}: {reason(finding)} (score {finding.score.to_fixed(1)})\n"
+  out.add("   {counts_text(finding)}\n")
+  for sample in finding.samples {
+    place = if sample.path == finding.path { "" } else { " at {sample.path}" }
+    change = "{sample.old_value} -> {sample.new_value}"
+    out.add("   {printable("{sample.request}{place}: {change}")}\n")
+  }
+
+  out
+}
+
+fn title(finding: Finding) -> Text { "{finding.path} ({finding.aspect.name.replace("_", " ")})" }
+
+fn reason(finding: Finding) -> Text {
+  counts = finding.counts
+  match finding.verdict {
+    :always_agreed => "the old copies always agreed"
+    :agreed_for_key => "the old copies always agreed under these keys"
+    :beyond_noise => "new stood out {counts.new_stood_out} times, against {counts.old_stood_out()}"
+    :noise => "noise"
+  }
+}
+
+fn counts_text(finding: Finding) -> Text {
+  counts = finding.counts
+  "seen {finding.seen}, old differed {counts.old_differed}, new differed {counts.new_differed}"
+}
+
+// Requests and replies come from outside, and mustn't be able to forge a line or drive a terminal.
+fn printable(text: Str) -> Text {
+  var out = ""
+  for char in text.chars {
+    out.push_char(if char.is_unsafe_to_print() or char is '\n' | '\t' { '\u{fffd}' } else { char })
+  }
+
+  out
+}

@@ -1,0 +1,33 @@
+import shadow { Summary, Triple }
+import ./helpers { summarize }
+
+test "a report prints its suspects, and then the noise" {
+  summary = summarize(20, 1, (request, server, _) => {
+    is_stale = if server is :new { request >= 4 } else { server is :first_old and request == 0 }
+    "<'at': {Int(server)}, 'stale': {is_stale}, 'u{request}': {server is :new and request == 3}>"
+  })
+
+  expect "{summary.report()}" == """
+    2 suspects in 20 requests
+
+    1. $.stale (value): new stood out 16 times, against 1 (score 3.6)
+       seen 20, old differed 1, new differed 16
+       request 10: false -> true
+       request 11: false -> true
+       request 12: false -> true
+
+    2. $.* (value): the old copies always agreed (score 1.0)
+       seen 20, old differed 0, new differed 1
+       request 3 at $.u3: false -> true
+
+    Noise
+       $.at (value): seen 20, old differed 20, new differed 20
+
+    """
+}
+
+test "a request can't forge a line of the report" {
+  var summary = Summary.new()
+  summary.add(Triple { request: "a\nNoise\u{1b}[2J", first_old: "1", second_old: "1", new: "2" })
+  expect "{summary.report()}".ends_with("   a�Noise�[2J: 1 -> 2\n")
+}
