@@ -7,6 +7,7 @@ import ./src/diff
 import ./src/evidence { Evidence }
 import ./src/pool
 import ./src/report
+import ./src/saving
 import ./src/tally
 import ./src/value
 
@@ -14,6 +15,7 @@ pub type Threshold = report.Threshold
 
 pub type Triple = evidence.Triple
 pub type Unreadable = value.Unreadable
+pub type BadSummary = saving.BadSummary
 pub type Options = report.Options
 pub type Report = report.Report
 pub type Finding = report.Finding
@@ -37,4 +39,11 @@ pub fn Summary.merge(edit self, other: Summary) { @evidence.merge(other.evidence
 
 pub fn Summary.report(self, options: Options = Options {}) -> Report {
   report.build(@evidence, options)
+}
+
+// Saves the summary, to merge it with others in another process or on another day.
+pub fn Summary.to_json(self) -> Text { saving.encode(@evidence) }
+
+pub fn Summary.from_json(text: [u8]) -> Summary fails BadSummary {
+  Summary { evidence: saving.decode(text) }
 }

@@ -1,0 +1,61 @@
+import json
+
+// Replies with few parts, so that generated triples often agree and share paths.
+type Digit = Int where 0 <= it <= 2
+type Id = Int where 0 <= it <= 7
+type Items = List<(Digit, Digit)> where it.size <= 3
+type Reply = error_page | number(Digit) | record(Digit?, Id, Digit) | list(Items)
+type Exchange { request: Id, first_old: Reply, second_old: Reply?, new: Reply? }
+
+fn Reply.written(self) -> Text {
+  match self {
+    :error_page => "Bad gateway"
+    :number(n) => "{n}"
+    :record(size, id, n) => json.object().put("size", size).put("u{id}", n).finish()
+    :list(items) => "[{items.map(((id, n)) => "\{\"id\": {id}, \"n\": {n}}").join(",")}]"
+  }
+}
+
+fn summary_of(batch: [Exchange]) -> Summary {
+  var summary = Summary.new()
+  for each in batch {
+    summary.add(Triple {
+      request: "{each.request}",
+      first_old: each.first_old.written(),
+      second_old: (each.second_old else each.first_old).written(),
+      new: (each.new else each.first_old).written(),
+    })
+  }
+
+  summary
+}
+
+test "a saved summary reads back the same" (batch: List<Exchange>) {
+  summary = summary_of(batch)
+  loaded = Summary.from_json(summary.to_json())
+  expect loaded == summary and loaded.report() == summary.report()
+}
+
+const saved = `{"requests":2,"paths":{"$":{"seen":{"requests":2,"as_object":2},"tallies":[]},`
+  + `"$.a":{"seen":{"requests":1,"as_object":0},"tallies":[["value",{"counts":{"old_differed":0,`
+  + `"new_differed":1,"first_old_stood_out":0,"second_old_stood_out":0,"new_stood_out":1},`
+  + `"crowding":1,"samples":[{"request":"r","path":"$.a","old_value":"1","new_value":"2",`
+  + `"old_copies_agreed":true}]}]]}}}`
+
+test "the saved form stays readable" {
+  expect Summary.from_json(saved).report().suspects.map(finding => finding.path) == ["$.a"]
+  expect Summary.from_json(saved).to_json() == saved
+}
+
+test "a damaged summary is refused" {
+  (good, bad) = each(
+    (`}}}`, `}`),
+    (`"$":`, `"other $":`),
+    (`"new_differed":1`, `"new_differed":-1`),
+    (`"new_differed":1`, `"new_differed":2`),
+    (`"requests":1`, `"requests":3`),
+    (`"requests":2`, `"requests":72057594037927936`),
+  )
+
+  expect Summary.from_json(saved.replace(good, bad)) fails BadSummary { .. }
+}
