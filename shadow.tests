@@ -59,3 +59,46 @@ test "a damaged summary is refused" {
 
   expect Summary.from_json(saved.replace(good, bad)) fails BadSummary { .. }
 }
+
+test "batches merge, in either order, to one combined batch" (
+  a: List<Exchange>,
+  b: List<Exchange>,
+) {
+  combined = summary_of(a + b)
+  var forward = summary_of(a), backward = summary_of(b)
+  forward.merge(summary_of(b))
+  backward.merge(summary_of(a))
+  expect forward == combined and backward == combined
+  expect forward.report() == combined.report() and backward.report() == combined.report()
+}
+
+test "keys that no batch could collapse alone are collapsed once they're merged" {
+  var total = Summary.new()
+  for id in 0..4 {
+    exchange = Exchange {
+      request: id,
+      first_old: :record(0, id, 1),
+      second_old: none,
+      new: :record(0, id, 2),
+    }
+
+    total.merge(Summary.from_json(summary_of([exchange]).to_json()))
+  }
+
+  expect total.report().suspects.map(finding => finding.path) == ["$.*"]
+}
+
+test "a new version that copies an old one is never a suspect" (batch: List<(Exchange, Bool)>) {
+  copying = batch.map(((each, copies_second)) => {
+    Exchange { ..each, new: if copies_second { each.second_old } else { none } }
+  })
+
+  expect summary_of(copying).report().suspects.is_empty()
+}
+
+test "with steady old copies, any change at all is a suspect" (batch: List<Exchange>) {
+  report = summary_of(batch.map(each => Exchange { ..each, second_old: none })).report()
+  expect report.noise.is_empty()
+  expect report.suspects.is_empty()
+    == batch.all(each => (each.new else each.first_old) == each.first_old)
+}
