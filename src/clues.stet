@@ -5,7 +5,7 @@ import fnv
 import splitmix
 import ./value { Value }
 
-// Fields that usually say which item is meant. They settle what would otherwise be a tie.
+// Fields that usually say which item is meant. If one is unique, it outweighs several others.
 const naming_keys: List<Text> = ["id", "_id", "uuid", "key", "name", "sku"]
 
 pub data Clue {
@@ -73,7 +73,8 @@ fn weight(clue: Clue, field: Field, list_size: Int) -> F64 {
   if not clue.is_shared() { return 0.0 }
   rarity = ((F64(list_size) + 0.5) / F64(max(clue.left.size, clue.right.size))).log2()
   steadiness = F64(field.shared_count) / F64(min(field.left_count, field.right_count))
-  rarity * steadiness.powi(4) * if field.is_naming { 2.0 } else { 1.0 }
+  trust = if field.has_repeats { 1.0 } else if field.is_naming { 8.0 } else { 1.25 }
+  rarity * steadiness.powi(6) * trust
 }
 
 pub fn Clue.is_shared(self) -> Bool { not @left.is_empty() and not @right.is_empty() }
@@ -108,10 +109,8 @@ fn Clues.is_identity(self, clue: Size) -> Bool { @identifies[@all[clue].field] }
 
 fn Clues.each_shared(self, left: Size, right: Size, visit: fn(Size)) {
   others = @of_right[right]
-  var at = 0
   for clue in @of_left[left] {
-    while at < others.size and others[at] < clue { at += 1 }
-    if others.get(at) == clue { visit(clue) }
+    if others.get(others.partition_point(other => other < clue)) == clue { visit(clue) }
   }
 }
 

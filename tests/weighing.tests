@@ -121,3 +121,29 @@ test "a triple that is refused isn't counted" {
 
   expect summary.report().requests == 0 and summary.report().noise.is_empty()
 }
+
+test "fields that match by chance don't outvote an item's id" {
+  size = each(2, 3)
+  report = summarize(500, 1, (_, _, edit rng) => {
+    items = List.filled_by(
+      size,
+      id => "<'id': {id}, 'f': {rng.below(2)}, 'g': {rng.below(3)}, 'h': {rng.below(5)}>",
+    )
+    shuffled(items, edit rng)
+  }).report()
+
+  expect report.suspects.is_empty()
+  expect sites(report.noise) == ["$ order", "$[].f value", "$[].g value", "$[].h value"]
+}
+
+test "a list whose members vary is still checked on the items that stay" {
+  summary = summarize(100, each(0..3), (request, server, edit rng) => {
+    items = [1, 2, 3, 10 + rng.below(5)].map(id => {
+      "<'id': {id}, 'cents': {if server is :new and request == 7 and id == 2 { 0 } else { id }}>"
+    })
+
+    shuffled(items, edit rng)
+  })
+
+  expect suspects(summary) == ["$[].cents value always_agreed"]
+}
