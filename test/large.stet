@@ -1,0 +1,65 @@
+// Runs large and awkward inputs through the package, and prints how long each takes.
+
+import random
+import shadow { Summary, Triple }
+
+data WrongSuspects { name: Text, found: List<Text> }
+
+// `reply` is given the request's number, and whether it's answering for the new version.
+fn check(
+  name: Str,
+  requests: Int,
+  expected: [Text],
+  reply: fn(Int, Bool, edit random.Rng) -> Text,
+) {
+  start = Clock.monotonic()
+  var summary = Summary.new(), rng = random.new(1)
+  for request in 0..requests {
+    summary.add(Triple {
+      request: "{request}",
+      first_old: reply(request, false, edit rng),
+      second_old: reply(request, false, edit rng),
+      new: reply(request, true, edit rng),
+    })
+  }
+
+  found = Summary.from_json(summary.to_json()).report().suspects.map(finding => finding.path)
+  if found != expected { fail WrongSuspects { name, found } }
+  Console.print("{name}: {Clock.monotonic() - start}")
+}
+
+fn shuffled(size: Size, edit rng: random.Rng, item: fn(Int, edit random.Rng) -> Text) -> Text {
+  var items = List.filled_by(size, at => item(at, edit rng))
+  rng.shuffle(edit items)
+  "[{items.join(",")}]"
+}
+
+fn product(id: Int, is_wrong: Bool, edit rng: random.Rng) -> Text {
+  "\{\"id\": {id}, \"cents\": {id % 7 + Int(is_wrong)}, \"ms\": {rng.below(50)}}"
+}
+
+fn main() {
+  check("10,000 requests of 20 items", 10_000, ["$[].cents"], (request, is_new, edit rng) => {
+    shuffled(20, edit rng, (id, edit same) => product(id, is_new and request + id == 0, edit same))
+  })
+
+  check("a list of 100,000 items", 1, ["$[].cents"], (_, is_new, edit rng) => {
+    shuffled(100_000, edit rng, (id, edit same) => product(id, is_new and id == 5, edit same))
+  })
+
+  check("50,000 items with no ids", 1, [], (_, _, edit rng) => {
+    shuffled(
+      50_000,
+      edit rng,
+      (at, edit same) => "\{\"kind\": {at % 3}, \"ms\": {same.below(9999)}}",
+    )
+  })
+
+  check("50,000 requests with made-up keys", 50_000, ["$.?.role"], (request, is_new, edit rng) => {
+    "\{\"s{rng.next()}\": \{\"role\": {is_new and request == 5}}}"
+  })
+
+  check("1,000 levels", 3, ["$" + "[]".repeat(1000)], (_, is_new, _) => {
+    "[0,".repeat(1000) + "{Int(is_new)}" + "]".repeat(1000)
+  })
+}
