@@ -4,7 +4,7 @@
 pub module
 
 import ./src/diff
-import ./src/evidence { Evidence }
+import ./src/evidence { Counted, Evidence }
 import ./src/pool
 import ./src/report
 import ./src/saving
@@ -27,15 +27,30 @@ pub type Sample = tally.Sample
 // What a batch of requests has shown. It keeps counts and a few samples, and not the replies.
 pub type Summary { evidence: Evidence }
 
-pub fn Summary.new() -> Summary { Summary { evidence: Evidence {} } }
+pub fn Summary.new() -> Summary {
+  claim every what: Counted { result.count(what) == 0 }
+
+  Summary { evidence: Evidence {} }
+}
 
 // Compares the three replies to one request. If it fails, nothing is counted.
 pub fn Summary.add(edit self, triple: Triple) fails Unreadable {
+  claim if fails { identical(self, old self) }
+  claim if succeeds {
+    every what: Counted {
+      @count(what) == (old self).count(what) + evidence.of_triple(triple).count(what)
+    }
+  }
+
   @evidence.merge(evidence.of_triple(triple))
 }
 
 // Adds another batch, as if each of its triples had been added here.
-pub fn Summary.merge(edit self, other: Summary) { @evidence.merge(other.evidence) }
+pub fn Summary.merge(edit self, other: Summary) {
+  claim every what: Counted { @count(what) == (old self).count(what) + other.count(what) }
+
+  @evidence.merge(other.evidence)
+}
 
 pub fn Summary.report(self, options: Options = Options {}) -> Report {
   report.build(@evidence, options)
@@ -47,3 +62,5 @@ pub fn Summary.to_json(self) -> Text { saving.encode(@evidence) }
 pub fn Summary.from_json(text: [u8]) -> Summary fails BadSummary {
   Summary { evidence: saving.decode(text) }
 }
+
+internal spec fn Summary.count(self, what: Counted) -> Int { @evidence.count(what) }

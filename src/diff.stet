@@ -41,6 +41,7 @@ pub fn compare(
 
 type Walk { here: Text, visited: Visited, found: Map<Site, Difference> }
 
+// allow(may-not-terminate): each call is on a part of the last one's values, within `max_levels`.
 fn Walk.compare(edit self, left: Value, right: Value) {
   _ = @visited.get_or_insert(@here, false)
   match (left, right) {

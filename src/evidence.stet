@@ -3,7 +3,7 @@
 
 import ./diff { Aspect, Difference, Site }
 import ./path
-import ./tally { Counts, Sample, Tally }
+import ./tally { Counts, Measure, Sample, Tally }
 import ./value
 
 // One request, and the three replies to it.
@@ -96,7 +96,63 @@ fn amount(differences: Map<Site, Difference>, site: Site) -> Int {
 }
 
 pub fn Evidence.merge(edit self, other: Evidence) {
+  claim every what: Counted { @count(what) == (old self).count(what) + other.count(what) }
+
   @requests += other.requests
-  for each_path, seen in other.seen { @seen.get_or_insert(each_path, Seen {}).add(seen) }
-  for site, tally in other.tallies { @tallies.get_or_insert(site, Tally {}).add(tally) }
+  merge_seen(edit @seen, other.seen)
+  merge_tallies(edit @tallies, other.tallies)
+}
+
+fn merge_seen(edit total: Map<Text, Seen>, more: Map<Text, Seen>) {
+  claim every at: Text, is_as_object: Bool {
+    times_seen(total, at, is_as_object)
+      == times_seen(old total, at, is_as_object) + times_seen(more, at, is_as_object)
+  }
+
+  for each_path, seen in more {
+    invariant every at: Text, is_as_object: Bool {
+      times_seen(total, at, is_as_object)
+        == times_seen(old total, at, is_as_object)
+          + if _rest.has(at) { 0 } else { times_seen(more, at, is_as_object) }
+    }
+
+    total.get_or_insert(each_path, Seen {}).add(seen)
+  }
+}
+
+fn merge_tallies(edit total: Map<Site, Tally>, more: Map<Site, Tally>) {
+  claim every at: Site, measure: Measure {
+    tallied(total, at, measure) == tallied(old total, at, measure) + tallied(more, at, measure)
+  }
+
+  for site, tally in more {
+    invariant every at: Site, measure: Measure {
+      tallied(total, at, measure)
+        == tallied(old total, at, measure)
+          + if _rest.has(at) { 0 } else { tallied(more, at, measure) }
+    }
+
+    total.get_or_insert(site, Tally {}).add(tally)
+  }
+}
+
+// Names each number that evidence holds, so that one claim can speak of them all.
+pub type Counted = requests | seen(Text) | seen_as_object(Text) | tallied(Site, Measure)
+
+pub spec fn Evidence.count(self, what: Counted) -> Int {
+  match what {
+    :requests => @requests
+    :seen(at) => times_seen(@seen, at, false)
+    :seen_as_object(at) => times_seen(@seen, at, true)
+    :tallied(site, measure) => tallied(@tallies, site, measure)
+  }
+}
+
+spec fn times_seen(all: Map<Text, Seen>, at: Text, is_as_object: Bool) -> Int {
+  seen = all.get(at) else return 0
+  if is_as_object { seen.as_object } else { seen.requests }
+}
+
+spec fn tallied(all: Map<Site, Tally>, site: Site, measure: Measure) -> Int {
+  if all.get(site) is some(each) { each.count(measure) } else { 0 }
 }

@@ -68,6 +68,10 @@ pub fn Counts.add(edit self, other: Counts) {
 }
 
 pub fn Tally.add(edit self, other: Tally) {
+  claim every measure: Measure {
+    @count(measure) == (old self).count(measure) + other.count(measure)
+  }
+
   @counts.add(other.counts)
   @crowding += other.crowding
   for sample in other.samples { keep_sample(edit @samples, sample) }
@@ -88,4 +92,18 @@ fn Sample.is_better_than(self, other: Sample) -> Bool { @rank() < other.rank() }
 
 fn Sample.rank(self) -> (Bool, Str, Str, Str, Str) {
   (not @old_copies_agreed, @request, @path, @old_value, @new_value)
+}
+
+// Names each number in a Tally, for claims.
+pub type Measure = old_differed | new_differed | first_old | second_old | new | crowding
+
+pub spec fn Tally.count(self, measure: Measure) -> Int {
+  match measure {
+    :old_differed => @counts.old_differed
+    :new_differed => @counts.new_differed
+    :first_old => @counts.first_old_stood_out
+    :second_old => @counts.second_old_stood_out
+    :new => @counts.new_stood_out
+    :crowding => @crowding
+  }
 }

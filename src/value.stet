@@ -41,6 +41,7 @@ pub fn parse(reply: [u8]) -> Value fails Unreadable {
   from_node(document.root())
 }
 
+// allow(may-not-terminate): the parser refused anything deeper than `max_levels`.
 fn from_node(node: json.Node) -> Value {
   match node.value() {
     :null => :scalar(:null, "null")
