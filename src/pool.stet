@@ -19,6 +19,14 @@ pub data Pool {
 }
 
 pub fn Pool.add(edit self, member: Tally, is_anonymous: Bool) {
+  claim @unexplained.counts.new_differed
+    == old @unexplained.counts.new_differed
+      + if member.counts.old_differed == 0 and not is_anonymous {
+        member.counts.new_differed
+      } else {
+        0
+      }
+
   @all.add(member)
   @members += 1
   if member.counts.is_unexplained() and not is_anonymous {

@@ -4,7 +4,7 @@ import ./collapse { Collapsed }
 import ./diff { Aspect, Site }
 import ./evidence { Evidence }
 import ./pool { Pool, Verdict }
-import ./tally { Counts, Sample }
+import ./tally { Counts, Sample, Tally }
 
 pub type Threshold = F64 where it > 0.0
 
@@ -36,14 +36,32 @@ pub data Report {
 }
 
 pub fn build(evidence: Evidence, options: Options) -> Report {
-  collapsed = collapse.collapse(evidence, options.interchangeable)
+  weigh(evidence, collapse.collapse(evidence, options.interchangeable), options.threshold)
+}
+
+fn weigh(evidence: Evidence, collapsed: Collapsed, threshold: Threshold) -> Report {
+  // Nothing is called noise unless the old copies have disagreed there.
+  claim every finding in result.noise {
+    finding.counts.old_differed > 0 or finding.counts.new_differed == 0
+  }
+
+  // Whatever a path is collapsed with, a difference where the old copies always agreed is reported.
+  claim every site, tally in evidence.tallies {
+    if must_be_reported(site, tally, collapsed) is some(shown) {
+      any finding in result.suspects {
+        finding.path == shown.path and finding.aspect == shown.aspect
+      }
+    }
+  }
+
   var findings = pools(evidence, collapsed).map((site, each) => {
-    judge(site, each, collapsed.seen[site.path].requests, options.threshold)
+    judge(site, each, collapsed.seen[site.path].requests, threshold)
   })
 
-  findings.sort_by(
-    each => (-each.score, -each.counts.new_differed, each.path[..], Int(each.aspect))
-  )
+  findings.sort_by(each => {
+    (-each.score, -each.counts.new_differed, each.path[..], Int(each.aspect))
+  })
+
   Report {
     requests: evidence.requests,
     suspects: findings.filter(finding => finding.verdict is not :noise),
@@ -51,9 +69,28 @@ pub fn build(evidence: Evidence, options: Options) -> Report {
   }
 }
 
+// Where the report has to show this tally as a suspect, if it does.
+spec fn must_be_reported(site: Site, tally: Tally, collapsed: Collapsed) -> Site? {
+  placement = try collapsed.placement(site)
+  if tally.counts.old_differed > 0 or tally.counts.new_differed == 0 { return none }
+  if placement.is_anonymous { none } else { Site { path: placement.path, aspect: site.aspect } }
+}
+
 fn pools(evidence: Evidence, collapsed: Collapsed) -> Map<Site, Pool> {
+  claim every site, tally in evidence.tallies {
+    if must_be_reported(site, tally, collapsed) is some(shown) {
+      result.get(shown) is some(each) and each.unexplained.counts.new_differed > 0
+    }
+  }
+
   var found = Map<Site, Pool>()
   for site, tally in evidence.tallies {
+    invariant every done, done_tally in evidence.tallies {
+      if not _rest.has(done) and must_be_reported(done, done_tally, collapsed) is some(shown) {
+        found.get(shown) is some(each) and each.unexplained.counts.new_differed > 0
+      }
+    }
+
     placement = collapsed.placement(site) else continue
     edit each = found.get_or_insert(Site { path: placement.path, aspect: site.aspect }, Pool {})
     each.add(tally, placement.is_anonymous)

@@ -33,6 +33,18 @@ pub data Tally {
 
 // Counts one request, from how far apart each two of its replies are.
 pub fn Counts.of_request(between_old: Int, first_to_new: Int, second_to_new: Int) -> Counts {
+  require between_old >= 0, first_to_new >= 0, second_to_new >= 0
+
+  claim (result.old_differed == 1) == (between_old > 0)
+  claim if between_old == 0 {
+    (result.new_differed == 1) == (first_to_new + second_to_new > 0)
+  }
+
+  // Matching one old copy is never held against the new version.
+  claim if first_to_new == 0 and second_to_new == between_old {
+    result.new_differed == 0 and result.new_stood_out == 0
+  }
+
   // If one old copy lacks the path's parent, the new version can only be compared with the other.
   new_differed = if between_old > 0 {
     first_to_new > 0 and second_to_new > 0
