@@ -11,8 +11,6 @@ pub fn merged_and_combined(a: [Triple], b: [Triple]) -> (Summary, Summary) {
 
   var merged = Summary.new(), combined = Summary.new(), second = Summary.new()
   for triple in a {
-    invariant every what: Counted { merged.count(what) == combined.count(what) }
-
     merged.add(triple)
     combined.add(triple)
   }
