@@ -47,6 +47,10 @@ fn from_node(node: json.Node) -> Value {
     :null => :scalar(:null, "null")
     :bool(truth) => :scalar(:bool, "{truth}")
     :number(written) => :scalar(:number, normal_spelling(written))
+    // Half a surrogate pair is read as U+FFFD, so only the string's JSON tells the two apart.
+    :text(text) if text.contains("\u{fffd}") and json.has_lone_surrogate(node.json()) => {
+      :scalar(:string, node.json())
+    }
     :text(text) => :scalar(:string, text)
     :list(items) => :list(items.map(from_node))
     :object(members) => {

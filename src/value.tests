@@ -5,7 +5,13 @@ test "spelling doesn't change a value" {
 
 test "numbers aren't rounded, and aren't strings" {
   expect parse("9007199254740993") != parse("9007199254740992")
+  expect parse("1e99999999999999999999999") != parse("1e99999999999999999999998")
   expect parse("1") != parse(`"1"`)
+}
+
+test "half a surrogate pair isn't mistaken for another character" {
+  expect parse(`"\ud83d"`) != parse(each(`"\ud83e"`, `"\ufffd"`))
+  expect parse(`"\ud83d"`) == parse(`"\uD83D"`)
 }
 
 test "a repeated key keeps its last value" { expect parse(`{"a": 1, "a": 2}`) == parse(`{"a": 2}`) }
