@@ -53,6 +53,7 @@ test "a damaged summary is refused" {
     (`"$":`, `"other $":`),
     (`"new_differed":1`, `"new_differed":-1`),
     (`"new_differed":1`, `"new_differed":2`),
+    (`"tallies":[]`, `"tallies":[["order",{}],["order",{}]]`),
     (`"requests":1`, `"requests":3`),
     (`"requests":2`, `"requests":72057594037927936`),
   )

@@ -22,6 +22,7 @@ test "noise under other keys doesn't excuse a key on which the old copies always
 
   expect suspects(summary) == ["$.* value agreed_for_key"]
   expect summary.report().suspects[0].samples.map(sample => sample.path) == ["$.host7"]
+  expect "{summary.report()}".contains("$.* (value): the old copies always agreed under these keys")
 }
 
 test "a field beside changing keys isn't collapsed with them, however rare it is" {
@@ -73,7 +74,12 @@ test "what made-up keys hold is still checked, and so is their number" {
 }
 
 test "a renamed field is reported by its two names alone" {
-  summary = summarize(10, 1, (_, server, _) => if server is :new { "<'b': 2>" } else { "<'a': 1>" })
+  summary = summarize(10, 1, (_, server, _) => if server is :new {
+    "<'b': <'x': 2>>"
+  } else {
+    "<'a': <'x': 1>>"
+  })
+
   expect sites(summary.report().suspects) == ["$.a presence", "$.b presence"]
 }
 
