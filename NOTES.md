@@ -2,15 +2,34 @@
 
 ## Open questions
 - **What is a "path" inside a list?** We take all of a list's items to share one, as in
-  `$.items[].price`. So if the old copies vary on one item's price, that is background for all.
+  `$.items[].price`. So if the old copies vary on one item's price, that is background for all, and a
+  change in another item's price takes at least nine requests to become a suspect.
 - **What if the old copies always agreed under one collapsed key, but not under the others?** We
-  report a difference there, unless the key is an id that only one request ever had. Such a key has
-  no history of its own, so it is judged by the collapsed path.
+  report a difference there, unless the key is an id or a made-up word that was seen just once, or
+  the caller declared the keys interchangeable. Those are judged by the collapsed path.
 
 ## Rules that must always hold
 1. A difference on a path where the old copies always agreed is never dismissed as noise.
 2. A list whose order varies is still checked for its contents. More widely, one kind of noise on a
    path never excuses another kind of difference there.
 3. Summaries of separate batches merge to the same counts as one combined batch.
-4. Collapsing changing keys never hides a difference under a key that keeps coming back.
+4. Collapsing changing keys never hides a difference under a key that keeps coming back, unless the
+   caller declared the keys interchangeable.
 5. A new version that answers as an old copy does is never a suspect.
+
+## Other rules
+- Replies are compared by value. Key order, escapes, a byte-order mark and a number's spelling don't
+  count, and numbers aren't rounded. A repeated key keeps its last value.
+- A reply that isn't JSON is compared whole, as bytes, and has a type of its own.
+- A key that is null is present. Where a key is missing or its type differs, nothing under it counts.
+- If two lists differ in length, the longer one's extra items count only as length.
+- A unique field named id, _id, uuid, key, name or sku is trusted most when items are paired.
+- "New differed" counts requests in which the new version matched neither old copy, or differed from
+  the only one that had the path.
+- The odd one out is the reply that's further from both others than they are from each other, by the
+  number of values that differ or by length. How far apart two numbers are doesn't count.
+- A finding has up to three samples from different requests. Those in which the old copies agreed
+  come first, and then they go by the request's text. Values are cut to about 60 bytes.
+- In a path, a key's `.`, `[`, `*`, `?`, `%` and control characters are percent-encoded.
+- Equal scores are ranked by how often the new version differed, and then by path.
+- A saved summary whose counts are impossible is refused.
