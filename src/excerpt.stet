@@ -1,7 +1,7 @@
 // Short quotations of values, to show in a report.
 
 import json
-import ./value { Value }
+import ./value { Value, kept_json }
 
 const max_bytes = 60
 
@@ -31,7 +31,7 @@ pub fn of_pair(left: Value, right: Value) -> (Text, Text) {
 // Stops soon after `max_bytes`, so that a large value costs no more than a small one.
 fn write(edit text: Text, value: Value) {
   match value {
-    :scalar(:string, string) => text.add(json.quote(string.first_chars(max_bytes)))
+    :scalar(:string, string) => text.add(quote(string))
     :scalar(_, spelling) => text.add(spelling.first_bytes(max_bytes + 1))
     :not_json(bytes) =>
       text.add("not JSON: {json.quote(bytes.first_items(max_bytes).utf8_lossy())}")
@@ -50,11 +50,16 @@ fn write(edit text: Text, value: Value) {
       for at in 0..fields.size {
         if text.size > max_bytes { return }
         if at > 0 { text.push(',') }
-        text.add("{json.quote(fields.key_at(at).first_chars(max_bytes))}:")
+        text.add("{quote(fields.key_at(at))}:")
         write(edit text, fields.value_at(at))
       }
 
       text.push('}')
     }
   }
+}
+
+fn quote(string: Str) -> Text {
+  if kept_json(string) is some(written) { return written.first_chars(max_bytes + 1) }
+  json.quote(string.first_chars(max_bytes))
 }

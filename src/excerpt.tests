@@ -15,3 +15,7 @@ test "long strings are quoted where they differ" {
   (left, right) = of_pair(:scalar(:string, "{start}a"), :scalar(:string, "{start}b"))
   expect left == `"…xxxxxxxxxxxxa"` and right == `"…xxxxxxxxxxxxb"`
 }
+
+test "half a surrogate pair is quoted as its escape" {
+  expect of(value.parse(`{"\uD800": "a\udc00"}`)) == `{"\ud800":"a\udc00"}`
+}

@@ -47,22 +47,64 @@ fn from_node(node: json.Node) -> Value {
     :null => :scalar(:null, "null")
     :bool(truth) => :scalar(:bool, "{truth}")
     :number(written) => :scalar(:number, normal_spelling(written))
-    // Half a surrogate pair is read as U+FFFD, so only the string's JSON tells the two apart.
-    :text(text) if text.contains("\u{fffd}") and json.has_lone_surrogate(node.json()) => {
-      :scalar(:string, node.json())
-    }
+    :text(text) if may_be_inexact(text) => :scalar(:string, exact(text, node.json()))
     :text(text) => :scalar(:string, text)
     :list(items) => :list(items.map(from_node))
-    :object(members) => {
-      var fields = Map<Text, Value>()
-      for member in members.list().sorted_by(each => each.name) {
-        fields[member.name] = from_node(member.value)
+    :object(entries) => {
+      var members = entries.list()
+      names = if members.any(each => may_be_inexact(each.name)) {
+        exact_names(node, members)
+      } else {
+        []
       }
 
+      for at, name in names { members[at].name = name }
+      members.sort_by(each => each.name)
+
+      var fields = Map<Text, Value>()
+      for member in members { fields[member.name] = from_node(member.value) }
       :object(fields)
     }
     :missing | :raw => panic("the whole document was parsed")
   }
+}
+
+// The parser reads half a surrogate pair as U+FFFD, so only a string's JSON tells them apart.
+const replacement = "\u{fffd}"
+
+fn may_be_inexact(string: Str) -> Bool { string.contains(replacement) }
+
+// Text can't hold half a pair, so such a string or key is kept as U+FFFD and then its JSON. So is
+// one that could be mistaken for that.
+fn exact(string: Str, written: Str) -> Text {
+  if json.has_lone_surrogate(written) or kept_json(string) is not none {
+    "{replacement}{written}"
+  } else {
+    string
+  }
+}
+
+// The JSON of a string or key that is kept in that form.
+pub fn kept_json(string: Str) -> Str? {
+  rest = try string.strip_prefix(replacement)
+  if rest.starts_with(`"`) { rest } else { none }
+}
+
+// The parser doesn't give a key's JSON, so it's cut from the object's, which has no whitespace.
+fn exact_names(object: json.Node, members: [json.Member]) -> List<Text> {
+  written = object.json()
+  var names = List<Text>(), start = 1
+  for member in members {
+    var end = start + 1
+    while written[end] != '"' {
+      end += if written[end] == '\\' { 2 } else { 1 }
+    }
+
+    names.push(exact(member.name, written[start..end + 1]))
+    start = end + `":`.size + member.value.json().size + ",".size
+  }
+
+  names
 }
 
 fn normal_spelling(number: Str) -> Text {

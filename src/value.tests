@@ -1,3 +1,5 @@
+import json
+
 test "spelling doesn't change a value" {
   expect parse(`{"a": 1.0, "b": "\u00e9"}`) == parse(`{"b":"é","a":1}`)
   expect parse("[-0, 1e2, 10000000000000000000]") == parse("[0, 100, 1e19]")
@@ -12,6 +14,50 @@ test "numbers aren't rounded, and aren't strings" {
 test "half a surrogate pair isn't mistaken for another character" {
   expect parse(`"\ud83d"`) != parse(each(`"\ud83e"`, `"\ufffd"`))
   expect parse(`"\ud83d"`) == parse(`"\uD83D"`)
+}
+
+test "half a surrogate pair isn't mistaken for the text of its escape" {
+  expect parse(`"\ud83d"`) != parse(each(`"\"\\ud83d\""`, `"\ufffd\"\\ud83d\""`))
+}
+
+test "keys that differ only in half a surrogate pair are different keys" {
+  expect parse(`{"\ud800": 1}`) != parse(each(`{"\ud801": 1}`, `{"\ufffd": 1}`))
+  expect parse(`{"\ud800": 1, "\ud801": 2}`) != parse(`{"\ud800": 9, "\ud801": 2}`)
+  expect parse(`{"\ud800": 1, "\ud801": 2}`) == parse(`{"\uD801": 2, "\ud800": 0, "\uD800": 1}`)
+}
+
+// The ways to write a string that are easiest to confuse.
+const pieces: List<Text> = [
+  "",
+  "a",
+  `\u0061`,
+  `\ud800`,
+  `\uD800`,
+  `\ud801`,
+  `\udc00`,
+  "\u{10000}",
+  `\ufffd`,
+  "\u{fffd}",
+  `\"`,
+  `\\`,
+  `\\ud800`,
+  `\"\\ud800\"`,
+  `\":`,
+]
+
+test "two strings or keys are read alike only if they have the same value" {
+  shape = each(`"@"`, `{"@": 1}`, `{"\"": [1.0, {"\udc00": "\u0061"}], "@": 1, "\ud800": 2}`)
+  var meanings = List<(Value, Text)>()
+  for start in pieces {
+    for end in pieces {
+      reply = shape.replace("@", start + end)
+      meanings.push((parse(reply), json.normalize(reply)))
+    }
+  }
+
+  for (a, normal_a) in meanings {
+    expect meanings.all(((b, normal_b)) => (a == b) == (normal_a == normal_b))
+  }
 }
 
 test "a repeated key keeps its last value" { expect parse(`{"a": 1, "a": 2}`) == parse(`{"a": 2}`) }

@@ -147,3 +147,9 @@ test "a list whose members vary is still checked on the items that stay" {
 
   expect suspects(summary) == ["$[].cents value always_agreed"]
 }
+
+test "a key that changes only in half a surrogate pair is a suspect" {
+  summary =
+    summarize(1, 1, (_, server, _) => if server is :new { `<'\ud801':1>` } else { `<'\ud800':1>` })
+  expect sites(summary.report().suspects) == [`$.�"\ud800" presence`, `$.�"\ud801" presence`]
+}
