@@ -6,7 +6,8 @@
   change in another item's price takes at least nine requests to become a suspect.
 - **What if the old copies always agreed under one collapsed key, but not under the others?** We
   report a difference there, unless the key is an id or a made-up word that was seen just once, or
-  the caller declared the keys interchangeable. Those are judged by the collapsed path.
+  the caller declared the keys interchangeable. Only such a key is replaced by `*` to find the
+  background, so `$.host7.job1` is judged by `$.host7.*`, and not by `$.*.*`.
 
 ## Rules that must always hold
 1. A difference on a path where the old copies always agreed is never dismissed as noise.

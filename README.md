@@ -76,8 +76,8 @@ A key can only be collapsed if at most half of the objects at its path had it. T
 - Other keys that were seen just once are also collapsed if 8 such were each in only one old copy.
 
 A key that the first or last rule collapses, and that was seen just once, has no history. It's judged
-with the rest of the collapsed path. Under any other key, the old copies' agreement still counts by
-itself. If that gives false alarms and you know that the keys are alike, report with
+with the other keys in its place. Any other key is also judged by itself, even above or below a key
+with no history. If that gives false alarms and you know that the keys are alike, report with
 `Options { interchangeable: ["$.users.*"] }`, writing the path as the report does.
 
 A summary remembers each different key, so its size grows with their number, but not with the number

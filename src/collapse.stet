@@ -15,8 +15,9 @@ const min_made_up_words = 8
 // Where the report counts a path.
 pub data Placement {
   path: Text,
-  // The path goes through a key with no history of its own, so only the collapsed path has one.
-  is_anonymous: Bool = false,
+  // The same, with a `*` only for each key that has no history. Paths that share this are judged
+  // by themselves too, so that noise under one key that keeps coming back can't excuse another.
+  own_path: Text,
 }
 
 pub data Collapsed {
@@ -64,14 +65,15 @@ pub fn collapse(evidence: Evidence, interchangeable: [Text] = []) -> Collapsed {
 }
 
 fn place(each_path: Str, objects: Map<Text, Census>, collapsed: Collapsed) -> Placement? {
-  (parent_path, step) = path.split_last(each_path) else return Placement { path: each_path }
+  (parent_path, step) = path.split_last(each_path)
+    else return Placement { path: each_path, own_path: each_path }
   parent = try collapsed.placements.get(parent_path)
   if step is :unmatched_key and not collapsed.with_changing_keys.has(parent.path) { return none }
 
   role: Role = if step is :key(key) { objects[parent.path].role(key) } else { :fixed }
   Placement {
     path: path.child(parent.path, if role is :fixed { step } else { :any_key }),
-    is_anonymous: parent.is_anonymous or role is :anonymous,
+    own_path: path.child(parent.own_path, if role is :anonymous { :any_key } else { step }),
   }
 }
 

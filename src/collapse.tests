@@ -24,13 +24,13 @@ fn learn(requests: Int, reply: fn(Int, Int) -> Text) -> Collapsed {
 test "ids are collapsed, and the fields beside and under them are kept" {
   learned = learn(4, (n, _) => object(["total", "u{n}"], `{"name": 1}`))
   expect learned.seen.keys().sorted() == ["$", "$.*", "$.*.name", "$.total", "$.total.name"]
-  expect learned.placements["$.u2.name"] == Placement { path: "$.*.name", is_anonymous: true }
+  expect learned.placements["$.u2.name"] == Placement { path: "$.*.name", own_path: "$.*.name" }
   expect learned.seen["$.*.name"].requests == 4
 }
 
 test "an id that comes back has a history of its own" {
   learned = learn(8, (n, _) => object(["u{n % 4}"]))
-  expect learned.placements["$.u2"] == Placement { path: "$.*" }
+  expect learned.placements["$.u2"] == Placement { path: "$.*", own_path: "$.u2" }
 }
 
 test "a few ids, or the same ones each time, are not changing keys" {
@@ -49,7 +49,8 @@ test "objects under collapsed keys are studied together" {
 }
 
 test "many words are collapsed, but each keeps its history" {
-  expect learn(16, (n, _) => object([word(n)])).placements["$.ab"] == Placement { path: "$.*" }
+  expect learn(16, (n, _) => object([word(n)])).placements["$.ab"]
+    == Placement { path: "$.*", own_path: "$.ab" }
   expect not learn(15, (n, _) => object([word(n)])).seen.has("$.*")
 }
 
@@ -60,5 +61,5 @@ test "the optional fields of a large record are kept" {
 
 test "words that each copy makes up have no history" {
   learned = learn(4, (n, server) => object([word(n * 3 + server)]))
-  expect learned.placements["$.ac"] == Placement { path: "$.*", is_anonymous: true }
+  expect learned.placements["$.ac"] == Placement { path: "$.*", own_path: "$.*" }
 }

@@ -8,52 +8,63 @@ pub type Verdict =
   | agreed_for_key  // They vary under other keys of this collapsed path, but not under this one.
   | noise           // The new version varies here no more than the old copies do.
 
-pub data Pool {
-  all: Tally = Tally {},
-  members: Int = 0,
+// The sum of some paths' tallies.
+pub data Group { tally: Tally = Tally {}, members: Int = 0 }
 
-  // The part of `all` from members on which the old copies always agreed and the new one didn't,
-  // and the best score of any of them. Noise under other keys mustn't explain these away.
-  unexplained: Tally = Tally {},
-  unexplained_score: F64 = 0.0,
+pub data Pool {
+  all: Group = Group {},
+
+  // The parts of `all` that are under keys with a history, by their own paths. Noise under other
+  // keys mustn't explain these away.
+  by_key: Map<Text, Group> = Map(),
 }
 
-pub fn Pool.add(edit self, member: Tally, is_anonymous: Bool) {
-  claim @unexplained.counts.new_differed
-    == old @unexplained.counts.new_differed
-      + if member.counts.old_differed == 0 and not is_anonymous {
-        member.counts.new_differed
-      } else {
-        0
-      }
-
+// `own_path` is none if the member has no history apart from the pool's.
+pub fn Pool.add(edit self, member: Tally, own_path: Str?) {
   @all.add(member)
-  @members += 1
-  if member.counts.is_unexplained() and not is_anonymous {
-    @unexplained.add(member)
-    @unexplained_score = max(@unexplained_score, sign_test(member.counts))
-  }
+  if own_path is some(key) { @by_key.get_or_insert(key, Group {}).add(member) }
 }
 
 pub fn Pool.verdict(self, threshold: F64) -> Verdict {
-  if @all.counts.is_unexplained() { return :always_agreed }
-  if @pooled_score() >= threshold { return :beyond_noise }
-  if @unexplained.counts.new_differed > 0 { :agreed_for_key } else { :noise }
+  if @all.is_unexplained() { return :always_agreed }
+  if @all.score() >= threshold { return :beyond_noise }
+  if @by_key.any((_, group) => group.is_unexplained()) { :agreed_for_key } else { :noise }
 }
 
-pub fn Pool.score(self) -> F64 { max(@pooled_score(), @unexplained_score) }
+pub fn Pool.score(self) -> F64 {
+  var best = @all.score()
+  for _, group in @by_key {
+    if group.is_unexplained() { best = max(best, group.score()) }
+  }
+
+  best
+}
 
 // Samples that show why the pool got this verdict.
 pub fn Pool.samples(self, verdict: Verdict) -> List<Sample> {
-  if verdict is :agreed_for_key { @unexplained.samples } else { @all.samples }
+  if verdict is not :agreed_for_key { return @all.tally.samples }
+
+  var shown = Tally {}
+  for _, group in @by_key {
+    if group.is_unexplained() { shown.add(group.tally) }
+  }
+
+  shown.samples
 }
+
+fn Group.add(edit self, member: Tally) {
+  @tally.add(member)
+  @members += 1
+}
+
+fn Group.is_unexplained(self) -> Bool { @tally.counts.is_unexplained() }
 
 // Members that stand out in the same request aren't independent, so the variance is taken to be
 // larger by the size of the average crowd.
-fn Pool.pooled_score(self) -> F64 {
-  if @all.crowding == 0 { return 0.0 }
-  crowd = min(F64(@all.crowding) / F64(@all.counts.any_stood_out()), F64(@members))
-  sign_test(@all.counts) / crowd.sqrt()
+fn Group.score(self) -> F64 {
+  if @tally.crowding == 0 { return 0.0 }
+  crowd = min(F64(@tally.crowding) / F64(@tally.counts.any_stood_out()), F64(@members))
+  sign_test(@tally.counts) / crowd.sqrt()
 }
 
 // Tests the new version against the noisier old copy. Taking the noisier one allows for copies that

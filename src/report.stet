@@ -1,6 +1,6 @@
 // Weighs the new version's disagreements against those of the old copies.
 
-import ./collapse { Collapsed }
+import ./collapse { Collapsed, Placement }
 import ./diff { Aspect, Site }
 import ./evidence { Evidence }
 import ./pool { Pool, Verdict }
@@ -47,10 +47,11 @@ fn weigh(evidence: Evidence, collapsed: Collapsed, threshold: Threshold) -> Repo
 
   // Whatever a path is collapsed with, a difference where the old copies always agreed is reported.
   claim every site, tally in evidence.tallies {
-    if must_be_reported(site, tally, collapsed) is some(shown) {
-      any finding in result.suspects {
-        finding.path == shown.path and finding.aspect == shown.aspect
-      }
+    if tally.counts.new_differed > 0 and collapsed.placement(site) is some(placement) {
+      has_background(evidence, collapsed, site.aspect, placement)
+        or any finding in result.suspects {
+          finding.path == placement.path and finding.aspect == site.aspect
+        }
     }
   }
 
@@ -69,31 +70,28 @@ fn weigh(evidence: Evidence, collapsed: Collapsed, threshold: Threshold) -> Repo
   }
 }
 
-// Where the report has to show this tally as a suspect, if it does.
-spec fn must_be_reported(site: Site, tally: Tally, collapsed: Collapsed) -> Site? {
-  placement = try collapsed.placement(site)
-  if tally.counts.old_differed > 0 or tally.counts.new_differed == 0 { return none }
-  if placement.is_anonymous { none } else { Site { path: placement.path, aspect: site.aspect } }
+// Whether the old copies disagreed in this aspect, on a path that is judged with this one.
+spec fn has_background(
+  evidence: Evidence,
+  collapsed: Collapsed,
+  aspect: Aspect,
+  placement: Placement,
+) -> Bool {
+  any site, tally in evidence.tallies {
+    site.aspect == aspect
+      and tally.counts.old_differed > 0
+      and collapsed.placements.get(site.path) is some(other)
+      and other.path == placement.path
+      and (placement.own_path == placement.path or other.own_path == placement.own_path)
+  }
 }
 
 fn pools(evidence: Evidence, collapsed: Collapsed) -> Map<Site, Pool> {
-  claim every site, tally in evidence.tallies {
-    if must_be_reported(site, tally, collapsed) is some(shown) {
-      result.get(shown) is some(each) and each.unexplained.counts.new_differed > 0
-    }
-  }
-
   var found = Map<Site, Pool>()
   for site, tally in evidence.tallies {
-    invariant every done, done_tally in evidence.tallies {
-      if not _rest.has(done) and must_be_reported(done, done_tally, collapsed) is some(shown) {
-        found.get(shown) is some(each) and each.unexplained.counts.new_differed > 0
-      }
-    }
-
     placement = collapsed.placement(site) else continue
     edit each = found.get_or_insert(Site { path: placement.path, aspect: site.aspect }, Pool {})
-    each.add(tally, placement.is_anonymous)
+    each.add(tally, if placement.own_path == placement.path { none } else { placement.own_path })
   }
 
   found
@@ -107,7 +105,7 @@ fn judge(site: Site, pooled: Pool, seen: Size, threshold: Threshold) -> Finding 
     verdict,
     score: pooled.score(),
     seen,
-    counts: pooled.all.counts,
+    counts: pooled.all.tally.counts,
     samples: pooled.samples(verdict),
   }
 }

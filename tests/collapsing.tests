@@ -25,6 +25,23 @@ test "noise under other keys doesn't excuse a key on which the old copies always
   expect "{summary.report()}".contains("$.* (value): the old copies always agreed under these keys")
 }
 
+test "a key that keeps coming back has a history, even above or below keys that have none" {
+  (shape, expected) = each(
+    ("<'HOST': <'up': LEVEL>>", "$.*.up"),
+    ("<'HOST': <'JOB': LEVEL>>", "$.*.*"),
+    ("<'JOB': <'HOST': LEVEL>>", "$.*.*"),
+  )
+
+  summary = summarize(400, 1, (request, server, edit rng) => {
+    key = request % 20
+    level = if key == 7 { Int(server is :new and request == 207) } else { rng.below(2) }
+    shape.replace("HOST", "host{key}").replace("JOB", "job{request}").replace("LEVEL", "{level}")
+  })
+
+  expect suspects(summary) == ["{expected} value agreed_for_key"]
+  expect summary.report().suspects[0].samples.map(sample => sample.request) == ["request 207"]
+}
+
 test "a field beside changing keys isn't collapsed with them, however rare it is" {
   summary = summarize(200, 1, (request, server, edit rng) => {
     error = if request == 9 { ", 'error': {Int(server is :new)}" } else { "" }
