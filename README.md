@@ -56,6 +56,7 @@ among changing keys for its `key_count`. So a noisy timestamp is still reported 
 | `always_agreed` | The old copies never disagreed here, and the new version did. Once is enough |
 | `beyond_noise` | The old copies vary here, but the new version is the odd one out too often |
 | `agreed_for_key` | The old copies vary on this collapsed path, but never did under the key where the new version differs |
+| `beyond_noise_for_key` | The collapsed path as a whole looks like noise, but under one key the new version is the odd one out too often |
 | `noise` | Anything else that varies. It isn't a suspect |
 
 Suspects are ranked by score. If the new version was the odd one out in n requests, and the noisier

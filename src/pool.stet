@@ -3,10 +3,11 @@
 import ./tally { Counts, Sample, Tally }
 
 pub type Verdict =
-  | always_agreed   // The old copies never disagreed here, and the new version did.
-  | beyond_noise    // The old copies vary here, but the new version stands out too often.
+  | always_agreed  // The old copies never disagreed here, and the new version did.
+  | beyond_noise  // The old copies vary here, but the new version stands out too often.
   | agreed_for_key  // They vary under other keys of this collapsed path, but not under this one.
-  | noise           // The new version varies here no more than the old copies do.
+  | beyond_noise_for_key  // Under one key, the new version stands out too often.
+  | noise  // The new version varies here no more than the old copies do.
 
 // The sum of some paths' tallies.
 pub data Group { tally: Tally = Tally {}, members: Int = 0 }
@@ -28,25 +29,32 @@ pub fn Pool.add(edit self, member: Tally, own_path: Str?) {
 pub fn Pool.verdict(self, threshold: F64) -> Verdict {
   if @all.is_unexplained() { return :always_agreed }
   if @all.score() >= threshold { return :beyond_noise }
-  if @by_key.any((_, group) => group.is_unexplained()) { :agreed_for_key } else { :noise }
+  if @by_key.any((_, group) => group.is_unexplained()) { return :agreed_for_key }
+  if @by_key.any((_, group) => group.score() >= threshold) { :beyond_noise_for_key } else { :noise }
 }
 
-pub fn Pool.score(self) -> F64 {
+pub fn Pool.score(self, threshold: F64) -> F64 {
   var best = @all.score()
   for _, group in @by_key {
-    if group.is_unexplained() { best = max(best, group.score()) }
+    if group.is_suspect(threshold) { best = max(best, group.score()) }
   }
 
   best
 }
 
 // Samples that show why the pool got this verdict.
-pub fn Pool.samples(self, verdict: Verdict) -> List<Sample> {
-  if verdict is not :agreed_for_key { return @all.tally.samples }
+pub fn Pool.samples(self, verdict: Verdict, threshold: F64) -> List<Sample> {
+  if verdict is not :agreed_for_key | :beyond_noise_for_key { return @all.tally.samples }
 
   var shown = Tally {}
   for _, group in @by_key {
-    if group.is_unexplained() { shown.add(group.tally) }
+    is_shown = if verdict is :agreed_for_key {
+      group.is_unexplained()
+    } else {
+      group.is_suspect(threshold)
+    }
+
+    if is_shown { shown.add(group.tally) }
   }
 
   shown.samples
@@ -58,6 +66,8 @@ fn Group.add(edit self, member: Tally) {
 }
 
 fn Group.is_unexplained(self) -> Bool { @tally.counts.is_unexplained() }
+
+fn Group.is_suspect(self, threshold: F64) -> Bool { @is_unexplained() or @score() >= threshold }
 
 // Members that stand out in the same request aren't independent, so the variance is taken to be
 // larger by the size of the average crowd.

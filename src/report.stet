@@ -103,10 +103,10 @@ fn judge(site: Site, pooled: Pool, seen: Size, threshold: Threshold) -> Finding 
     path: site.path,
     aspect: site.aspect,
     verdict,
-    score: pooled.score(),
+    score: pooled.score(threshold),
     seen,
     counts: pooled.all.tally.counts,
-    samples: pooled.samples(verdict),
+    samples: pooled.samples(verdict, threshold),
   }
 }
 
@@ -142,6 +142,7 @@ fn reason(finding: Finding) -> Text {
     :always_agreed => "the old copies always agreed"
     :agreed_for_key => "the old copies always agreed under these keys"
     :beyond_noise => "new stood out {counts.new_stood_out} times, against {counts.old_stood_out()}"
+    :beyond_noise_for_key => "new stood out too often under these keys"
     :noise => "noise"
   }
 }

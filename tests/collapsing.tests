@@ -42,6 +42,31 @@ test "a key that keeps coming back has a history, even above or below keys that 
   expect summary.report().suspects[0].samples.map(sample => sample.request) == ["request 207"]
 }
 
+test "noise under other keys doesn't excuse a key on which the old copies seldom disagreed" {
+  // The new version is steady on the other keys, where the old copies take turns to stand out.
+  (wrong, expected) = each((11, 0), (12, 1))
+  summary = summarize(400, 1, (request, server, _) => {
+    (turn, key) = (request / 20, request % 20)
+    is_odd = if key != 7 {
+      Int(server) == turn % 2
+    } else if server is :new {
+      1 <= turn <= wrong
+    } else {
+      server is :first_old and turn == 0
+    }
+
+    "<'host{key}': {is_odd}>"
+  })
+
+  expect summary.report().suspects.size == expected
+  finding = summary.report().suspects.first() else return
+  expect finding.verdict == :beyond_noise_for_key and finding.score.to_fixed(2) == "3.05"
+  expect finding.samples.map(sample => sample.path) == ["$.host7", "$.host7", "$.host7"]
+  expect "{summary.report()}".contains("$.* (value): new stood out too often under these keys")
+  expect summary.report(Options { threshold: 3.1 }).suspects.is_empty()
+  expect summary.report(Options { interchangeable: ["$.*"] }).suspects.is_empty()
+}
+
 test "a field beside changing keys isn't collapsed with them, however rare it is" {
   summary = summarize(200, 1, (request, server, edit rng) => {
     error = if request == 9 { ", 'error': {Int(server is :new)}" } else { "" }
