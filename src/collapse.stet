@@ -21,15 +21,15 @@ pub data Placement {
 }
 
 pub data Collapsed {
-  // For each path in the evidence, except those under a `?` among keys that don't change.
-  placements: Map<Text, Placement> = Map(),
+  // For each path in the evidence. It's none under a `?` among keys that don't change.
+  placements: Map<Text, Placement?> = Map(),
   seen: Map<Text, Seen> = Map(),          // For each collapsed path.
   with_changing_keys: Set<Text> = Set(),  // The collapsed paths of such objects.
 }
 
 // Returns none for what only matters among changing keys, if the object has none.
 pub fn Collapsed.placement(self, site: Site) -> Placement? {
-  found = try @placements.get(site.path)
+  found = try @placements[site.path]
   if site.aspect is :key_count and not @with_changing_keys.has(found.path) { return none }
   found
 }
@@ -55,8 +55,11 @@ pub fn collapse(evidence: Evidence, interchangeable: [Text] = []) -> Collapsed {
     }
 
     for each_path in level {
-      placement = place(each_path, objects, collapsed) else continue
-      collapsed.seen.get_or_insert(placement.path, Seen {}).add(evidence.seen[each_path])
+      placement = place(each_path, objects, collapsed)
+      if placement is some(found) {
+        collapsed.seen.get_or_insert(found.path, Seen {}).add(evidence.seen[each_path])
+      }
+
       collapsed.placements[each_path] = placement
     }
   }
@@ -67,7 +70,7 @@ pub fn collapse(evidence: Evidence, interchangeable: [Text] = []) -> Collapsed {
 fn place(each_path: Str, objects: Map<Text, Census>, collapsed: Collapsed) -> Placement? {
   (parent_path, step) = path.split_last(each_path)
     else return Placement { path: each_path, own_path: each_path }
-  parent = try collapsed.placements.get(parent_path)
+  parent = try collapsed.placements[parent_path]
   if step is :unmatched_key and not collapsed.with_changing_keys.has(parent.path) { return none }
 
   role: Role = if step is :key(key) { objects[parent.path].role(key) } else { :fixed }
@@ -82,7 +85,7 @@ fn study_objects(level: [Str], evidence: Evidence, collapsed: Collapsed) -> Map<
   var objects = Map<Text, Census>()
   for each_path in level {
     some((parent_path, :key(key))) = path.split_last(each_path) else continue
-    parent = collapsed.placements.get(parent_path)?.path else continue
+    parent = collapsed.placements[parent_path]?.path else continue
     edit census =
       objects.get_or_insert_by(parent, () => Census { objects: collapsed.seen[parent].as_object })
     edit history = census.keys.get_or_insert(key, History {})

@@ -45,7 +45,7 @@ test "the fields of an object that is usually null are not changing keys" {
 
 test "objects under collapsed keys are studied together" {
   learned = learn(4, (n, _) => object(["u{n}"], object(["order{n}"])))
-  expect learned.placements["$.u1.order1"].path == "$.*.*"
+  expect learned.placements["$.u1.order1"]?.path == "$.*.*"
 }
 
 test "many words are collapsed, but each keeps its history" {

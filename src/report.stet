@@ -80,7 +80,7 @@ spec fn has_background(
   any site, tally in evidence.tallies {
     site.aspect == aspect
       and tally.counts.old_differed > 0
-      and collapsed.placements.get(site.path) is some(other)
+      and collapsed.placements.get(site.path) is some(some(other))
       and other.path == placement.path
       and (placement.own_path == placement.path or other.own_path == placement.own_path)
   }
