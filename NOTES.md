@@ -24,7 +24,9 @@
 - A reply that isn't JSON is compared whole, as bytes, and has a type of its own.
 - A key that is null is present. Where a key is missing or its type differs, nothing under it counts.
 - If two lists differ in length, the longer one's extra items count only as length.
-- A unique field named id, _id, uuid, key, name or sku is trusted most when items are paired.
+- A unique field named id, _id, uuid, key, name or sku is trusted most when items are paired. A
+  match there outweighs a match in any one other field, however few ids two lists share.
+- A list's order is judged only among the items that both lists have equally often.
 - "New differed" counts requests in which the new version matched neither old copy, or differed from
   the only one that had the path.
 - The odd one out is the reply that's further from both others than they are from each other, by the

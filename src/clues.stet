@@ -73,8 +73,12 @@ fn weight(clue: Clue, field: Field, list_size: Int) -> F64 {
   if not clue.is_shared() { return 0.0 }
   rarity = ((F64(list_size) + 0.5) / F64(max(clue.left.size, clue.right.size))).log2()
   steadiness = F64(field.shared_count) / F64(min(field.left_count, field.right_count))
-  trust = if field.has_repeats { 1.0 } else if field.is_naming { 8.0 } else { 1.25 }
-  rarity * steadiness.powi(6) * trust
+  if field.has_repeats { return rarity * steadiness.powi(6) }
+  if not field.is_naming { return rarity * steadiness.powi(6) * 1.25 }
+
+  // However few ids the lists share, one outweighs any other field. Otherwise an item would be
+  // parted from itself by a change in that field, which would pass for the noise among strangers.
+  rarity * max(steadiness.powi(6) * 8.0, 1.5)
 }
 
 pub fn Clue.is_shared(self) -> Bool { not @left.is_empty() and not @right.is_empty() }

@@ -153,3 +153,18 @@ test "a key that changes only in half a surrogate pair is a suspect" {
     summarize(1, 1, (_, server, _) => if server is :new { `<'\ud801':1>` } else { `<'\ud800':1>` })
   expect sites(summary.report().suspects) == [`$.�"\ud800" presence`, `$.�"\ud801" presence`]
 }
+
+test "a list whose members mostly vary is still checked on the items that stay" {
+  summary = summarize(20, 1, (request, server, _) => {
+    // In one request, the item that stays is closed, and a newcomer is open in its place.
+    open = if server is :new and request == 7 { 1 } else { 0 }
+    items = List.filled_by(4, at => {
+      is_open = at == open or (at == 3 and request == 0 and server is :first_old)
+      "<'id': {if at == 0 { 0 } else { 10 * Int(server) + at }}, 'open': {is_open}>"
+    })
+
+    "[{items.join(",")}]"
+  })
+
+  expect sites(summary.report().suspects) == ["$[].open value"]
+}
