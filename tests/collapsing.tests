@@ -67,6 +67,22 @@ test "noise under other keys doesn't excuse a key on which the old copies seldom
   expect summary.report(Options { interchangeable: ["$.*"] }).suspects.is_empty()
 }
 
+test "a rare word that keeps coming back isn't taken for a made-up one" {
+  words = each(8, 20)  // With 20, the word is collapsed too.
+  summary = summarize(40, 1, (request, server, _) => {
+    if request < words {
+      word = "{Char(u8(97 + request))}word"
+      return if server is :first_old { "<'{word}': 1>" } else { "<>" }
+    }
+
+    is_lost = request == 31 and server is :new
+    if 30 <= request <= 31 and not is_lost { "<'coupon': 1>" } else { "<>" }
+  })
+
+  findings = summary.report().suspects.filter(finding => finding.aspect is :presence)
+  expect findings.flat_map(finding => finding.samples).map(sample => sample.path) == ["$.coupon"]
+}
+
 test "a field beside changing keys isn't collapsed with them, however rare it is" {
   summary = summarize(200, 1, (request, server, edit rng) => {
     error = if request == 9 { ", 'error': {Int(server is :new)}" } else { "" }
@@ -89,6 +105,15 @@ test "many keys that move together count as one request" {
   })
 
   expect suspects(summary).is_empty()
+}
+
+test "a collapsed path's score is that of its requests, however many keys move together" {
+  keys = each(1, 4, 25)
+  summary = summarize(16, 1, (request, server, _) => {
+    "<{List.filled_by(keys, at => "'u{request}-{at}': {server is :new}").join(",")}>"
+  })
+
+  expect summary.report().suspects.map(finding => finding.score) == [4.0]
 }
 
 test "a collapsed path is still a suspect if the new version is much noisier" {
