@@ -1,9 +1,8 @@
 // Measures how alike the items of two lists are. A clue is one scalar in one field of an item, such
 // as `"id": 7`, and items that share telling clues are probably the same item.
 
-import fnv
 import splitmix
-import ./value { Value }
+import ./value { Value, hash }
 
 // Fields that usually say which item is meant. If one is unique, it outweighs several others.
 const naming_keys: List<Text> = ["id", "_id", "uuid", "key", "name", "sku"]
@@ -133,7 +132,7 @@ fn Index.collect(edit self, value: Value, field: u64, is_naming: Bool, edit clue
   inner = splitmix.mix(field +% splitmix.increment)
   match value {
     :object(members) => for key, member in members {
-      @collect(member, fnv.hash_64(key, inner), naming_keys.has(key), edit clues)
+      @collect(member, hash(key, inner), naming_keys.has(key), edit clues)
     }
     :list(items) => for item in items { @collect(item, inner, false, edit clues) }
     :scalar(_, _) | :not_json(_) => {

@@ -1,7 +1,7 @@
 // A reply, read into a form that is easy to compare.
 
-import fnv
 import json
+import siphash
 import splitmix
 
 // Replies are compared by recursion, so their depth has to fit on the stack.
@@ -127,16 +127,27 @@ pub fn Value.type_of(self) -> Type {
 pub fn Value.digest(self, ignores_order: Bool = false) -> u64 {
   var sum = u64(Int(@type_of()))
   match self {
-    :scalar(_, spelling) => sum = sum +% fnv.hash_64(spelling)
-    :not_json(bytes) => sum = sum +% fnv.hash_64(bytes)
+    :scalar(_, spelling) => sum = sum +% hash(spelling)
+    :not_json(bytes) => sum = sum +% hash(bytes)
     :list(items) => for item in items {
       sum = sum +% item.digest(ignores_order)
       if not ignores_order { sum = splitmix.mix(sum) }
     }
     :object(fields) => for key, field in fields {
-      sum = sum +% splitmix.mix(fnv.hash_64(key) ^ field.digest(ignores_order))
+      sum = sum +% splitmix.mix(hash(key) ^ field.digest(ignores_order))
     }
   }
 
   splitmix.mix(sum +% splitmix.increment)
+}
+
+// Two values with one hash can be paired wrongly, which looks like noise in their contents. So this
+// isn't FNV, whose collisions are easy to make. The key is fixed, so that batches can be merged.
+pub fn hash(bytes: [u8], seed: u64 = 0) -> u64 {
+  if bytes.size >= 8 { return siphash.siphash13([0; 16], seed, bytes) }
+
+  // Most keys and numbers fit in one word with their size, which is quicker and can't collide.
+  var word = u64(bytes.size)
+  for byte in bytes { word = (word <<% 8) | u64(byte) }
+  splitmix.mix(seed +% word +% splitmix.increment)
 }

@@ -1,0 +1,107 @@
+// Tries the rules on replies of any shape, where pairing is a guess and no model can say which path
+// is reported.
+
+import json { Sample }
+import random
+import shadow { Aspect, Options, Report, Summary, Triple }
+
+// Makes a reply out of few parts, so that two of them have much in common.
+fn draw(edit rng: random.Rng, levels: Int) -> Sample {
+  if levels == 0 or rng.chance(0.15) {
+    return if rng.chance(0.1) { :null } else { :int(rng.below(3)) }
+  }
+
+  if rng.chance(0.5) {
+    return :list(List.filled_by(rng.below(5), _ => draw(edit rng, levels - 1)))
+  }
+
+  keys: List<Text> = ["id", "a", "u{rng.below(8)}"]
+  :object(keys.filter(_ => rng.chance(0.7)).map(key => (key, draw(edit rng, levels - 1))))
+}
+
+// Shuffles every list, and replaces each part by the given chance.
+fn varied(reply: Sample, chance: F64, edit rng: random.Rng) -> Sample {
+  if rng.chance(chance) { return draw(edit rng, 1) }
+  match reply {
+    :list(items) => {
+      var shuffled = items.map(item => varied(item, chance, edit rng))
+      rng.shuffle(edit shuffled)
+      :list(shuffled)
+    }
+    :object(members) => :object(members.map(((key, each)) => (key, varied(each, chance, edit rng))))
+    else => reply
+  }
+}
+
+// The same text for any order of the reply's lists.
+fn contents(reply: Sample) -> Text {
+  match reply {
+    :list(items) => "[{items.map(contents).sorted().join(",")}]"
+    :object(members) => "<{members.map(((key, each)) => "{key}:{contents(each)}").join(",")}>"
+    else => reply.tree().json()
+  }
+}
+
+fn report_of(batch: [(Sample, Sample, Sample)], options: Options = Options {}) -> Report {
+  var summary = Summary.new()
+  for (first, second, new) in batch {
+    summary.add(Triple {
+      request: "",
+      first_old: first.tree().json(),
+      second_old: second.tree().json(),
+      new: new.tree().json(),
+    })
+  }
+
+  summary.report(options)
+}
+
+test "however the old copies shuffle, a change in the contents is a suspect" (seed: Int) {
+  var rng = random.new(seed)
+  reply = draw(edit rng, 4)
+  batch = List.filled_by(6, request => {
+    (
+      reply,
+      varied(reply, 0.0, edit rng),
+      varied(reply, if request == 0 { 0.05 } else { 0.0 }, edit rng),
+    )
+  })
+
+  report = report_of(batch)
+  expect report.noise.all(finding => finding.aspect is :order)
+  expect report.suspects.any(finding => finding.aspect is not :order)
+    == (contents(batch[0].2) != contents(reply))
+}
+
+test "where the old copies are steady, any change is a suspect" (seed: Int) {
+  var rng = random.new(seed)
+  batch = List.filled_by(rng.between(1, 3), _ => {
+    reply = draw(edit rng, 3)
+    (reply, reply, varied(reply, 0.03, edit rng))
+  })
+
+  report = report_of(batch)
+  expect report.noise.is_empty()
+  expect report.suspects.is_empty() == batch.all(((first, _, new)) => new == first)
+}
+
+test "however the old copies vary, a new version that copies one is never a suspect" (seed: Int) {
+  var rng = random.new(seed)
+  batch = List.filled_by(6, _ => {
+    first = draw(edit rng, 4)
+    second = varied(first, 0.15, edit rng)
+    (first, second, if rng.chance(0.5) { first } else { second })
+  })
+
+  report = report_of(batch, Options { threshold: 0.001 })
+  expect report.suspects.is_empty()
+  expect report.noise.all(
+    finding => finding.counts.new_differed + finding.counts.new_stood_out == 0
+  )
+}
+
+test "strings that have the same FNV hash are still paired with themselves" {
+  (a, b) = (Sample.text("8yn0iYCKYHlIj4-BwPqk"), Sample.text("GReLUrM4wMqfg9yzV3KQ"))
+  report = report_of([(:list([a, b]), :list([b, a]), :list([a, a]))])
+  expect report.suspects.map(finding => finding.aspect) == [Aspect.value]
+}
