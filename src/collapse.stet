@@ -29,9 +29,16 @@ pub data Collapsed {
 
 // Returns none for what only matters among changing keys, if the object has none.
 pub fn Collapsed.placement(self, site: Site) -> Placement? {
+  claim @placements.has(site.path) and result == @placed(site)
+
   found = try @placements[site.path]
   if site.aspect is :key_count and not @with_changing_keys.has(found.path) { return none }
   found
+}
+
+pub spec fn Collapsed.placed(self, site: Site) -> Placement? {
+  some(some(found)) = @placements.get(site.path) else return none
+  if site.aspect is :key_count and not @with_changing_keys.has(found.path) { none } else { found }
 }
 
 // Each level is done before the next, so that the objects under collapsed keys are studied as one.

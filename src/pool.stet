@@ -22,11 +22,23 @@ pub data Pool {
 
 // `own_path` is none if the member has no history apart from the pool's.
 pub fn Pool.add(edit self, member: Tally, own_path: Str?) {
+  claim every part: Text? {
+    is_added = part is none or (part is some(a) and own_path is some(b) and a == b)
+    @old_differed(part)
+        == (old self).old_differed(part) + if is_added { member.counts.old_differed } else { 0 }
+      and @new_differed(part)
+        == (old self).new_differed(part) + if is_added { member.counts.new_differed } else { 0 }
+  }
+
   @all.add(member)
   if own_path is some(key) { @by_key.get_or_insert(key, Group {}).add(member) }
 }
 
 pub fn Pool.verdict(self, threshold: F64) -> Verdict {
+  claim if result is :noise {
+    every part: Text? { @old_differed(part) > 0 or @new_differed(part) == 0 }
+  }
+
   if @all.is_unexplained() { return :always_agreed }
   if @all.score() >= threshold { return :beyond_noise }
   if @by_key.any((_, group) => group.is_unexplained()) { return :agreed_for_key }
@@ -83,4 +95,15 @@ fn sign_test(counts: Counts) -> F64 {
   by_new = F64(counts.new_stood_out)
   by_old = F64(counts.old_stood_out())
   if by_new <= by_old { 0.0 } else { (by_new - by_old) / (by_new + by_old).sqrt() }
+}
+
+// These count the part of the pool that has an own path, or for none, all of it.
+pub spec fn Pool.old_differed(self, part: Text?) -> Int {
+  key = part else return @all.tally.counts.old_differed
+  if @by_key.get(key) is some(group) { group.tally.counts.old_differed } else { 0 }
+}
+
+pub spec fn Pool.new_differed(self, part: Text?) -> Int {
+  key = part else return @all.tally.counts.new_differed
+  if @by_key.get(key) is some(group) { group.tally.counts.new_differed } else { 0 }
 }

@@ -45,13 +45,14 @@ fn weigh(evidence: Evidence, collapsed: Collapsed, threshold: Threshold) -> Repo
     finding.counts.old_differed > 0 or finding.counts.new_differed == 0
   }
 
-  // Whatever a path is collapsed with, a difference where the old copies always agreed is reported.
+  // A difference is reported, unless the old copies disagreed on a path that is judged with it.
+  claim every site, _ in evidence.tallies { collapsed.placements.has(site.path) }
   claim every site, tally in evidence.tallies {
-    if tally.counts.new_differed > 0 and collapsed.placement(site) is some(placement) {
-      has_background(evidence, collapsed, site.aspect, placement)
-        or any finding in result.suspects {
-          finding.path == placement.path and finding.aspect == site.aspect
-        }
+    if tally.counts.new_differed > 0 and collapsed.placed(site) is some(placement) {
+      shown = Site { path: placement.path, aspect: site.aspect }
+      has(result.suspects, shown)
+        or (has(result.noise, shown)
+          and has_background(evidence, collapsed, shown, part_of(placement)))
     }
   }
 
@@ -70,31 +71,60 @@ fn weigh(evidence: Evidence, collapsed: Collapsed, threshold: Threshold) -> Repo
   }
 }
 
-// Whether the old copies disagreed in this aspect, on a path that is judged with this one.
-spec fn has_background(
-  evidence: Evidence,
-  collapsed: Collapsed,
-  aspect: Aspect,
-  placement: Placement,
-) -> Bool {
+spec fn has(findings: [Finding], site: Site) -> Bool {
+  any finding in findings { finding.path == site.path and finding.aspect == site.aspect }
+}
+
+// The part of its pool by which a path is judged, or none for the whole.
+spec fn part_of(placement: Placement) -> Text? {
+  if placement.own_path == placement.path { none } else { placement.own_path }
+}
+
+// Whether the old copies disagreed anywhere in this part of a collapsed path.
+spec fn has_background(evidence: Evidence, collapsed: Collapsed, shown: Site, part: Text?) -> Bool {
   any site, tally in evidence.tallies {
-    site.aspect == aspect
+    site.aspect == shown.aspect
       and tally.counts.old_differed > 0
-      and collapsed.placements.get(site.path) is some(some(other))
-      and other.path == placement.path
-      and (placement.own_path == placement.path or other.own_path == placement.own_path)
+      and collapsed.placed(site) is some(placement)
+      and placement.path == shown.path
+      and (part is none or part == part_of(placement))
   }
 }
 
 fn pools(evidence: Evidence, collapsed: Collapsed) -> Map<Site, Pool> {
+  claim every site, _ in evidence.tallies { collapsed.placements.has(site.path) }
+  claim every site, tally in evidence.tallies { is_pooled(site, tally, collapsed, result) }
+  claim every shown, each in result {
+    every part: Text? {
+      if each.old_differed(part) > 0 { has_background(evidence, collapsed, shown, part) }
+    }
+  }
+
   var found = Map<Site, Pool>()
   for site, tally in evidence.tallies {
+    invariant every done, done_tally in evidence.tallies {
+      _rest.has(done)
+        or (collapsed.placements.has(done.path) and is_pooled(done, done_tally, collapsed, found))
+    }
+
+    invariant every shown, each in found {
+      every part: Text? {
+        if each.old_differed(part) > 0 { has_background(evidence, collapsed, shown, part) }
+      }
+    }
+
     placement = collapsed.placement(site) else continue
     edit each = found.get_or_insert(Site { path: placement.path, aspect: site.aspect }, Pool {})
     each.add(tally, if placement.own_path == placement.path { none } else { placement.own_path })
   }
 
   found
+}
+
+spec fn is_pooled(site: Site, tally: Tally, collapsed: Collapsed, found: Map<Site, Pool>) -> Bool {
+  placement = collapsed.placed(site) else return true
+  found.get(Site { path: placement.path, aspect: site.aspect }) is some(each)
+    and each.new_differed(part_of(placement)) >= tally.counts.new_differed
 }
 
 fn judge(site: Site, pooled: Pool, seen: Size, threshold: Threshold) -> Finding {
