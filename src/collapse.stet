@@ -3,7 +3,8 @@
 
 import ./diff { Site }
 import ./evidence { Evidence, Seen }
-import ./path { Step }
+import ./path
+import ./rules
 
 // A key with a digit in it is called an id here, and any other a word. A record can have many
 // optional fields, so it takes much more to show that words are data. The README gives these rules.
@@ -41,9 +42,30 @@ pub spec fn Collapsed.placed(self, site: Site) -> Placement? {
   if site.aspect is :key_count and not @with_changing_keys.has(found.path) { none } else { found }
 }
 
+// The path is only changed as the rules allow, and is only left out if it goes through a `.?`.
+pub spec fn is_fair(
+  placement: Placement?,
+  of_path: Str,
+  evidence: Evidence,
+  interchangeable: [Text],
+) -> Bool {
+  found = placement else return rules.is_among_unmatched_keys(of_path)
+  rules.stands_for(found.path, of_path)
+    and rules.stands_for(found.own_path, of_path)
+    and rules.keeps_history(found.own_path, of_path, evidence.seen, interchangeable)
+}
+
+pub spec fn Collapsed.is_fair(self, evidence: Evidence, interchangeable: [Text]) -> Bool {
+  every each_path, placement in @placements {
+    is_fair(placement, each_path, evidence, interchangeable)
+  }
+}
+
 // Each level is done before the next, so that the objects under collapsed keys are studied as one.
 // `interchangeable` has paths such as `$.users.*`, whose keys are all anonymous.
 pub fn collapse(evidence: Evidence, interchangeable: [Text] = []) -> Collapsed {
+  claim result.is_fair(evidence, interchangeable)
+
   var levels = List<List<Str>>()
   for each_path, _ in evidence.seen {
     depth = path.depth(each_path)
@@ -53,48 +75,102 @@ pub fn collapse(evidence: Evidence, interchangeable: [Text] = []) -> Collapsed {
 
   var collapsed = Collapsed {}
   for level in levels {
-    var objects = study_objects(level, evidence, collapsed)
-    for object_path, edit census in objects {
-      census.is_interchangeable = interchangeable.has(path.child(object_path, :any_key))
-      if census.keys.any((key, _) => census.role(key) is not :fixed) {
-        collapsed.with_changing_keys.add(object_path)
-      }
-    }
+    invariant collapsed.is_fair(evidence, interchangeable)
 
-    for each_path in level {
-      placement = place(each_path, objects, collapsed)
-      if placement is some(found) {
-        collapsed.seen.get_or_insert(found.path, Seen {}).add(evidence.seen[each_path])
-      }
-
-      collapsed.placements[each_path] = placement
-    }
+    collapsed.add_level(level, evidence, interchangeable)
   }
 
   collapsed
 }
 
-fn place(each_path: Str, objects: Map<Text, Census>, collapsed: Collapsed) -> Placement? {
+fn Collapsed.add_level(edit self, level: [Str], evidence: Evidence, interchangeable: [Text]) {
+  proved require @is_fair(evidence, interchangeable)
+  claim @is_fair(evidence, interchangeable)
+
+  objects = study_objects(level, evidence, self, interchangeable)
+  for object_path, census in objects {
+    if census.keys.any((key, _) => census.role(key) is not :fixed) {
+      @with_changing_keys.add(object_path)
+    }
+  }
+
+  var placed = List<(Str, Placement?)>()
+  for each_path in level {
+    invariant every (done, placement) in placed {
+      is_fair(placement, done, evidence, interchangeable)
+    }
+
+    placed.push((each_path, place(each_path, objects, self, evidence, interchangeable)))
+  }
+
+  for (each_path, placement) in placed {
+    invariant @is_fair(evidence, interchangeable)
+
+    if placement is some(found) {
+      @seen.get_or_insert(found.path, Seen {}).add(evidence.seen[each_path])
+    }
+
+    @placements[each_path] = placement
+  }
+}
+
+// The last two parameters are only for the claims.
+fn place(
+  each_path: Str,
+  objects: Map<Text, Census>,
+  collapsed: Collapsed,
+  evidence: Evidence,
+  interchangeable: [Text],
+) -> Placement? {
+  proved require collapsed.is_fair(evidence, interchangeable)
+  proved require is_counted(each_path, objects, evidence, collapsed)
+  proved require are_declared(objects, interchangeable)
+  claim is_fair(result, each_path, evidence, interchangeable)
+
   (parent_path, step) = path.split_last(each_path)
     else return Placement { path: each_path, own_path: each_path }
   parent = try collapsed.placements[parent_path]
   if step is :unmatched_key and not collapsed.with_changing_keys.has(parent.path) { return none }
 
   role: Role = if step is :key(key) { objects[parent.path].role(key) } else { :fixed }
+  proof rules.add_step(parent.path, each_path, parent_path.size)
+  proof rules.add_step(parent.own_path, each_path, parent_path.size)
+  proof rules.add_own_step(
+    parent.own_path, each_path, parent_path.size, evidence.seen, interchangeable,
+  )
+  prove if role is :anonymous {
+    rules.lacks_history(each_path, evidence.seen, interchangeable)
+  }
+
+  last = each_path[parent_path.size..]
   Placement {
-    path: path.child(parent.path, if role is :fixed { step } else { :any_key }),
-    own_path: path.child(parent.own_path, if role is :anonymous { :any_key } else { step }),
+    path: parent.path + if role is :fixed { last } else { ".*" },
+    own_path: parent.own_path + if role is :anonymous { ".*" } else { last },
   }
 }
 
 // Takes a census of the keys that end the paths in `level`, for each collapsed path above them.
-fn study_objects(level: [Str], evidence: Evidence, collapsed: Collapsed) -> Map<Text, Census> {
+fn study_objects(
+  level: [Str],
+  evidence: Evidence,
+  collapsed: Collapsed,
+  interchangeable: [Text],
+) -> Map<Text, Census> {
+  claim every each_path in level { is_counted(each_path, result, evidence, collapsed) }
+  claim are_declared(result, interchangeable)
+
   var objects = Map<Text, Census>()
-  for each_path in level {
+  for at, each_path in level {
+    invariant every done in level[..at] { is_counted(done, objects, evidence, collapsed) }
+    invariant are_declared(objects, interchangeable)
+
     some((parent_path, :key(key))) = path.split_last(each_path) else continue
     parent = collapsed.placements[parent_path]?.path else continue
-    edit census =
-      objects.get_or_insert_by(parent, () => Census { objects: collapsed.seen[parent].as_object })
+    edit census = objects.get_or_insert_by(parent, () => Census {
+      objects: collapsed.seen[parent].as_object,
+      is_interchangeable: interchangeable.has(parent + ".*"),
+    })
+
     edit history = census.keys.get_or_insert(key, History {})
     history.seen += evidence.seen[each_path].requests
     if evidence.tallies.get(Site { path: each_path, aspect: :presence }) is some(tally) {
@@ -106,12 +182,34 @@ fn study_objects(level: [Str], evidence: Evidence, collapsed: Collapsed) -> Map<
   objects
 }
 
+// If the path ends in a key, that key's history includes the path's requests.
+spec fn is_counted(
+  each_path: Str,
+  objects: Map<Text, Census>,
+  evidence: Evidence,
+  collapsed: Collapsed,
+) -> Bool {
+  some((parent_path, :key(key))) = path.split_last(each_path) else return true
+  some(some(parent)) = collapsed.placements.get(parent_path) else return true
+  objects.get(parent.path) is some(census)
+    and census.keys.get(key) is some(history)
+    and evidence.seen.get(each_path) is some(seen)
+    and history.seen >= seen.requests
+}
+
+spec fn are_declared(objects: Map<Text, Census>, interchangeable: [Text]) -> Bool {
+  every object_path, census in objects {
+    not census.is_interchangeable
+      or any declared in interchangeable { declared == object_path + ".*" }
+  }
+}
+
 type Role =
   | fixed      // It stays in the path.
   | changing   // It's collapsed, but what the old copies did under it still counts by itself.
   | anonymous  // It's collapsed, and is judged with all the others.
 
-type History { seen: Int = 0, in_one_old_copy: Int = 0 }
+type History { seen: Size = 0, in_one_old_copy: Int = 0 }
 
 // The keys of the objects at one path.
 type Census {
@@ -125,6 +223,8 @@ type Census {
 }
 
 fn Census.count_rare_keys(edit self) {
+  claim identical(@keys, old @keys) and @is_interchangeable == old @is_interchangeable
+
   for key, history in @keys {
     @total_seen += history.seen
     if not is_rare(history, @objects) { continue }
@@ -138,6 +238,10 @@ fn Census.count_rare_keys(edit self) {
 }
 
 fn Census.role(self, key: Str) -> Role {
+  claim if result is :anonymous {
+    @is_interchangeable or (@keys.get(key) is some(known) and known.seen == 1)
+  }
+
   if @is_interchangeable { return :anonymous }
 
   history = @keys[key]

@@ -1,6 +1,8 @@
 // Paths are text, such as `GET /orders $.items[].price`. A character that could be mistaken for
 // punctuation is percent-encoded, so two places never share a path.
 
+import ./rules
+
 pub type Step =
   | key(Text)
   | item            // Any item of a list.
@@ -43,6 +45,14 @@ pub fn child(parent: Str, step: Step) -> Text {
 
 // Undoes `child`. Returns none for a root.
 pub fn split_last(path: Str) -> (Str, Step)? {
+  claim never panics
+  claim if result is some((parent, step)) {
+    rules.last_step_at(path) == parent.size
+      and parent == path[..parent.size]
+      and (step is :unmatched_key) == (path[parent.size..] == ".?")
+      and (step is not :key(_) or rules.is_key(path[parent.size..]))
+  }
+
   steps = try path.cut('$').1
   at = try steps.bytes.find_last_where(byte => separators.has(byte))
   step: Step = match steps[at..] {
@@ -50,7 +60,7 @@ pub fn split_last(path: Str) -> (Str, Step)? {
     "[?]" => :unmatched_item
     ".*" => :any_key
     ".?" => :unmatched_key
-    else => :key(try steps[at + 1..].percent_decode())
+    else => :key(try (try steps[at..].strip_prefix(".")).percent_decode())
   }
 
   (path[..path.size - steps.size + at], step)
