@@ -10,6 +10,7 @@ import ./src/report
 import ./src/saving
 import ./src/tally
 import ./src/value
+import ./src/rules
 
 pub type Threshold = report.Threshold
 
@@ -53,6 +54,29 @@ pub fn Summary.merge(edit self, other: Summary) {
 }
 
 pub fn Summary.report(self, options: Options = Options {}) -> Report {
+  // A difference is only called noise if the old copies disagreed in the same way, on a path that
+  // is the same apart from keys that have no history. So noise in a list's order excuses nothing
+  // else.
+  claim every site, tally in @evidence.tallies {
+    if tally.counts.new_differed > 0 and report.is_always_judged(site) {
+      report.is_suspected(result, site) or report.is_explained(result, site, @evidence, options)
+    }
+  }
+
+  // Under keys that keep coming back, a difference where the old copies always agreed is a suspect.
+  claim every site, tally in @evidence.tallies {
+    if tally.counts.new_differed > 0
+        and tally.counts.old_differed == 0
+        and report.is_always_judged(site)
+        and rules.keeps_coming_back(site.path, @evidence.seen, options.interchangeable) {
+      report.is_suspected(result, site)
+    }
+  }
+
+  claim every finding in result.noise {
+    finding.counts.old_differed > 0 or finding.counts.new_differed == 0
+  }
+
   report.build(@evidence, options)
 }
 

@@ -4,6 +4,7 @@ import ./collapse { Collapsed, Placement }
 import ./diff { Aspect, Site }
 import ./evidence { Evidence }
 import ./pool { Pool, Verdict }
+import ./rules
 import ./tally { Counts, Sample, Tally }
 
 pub type Threshold = F64 where it > 0.0
@@ -36,7 +37,43 @@ pub data Report {
 }
 
 pub fn build(evidence: Evidence, options: Options) -> Report {
-  weigh(evidence, collapse.collapse(evidence, options.interchangeable), options.threshold)
+  claim every site, tally in evidence.tallies {
+    if tally.counts.new_differed > 0 and is_always_judged(site) {
+      is_suspected(result, site) or is_explained(result, site, evidence, options)
+    }
+  }
+
+  claim every finding in result.noise {
+    finding.counts.old_differed > 0 or finding.counts.new_differed == 0
+  }
+
+  collapsed = collapse.collapse(evidence, options.interchangeable)
+  weigh(evidence, collapsed, options.threshold)
+}
+
+// The rest only matter among changing keys, and are left out elsewhere.
+pub spec fn is_always_judged(site: Site) -> Bool {
+  site.aspect is not :key_count and not rules.is_among_unmatched_keys(site.path)
+}
+
+spec fn Finding.covers(self, site: Site) -> Bool {
+  @aspect == site.aspect and rules.stands_for(@path, site.path)
+}
+
+pub spec fn is_suspected(report: Report, site: Site) -> Bool {
+  any finding in report.suspects { finding.covers(site) }
+}
+
+// Whether the site is listed as noise, together with one that shares its aspect and its history and
+// on which the old copies disagreed.
+pub spec fn is_explained(report: Report, site: Site, evidence: Evidence, options: Options) -> Bool {
+  any finding in report.noise {
+    finding.covers(site) and any other, tally in evidence.tallies {
+      tally.counts.old_differed > 0
+        and finding.covers(other)
+        and rules.shares_history(site.path, other.path, evidence.seen, options.interchangeable)
+    }
+  }
 }
 
 fn weigh(evidence: Evidence, collapsed: Collapsed, threshold: Threshold) -> Report {

@@ -74,3 +74,81 @@ pub proof fn add_own_step(
     keeps_history(shown + ".*", path, seen, interchangeable)
   }
 }
+
+// Whether noise on `other` may count as the path's own. It may if they're the same path, apart from
+// keys of the path that have no history.
+pub spec fn shares_history(
+  path: [u8],
+  other: [u8],
+  seen: Map<Text, Seen>,
+  interchangeable: [Text],
+) -> Bool {
+  any own: Text {
+    keeps_history(own, path, seen, interchangeable) and stands_for(own, other)
+  }
+}
+
+// Whether every key in the path was seen more than once, and isn't declared interchangeable.
+pub spec fn keeps_coming_back(path: [u8], seen: Map<Text, Seen>, interchangeable: [Text]) -> Bool {
+  decreases path.size
+
+  at = last_step_at(path) else return true
+  step = path[at..]
+  step != ".*"
+    and not (is_key(step) and lacks_history(path, seen, interchangeable))
+    and keeps_coming_back(path[..at], seen, interchangeable)
+}
+
+pub proof fn shares_with_none(
+  path: [u8],
+  other: [u8],
+  seen: Map<Text, Seen>,
+  interchangeable: [Text],
+) {
+  require keeps_coming_back(path, seen, interchangeable)
+
+  about shares_history(path, other, seen, interchangeable)
+
+  claim if shares_history(path, other, seen, interchangeable) { other == path }
+
+  prove every own: Text {
+    if keeps_history(own, path, seen, interchangeable) { own == path }
+  } by {
+    nothing_replaced(own, path, seen, interchangeable)
+  }
+
+  stands_for_itself(path, other, seen, interchangeable)
+}
+
+proof fn nothing_replaced(own: [u8], path: [u8], seen: Map<Text, Seen>, interchangeable: [Text]) {
+  require keeps_coming_back(path, seen, interchangeable)
+  decreases path.size
+
+  claim if keeps_history(own, path, seen, interchangeable) { own == path }
+
+  if last_step_at(path) is some(at) and own.ends_with(path[at..]) {
+    nothing_replaced(own[..own.size - (path.size - at)], path[..at], seen, interchangeable)
+  }
+}
+
+proof fn stands_for_itself(
+  path: [u8],
+  other: [u8],
+  seen: Map<Text, Seen>,
+  interchangeable: [Text],
+) {
+  require keeps_coming_back(path, seen, interchangeable)
+  decreases other.size
+
+  claim if stands_for(path, other) { other == path }
+
+  prove if path.ends_with(".*") { last_step_at(path) == path.size - 2 }
+
+  if last_step_at(other) is some(at) and path.ends_with(other[at..]) {
+    start = path.size - (other.size - at)
+    prove path[start] == other[at]
+    prove every i in start + 1..path.size { path[i] == other[i - start + at] }
+    prove last_step_at(path) == start
+    stands_for_itself(path[..start], other[..at], seen, interchangeable)
+  }
+}
