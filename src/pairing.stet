@@ -14,9 +14,20 @@ pub type Bond =
 
 pub data Pair { left: Size, right: Size, bond: Bond }
 
+// Whether each item of the shorter list has a partner of its own in the longer.
+pub spec fn is_complete(pairs: [Pair], left_size: Int, right_size: Int) -> Bool {
+  pairs.size == min(left_size, right_size)
+    and (every pair in pairs { pair.left < left_size and pair.right < right_size })
+    and every i, a in pairs {
+      every j, b in pairs { i == j or (a.left != b.left and a.right != b.right) }
+    }
+}
+
 // Pairs each item of the shorter list with a different item of the longer. The pairs are in the
 // order of `left`, and swapping the two lists gives the same pairs.
 pub fn pair_up(left: [Value], right: [Value]) -> List<Pair> {
+  claim is_complete(result, left.size, right.size)
+
   if left.size == 1 and right.size == 1 { return [Pair { left: 0, right: 0, bond: :firm }] }
 
   left_digests = left.map(item => item.digest())
@@ -42,6 +53,8 @@ fn pair_from_left(
   left_digests: [u64],
   right_digests: [u64],
 ) -> List<Pair> {
+  claim is_complete(result, left.size, right.size)
+
   var pairing = Pairing.new(left.size, right.size)
   pairing.pair_equal(at => left_digests[at], at => right_digests[at])
   pairing.pair_equal(
@@ -57,12 +70,11 @@ fn pair_from_left(
     )
     pairing.pair_alike(found)
     pairing.pair_the_rest()
-    for edit slot in pairing.pairs {
-      if edit slot is some(pair) { pair.bond = checked_bond(pair, left[pair.left], found) }
-    }
+    return pairing.finish()
+      .map(pair => Pair { ..pair, bond: checked_bond(pair, left[pair.left], found) })
   }
 
-  pairing.pairs.filter_map(pair => pair)
+  pairing.finish()
 }
 
 // Every item that can have a partner gets one, so some pairs have little in common.
@@ -81,7 +93,26 @@ type Pairing {
   missing: Int,
 }
 
+spec fn Pairing.is_sound(self, left_size: Int, right_size: Int) -> Bool {
+  @pairs.size == left_size
+    and @is_taken.size == right_size
+    and (every at, slot in @pairs {
+      if slot is some(pair) {
+        pair.left == at and pair.right < right_size and @is_taken[pair.right]
+      }
+    })
+    and (every i, a in @pairs {
+      every j, b in @pairs {
+        if i != j and a is some(x) and b is some(y) { x.right != y.right }
+      }
+    })
+    and @pairs.count(slot => slot is not none) == min(left_size, right_size) - @missing
+    and @is_taken.count(is_taken => is_taken) == min(left_size, right_size) - @missing
+}
+
 fn Pairing.new(left_size: Size, right_size: Size) -> Pairing {
+  claim result.is_sound(left_size, right_size)
+
   Pairing {
     pairs: List.filled(left_size, none),
     is_taken: List.filled(right_size, false),
@@ -90,12 +121,37 @@ fn Pairing.new(left_size: Size, right_size: Size) -> Pairing {
 }
 
 fn Pairing.join(edit self, left: Size, right: Size, bond: Bond) {
+  require @pairs[left] is none and not @is_taken[right]
+  proved require @is_sound(@pairs.size, @is_taken.size)
+  claim @is_sound(old @pairs.size, old @is_taken.size)
+  claim @missing == old @missing - 1
+
   @pairs[left] = Pair { left, right, bond }
   @is_taken[right] = true
   @missing -= 1
 }
 
+fn Pairing.finish(self) -> List<Pair> {
+  proved require @is_sound(@pairs.size, @is_taken.size) and @missing <= 0
+  claim is_complete(result, @pairs.size, @is_taken.size)
+
+  var made = List<Pair>()
+  for at, slot in @pairs {
+    invariant made.size == @pairs[..at].count(each => each is not none)
+    invariant every pair in made { pair.left < at and @pairs[pair.left] == pair }
+    invariant every i, a in made {
+      every j, b in made { i >= j or a.left < b.left }
+    }
+
+    if slot is some(pair) { made.push(pair) }
+  }
+
+  made
+}
+
 fn Pairing.free_left(self) -> List<Size> {
+  claim result.size == @pairs.size - @pairs.count(slot => slot is not none)
+
   var free = List<Size>()
   for at, pair in @pairs {
     if pair is none { free.push(at) }
@@ -105,6 +161,8 @@ fn Pairing.free_left(self) -> List<Size> {
 }
 
 fn Pairing.free_right(self) -> List<Size> {
+  claim result.size == @is_taken.size - @is_taken.count(is_taken => is_taken)
+
   var free = List<Size>()
   for at, is_taken in @is_taken {
     if not is_taken { free.push(at) }
@@ -117,6 +175,9 @@ type Group { left: List<Size> = [], right: List<Size> = [] }
 
 // Pairs the free items that have the same hash, first with first.
 fn Pairing.pair_equal(edit self, left_hash: fn(Size) -> u64, right_hash: fn(Size) -> u64) {
+  proved require @is_sound(@pairs.size, @is_taken.size)
+  claim @is_sound(old @pairs.size, old @is_taken.size)
+
   if @missing == 0 { return }
 
   var groups = Map<u64, Group>()
@@ -138,6 +199,9 @@ type Offer { left: Size, right: Size, likeness: F64 }
 
 // Pairs each free item with the one that it's most like, beginning with the closest likenesses.
 fn Pairing.pair_alike(edit self, found: Clues) {
+  proved require @is_sound(@pairs.size, @is_taken.size)
+  claim @is_sound(old @pairs.size, old @is_taken.size)
+
   if @missing == 0 { return }
 
   var holders = found.all.map(clue => clue.right.reversed())
@@ -196,6 +260,10 @@ fn Offer.beats(self, rival: Offer) -> Bool {
 }
 
 fn Pairing.pair_the_rest(edit self) {
+  proved require @is_sound(@pairs.size, @is_taken.size)
+  claim @is_sound(old @pairs.size, old @is_taken.size)
+  claim @missing == 0
+
   left = @free_left()
   right = @free_right()
   for at in 0..min(left.size, right.size) { @join(left[at], right[at], :loose) }
