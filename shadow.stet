@@ -43,6 +43,13 @@ pub fn Summary.add(edit self, triple: Triple) fails Unreadable {
     }
   }
 
+  // However its lists are ordered, a change in contents is counted as more than a change in order.
+  claim if succeeds and evidence.changes_contents(triple) {
+    any site: diff.Site {
+      diff.is_of_contents(site.aspect) and @evidence.differed(site) > (old @evidence).differed(site)
+    }
+  }
+
   @evidence.merge(evidence.of_triple(triple))
 }
 

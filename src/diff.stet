@@ -18,13 +18,39 @@ pub type Aspect =
 pub data Site { path: Text, aspect: Aspect }
 
 pub data Difference {
-  amount: Int,  // How many values differ here. For a length, by how many items.
-  left: Text,   // These two quote the first of them.
+  amount: Size,  // How many values differ here. For a length, by how many items.
+  left: Text,    // These two quote the first of them.
   right: Text,
 }
 
 // The paths that have been looked at, and whether each held objects with keys to compare.
 pub type Visited = Map<Text, Bool>
+
+// Whether two values are equal once their lists, at every level, are put in some other order.
+pub spec fn same_contents(left: Value, right: Value) -> Bool {
+  if left is :object(a) and right is :object(b) {
+    return (every key, _ in b { a.has(key) })
+      and every key, field in a { b.get(key) is some(other) and same_contents(field, other) }
+  }
+
+  if left is :list(a) and right is :list(b) {
+    return a.size == b.size and any pairs: List<Pair> {
+      pairing.is_complete(pairs, a.size, b.size)
+        and every pair in pairs { same_contents(a[pair.left], b[pair.right]) }
+    }
+  }
+
+  left == right
+}
+
+// `key_count` isn't one of these, since the report may leave it out.
+pub spec fn is_of_contents(aspect: Aspect) -> Bool {
+  aspect is :presence | :json_type | :value | :length
+}
+
+pub spec fn contents_agree(found: Map<Site, Difference>) -> Bool {
+  every site, difference in found { not is_of_contents(site.aspect) or difference.amount == 0 }
+}
 
 // Compares two replies whose path is `root`, and adds each path that it looks at to `visited`.
 pub fn compare(
@@ -33,6 +59,9 @@ pub fn compare(
   root: Str,
   edit visited: Visited,
 ) -> Map<Site, Difference> {
+  // However lists are ordered, and however their items are paired, a change in contents is found.
+  claim if contents_agree(result) { same_contents(left, right) }
+
   var walk = Walk { here: root, visited: replace(edit visited, Map()), found: Map() }
   walk.compare(left, right)
   visited = take walk.visited
@@ -43,6 +72,8 @@ type Walk { here: Text, visited: Visited, found: Map<Site, Difference> }
 
 // allow(may-not-terminate): each call is on a part of the last one's values, within `max_levels`.
 fn Walk.compare(edit self, left: Value, right: Value) {
+  claim if contents_agree(@found) { contents_agree(old @found) and same_contents(left, right) }
+
   _ = @visited.get_or_insert(@here, false)
   match (left, right) {
     (:object(a), :object(b)) => @compare_objects(a, b)
@@ -55,6 +86,8 @@ fn Walk.compare(edit self, left: Value, right: Value) {
 }
 
 fn Walk.compare_under(edit self, step: Step, left: Value, right: Value) {
+  claim if contents_agree(@found) { contents_agree(old @found) and same_contents(left, right) }
+
   size = @here.size
   path.add_step(edit @here, step)
   @compare(left, right)
@@ -62,10 +95,20 @@ fn Walk.compare_under(edit self, step: Step, left: Value, right: Value) {
 }
 
 fn Walk.compare_objects(edit self, left: Map<Text, Value>, right: Map<Text, Value>) {
+  claim if contents_agree(@found) {
+    contents_agree(old @found) and same_contents(:object(left), :object(right))
+  }
+
   if left.size + right.size > 0 { @visited[@here] = true }
 
   size = @here.size
   for key, field in left {
+    invariant if contents_agree(@found) {
+      contents_agree(old @found) and every done, value in left {
+        _rest.has(done) or (right.get(done) is some(other) and same_contents(value, other))
+      }
+    }
+
     path.add_key(edit @here, key)
     if right.get(key) is some(other) {
       @compare(field, other)
@@ -76,7 +119,12 @@ fn Walk.compare_objects(edit self, left: Map<Text, Value>, right: Map<Text, Valu
     @here.truncate(size)
   }
 
+  spec so_far = @found
   for key, field in right {
+    invariant if contents_agree(@found) {
+      contents_agree(so_far) and every done, _ in right { _rest.has(done) or left.has(done) }
+    }
+
     if left.has(key) { continue }
     path.add_key(edit @here, key)
     @note(:presence, 1, () => (absent, excerpt.of(field)))
@@ -89,6 +137,8 @@ fn Walk.compare_objects(edit self, left: Map<Text, Value>, right: Map<Text, Valu
 // If each copy makes up its own keys, their presence is always noisy. What can still be checked is
 // how many there are and what they hold. The report ignores these unless the keys prove to change.
 fn Walk.compare_unmatched_keys(edit self, left: Map<Text, Value>, right: Map<Text, Value>) {
+  claim if contents_agree(@found) { contents_agree(old @found) }
+
   if left.size != right.size {
     @note(:key_count, (left.size - right.size).abs(), () => {
       (left.size.with_noun("key", "keys"), right.size.with_noun("key", "keys"))
@@ -109,7 +159,11 @@ fn unmatched_values(object: Map<Text, Value>, other: Map<Text, Value>) -> List<V
 
 const absent: Text = "absent"
 
-fn Walk.compare_lists(edit self, left: [Value], right: [Value]) {
+fn Walk.compare_lists(edit self, left: List<Value>, right: List<Value>) {
+  claim if contents_agree(@found) {
+    contents_agree(old @found) and same_contents(:list(left), :list(right))
+  }
+
   if left.size != right.size {
     @note(:length, (left.size - right.size).abs(), () => {
       (left.size.with_noun("item", "items"), right.size.with_noun("item", "items"))
@@ -125,7 +179,13 @@ fn Walk.compare_lists(edit self, left: [Value], right: [Value]) {
     })
   }
 
-  for pair in pairs {
+  for at, pair in pairs {
+    invariant if contents_agree(@found) {
+      contents_agree(old @found)
+        and left.size == right.size
+        and every done in pairs[..at] { same_contents(left[done.left], right[done.right]) }
+    }
+
     // Strangers differ in most fields. On the items' own path, that would make all of them noisy.
     step: Step = if pair.bond is :strangers { :unmatched_item } else { :item }
     @compare_under(step, left[pair.left], right[pair.right])
@@ -142,7 +202,11 @@ fn first_crossing(pairs: [Pair]) -> (Pair, Pair)? {
   none
 }
 
-fn Walk.note(edit self, aspect: Aspect, amount: Int, quote: fn() -> (Text, Text)) {
+fn Walk.note(edit self, aspect: Aspect, amount: Size, quote: fn() -> (Text, Text)) {
+  claim if contents_agree(@found) {
+    contents_agree(old @found) and (amount == 0 or not is_of_contents(aspect))
+  }
+
   _ = @visited.get_or_insert(@here, false)
   edit difference = @found.get_or_insert_by(Site { path: @here, aspect }, () => {
     (left, right) = quote()

@@ -31,6 +31,12 @@ pub data Evidence {
 
 // Compares each two of the three replies.
 pub fn of_triple(triple: Triple) -> Evidence {
+  claim if succeeds and changes_contents(triple) {
+    any site, _ in result.tallies {
+      diff.is_of_contents(site.aspect) and result.differed(site) > 0
+    }
+  }
+
   first = value.parse(triple.first_old)
   second = value.parse(triple.second_old)
   new = value.parse(triple.new)
@@ -41,8 +47,35 @@ pub fn of_triple(triple: Triple) -> Evidence {
   first_to_new = diff.compare(first, new, root, edit visited)
   second_to_new = diff.compare(second, new, root, edit visited)
 
+  tallies = tally_up(triple.request, between_old, first_to_new, second_to_new)
+
+  var seen = Map<Text, Seen>()
+  for each_path, is_object in visited {
+    seen[each_path] = Seen { requests: 1, as_object: Int(is_object) }
+  }
+
+  Evidence { requests: 1, seen, tallies }
+}
+
+fn tally_up(
+  request: Str,
+  between_old: Map<Site, Difference>,
+  first_to_new: Map<Site, Difference>,
+  second_to_new: Map<Site, Difference>,
+) -> Map<Site, Tally> {
+  claim every site, difference in first_to_new { difference.amount == 0 or is_noted(result, site) }
+  claim every site, difference in second_to_new { difference.amount == 0 or is_noted(result, site) }
+
   var tallies = Map<Site, Tally>()
-  for site in between_old.keys() + first_to_new.keys() + second_to_new.keys() {
+  sites = all_sites(between_old, first_to_new, second_to_new)
+  for at, site in sites {
+    invariant every done in sites[..at] { tallies.has(done) }
+    invariant every done, tally in tallies {
+      if amount(first_to_new, done) + amount(second_to_new, done) > 0 {
+        tally.counts.old_differed + tally.counts.new_differed > 0
+      }
+    }
+
     if tallies.has(site) { continue }
     counts = Counts.of_request(
       amount(between_old, site),
@@ -54,7 +87,7 @@ pub fn of_triple(triple: Triple) -> Evidence {
     if counts.new_differed > 0
         and (first_to_new.get(site) else second_to_new.get(site)) is some(shown) {
       samples.push(Sample {
-        request: triple.request,
+        request,
         path: site.path,
         old_value: shown.left,
         new_value: shown.right,
@@ -66,13 +99,23 @@ pub fn of_triple(triple: Triple) -> Evidence {
   }
 
   count_crowds(edit tallies)
+  tallies
+}
 
-  var seen = Map<Text, Seen>()
-  for each_path, is_object in visited {
-    seen[each_path] = Seen { requests: 1, as_object: Int(is_object) }
+spec fn is_noted(all: Map<Site, Tally>, site: Site) -> Bool {
+  all.get(site) is some(each) and each.counts.old_differed + each.counts.new_differed > 0
+}
+
+fn all_sites(
+  a: Map<Site, Difference>,
+  b: Map<Site, Difference>,
+  c: Map<Site, Difference>,
+) -> List<Site> {
+  claim every site: Site {
+    result.has(site) == (a.has(site) or b.has(site) or c.has(site))
   }
 
-  Evidence { requests: 1, seen, tallies }
+  a.keys() + b.keys() + c.keys()
 }
 
 // Which paths will be collapsed together isn't known yet, so a crowd is all that could be.
@@ -84,6 +127,10 @@ fn crowd_of(site: Site, counts: Counts) -> Crowd {
 }
 
 fn count_crowds(edit tallies: Map<Site, Tally>) {
+  claim every site, tally in old tallies {
+    tallies.get(site) is some(now) and now.counts == tally.counts
+  }
+
   var sizes = Map<Crowd, Int>()
   for site, tally in tallies { sizes.increment(crowd_of(site, tally.counts)) }
   for site, edit tally in tallies {
@@ -146,6 +193,19 @@ pub spec fn Evidence.count(self, what: Counted) -> Int {
     :seen_as_object(at) => times_seen(@seen, at, true)
     :tallied(site, measure) => tallied(@tallies, site, measure)
   }
+}
+
+// How often the old copies differed here, plus how often the new version did.
+pub spec fn Evidence.differed(self, site: Site) -> Int {
+  @count(:tallied(site, :old_differed)) + @count(:tallied(site, :new_differed))
+}
+
+// Whether the new reply differs from an old one by more than the order of its lists.
+pub spec fn changes_contents(triple: Triple) -> Bool {
+  value.parse(triple.first_old) returns first
+    and value.parse(triple.second_old) returns second
+    and value.parse(triple.new) returns new
+    and not (diff.same_contents(first, new) and diff.same_contents(second, new))
 }
 
 spec fn times_seen(all: Map<Text, Seen>, at: Text, is_as_object: Bool) -> Int {
