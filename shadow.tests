@@ -55,6 +55,13 @@ test "a damaged summary is refused" {
     (`"new_differed":1`, `"new_differed":2`),
     (`"tallies":[]`, `"tallies":[["order",{}],["order",{}]]`),
     (`"requests":1`, `"requests":3`),
+    (`"new_differed":1`, `"new_differed":0`),
+    (`"old_differed":0,"new_differed":1`, `"old_differed":1,"new_differed":0`),
+    (`"second_old_stood_out":0,"new_stood_out":1`, `"second_old_stood_out":1,"new_stood_out":0`),
+    (`"tallies":[]`, `"tallies":[["order",{}]]`),
+    (`"crowding":1`, `"crowding":0`),
+    (`"new_stood_out":1`, `"new_stood_out":0`),
+    (`"as_object":2`, `"as_object":0`),
     (`"requests":2`, `"requests":72057594037927936`),
   )
 

@@ -30,11 +30,18 @@ pub fn decode(text: [u8]) -> Evidence fails BadSummary {
 
   var gathered = Evidence { requests: saved.requests }, total = i128(0)
   for each_path, entry in saved.paths {
-    if path.split_last(each_path) is some((parent, _)) and not saved.paths.has(parent) {
-      fail BadSummary { reason: "{each_path} has no parent" }
+    var chances = saved.requests
+    if path.split_last(each_path) is some((parent_path, step)) {
+      parent = saved.paths.get(parent_path)
+        else fail BadSummary { reason: "{each_path} has no parent" }
+      chances = if step is :item | :unmatched_item {
+        parent.seen.requests
+      } else {
+        parent.seen.as_object
+      }
     }
 
-    if not entry.is_possible(saved.requests) {
+    if not entry.is_possible(chances) {
       fail BadSummary { reason: "the counts for {each_path} are impossible" }
     }
 
@@ -51,12 +58,20 @@ pub fn decode(text: [u8]) -> Evidence fails BadSummary {
   gathered
 }
 
-fn SavedPath.is_possible(self, requests: Size) -> Bool {
+// `chances` is how many requests could have had the path.
+fn SavedPath.is_possible(self, chances: Size) -> Bool {
   seen = @seen.requests
-  if seen == 0 or seen > requests or @seen.as_object > seen { return false }
+  if seen == 0 or seen > chances or @seen.as_object > seen { return false }
   if Set.of(@tallies.map(each => each.0)).size < @tallies.size { return false }
-  @tallies.all(((_, each)) => {
-    counts = each.counts
-    max(counts.old_differed, counts.new_differed) <= seen and counts.any_stood_out() <= seen
-  })
+  @tallies.all(((_, each)) => is_possible(each, seen))
+}
+
+fn is_possible(each: Tally, seen: Size) -> Bool {
+  counts = each.counts
+  stood_out = counts.any_stood_out()
+  1 <= max(counts.old_differed, counts.new_differed) <= seen
+    and counts.first_old_stood_out + counts.second_old_stood_out <= counts.old_differed
+    and counts.new_stood_out <= counts.new_differed
+    and stood_out <= min(seen, each.crowding)
+    and (stood_out > 0 or each.crowding == 0)
 }

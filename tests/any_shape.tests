@@ -53,6 +53,8 @@ fn report_of(batch: [(Sample, Sample, Sample)], options: Options = Options {}) -
     })
   }
 
+  // No real summary is taken for a damaged one.
+  expect Summary.from_json(summary.to_json()).report(options) == summary.report(options)
   summary.report(options)
 }
 
