@@ -168,3 +168,12 @@ test "a list whose members mostly vary is still checked on the items that stay" 
 
   expect sites(summary.report().suspects) == ["$[].open value"]
 }
+
+test "every suspect is listed and printed, however many there are" {
+  summary = summarize(1, 1, (_, server, _) => {
+    "<{List.filled_by(1500, at => "'field{at}': {server is :new}").join(",")}>"
+  })
+
+  report = summary.report()
+  expect report.suspects.size == 1500 and "{report}".count("the old copies always agreed") == 1500
+}
