@@ -84,6 +84,9 @@ pub fn Summary.report(self, options: Options = Options {}) -> Report {
     finding.counts.old_differed > 0 or finding.counts.new_differed == 0
   }
 
+  // Nothing is a suspect unless the new version was counted as differing.
+  claim if report.is_blameless(@evidence) { result.suspects.is_empty() }
+
   report.build(@evidence, options)
 }
 

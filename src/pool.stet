@@ -30,6 +30,8 @@ pub fn Pool.add(edit self, member: Tally, own_path: Str?) {
         == (old self).new_differed(part) + if is_added { member.counts.new_differed } else { 0 }
   }
 
+  claim if (old self).is_blameless() and member.counts.is_blameless() { @is_blameless() }
+
   @all.add(member)
   if own_path is some(key) { @by_key.get_or_insert(key, Group {}).add(member) }
 }
@@ -38,6 +40,8 @@ pub fn Pool.verdict(self, threshold: F64) -> Verdict {
   claim if result is :noise {
     every part: Text? { @old_differed(part) > 0 or @new_differed(part) == 0 }
   }
+
+  claim if @is_blameless() and threshold > 0.0 { result is :noise }
 
   if @all.is_unexplained() { return :always_agreed }
   if @all.score() >= threshold { return :beyond_noise }
@@ -84,6 +88,8 @@ fn Group.is_suspect(self, threshold: F64) -> Bool { @is_unexplained() or @score(
 // Members that stand out in the same request aren't independent, so the variance is taken to be
 // larger by the size of the average crowd.
 fn Group.score(self) -> F64 {
+  claim if @tally.counts.is_blameless() { not (result > 0.0) }
+
   if @tally.crowding == 0 { return 0.0 }
   crowd = min(F64(@tally.crowding) / F64(@tally.counts.any_stood_out()), F64(@members))
   sign_test(@tally.counts) / crowd.sqrt()
@@ -106,4 +112,9 @@ pub spec fn Pool.old_differed(self, part: Text?) -> Int {
 pub spec fn Pool.new_differed(self, part: Text?) -> Int {
   key = part else return @all.tally.counts.new_differed
   if @by_key.get(key) is some(group) { group.tally.counts.new_differed } else { 0 }
+}
+
+pub spec fn Pool.is_blameless(self) -> Bool {
+  @all.tally.counts.is_blameless()
+    and every _, group in @by_key { group.tally.counts.is_blameless() }
 }

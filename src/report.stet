@@ -47,6 +47,8 @@ pub fn build(evidence: Evidence, options: Options) -> Report {
     finding.counts.old_differed > 0 or finding.counts.new_differed == 0
   }
 
+  claim if is_blameless(evidence) { result.suspects.is_empty() }
+
   collapsed = collapse.collapse(evidence, options.interchangeable)
   weigh(evidence, collapsed, options.threshold)
 }
@@ -54,6 +56,10 @@ pub fn build(evidence: Evidence, options: Options) -> Report {
 // The rest only matter among changing keys, and are left out elsewhere.
 pub spec fn is_always_judged(site: Site) -> Bool {
   site.aspect is not :key_count and not rules.is_among_unmatched_keys(site.path)
+}
+
+pub spec fn is_blameless(evidence: Evidence) -> Bool {
+  every _, tally in evidence.tallies { tally.counts.is_blameless() }
 }
 
 spec fn Finding.covers(self, site: Site) -> Bool {
@@ -92,6 +98,8 @@ fn weigh(evidence: Evidence, collapsed: Collapsed, threshold: Threshold) -> Repo
           and has_background(evidence, collapsed, shown, part_of(placement)))
     }
   }
+
+  claim if is_blameless(evidence) { result.suspects.is_empty() }
 
   var findings = pools(evidence, collapsed).map((site, each) => {
     judge(site, each, collapsed.seen[site.path].requests, threshold)
@@ -137,6 +145,10 @@ fn pools(evidence: Evidence, collapsed: Collapsed) -> Map<Site, Pool> {
     }
   }
 
+  claim if is_blameless(evidence) {
+    every _, each in result { each.is_blameless() }
+  }
+
   var found = Map<Site, Pool>()
   for site, tally in evidence.tallies {
     invariant every done, done_tally in evidence.tallies {
@@ -148,6 +160,10 @@ fn pools(evidence: Evidence, collapsed: Collapsed) -> Map<Site, Pool> {
       every part: Text? {
         if each.old_differed(part) > 0 { has_background(evidence, collapsed, shown, part) }
       }
+    }
+
+    invariant if is_blameless(evidence) {
+      every _, each in found { each.is_blameless() }
     }
 
     placement = collapsed.placement(site) else continue

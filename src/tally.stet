@@ -64,6 +64,8 @@ pub fn Counts.of_request(between_old: Int, first_to_new: Int, second_to_new: Int
 // Whether the new version differed where the old copies always agreed.
 pub fn Counts.is_unexplained(self) -> Bool { @old_differed == 0 and @new_differed > 0 }
 
+pub spec fn Counts.is_blameless(self) -> Bool { @new_differed == 0 and @new_stood_out == 0 }
+
 // How often the noisier of the old copies stood out.
 pub fn Counts.old_stood_out(self) -> Size { max(@first_old_stood_out, @second_old_stood_out) }
 
