@@ -74,11 +74,7 @@ pub fn collapse(evidence: Evidence, interchangeable: [Text] = []) -> Collapsed {
   }
 
   var collapsed = Collapsed {}
-  for level in levels {
-    invariant collapsed.is_fair(evidence, interchangeable)
-
-    collapsed.add_level(level, evidence, interchangeable)
-  }
+  for level in levels { collapsed.add_level(level, evidence, interchangeable) }
 
   collapsed
 }
@@ -138,9 +134,6 @@ fn place(
   proof rules.add_own_step(
     parent.own_path, each_path, parent_path.size, evidence.seen, interchangeable,
   )
-  prove if role is :anonymous {
-    rules.lacks_history(each_path, evidence.seen, interchangeable)
-  }
 
   last = each_path[parent_path.size..]
   Placement {

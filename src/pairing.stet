@@ -139,9 +139,6 @@ fn Pairing.finish(self) -> List<Pair> {
   for at, slot in @pairs {
     invariant made.size == @pairs[..at].count(each => each is not none)
     invariant every pair in made { pair.left < at and @pairs[pair.left] == pair }
-    invariant every i, a in made {
-      every j, b in made { i >= j or a.left < b.left }
-    }
 
     if slot is some(pair) { made.push(pair) }
   }

@@ -142,13 +142,8 @@ proof fn stands_for_itself(
 
   claim if stands_for(path, other) { other == path }
 
-  prove if path.ends_with(".*") { last_step_at(path) == path.size - 2 }
-
   if last_step_at(other) is some(at) and path.ends_with(other[at..]) {
     start = path.size - (other.size - at)
-    prove path[start] == other[at]
-    prove every i in start + 1..path.size { path[i] == other[i - start + at] }
-    prove last_step_at(path) == start
     stands_for_itself(path[..start], other[..at], seen, interchangeable)
   }
 }
