@@ -1,4 +1,4 @@
-import shadow { Options }
+import shadow { Options, Verdict }
 import ./helpers { sites, summarize, suspects }
 
 test "a change under many ids is one suspect, whose samples name the ids" {
@@ -158,4 +158,40 @@ test "keys that are declared interchangeable share their noise" {
   expect suspects(summary) == ["$.bo value always_agreed"]
   report = summary.report(Options { interchangeable: ["$.*"] })
   expect report.suspects.is_empty() and sites(report.noise) == ["$.* value"]
+}
+
+test "what made-up keys hold is checked under collapsed keys too, and for each of them" {
+  (users, wrong) = (each(5, 50), each(0..4))
+  summary = summarize(50, 1, (request, server, edit rng) => {
+    sessions = List.filled_by(4, n => {
+      is_wrong = server is :new and request == 9 and n == wrong
+      "'s{n}-{rng.next()}': <'n': {n}, 'admin': {is_wrong}>"
+    })
+
+    "<'u{request % users}': <{sessions.join(",")}>>"
+  })
+
+  expect suspects(summary) == ["$.*.?.admin value always_agreed"]
+}
+
+test "paths that can't be collapsed together don't lower each other's score" {
+  summary = summarize(16, 1, (request, server, _) => {
+    is_new = server is :new
+    "<'u{request}': {is_new}, 'deep': <'a': {is_new}>, 'list': [0{",0".repeat(Int(is_new))}]>"
+  })
+
+  expect summary.report().suspects.map(finding => finding.score) == [4.0, 4.0, 4.0]
+}
+
+test "one key is a suspect from the threshold on, and only then lends its score to the path" {
+  (wrong, verdict, score) = each((8, Verdict.noise, 0.0), (9, Verdict.beyond_noise_for_key, 3.0))
+  summary = summarize(50, 1, (request, server, _) => {
+    (turn, key) = (request / 5, request % 5)
+    if key != 0 { return "<'host{key}': {server is :first_old}>" }
+    "<'host0': {if turn == 9 { Int(server) } else { Int(server is :new and turn < wrong) }}>"
+  })
+
+  report = summary.report()
+  expect (report.suspects + report.noise).map(each => (each.verdict, each.score))
+    == [(verdict, score)]
 }

@@ -177,3 +177,21 @@ test "every suspect is listed and printed, however many there are" {
   report = summary.report()
   expect report.suspects.size == 1500 and "{report}".count("the old copies always agreed") == 1500
 }
+
+test "a noisy path is a suspect from the ninth time that the new version alone stands out" {
+  wrong = each(8, 9)
+  summary = summarize(10, 1, (request, server, _) => {
+    "{if request == 9 { Int(server) } else { Int(server is :new and request < wrong) }}"
+  })
+
+  expect summary.report().suspects.size == Int(wrong == 9)
+}
+
+test "equal scores are ranked by how often the new version differed, and then by path" {
+  summary = summarize(2, 1, (request, server, _) => {
+    once = Int(server) * request
+    "<'c': {once}, 'b': {Int(server)}, 'a': {once}>"
+  })
+
+  expect summary.report().noise.map(finding => finding.path) == ["$.b", "$.a", "$.c"]
+}
