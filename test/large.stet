@@ -59,6 +59,10 @@ fn main() {
     "\{\"s{rng.next()}\": \{\"role\": {is_new and request == 5}}}"
   })
 
+  check("20,000 keys that keep coming back", 60_000, ["$.*.n"], (request, is_new, edit rng) => {
+    "\{\"u{request % 20_000}\": \{\"at\": {rng.next()}, \"n\": {is_new and request == 5}}}"
+  })
+
   check("1,000 levels", 3, ["$" + "[]".repeat(1000)], (_, is_new, _) => {
     "[0,".repeat(1000) + "{Int(is_new)}" + "]".repeat(1000)
   })
