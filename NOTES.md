@@ -2,12 +2,15 @@
 
 ## Open questions
 - **What is a "path" inside a list?** We take all of a list's items to share one, as in
-  `$.items[].price`. So if the old copies vary on one item's price, that is background for all, and a
-  change in another item's price takes at least nine requests to become a suspect.
+  `$.items[].price`. So if the old copies vary on one item's price, that is background for all, and
+  a change in another item's price takes at least nine requests to become a suspect.
 - **What if the old copies always agreed under one collapsed key, but not under the others?** We
   report a difference there, unless the key is an id or a made-up word that was seen just once, or
   the caller declared the keys interchangeable. Only such a key is replaced by `*` to find the
   background, so `$.host7.job1` is judged by `$.host7.*`, and not by `$.*.*`.
+- **Does rule 4 also cover a recurring key on which the old copies sometimes disagree?** We take it
+  to, so such a key is a suspect if it would be one uncollapsed. With thousands of them, one can
+  reach the threshold by chance.
 
 ## Rules that must always hold
 1. A difference on a path where the old copies always agreed is never dismissed as noise.
@@ -21,8 +24,11 @@
 ## Other rules
 - Replies are compared by value. Key order, escapes, a byte-order mark and a number's spelling don't
   count, and numbers aren't rounded. A repeated key keeps its last value.
+- Half a surrogate pair is a character of its own. A path shows a key that has one as U+FFFD and
+  then the key's JSON.
 - A reply that isn't JSON is compared whole, as bytes, and has a type of its own.
-- A key that is null is present. Where a key is missing or its type differs, nothing under it counts.
+- A key that is null is present. Where a key is missing or its type differs, nothing under it
+  counts.
 - If two lists differ in length, the longer one's extra items count only as length.
 - A unique field named id, _id, uuid, key, name or sku is trusted most when items are paired. A
   match there outweighs a match in any one other field, however few ids two lists share.
@@ -34,5 +40,6 @@
 - A finding has up to three samples from different requests. Those in which the old copies agreed
   come first, and then they go by the request's text. Values are cut to about 60 bytes.
 - In a path, a key's `.`, `[`, `*`, `?`, `%` and control characters are percent-encoded.
+- When words are collapsed, the number of keys that the average object holds is rounded down.
 - Equal scores are ranked by how often the new version differed, and then by path.
-- A saved summary whose counts are impossible is refused.
+- A saved summary is refused if a path's counts contradict each other or its parent's.

@@ -86,21 +86,47 @@ of requests. One core compares about 10,000 triples a second, if each reply is a
 small records.
 
 ## What's proved
-- Two batches that are summarized apart and merged have the same counts as one combined batch
-  (proved.stet). A triple that's refused changes nothing.
-- Once a difference has been counted on a path where the old copies always agreed, the report lists
-  it as a suspect under that path's collapsed form, whatever the threshold. That leaves out keys with
-  no history, interchangeable keys, and `.?` and `key_count` where keys don't change. Finding the
-  differences and collapsing the paths are only tested.
-- A finding whose counts show that the new version differed, and the old copies never did, is not
-  listed as noise.
+These hold for every call that returns. The claims are in shadow.stet and proved.stet, and
+src/rules.stet says what they mean by a path.
+
+- **Merging.** Two batches that are summarized apart and merged have the same counts as one combined
+  batch. A triple that's refused changes nothing.
+- **Contents are checked in any order.** If the new reply differs from an old one by more than the
+  order of its lists, `add` counts a difference in value, type, presence or length. Each item of the
+  shorter of two lists gets a partner of its own. This starts from the replies as they were read,
+  and doesn't say on which path the difference is counted, or whether against the new version or the
+  old.
+- **Only like noise excuses a difference.** Once one is counted against the new version, `report`
+  lists it, under its path or that path with some keys collapsed. Whatever the threshold, it's a
+  suspect unless the old copies disagreed in the same aspect, on a path of the same finding. That
+  path has to be its own, apart from keys that were seen just once there or were declared
+  interchangeable.
+- **Agreement is never dismissed.** So if each key on a path was seen there more than once and isn't
+  declared interchangeable, and the old copies always agreed, a counted difference is a suspect. Nor
+  is any finding noise if its counts show that only the new version differed.
+- **No suspect without a difference.** If the counts show that the new version never differed and
+  never stood out, there are no suspects.
+
+The proofs that a difference is listed leave out `.?` and `key_count`. They don't say which keys are
+collapsed, or that a `*` is never used where it needn't be.
 
 ## What's only tested
-- Replies that aren't equal always differ somewhere, and a shuffled list is checked for its contents.
-  For replies of one small shape, counts and verdicts are compared with a plain model.
-- A new version that copies an old one is never a suspect.
-- Merged batches have the same samples and report as one batch, and a saved summary reads back.
-- Scores, ranks and the pairing of items. Pairing is a best guess where items have no unique field,
-  and a wrong guess can make a steady field look a little noisy.
+- Reading a reply: two are read alike only if they have the same value.
+- That a difference is counted on the right path and against the right copy, that a change in order
+  alone is found, and that a shuffle counts as nothing else. Counts and verdicts are compared with a
+  plain model, for optional fields, lists of numbers and lists of records with ids.
+- Which keys are collapsed, and when `key_count` is shown. These are compared with a second model,
+  for objects nested two deep. So is the history of a key that comes back under different parents,
+  each of which was seen just once. `.?` has examples only.
+- A new version that copies an old one is never counted as differing, so it's never a suspect.
+- Merged batches have the same samples and report as one batch. A saved summary reads back, and some
+  impossible ones are refused.
+- Scores, ranks, the two `beyond_noise` verdicts, samples and the printed report.
+- Which items are paired. That's a best guess where items have no unique field, where lists share no
+  id, or where several fields of one item change at once. A wrong guess can make a steady field look
+  noisy, or put a change under `[?]`. Items are known by a 64-bit hash, so two that were made to
+  collide can be paired wrongly too, though they're never taken as equal.
 
-Indexes and sums are checked at run time.
+## What's checked at run time
+Indexes and sums, that no item is paired twice, and that the report has a place for every path that
+was counted. If one of these failed, the call would panic, and not give a wrong answer.

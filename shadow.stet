@@ -7,10 +7,10 @@ import ./src/diff
 import ./src/evidence { Counted, Evidence }
 import ./src/pool
 import ./src/report
+import ./src/rules
 import ./src/saving
 import ./src/tally
 import ./src/value
-import ./src/rules
 
 pub type Threshold = report.Threshold
 
@@ -62,8 +62,7 @@ pub fn Summary.merge(edit self, other: Summary) {
 
 pub fn Summary.report(self, options: Options = Options {}) -> Report {
   // A difference is only called noise if the old copies disagreed in the same way, on a path that
-  // is the same apart from keys that have no history. So noise in a list's order excuses nothing
-  // else.
+  // is the same apart from keys with no history. So a list's order never excuses its contents.
   claim every site, tally in @evidence.tallies {
     if tally.counts.new_differed > 0 and report.is_always_judged(site) {
       report.is_suspected(result, site) or report.is_explained(result, site, @evidence, options)

@@ -88,8 +88,9 @@ fn weigh(evidence: Evidence, collapsed: Collapsed, threshold: Threshold) -> Repo
     finding.counts.old_differed > 0 or finding.counts.new_differed == 0
   }
 
-  // A difference is reported, unless the old copies disagreed on a path that is judged with it.
   claim every site, _ in evidence.tallies { collapsed.placements.has(site.path) }
+
+  // A difference is reported, unless the old copies disagreed on a path that is judged with it.
   claim every site, tally in evidence.tallies {
     if tally.counts.new_differed > 0 and collapsed.placed(site) is some(placement) {
       shown = Site { path: placement.path, aspect: site.aspect }
