@@ -195,3 +195,13 @@ test "one key is a suspect from the threshold on, and only then lends its score 
   expect (report.suspects + report.noise).map(each => (each.verdict, each.score))
     == [(verdict, score)]
 }
+
+test "a fault in many fields of a record is as much a suspect as a fault in one" {
+  fields = each(1, 30)
+  summary = summarize(50, 1, (request, server, _) => {
+    is_stale = if server is :new { request >= 15 } else { server is :first_old and request == 0 }
+    "<'u{request}': <{List.filled_by(fields, at => "'field{at}': {is_stale}").join(",")}>>"
+  })
+
+  expect summary.report().suspects.map(finding => finding.score) == List.filled(fields, 34.0 / 6.0)
+}
