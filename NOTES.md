@@ -37,6 +37,9 @@
   the only one that had the path.
 - The odd one out is the reply that's further from both others than they are from each other, by the
   number of values that differ or by length. How far apart two numbers are doesn't count.
+- A collapsed path's score is divided by the square root of how many of its keys stand out together
+  in a request. That number can be taken too high, and never too low: it includes fixed fields beside
+  the keys, and on a path with several `*`, some other fields.
 - A finding has up to three samples from different requests. Those in which the old copies agreed
   come first, and then they go by the request's text. Values are cut to about 60 bytes.
 - In a path, a key's `.`, `[`, `*`, `?`, `%` and control characters are percent-encoded.

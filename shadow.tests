@@ -60,6 +60,9 @@ test "a damaged summary is refused" {
     (`"second_old_stood_out":0,"new_stood_out":1`, `"second_old_stood_out":1,"new_stood_out":0`),
     (`"tallies":[]`, `"tallies":[["order",{}]]`),
     (`"crowding":1`, `"crowding":0`),
+    (`"crowding":1`, `"crowding":2,"partings":[{"here":2}]`),
+    (`"crowding":1`, `"crowding":2,"partings":[{"elsewhere":2}]`),
+    (`"crowding":1`, `"crowding":2,"partings":[{},{}]`),
     (`"new_stood_out":1`, `"new_stood_out":0`),
     (`"as_object":2`, `"as_object":0`),
     (`"requests":2`, `"requests":72057594037927936`),

@@ -1,6 +1,7 @@
 // The counts for a batch of requests. Nothing here depends on what has been learned so far, and
 // every decision waits for the report. That is why batches can be merged in any order.
 
+import ./crowd
 import ./diff { Aspect, Difference, Site }
 import ./path
 import ./tally { Counts, Measure, Sample, Tally }
@@ -131,10 +132,19 @@ fn count_crowds(edit tallies: Map<Site, Tally>) {
     tallies.get(site) is some(now) and now.counts == tally.counts
   }
 
-  var sizes = Map<Crowd, Int>()
-  for site, tally in tallies { sizes.increment(crowd_of(site, tally.counts)) }
-  for site, edit tally in tallies {
-    if tally.counts.any_stood_out() > 0 { tally.crowding = sizes[crowd_of(site, tally.counts)] }
+  var crowds = Map<Crowd, List<Site>>()
+  for site, tally in tallies {
+    if tally.counts.any_stood_out() > 0 {
+      crowds.get_or_insert(crowd_of(site, tally.counts), []).push(site)
+    }
+  }
+
+  for _, sites in crowds {
+    for at, partings in crowd.partings(sites.map(site => site.path[..])) {
+      edit tally = tallies[sites[at]]
+      tally.crowding = sites.size
+      tally.partings = partings
+    }
   }
 }
 

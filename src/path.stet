@@ -72,6 +72,17 @@ pub fn depth(path: Str) -> Int {
   steps.bytes.count(byte => separators.has(byte))
 }
 
+// Each step from the root, as it's written.
+pub fn written_steps(path: Str) -> List<Str> {
+  var rest = path.cut('$').1 else "", steps = List<Str>()
+  while rest.bytes.find_last_where(byte => separators.has(byte)) is some(at) {
+    steps.push(rest[at..])
+    rest = rest[..at]
+  }
+
+  steps.reversed()
+}
+
 fn add_escaped(edit path: Text, name: Str, plain: AsciiSet) {
   if name.bytes.skip(0, plain) == name.size { return path.add(name) }
 

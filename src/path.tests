@@ -20,4 +20,5 @@ test "any path can be taken apart again" (route: Text, steps: List<Step>) {
   }
 
   expect depth(path) == steps.size
+  expect written_steps(path).map(step => "{step}") == steps.map(step => child("", step))
 }

@@ -1,5 +1,6 @@
 // Judges one aspect of one collapsed path, from the tallies of all the paths that it stands for.
 
+import ./crowd
 import ./tally { Counts, Sample, Tally }
 
 pub type Verdict =
@@ -10,7 +11,11 @@ pub type Verdict =
   | noise  // The new version varies here no more than the old copies do.
 
 // The sum of some paths' tallies.
-pub data Group { tally: Tally = Tally {}, members: Int = 0 }
+pub data Group {
+  tally: Tally = Tally {},
+  members: Int = 0,
+  crowding: Size = 0,  // The tally's, without the paths that are known not to be members.
+}
 
 pub data Pool {
   all: Group = Group {},
@@ -20,8 +25,8 @@ pub data Pool {
   by_key: Map<Text, Group> = Map(),
 }
 
-// `own_path` is none if the member has no history apart from the pool's.
-pub fn Pool.add(edit self, member: Tally, own_path: Str?) {
+// `path` is the pool's. `own_path` is none if the member has no history apart from the pool's.
+pub fn Pool.add(edit self, member: Tally, path: Str, own_path: Str?) {
   claim every part: Text? {
     is_added = part is none or (part is some(a) and own_path is some(b) and a == b)
     @old_differed(part)
@@ -32,8 +37,8 @@ pub fn Pool.add(edit self, member: Tally, own_path: Str?) {
 
   claim if (old self).is_blameless() and member.counts.is_blameless() { @is_blameless() }
 
-  @all.add(member)
-  if own_path is some(key) { @by_key.get_or_insert(key, Group {}).add(member) }
+  @all.add(member, path)
+  if own_path is some(key) { @by_key.get_or_insert(key, Group {}).add(member, key) }
 }
 
 pub fn Pool.verdict(self, threshold: F64) -> Verdict {
@@ -76,9 +81,10 @@ pub fn Pool.samples(self, verdict: Verdict, threshold: F64) -> List<Sample> {
   shown.samples
 }
 
-fn Group.add(edit self, member: Tally) {
+fn Group.add(edit self, member: Tally, path: Str) {
   @tally.add(member)
   @members += 1
+  @crowding += member.crowding - crowd.outsiders(member.partings, path)
 }
 
 fn Group.is_unexplained(self) -> Bool { @tally.counts.is_unexplained() }
@@ -90,9 +96,9 @@ fn Group.is_suspect(self, threshold: F64) -> Bool { @is_unexplained() or @score(
 fn Group.score(self) -> F64 {
   claim if @tally.counts.is_blameless() { not (result > 0.0) }
 
-  if @tally.crowding == 0 { return 0.0 }
-  crowd = min(F64(@tally.crowding) / F64(@tally.counts.any_stood_out()), F64(@members))
-  sign_test(@tally.counts) / crowd.sqrt()
+  if @crowding == 0 { return 0.0 }
+  average_crowd = min(F64(@crowding) / F64(@tally.counts.any_stood_out()), F64(@members))
+  sign_test(@tally.counts) / average_crowd.sqrt()
 }
 
 // Tests the new version against the noisier old copy. Taking the noisier one allows for copies that

@@ -169,7 +169,8 @@ fn pools(evidence: Evidence, collapsed: Collapsed) -> Map<Site, Pool> {
 
     placement = collapsed.placement(site) else continue
     edit each = found.get_or_insert(Site { path: placement.path, aspect: site.aspect }, Pool {})
-    each.add(tally, if placement.own_path == placement.path { none } else { placement.own_path })
+    own_path: Str? = if placement.own_path == placement.path { none } else { placement.own_path }
+    each.add(tally, placement.path, own_path)
   }
 
   found

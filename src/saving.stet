@@ -41,7 +41,7 @@ pub fn decode(text: [u8]) -> Evidence fails BadSummary {
       }
     }
 
-    if not entry.is_possible(chances) {
+    if not entry.is_possible(chances, path.depth(each_path)) {
       fail BadSummary { reason: "the counts for {each_path} are impossible" }
     }
 
@@ -59,14 +59,14 @@ pub fn decode(text: [u8]) -> Evidence fails BadSummary {
 }
 
 // `chances` is how many requests could have had the path.
-fn SavedPath.is_possible(self, chances: Size) -> Bool {
+fn SavedPath.is_possible(self, chances: Size, depth: Int) -> Bool {
   seen = @seen.requests
   if seen == 0 or seen > chances or @seen.as_object > seen { return false }
   if Set.of(@tallies.map(each => each.0)).size < @tallies.size { return false }
-  @tallies.all(((_, each)) => is_possible(each, seen))
+  @tallies.all(((_, each)) => is_possible(each, seen, depth))
 }
 
-fn is_possible(each: Tally, seen: Size) -> Bool {
+fn is_possible(each: Tally, seen: Size, depth: Int) -> Bool {
   counts = each.counts
   stood_out = counts.any_stood_out()
   1 <= max(counts.old_differed, counts.new_differed) <= seen
@@ -74,4 +74,6 @@ fn is_possible(each: Tally, seen: Size) -> Bool {
     and counts.new_stood_out <= counts.new_differed
     and stood_out <= min(seen, each.crowding)
     and (stood_out > 0 or each.crowding == 0)
+    and (each.partings.is_empty() or each.partings.size == depth)
+    and each.partings.all(step => max(step.here, step.elsewhere) <= each.crowding - stood_out)
 }

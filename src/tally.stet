@@ -1,5 +1,8 @@
 // What is known about one aspect of one path, over any number of requests.
 
+import json { Json }
+import ./crowd { Parting }
+
 pub const max_samples = 3
 
 // Each count is of requests. A copy *stands out* in a request if the other two are closer to each
@@ -28,8 +31,11 @@ pub data Tally {
   // For each request in which a copy stood out here, the number of paths like this one on which it
   // did. A hundred keys that hold one timestamp are one piece of evidence, and not a hundred.
   crowding: Size = 0,
+  partings: List<Parting> = [],  // For each step of the path, or empty if none is known.
   samples: List<Sample> = [],
 }
+
+pub Tally is Json { omits_defaults = true }
 
 // Counts one request, from how far apart each two of its replies are.
 pub fn Counts.of_request(between_old: Int, first_to_new: Int, second_to_new: Int) -> Counts {
@@ -88,6 +94,7 @@ pub fn Tally.add(edit self, other: Tally) {
 
   @counts.add(other.counts)
   @crowding += other.crowding
+  crowd.add(edit @partings, other.partings)
   for sample in other.samples { keep_sample(edit @samples, sample) }
 }
 
@@ -109,7 +116,15 @@ fn Sample.rank(self) -> (Bool, Str, Str, Str, Str) {
 }
 
 // Names each number in a Tally, for claims.
-pub type Measure = old_differed | new_differed | first_old | second_old | new | crowding
+pub type Measure =
+  | old_differed
+  | new_differed
+  | first_old
+  | second_old
+  | new
+  | crowding
+  | parting_here(Int)
+  | parting_elsewhere(Int)
 
 pub spec fn Tally.count(self, measure: Measure) -> Int {
   match measure {
@@ -119,5 +134,7 @@ pub spec fn Tally.count(self, measure: Measure) -> Int {
     :second_old => @counts.second_old_stood_out
     :new => @counts.new_stood_out
     :crowding => @crowding
+    :parting_here(level) => crowd.at_level(@partings, level).here
+    :parting_elsewhere(level) => crowd.at_level(@partings, level).elsewhere
   }
 }
