@@ -195,3 +195,30 @@ test "equal scores are ranked by how often the new version differed, and then by
 
   expect summary.report().noise.map(finding => finding.path) == ["$.b", "$.a", "$.c"]
 }
+
+test "a noisy part of an item doesn't outvote its id" {
+  summary = summarize(20, 1, (request, server, edit rng) => {
+    items = List.filled_by(3, id => {
+      cents = 100 * id + Int(server is :new and request == 7 and id == 1)
+      worker = (id + Int(server)) % 3
+      "<'id': {id}, 'cents': {cents}, 'worker': <'id': {worker}, 'name': 'w{worker}'>>"
+    })
+
+    shuffled(items, edit rng)
+  })
+
+  expect suspects(summary) == ["$[].cents value always_agreed"]
+}
+
+test "two items aren't the same one just because a part of them is" {
+  summary = summarize(20, 1, (request, server, edit rng) => {
+    items = [1, 2, 3 + Int(server)].map(id => {
+      cents = 100 * id + Int(server is :new and request == 7 and id == 1)
+      "<'id': {id}, 'cents': {cents}, 'category': <'id': {min(id, 3)}>>"
+    })
+
+    shuffled(items, edit rng)
+  })
+
+  expect suspects(summary) == ["$[].cents value always_agreed"]
+}
