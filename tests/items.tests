@@ -1,0 +1,64 @@
+// Where items have ids, what is found under `[]` must be what comparing each item with itself
+// finds, whatever else the items hold.
+
+import random
+import shadow { Summary }
+import ./helpers { sites, summarize }
+
+// Fields that could be mistaken for what tells items apart. Each N is one drawn number.
+const decoys: List<Text> = [
+  "N",
+  "<'id': N>",
+  "<'id': N, 'name': 'wN', 'key': N>",
+  "[<'sku': N>]",
+  "[1N, 2N, 3N, 4N, 5N, 6N, 7N, 8N, 9N]",
+]
+
+fn item(id_key: Str, id: Int, fields: [Text], edit rng: random.Rng) -> Text {
+  var text = "<'{id_key}': {id}, 'cents': {id}"
+  for at, field in fields {
+    text.add(", 'f{at}': {field.replace("N", "{rng.below(4)}")}")
+  }
+
+  text + ">"
+}
+
+fn differences(old: Text, new: Text) -> List<Text> {
+  summary = summarize(1, 1, (_, server, _) => if server is :new { new } else { old })
+  sites(summary.report().suspects)
+}
+
+fn expect_paired_by_id(old_ids: [Int], new_ids: [Int], fields: [Text], edit rng: random.Rng) {
+  id_key = ["id", "_id", "uuid", "key", "sku"][rng.below(5)]
+  old = Map.of(old_ids, id => (id, item(id_key, id, fields, edit rng)))
+  new = Map.of(new_ids, id => (id, item(id_key, id, fields, edit rng)))
+
+  var expected = Set<Text>()
+  for id, was in old {
+    if new.get(id) is some(now) { expected.extend(differences("[{was}]", "[{now}]")) }
+  }
+
+  found = differences("[{old.values().join(",")}]", "[{new.values().join(",")}]")
+  on_items = Set.of(found.filter(site => site.starts_with("$[]")))
+  expect expected.has_all(on_items)
+
+  // If each list has ids of its own, they may be made up, and then pairing is a guess.
+  if old_ids.all(id => new.has(id)) or new_ids.all(id => old.has(id)) {
+    expect on_items == expected and not found.any(site => site.starts_with("$[?]"))
+  }
+}
+
+// Every list has item 0, since lists that share no id are paired by a guess.
+fn draw_ids(edit rng: random.Rng) -> List<Int> {
+  var ids = List.filled_by(4, id => Int(id)).filter(id => id == 0 or rng.chance(0.6))
+  rng.shuffle(edit ids)
+  ids
+}
+
+test "an item is compared with itself, whatever else it holds" (seed: Int) {
+  var rng = random.new(seed)
+  for count in [1, 2, 3, 20] {
+    fields = List.filled_by(count, _ => copy decoys[rng.below(decoys.size)])
+    expect_paired_by_id(draw_ids(edit rng), draw_ids(edit rng), fields, edit rng)
+  }
+}
