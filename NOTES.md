@@ -30,8 +30,12 @@
 - A key that is null is present. Where a key is missing or its type differs, nothing under it
   counts.
 - If two lists differ in length, the longer one's extra items count only as length.
-- A unique field named id, _id, uuid, key, name or sku is trusted most when items are paired. A
-  match there outweighs a match in any one other field, however few ids two lists share.
+- A unique field named id, _id, uuid, key, name or sku is trusted most when items are paired, at any
+  depth. A match there outweighs one matching value in a field with another name, however few ids
+  two lists share.
+- If such a field is the item's own, and one list has all of the other's values in it, only another
+  such field can outweigh it.
+- Items whose own ids differ aren't made the same item by an id further in, such as their owner's.
 - A list's order is judged only among the items that both lists have equally often.
 - "New differed" counts requests in which the new version matched neither old copy, or differed from
   the only one that had the path.

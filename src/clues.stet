@@ -13,12 +13,28 @@ pub data Clue {
   right: List<Size> = [],
 }
 
+// What a field says of its item, to judge by its key.
+type Meaning =
+  | id
+  | name        // An item can be renamed, so this is less sure than an id.
+  | inner_name  // An id or a name further in, which may be of something else, such as an owner.
+  | other
+
+fn meaning_of(key: Str, is_inner: Bool) -> Meaning {
+  if not naming_keys.has(key) { return :other }
+  if is_inner { :inner_name } else if key == "name" { :name } else { :id }
+}
+
 type Field {
-  is_naming: Bool,
+  meaning: Meaning,
   left_count: Int = 0,  // How many clues each side has in this field.
   right_count: Int = 0,
   shared_count: Int = 0,
   has_repeats: Bool = false,  // Two items of one list have the same clue in it.
+}
+
+fn Field.names_items(self) -> Bool {
+  @meaning is not :other and not @has_repeats and @shared_count > 0
 }
 
 pub type Clues {
@@ -51,14 +67,19 @@ pub fn gather(left: [Value], right: [Value]) -> Clues {
     if max(clue.left.size, clue.right.size) > 1 { field.has_repeats = true }
   }
 
-  weights = all.map(clue => weight(clue, fields[clue.field], max(left.size, right.size)))
+  var most_clues = 0
+  for clues in of_left { most_clues = max(most_clues, clues.size) }
+
+  list_size = max(left.size, right.size)
+  weights = all.map(clue => weight(clue, fields[clue.field], list_size, most_clues))
   Clues { all, of_left, of_right, weights, identifies: identifying(fields) }
 }
 
 // A field can identify items if no two in a list have the same value there, and enough of its
 // values are in both lists to show that they aren't made up for each reply.
 fn identifying(fields: [Field]) -> List<Bool> {
-  named = fields.map(field => field.is_naming and not field.has_repeats and field.shared_count > 0)
+  has_id = fields.any(field => field.names_items() and field.meaning is :id)
+  named = fields.map(field => field.names_items() and not (has_id and field.meaning is :inner_name))
   if named.has(true) { return named }
   fields.map(field => {
     not field.has_repeats
@@ -67,16 +88,20 @@ fn identifying(fields: [Field]) -> List<Bool> {
 }
 
 // A clue counts for more if few items have it. It counts for far less if its field holds different
-// values in the two lists, as a timestamp does, since a match there is probably chance.
-fn weight(clue: Clue, field: Field, list_size: Int) -> F64 {
+// values in the two lists, as a timestamp does, since a match there is probably chance. No two
+// items share more than `most_clues`.
+fn weight(clue: Clue, field: Field, list_size: Int, most_clues: Int) -> F64 {
   if not clue.is_shared() { return 0.0 }
   rarity = ((F64(list_size) + 0.5) / F64(max(clue.left.size, clue.right.size))).log2()
   steadiness = F64(field.shared_count) / F64(min(field.left_count, field.right_count))
   if field.has_repeats { return rarity * steadiness.powi(6) }
-  if not field.is_naming { return rarity * steadiness.powi(6) * 1.25 }
+  if field.meaning is :other { return rarity * steadiness.powi(6) * 1.25 }
 
-  // However few ids the lists share, one outweighs any other field. Otherwise an item would be
-  // parted from itself by a change in that field, which would pass for the noise among strangers.
+  // If one list has every id of the other, an id outweighs all of its item's other fields together.
+  if steadiness == 1.0 and field.meaning is :id | :name { return rarity * 8.0 * F64(most_clues) }
+
+  // However few ids the lists share, one outweighs any other value. Otherwise an item would be
+  // parted from itself by a change in that value, which would pass for the noise among strangers.
   rarity * max(steadiness.powi(6) * 8.0, 1.5)
 }
 
@@ -120,23 +145,25 @@ fn Clues.each_shared(self, left: Size, right: Size, visit: fn(Size)) {
 // Numbers the fields and the clues, which it knows by their hashes.
 type Index { fields: Map<u64, Field> = Map(), clues: Map<u64, Clue> = Map() }
 
+const whole_item: u64 = 0  // The hash of the field that holds all the others.
+
 fn Index.clues_of(edit self, item: Value) -> List<Size> {
   var clues = List<Size>()
-  @collect(item, 0, false, edit clues)
+  @collect(item, whole_item, :other, edit clues)
   clues.sort()
   clues.dedup()
   clues
 }
 
-fn Index.collect(edit self, value: Value, field: u64, is_naming: Bool, edit clues: List<Size>) {
+fn Index.collect(edit self, value: Value, field: u64, meaning: Meaning, edit clues: List<Size>) {
   inner = splitmix.mix(field +% splitmix.increment)
   match value {
     :object(members) => for key, member in members {
-      @collect(member, hash(key, inner), naming_keys.has(key), edit clues)
+      @collect(member, hash(key, inner), meaning_of(key, field != whole_item), edit clues)
     }
-    :list(items) => for item in items { @collect(item, inner, false, edit clues) }
+    :list(items) => for item in items { @collect(item, inner, :other, edit clues) }
     :scalar(_, _) | :not_json(_) => {
-      clue = Clue { field: @fields.position_or_insert(field, Field { is_naming }) }
+      clue = Clue { field: @fields.position_or_insert(field, Field { meaning }) }
       clues.push(@clues.position_or_insert(inner ^ value.digest(), clue))
     }
   }
