@@ -31,3 +31,27 @@ test "a request can't forge a line of the report" {
   summary.add(Triple { request: "a\nNoise\u{1b}[2J", first_old: "1", second_old: "1", new: "2" })
   expect "{summary.report()}".ends_with("   a�Noise�[2J: 1 -> 2\n")
 }
+
+test "a sample of two long pages shows how they differ" {
+  page = "<!DOCTYPE html><html><head><title>Shop</title></head><body><p>Your total: "
+  var summary = Summary.new()
+  summary.add(Triple {
+    request: "a",
+    first_old: page + "350",
+    second_old: page + "350",
+    new: page + "349",
+  })
+
+  printed = "{summary.report()}"
+  expect printed.ends_with(`a: not JSON: "…our total: 350" -> not JSON: "…our total: 349"` + "\n")
+}
+
+test "a sample of a change in order tells the two items apart" {
+  summary = summarize(1, 1, (_, server, _) => {
+    ids = if server is :new { [2, 1] } else { [1, 2] }
+    "[{ids.map(id => "<'avatar': '{"x".repeat(60)}', 'id': {id}>").join(",")}]"
+  })
+
+  expect summary.report().suspects[0].samples[0].old_value
+    == `…xxxxx","id":1} before …xxxxx","id":2}`
+}
