@@ -116,3 +116,39 @@ fn with_keys_reversed(reply: Sample) -> Sample {
     else => reply
   }
 }
+
+test "the two sides of a difference are never quoted alike, however late they part" {
+  // Each reply has a run of the filler in place of ~, and in place of @ and #, the two endings.
+  (shape, filler, one, other) = each(
+    (`"~@"`, "x", "a", ""),
+    (`"~@"`, "é", "é", "è"),
+    (`"~@"`, `\u0001`, `\u0002`, `\u0003`),
+    (`"~@"`, "x", `\ud83d`, "\u{1f600}"),
+    ("1~@", "0", "1", "2"),
+    ("<p>~@", "x", "a", "b"),
+    ("<p>~@", "\n", "^", "|"),
+    (`[{"a": "~", "id": @}, {"a": "~", "id": #}]`, "x", "1", "2"),
+    (`["~@", "~#"]`, "x", "a", "b"),
+    ("[[~@], [~#]]", "0,", "1", "2"),
+  )
+
+  for size in 0..80 {
+    long = shape.replace("~", filler.repeat(size))
+    var visited = Visited()
+    found = compare(
+      with_stray_bytes(long.replace("@", one).replace("#", other)),
+      with_stray_bytes(long.replace("@", other).replace("#", one)),
+      "$",
+      edit visited,
+    )
+
+    [difference] = found.values() else panic("not one difference")
+    expect difference.left != difference.right
+    expect max(difference.left.size, difference.right.size) < 140
+  }
+}
+
+// Reads the reply with bytes that aren't UTF-8 in place of ^ and |.
+fn with_stray_bytes(reply: Str) -> Value {
+  value.parse(reply.bytes.map(byte => if byte is '^' | '|' { byte | 0x80 } else { byte }))
+}
