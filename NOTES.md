@@ -45,7 +45,8 @@
   in a request. That number can be taken too high, and never too low: it includes fixed fields beside
   the keys, and on a path with several `*`, some other fields.
 - A finding has up to three samples from different requests. Those in which the old copies agreed
-  come first, and then they go by the request's text. Values are cut to about 60 bytes.
+  come first, and then they go by the request's text. Values are cut to about 60 bytes, which
+  include the place where they first differ.
 - In a path, a key's `.`, `[`, `*`, `?`, `%` and control characters are percent-encoded.
 - When words are collapsed, the number of keys that the average object holds is rounded down.
 - Equal scores are ranked by how often the new version differed, and then by path.

@@ -173,8 +173,7 @@ fn Walk.compare_lists(edit self, left: List<Value>, right: List<Value>) {
   pairs = pairing.pair_up(left, right)
   if first_crossing(pairs) is some((earlier, later)) {
     @note(:order, 1, () => {
-      a = excerpt.of(left[earlier.left])
-      b = excerpt.of(left[later.left])
+      (a, b) = excerpt.of_pair(left[earlier.left], left[later.left])
       ("{a} before {b}", "{b} before {a}")
     })
   }

@@ -122,6 +122,7 @@ test "the two sides of a difference are never quoted alike, however late they pa
   (shape, filler, one, other) = each(
     (`"~@"`, "x", "a", ""),
     (`"~@"`, "é", "é", "è"),
+    (`"~@"`, "\u{1f600}", "a", "b"),
     (`"~@"`, `\u0001`, `\u0002`, `\u0003`),
     (`"~@"`, "x", `\ud83d`, "\u{1f600}"),
     ("1~@", "0", "1", "2"),

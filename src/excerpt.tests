@@ -3,6 +3,7 @@ import ./value
 test "a short value is quoted whole" {
   expect of(value.parse(`{"a": [1, "x", null], "b": {}}`)) == `{"a":[1,"x",null],"b":{}}`
   expect of(value.parse("Oops\n")) == `not JSON: "Oops\n"`
+  expect of(value.parse([0xe9, 0xc3, 0xa9, 0xff])) == `not JSON: "\xe9é\xff"`
 }
 
 test "a long value is cut between characters" {
