@@ -222,3 +222,16 @@ test "two items aren't the same one just because a part of them is" {
 
   expect suspects(summary) == ["$[].cents value always_agreed"]
 }
+
+test "noise in one of two equal items doesn't excuse a change in order" {
+  summary = summarize(2, 1, (request, server, _) => {
+    (tea, bun) = ("<'item': 'tea'>", "<'item': 'bun'>")
+    if request == 1 {
+      return if server is :new { "[{bun}, {tea}]" } else { "[{tea}, {bun}]" }
+    }
+
+    "[{if server is :first_old { "<'item': 'tea', 'hit': true>" } else { tea }}, {bun}, {tea}]"
+  })
+
+  expect suspects(summary) == ["$ order always_agreed"]
+}
