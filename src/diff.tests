@@ -153,3 +153,22 @@ test "the two sides of a difference are never quoted alike, however late they pa
 fn with_stray_bytes(reply: Str) -> Value {
   value.parse(reply.bytes.map(byte => if byte is '^' | '|' { byte | 0x80 } else { byte }))
 }
+
+test "changing items where they stand isn't a change in order, even if some repeat" (seed: Int) {
+  var rng = random.new(seed)
+  for _ in 0..20 {
+    // No two kinds of item share a value, and a changed item is never like an unchanged one.
+    kinds = List.filled_by(rng.below(7), _ => "{1 + rng.below(3)}")
+    usual = `{"kind": K, "a": K, "b": K}`
+    changed: List<Text> = [
+      `{"kind": K, "a": -K, "b": K}`,
+      `{"kind": K, "a": -K, "b": -K}`,
+      `{"kind": K, "a": K, "b": K, "c": K}`,
+      `{"kind": K, "a": K}`,
+    ]
+
+    before = kinds.map(kind => usual.replace("K", kind))
+    after = kinds.map(kind => (changed.get(rng.below(8)) else usual).replace("K", kind))
+    expect not sites("[{before.join(",")}]", "[{after.join(",")}]").contains("order")
+  }
+}
