@@ -36,7 +36,8 @@
 - If such a field is the item's own, and one list has all of the other's values in it, only another
   such field can outweigh it.
 - Items whose own ids differ aren't made the same item by an id further in, such as their owner's.
-- A list's order is judged only among the items that both lists have equally often.
+- A list's order is judged only among the items that both lists have equally often. If an item is
+  repeated and only some of its copies changed, none of them counts.
 - "New differed" counts requests in which the new version matched neither old copy, or differed from
   the only one that had the path.
 - The odd one out is the reply that's further from both others than they are from each other, by the

@@ -27,6 +27,7 @@ test sites {
   "[1, 2, 3]", "[2, 3, 4]"                   => "$[] value"
   "[1, 1, 2]", "[2, 2, 1]"                   => "$[] value"
   "[[1, 2], [3, 4]]", "[[1, 2], [4, 3]]"     => "$[] order"
+  "[[1,2], 3, [1,2]]", "[[2,1], 3, [1,2]]"   => "$[] order"
 }
 
 test "an item that changed is told from one that was replaced" {

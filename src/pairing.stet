@@ -62,7 +62,9 @@ fn pair_from_left(
     at => right[at].digest(ignores_order: true),
   )
 
-  if pairing.missing > 0 {
+  pairs = if pairing.missing <= 0 {
+    pairing.finish()
+  } else {
     found = clues.gather(left, right)
     pairing.pair_equal(
       at => found.digest(found.of_left[at]),
@@ -70,11 +72,34 @@ fn pair_from_left(
     )
     pairing.pair_alike(found)
     pairing.pair_the_rest()
-    return pairing.finish()
-      .map(pair => Pair { ..pair, bond: checked_bond(pair, left[pair.left], found) })
+    pairing.finish().map(pair => Pair { ..pair, bond: checked_bond(pair, left[pair.left], found) })
   }
 
-  pairing.finish()
+  doubtful_left = doubtful_repeats(left_digests, pairs, pair => pair.left)
+  doubtful_right = doubtful_repeats(right_digests, pairs, pair => pair.right)
+  pairs.map(pair => {
+    is_doubtful =
+      doubtful_left.has(left_digests[pair.left]) or doubtful_right.has(right_digests[pair.right])
+    Pair { ..pair, bond: if is_doubtful and pair.bond is :firm { :loose } else { pair.bond } }
+  })
+}
+
+// Equal items of one list could swap partners, so their positions only count if all of them have
+// firm partners, in the same order. Returns the digests of the repeated items that don't.
+fn doubtful_repeats(digests: [u64], pairs: [Pair], position: fn(Pair) -> Size) -> Set<u64> {
+  var copies = Map<u64, Int>()
+  for digest in digests { copies.increment(digest) }
+  if copies.size == digests.size { return Set() }
+
+  var doubtful = Set<u64>()
+  firm = pairs.filter(pair => pair.bond is :firm)
+  for digest, group in firm.group_by(pair => digests[position(pair)]) {
+    if group.size < copies[digest] or not group.map(pair => pair.right).is_sorted() {
+      doubtful.add(digest)
+    }
+  }
+
+  doubtful
 }
 
 // Every item that can have a partner gets one, so some pairs have little in common.
