@@ -11,6 +11,22 @@
 - **Does rule 4 also cover a recurring key on which the old copies sometimes disagree?** We take it
   to, so such a key is a suspect if it would be one uncollapsed. With thousands of them, one can
   reach the threshold by chance.
+- **Should a caller be able to name the field that identifies a list's items?** We guess it, and a
+  wrong guess makes a steady price look noisy, which hides a change in it. We guess wrong for an
+  `id` that is only a row number, for `order_id` beside a varying `worker.name`, and for a feed
+  whose members vary and whose items have both a position and a cursor.
+- **Should lists that share no id be compared on a path of their own?** We use `[]`, since the ids
+  may be made up for each reply. So one request in which the old copies return wholly different
+  items makes every field noisy. A new path would stop that, but would move all findings on lists
+  whose ids are made up.
+- **Should a longer list's extra items be checked?** We count them only as length. So where the
+  length varies, a `null` that the new version appends once is noise. We could check their types.
+- **Should `.?` and `key_count` leave out fixed fields?** They're counted before we know which keys
+  change. So beside made-up keys, a field that comes and goes excuses a lost key, and two that take
+  turns, such as `hit` and `miss`, can excuse a changed value. We could count ids apart from words.
+- **Should it be a suspect if the new version varies less?** We only ask how often it's the odd one
+  out. So a timestamp that is now always 0 is noise, and so is the loss of a field that each old copy
+  sends 40% of the time, however many requests show it.
 
 ## Rules that must always hold
 1. A difference on a path where the old copies always agreed is never dismissed as noise.
@@ -29,7 +45,6 @@
 - A reply that isn't JSON is compared whole, as bytes, and has a type of its own.
 - A key that is null is present. Where a key is missing or its type differs, nothing under it
   counts.
-- If two lists differ in length, the longer one's extra items count only as length.
 - A unique field named id, _id, uuid, key, name or sku is trusted most when items are paired, at any
   depth. A match there outweighs one matching value in a field with another name, however few ids
   two lists share.

@@ -47,6 +47,9 @@ Give each endpoint its own `route`, or one's noise will count as another's. To c
 headers too, wrap each reply, as in `{"status": 200, "body": …}`. Samples quote requests and replies,
 so treat a summary as you would the traffic.
 
+Pass replies uncompressed and in UTF-8. Anything that isn't JSON is compared whole, so one timestamp
+in it makes all of it noise.
+
 ## Reading a report
 Each path is judged separately for its `value`, `json_type`, `presence`, `length` and `order`, and
 among changing keys for its `key_count`. So a noisy timestamp is still reported if it becomes null.
@@ -61,17 +64,19 @@ among changing keys for its `key_count`. So a noisy timestamp is still reported 
 
 Suspects are ranked by score. If the new version was the odd one out in n requests, and the noisier
 old copy in m, that's (n − m) / √(n + m), and less where many collapsed keys move together. A noisy
-path becomes a suspect at a score of 3, or at `Options.threshold`.
+path becomes a suspect at a score of 3, or at `Options.threshold`. If one key of a collapsed path is
+a suspect by itself and scores higher, the path takes its score, though the samples may be of others.
 
 | In a path | Means |
 |-|-|
 | `$.items[]` | Any item. Items are paired by what they hold, whatever their order |
 | `$.items[?]` | Items that only one reply has, compared with each other |
 | `$.users.*` | Any changing key. Counts here take a request once for each key |
-| `$.users.?` | Changing keys that only one reply has, compared with each other |
+| `$.users.?` | Among changing keys, any keys that only one reply has, compared with each other |
 
 ## Which keys are collapsed
-A key can only be collapsed if at most half of the objects at its path had it. Then:
+A key can only be collapsed if at most half of the objects at its path had it. The items of a list
+count as one object for each request, which has all of their keys. Then:
 - Keys with a digit in them are collapsed once there are 4.
 - Other keys are collapsed once there are 16, and five times as many as the average object holds.
 - Other keys that were seen just once are also collapsed if 8 such were each in only one old copy.
@@ -101,14 +106,19 @@ src/rules.stet says what they mean by a path.
   suspect unless the old copies disagreed in the same aspect, on a path of the same finding. That
   path has to be its own, apart from keys that were seen just once there or were declared
   interchangeable.
-- **Agreement is never dismissed.** So if each key on a path was seen there more than once and isn't
-  declared interchangeable, and the old copies always agreed, a counted difference is a suspect. Nor
-  is any finding noise if its counts show that only the new version differed.
+- **Counted agreement is never dismissed.** So a counted difference is a suspect if the old copies
+  were never counted as disagreeing there, and each key on its path was seen there more than once
+  and isn't declared interchangeable. Nor is any finding noise if its counts show that only the new
+  version differed.
 - **No suspect without a difference.** If the counts show that the new version never differed and
   never stood out, there are no suspects.
 
 The proofs that a difference is listed leave out `.?` and `key_count`. They don't say which keys are
 collapsed, or that a `*` is never used where it needn't be.
+
+No proof says that the old copies really disagreed where they were counted as disagreeing. If list
+items are paired wrongly, a real change can pass as noise. The questions in NOTES.md have the cases
+that we know of.
 
 ## What's only tested
 - Reading a reply: two are read alike only if they have the same value.
@@ -121,11 +131,13 @@ collapsed, or that a `*` is never used where it needn't be.
 - A new version that copies an old one is never counted as differing, so it's never a suspect.
 - Merged batches have the same samples and report as one batch. A saved summary reads back, and some
   impossible ones are refused.
-- Scores, ranks, the two `beyond_noise` verdicts, samples and the printed report.
-- Which items are paired. That's a best guess where items have no unique field, where lists share no
-  id, or where several fields of one item change at once. A wrong guess can make a steady field look
-  noisy, or put a change under `[?]`. Items are known by a 64-bit hash, so two that were made to
-  collide can be paired wrongly too, though they're never taken as equal.
+- Scores, ranks, the two `beyond_noise` verdicts, samples and the printed report. That includes that
+  a record's fields don't lower each other's scores under a collapsed key.
+- Which items are paired. An item's own unique `id`, `_id`, `uuid`, `key`, `name` or `sku` decides,
+  if one list has all of the other's and no two such fields conflict. Anything else is a best guess.
+  A wrong guess can make a steady field or order look noisy, or put a change under `[?]`. Items are
+  known by a 64-bit hash, so two that were made to collide can be paired wrongly too, though they're
+  never taken as equal.
 
 ## What's checked at run time
 Indexes and sums, that no item is paired twice, and that the report has a place for every path that
