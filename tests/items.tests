@@ -29,7 +29,10 @@ fn differences(old: Text, new: Text) -> List<Text> {
 }
 
 fn expect_paired_by_id(old_ids: [Int], new_ids: [Int], fields: [Text], edit rng: random.Rng) {
-  id_key = ["id", "_id", "uuid", "key", "sku"][rng.below(5)]
+  // If each list has ids of its own, they may be made up, and then pairing is a guess. If each has
+  // names of its own, an item may have been renamed.
+  one_has_all = old_ids.all(id => new_ids.has(id)) or new_ids.all(id => old_ids.has(id))
+  id_key = ["id", "_id", "uuid", "key", "sku", "name"][rng.below(if one_has_all { 6 } else { 5 })]
   old = Map.of(old_ids, id => (id, item(id_key, id, fields, edit rng)))
   new = Map.of(new_ids, id => (id, item(id_key, id, fields, edit rng)))
 
@@ -42,8 +45,7 @@ fn expect_paired_by_id(old_ids: [Int], new_ids: [Int], fields: [Text], edit rng:
   on_items = Set.of(found.filter(site => site.starts_with("$[]")))
   expect expected.has_all(on_items)
 
-  // If each list has ids of its own, they may be made up, and then pairing is a guess.
-  if old_ids.all(id => new.has(id)) or new_ids.all(id => old.has(id)) {
+  if one_has_all {
     expect on_items == expected and not found.any(site => site.starts_with("$[?]"))
   }
 }
