@@ -17,10 +17,27 @@ pub type Aspect =
 
 pub data Site { path: Text, aspect: Aspect }
 
+// Whether a reply has a blank where another doesn't, or the reverse. By aspect, a blank is a
+// missing key, null, a value that is zero, "" or false, or an empty list.
+pub table Direction | opposite: Direction {
+  blank             | :filled
+  filled            | :blank
+}
+
+pub type Quotes = (Text, Text)  // From the left reply and the right.
+
 pub data Difference {
   amount: Size,  // How many values differ here. For a length, by how many items.
   left: Text,    // These two quote the first of them.
   right: Text,
+
+  // These quote the first that is blank only on the right, and the first that is filled only there.
+  blank: Quotes? = none,
+  filled: Quotes? = none,
+}
+
+pub fn Difference.toward(self, direction: Direction) -> read Quotes? {
+  if direction is :blank { @blank } else { @filled }
 }
 
 // The paths that have been looked at, and whether each held objects with keys to compare.
@@ -80,9 +97,21 @@ fn Walk.compare(edit self, left: Value, right: Value) {
     (:list(a), :list(b)) => @compare_lists(a, b)
     else => if left != right {
       aspect: Aspect = if left.type_of() == right.type_of() { :value } else { :json_type }
-      @note(aspect, 1, () => excerpt.of_pair(left, right))
+      direction = direction_of(is_blank(left, aspect), is_blank(right, aspect))
+      @note(aspect, 1, direction, () => excerpt.of_pair(left, right))
     }
   }
+}
+
+fn is_blank(value: Value, aspect: Aspect) -> Bool {
+  if aspect is :json_type { return value.type_of() is :null }
+  value is :scalar(:number, "0") | :scalar(:string, "") | :scalar(:bool, "false")
+}
+
+table direction_of(is_left_blank: Bool, is_right_blank: Bool) -> Direction? {
+  false | true  => :blank
+  true  | false => :filled
+  _     | _     => none
 }
 
 fn Walk.compare_under(edit self, step: Step, left: Value, right: Value) {
@@ -113,7 +142,7 @@ fn Walk.compare_objects(edit self, left: Map<Text, Value>, right: Map<Text, Valu
     if right.get(key) is some(other) {
       @compare(field, other)
     } else {
-      @note(:presence, 1, () => (excerpt.of(field), absent))
+      @note(:presence, 1, :blank, () => (excerpt.of(field), absent))
     }
 
     @here.truncate(size)
@@ -127,7 +156,7 @@ fn Walk.compare_objects(edit self, left: Map<Text, Value>, right: Map<Text, Valu
 
     if left.has(key) { continue }
     path.add_key(edit @here, key)
-    @note(:presence, 1, () => (absent, excerpt.of(field)))
+    @note(:presence, 1, :filled, () => (absent, excerpt.of(field)))
     @here.truncate(size)
   }
 
@@ -140,7 +169,7 @@ fn Walk.compare_unmatched_keys(edit self, left: Map<Text, Value>, right: Map<Tex
   claim if contents_agree(@found) { contents_agree(old @found) }
 
   if left.size != right.size {
-    @note(:key_count, (left.size - right.size).abs(), () => {
+    @note(:key_count, (left.size - right.size).abs(), none, () => {
       (left.size.with_noun("key", "keys"), right.size.with_noun("key", "keys"))
     })
   }
@@ -165,14 +194,15 @@ fn Walk.compare_lists(edit self, left: List<Value>, right: List<Value>) {
   }
 
   if left.size != right.size {
-    @note(:length, (left.size - right.size).abs(), () => {
+    direction = direction_of(left.is_empty(), right.is_empty())
+    @note(:length, (left.size - right.size).abs(), direction, () => {
       (left.size.with_noun("item", "items"), right.size.with_noun("item", "items"))
     })
   }
 
   pairs = pairing.pair_up(left, right)
   if first_crossing(pairs) is some((earlier, later)) {
-    @note(:order, 1, () => {
+    @note(:order, 1, none, () => {
       (a, b) = excerpt.of_pair(left[earlier.left], left[later.left])
       ("{a} before {b}", "{b} before {a}")
     })
@@ -201,7 +231,13 @@ fn first_crossing(pairs: [Pair]) -> (Pair, Pair)? {
   none
 }
 
-fn Walk.note(edit self, aspect: Aspect, amount: Size, quote: fn() -> (Text, Text)) {
+fn Walk.note(
+  edit self,
+  aspect: Aspect,
+  amount: Size,
+  direction: Direction?,
+  quote: fn() -> Quotes,
+) {
   claim if contents_agree(@found) {
     contents_agree(old @found) and (amount == 0 or not is_of_contents(aspect))
   }
@@ -213,4 +249,6 @@ fn Walk.note(edit self, aspect: Aspect, amount: Size, quote: fn() -> (Text, Text
   })
 
   difference.amount += amount
+  if direction == :blank and difference.blank is none { difference.blank = quote() }
+  if direction == :filled and difference.filled is none { difference.filled = quote() }
 }

@@ -50,6 +50,41 @@ test "a difference is counted, and its first case is quoted" {
     == Difference { amount: 2, left: "3", right: "7" }
 }
 
+fn directions(left: Str, right: Str) -> Text {
+  found = differences(left, right).values()
+  Direction.all
+    .filter(each => found.any(difference => difference.toward(each) is not none))
+    .map(each => each.name)
+    .join(", ")
+}
+
+test directions {
+  `{"a": 0}`, `{}`      => "blank"
+  `{}`, `{"a": null}`   => "filled"
+  "0", "null"           => "blank"
+  "null", "Bad gateway" => "filled"
+  "7", "-0.0e3"         => "blank"
+  `""`, `"0"`           => "filled"
+  "true", "false"       => "blank"
+  "[0]", "[]"           => "blank"
+  "7", "1e-999"         => ""
+  "7", `""`             => ""
+  "7", "[]"             => ""
+  "[1, 1]", "[1]"       => ""
+  "[0, 1]", "[1, 0]"    => ""
+  "Bad gateway", ""     => ""
+}
+
+test "the first blank on each side is quoted, even after another difference" {
+  found = differences(
+    `[{"id": 1, "n": 1}, {"id": 2, "n": 3}, {"id": 3, "n": 0}, {"id": 4, "n": 5}]`,
+    `[{"id": 1, "n": 2}, {"id": 2, "n": 0}, {"id": 3, "n": 4}, {"id": 4, "n": 0}]`,
+  )
+
+  expect found.values()
+    == [Difference { amount: 4, left: "1", right: "2", blank: ("3", "0"), filled: ("0", "4") }]
+}
+
 // Makes a small reply out of few parts, so that two of them have much in common.
 fn small_reply(edit rng: random.Rng, levels: Int) -> Sample {
   if levels == 0 or rng.chance(0.2) { return :int(rng.below(2)) }
