@@ -71,6 +71,26 @@ test "a damaged summary is refused" {
   expect Summary.from_json(saved.replace(good, bad)) fails BadSummary { .. }
 }
 
+test "counts of copies that were alone are read back, unless they're impossible" {
+  direction = each("blank", "filled")
+  good = `"new":1,"crowding":1`
+  with_alone = saved.replace("true}]", "true}],\"{direction}\":\{{good}}")
+  expect Summary.from_json(with_alone).to_json() == with_alone
+
+  bad = each(
+    `"new":2,"crowding":2`,
+    `"first_old":1,"crowding":1`,
+    `"second_old":1,"crowding":1`,
+    `"new":1`,
+    `"crowding":1`,
+    `"new":1,"crowding":2,"partings":[{"here":2}]`,
+    `"new":1,"crowding":2,"partings":[{},{}]`,
+    `"new":1,"crowding":72057594037927935`,
+  )
+
+  expect Summary.from_json(with_alone.replace(good, bad)) fails BadSummary { .. }
+}
+
 test "batches merge, in either order, to one combined batch" (
   a: List<Exchange>,
   b: List<Exchange>,

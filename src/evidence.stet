@@ -2,9 +2,9 @@
 // every decision waits for the report. That is why batches can be merged in any order.
 
 import ./crowd
-import ./diff { Aspect, Difference, Site }
+import ./diff { Aspect, Difference, Direction, Site }
 import ./path
-import ./tally { Counts, Measure, Sample, Tally }
+import ./tally { Alone, ByCopy, Counts, Measure, Sample, Tally }
 import ./value
 
 // One request, and the three replies to it.
@@ -96,11 +96,54 @@ fn tally_up(
       })
     }
 
-    tallies[site] = Tally { counts, samples }
+    found = Differences {
+      between_old: between_old.get(site),
+      first_to_new: first_to_new.get(site),
+      second_to_new: second_to_new.get(site),
+    }
+
+    tallies[site] = Tally {
+      counts,
+      samples,
+      blank: found.alone(:blank, request, site.path),
+      filled: found.alone(:filled, request, site.path),
+    }
   }
 
   count_crowds(edit tallies)
+  count_alone_crowds(edit tallies, :blank)
+  count_alone_crowds(edit tallies, :filled)
   tallies
+}
+
+// How each two of a request's replies differ at one site.
+type Differences {
+  between_old: read Difference?,
+  first_to_new: read Difference?,
+  second_to_new: read Difference?,
+}
+
+fn Differences.alone(self, direction: Direction, request: Str, at: Str) -> Alone? {
+  // A difference's direction is that of its right reply, so the left one's is the opposite.
+  back = direction.opposite
+  var alone = Alone {
+    first_old: Int(goes(@between_old, back) and goes(@first_to_new, back)),
+    second_old: Int(goes(@between_old, direction) and goes(@second_to_new, back)),
+  }
+
+  if goes(@second_to_new, direction)
+      and @first_to_new?.toward(direction) is some((old_value, new_value)) {
+    alone.new = 1
+    alone.samples = [
+      Sample { request, path: at, old_value, new_value, old_copies_agreed: @between_old is none },
+    ]
+  }
+
+  if alone.by_copy().sum() > 0 { alone } else { none }
+}
+
+fn goes(difference: read Difference?, direction: Direction) -> Bool {
+  difference?.toward(direction) is not none
 }
 
 spec fn is_noted(all: Map<Site, Tally>, site: Site) -> Bool {
@@ -120,11 +163,15 @@ fn all_sites(
 }
 
 // Which paths will be collapsed together isn't known yet, so a crowd is all that could be.
-type Crowd { depth: Int, aspect: Aspect, stood_out: (Int, Int, Int) }
+type Crowd { depth: Int, aspect: Aspect, of_copy: Int }
 
-fn crowd_of(site: Site, counts: Counts) -> Crowd {
-  stood_out = (counts.first_old_stood_out, counts.second_old_stood_out, counts.new_stood_out)
-  Crowd { depth: path.depth(site.path), aspect: site.aspect, stood_out }
+// Adds the site to the crowd of each copy that was counted there.
+fn join_crowds(edit crowds: Map<Crowd, List<Site>>, site: Site, by_copy: ByCopy) {
+  for of_copy, count in by_copy {
+    if count == 0 { continue }
+    joined = Crowd { depth: path.depth(site.path), aspect: site.aspect, of_copy }
+    crowds.get_or_insert(joined, []).push(site)
+  }
 }
 
 fn count_crowds(edit tallies: Map<Site, Tally>) {
@@ -133,17 +180,33 @@ fn count_crowds(edit tallies: Map<Site, Tally>) {
   }
 
   var crowds = Map<Crowd, List<Site>>()
-  for site, tally in tallies {
-    if tally.counts.any_stood_out() > 0 {
-      crowds.get_or_insert(crowd_of(site, tally.counts), []).push(site)
-    }
-  }
+  for site, tally in tallies { join_crowds(edit crowds, site, tally.counts.stood_out()) }
 
   for _, sites in crowds {
     for at, partings in crowd.partings(sites.map(site => site.path[..])) {
       edit tally = tallies[sites[at]]
       tally.crowding = sites.size
       tally.partings = partings
+    }
+  }
+}
+
+fn count_alone_crowds(edit tallies: Map<Site, Tally>, direction: Direction) {
+  claim every site, tally in old tallies {
+    tallies.get(site) is some(now) and now.counts == tally.counts
+  }
+
+  var crowds = Map<Crowd, List<Site>>()
+  for site, tally in tallies {
+    if tally.alone(direction) is some(alone) { join_crowds(edit crowds, site, alone.by_copy()) }
+  }
+
+  for _, sites in crowds {
+    for at, partings in crowd.partings(sites.map(site => site.path[..])) {
+      edit alone = tallies[sites[at]].alone(direction)
+        else panic("a crowd only has sites where a copy was alone")
+      alone.crowding += sites.size
+      crowd.add(edit alone.partings, partings)
     }
   }
 }

@@ -29,3 +29,26 @@ test "merging adds up the counts" {
   expect total.tallies[Site { path: "$", aspect: :value }].counts
     == Counts { old_differed: 1, new_differed: 1, first_old_stood_out: 1, new_stood_out: 1 }
 }
+
+// Which copies were alone blank, and which alone filled.
+fn alone(at: Str, first_old: Str, second_old: Str, new: Str) -> Text {
+  tally = of_replies(first_old, second_old, new).tallies[Site { path: at, aspect: :value }]
+  Direction.all.map(each => "{tally.alone(each)?.by_copy() else [0, 0, 0]}").join(" ")
+}
+
+test alone {
+  "$", "1", "2", "0"        => "[0, 0, 1] [0, 0, 0]"
+  "$", "1", "0", "1"        => "[0, 1, 0] [0, 0, 0]"
+  "$", "1", "0", "0"        => "[0, 0, 0] [1, 0, 0]"
+  "$", "1", "2", "3"        => "[0, 0, 0] [0, 0, 0]"
+  "$", "1", "null", "0"     => "[0, 0, 0] [0, 0, 0]"
+  "$[]", "[1]", "[]", "[0]" => "[0, 0, 0] [0, 0, 0]"
+}
+
+test "in a list, every copy can be alone in both directions at once" {
+  replies = [1, 2, 3].map(zeroed => {
+    "[{[1, 2, 3].map(id => "\{\"id\": {id}, \"n\": {Int(id != zeroed)}}").join(",")}]"
+  })
+
+  expect alone("$[].n", replies[0], replies[1], replies[2]) == "[1, 1, 1] [1, 1, 1]"
+}

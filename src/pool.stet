@@ -97,7 +97,7 @@ fn Group.score(self) -> F64 {
   claim if @tally.counts.is_blameless() { not (result > 0.0) }
 
   if @crowding == 0 { return 0.0 }
-  average_crowd = min(F64(@crowding) / F64(@tally.counts.any_stood_out()), F64(@members))
+  average_crowd = min(F64(@crowding) / F64(@tally.counts.stood_out().sum()), F64(@members))
   sign_test(@tally.counts) / average_crowd.sqrt()
 }
 

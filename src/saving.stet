@@ -1,10 +1,11 @@
 // Writes evidence as JSON and reads it back, so that batches can be gathered on separate machines.
 
 import json { Json }
+import ./crowd { Parting }
 import ./diff { Aspect, Site }
 import ./evidence { Evidence, Seen }
 import ./path
-import ./tally { Tally }
+import ./tally { Alone, Counts, Tally }
 
 // The text isn't a summary that this package wrote.
 pub data BadSummary { reason: Text }
@@ -49,7 +50,7 @@ pub fn decode(text: [u8]) -> Evidence fails BadSummary {
     total += entry.seen.requests
     for (aspect, each) in entry.tallies {
       gathered.tallies[Site { path: each_path, aspect }] = each
-      total += each.crowding
+      total += each.crowding + (each.blank?.crowding else 0) + (each.filled?.crowding else 0)
     }
   }
 
@@ -68,12 +69,27 @@ fn SavedPath.is_possible(self, chances: Size, depth: Int) -> Bool {
 
 fn is_possible(each: Tally, seen: Size, depth: Int) -> Bool {
   counts = each.counts
-  stood_out = counts.any_stood_out()
+  stood_out = counts.stood_out().sum()
   1 <= max(counts.old_differed, counts.new_differed) <= seen
     and counts.first_old_stood_out + counts.second_old_stood_out <= counts.old_differed
     and counts.new_stood_out <= counts.new_differed
-    and stood_out <= min(seen, each.crowding)
-    and (stood_out > 0 or each.crowding == 0)
-    and (each.partings.is_empty() or each.partings.size == depth)
-    and each.partings.all(step => max(step.here, step.elsewhere) <= each.crowding - stood_out)
+    and stood_out <= seen
+    and is_possible_crowd(stood_out, each.crowding, each.partings, depth)
+    and is_possible_alone(each.blank, counts, depth)
+    and is_possible_alone(each.filled, counts, depth)
+}
+
+fn is_possible_alone(saved: Alone?, counts: Counts, depth: Int) -> Bool {
+  alone = saved else return true
+  max(alone.first_old, alone.second_old) <= counts.old_differed
+    and alone.new <= counts.new_differed
+    and is_possible_crowd(alone.by_copy().sum(), alone.crowding, alone.partings, depth)
+}
+
+// `times` is how many crowds the path was in.
+fn is_possible_crowd(times: Int, crowding: Size, partings: [Parting], depth: Int) -> Bool {
+  times <= crowding
+    and (times > 0 or crowding == 0)
+    and (partings.is_empty() or partings.size == depth)
+    and partings.all(step => max(step.here, step.elsewhere) <= crowding - times)
 }

@@ -2,8 +2,12 @@
 
 import json { Json }
 import ./crowd { Parting }
+import ./diff { Direction }
 
 pub const max_samples = 3
+
+// A count for the first old copy, the second and the new version.
+pub type ByCopy = [Int; 3]
 
 // Each count is of requests. A copy *stands out* in a request if the other two are closer to each
 // other than either is to it. If the new version behaves like the old, it stands out no more often
@@ -33,9 +37,34 @@ pub data Tally {
   crowding: Size = 0,
   partings: List<Parting> = [],  // For each step of the path, or empty if none is known.
   samples: List<Sample> = [],
+
+  // Each is none until some copy has been alone in its direction.
+  blank: Alone? = none,
+  filled: Alone? = none,
 }
 
 pub Tally is Json { omits_defaults = true }
+
+// In how many requests each copy differed from both others in one direction. A new version that is
+// stuck on a blank needn't stand out any more than the old copies do, but it's alone more often.
+pub data Alone {
+  first_old: Size = 0,
+  second_old: Size = 0,
+  new: Size = 0,
+
+  // As in a Tally, but added up for each copy that was alone. In a list, several can be at once.
+  crowding: Size = 0,
+  partings: List<Parting> = [],
+  samples: List<Sample> = [],  // Of requests in which the new version was alone.
+}
+
+pub Alone is Json { omits_defaults = true }
+
+pub fn Tally.alone(self, direction: Direction) -> edit Alone? {
+  if direction is :blank { @blank } else { @filled }
+}
+
+pub fn Alone.by_copy(self) -> ByCopy { [@first_old, @second_old, @new] }
 
 // Counts one request, from how far apart each two of its replies are.
 pub fn Counts.of_request(between_old: Int, first_to_new: Int, second_to_new: Int) -> Counts {
@@ -75,8 +104,8 @@ pub spec fn Counts.is_blameless(self) -> Bool { @new_differed == 0 and @new_stoo
 // How often the noisier of the old copies stood out.
 pub fn Counts.old_stood_out(self) -> Size { max(@first_old_stood_out, @second_old_stood_out) }
 
-pub fn Counts.any_stood_out(self) -> Int {
-  @first_old_stood_out + @second_old_stood_out + @new_stood_out
+pub fn Counts.stood_out(self) -> ByCopy {
+  [@first_old_stood_out, @second_old_stood_out, @new_stood_out]
 }
 
 pub fn Counts.add(edit self, other: Counts) {
@@ -96,6 +125,24 @@ pub fn Tally.add(edit self, other: Tally) {
   @crowding += other.crowding
   crowd.add(edit @partings, other.partings)
   for sample in other.samples { keep_sample(edit @samples, sample) }
+  add_alone(edit @blank, other.blank)
+  add_alone(edit @filled, other.filled)
+}
+
+fn add_alone(edit total: Alone?, other: Alone?) {
+  claim every measure: AloneMeasure {
+    count_alone(total, measure) == count_alone(old total, measure) + count_alone(other, measure)
+  }
+
+  more = other else return
+  var sum = total.take() else Alone {}
+  sum.first_old += more.first_old
+  sum.second_old += more.second_old
+  sum.new += more.new
+  sum.crowding += more.crowding
+  crowd.add(edit sum.partings, more.partings)
+  for sample in more.samples { keep_sample(edit sum.samples, sample) }
+  total = sum
 }
 
 // Keeps the best sample of each of the best few requests. Which those are doesn't depend on the
@@ -125,6 +172,15 @@ pub type Measure =
   | crowding
   | parting_here(Int)
   | parting_elsewhere(Int)
+  | alone(Direction, AloneMeasure)
+
+pub type AloneMeasure =
+  | first_old
+  | second_old
+  | new
+  | crowding
+  | parting_here(Int)
+  | parting_elsewhere(Int)
 
 pub spec fn Tally.count(self, measure: Measure) -> Int {
   match measure {
@@ -136,5 +192,18 @@ pub spec fn Tally.count(self, measure: Measure) -> Int {
     :crowding => @crowding
     :parting_here(level) => crowd.at_level(@partings, level).here
     :parting_elsewhere(level) => crowd.at_level(@partings, level).elsewhere
+    :alone(direction, part) => count_alone(@alone(direction), part)
+  }
+}
+
+spec fn count_alone(alone: Alone?, measure: AloneMeasure) -> Int {
+  found = alone else return 0
+  match measure {
+    :first_old => found.first_old
+    :second_old => found.second_old
+    :new => found.new
+    :crowding => found.crowding
+    :parting_here(level) => crowd.at_level(found.partings, level).here
+    :parting_elsewhere(level) => crowd.at_level(found.partings, level).elsewhere
   }
 }
