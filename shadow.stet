@@ -21,6 +21,8 @@ pub type Options = report.Options
 pub type Report = report.Report
 pub type Finding = report.Finding
 pub type Verdict = pool.Verdict
+pub type OneSided = pool.OneSided
+pub type Direction = diff.Direction
 pub type Aspect = diff.Aspect
 pub type Counts = tally.Counts
 pub type Sample = tally.Sample

@@ -1,20 +1,33 @@
 // Judges one aspect of one collapsed path, from the tallies of all the paths that it stands for.
 
 import ./crowd
-import ./tally { Counts, Sample, Tally }
+import ./diff { Direction }
+import ./tally { Alone, ByCopy, Sample, Tally }
 
 pub type Verdict =
   | always_agreed  // The old copies never disagreed here, and the new version did.
   | beyond_noise  // The old copies vary here, but the new version stands out too often.
   | agreed_for_key  // They vary under other keys of this collapsed path, but not under this one.
   | beyond_noise_for_key  // Under one key, the new version stands out too often.
+  | one_sided  // None of those, but the new version is alone blank, or alone filled, too often.
   | noise  // The new version varies here no more than the old copies do.
+
+pub data OneSided {
+  direction: Direction,
+  new_alone: Size,  // How often the new version was alone in that direction.
+  old_alone: Size,  // The larger of the old copies' counts.
+}
+
+// The evidence that the new version is one-sided.
+pub data Leaning { one_sided: OneSided, score: F64, samples: List<Sample> }
 
 // The sum of some paths' tallies.
 pub data Group {
   tally: Tally = Tally {},
   members: Int = 0,
-  crowding: Size = 0,  // The tally's, without the paths that are known not to be members.
+  crowding: Size = 0,        // The tally's, without the paths that are known not to be members.
+  blank_crowding: Size = 0,  // The same for each direction.
+  filled_crowding: Size = 0,
 }
 
 pub data Pool {
@@ -81,31 +94,73 @@ pub fn Pool.samples(self, verdict: Verdict, threshold: F64) -> List<Sample> {
   shown.samples
 }
 
+// The strongest leaning of the pool or one of its keys, if any reaches the threshold.
+pub fn Pool.leaning(self, threshold: F64) -> Leaning? {
+  claim if @is_blameless() and threshold > 0.0 { result is none }
+
+  var found = List<(Str, Leaning)>()
+  for direction in Direction.all {
+    if @all.leaning(direction, threshold) is some(leaning) { found.push(("", leaning)) }
+    for key, group in @by_key {
+      if group.leaning(direction, threshold) is some(leaning) { found.push((key, leaning)) }
+    }
+  }
+
+  // A tie goes to blank, then to the whole pool and then by key, whatever order the keys came in.
+  best = try found.max_by(each => each.1.score)
+  tied = found.filter(each => each.1.score >= best.1.score * (1.0 - rounding_error))
+  tied.min_by(((key, leaning)) => (leaning.one_sided.direction is :filled, key)).map(each => each.1)
+}
+
+// Equal scores, such as 10 / √10 and 30 / √90, can differ by this fraction once they're rounded.
+const rounding_error = 1e-14
+
 fn Group.add(edit self, member: Tally, path: Str) {
   @tally.add(member)
   @members += 1
   @crowding += member.crowding - crowd.outsiders(member.partings, path)
+  @blank_crowding += crowding_within(path, member.blank)
+  @filled_crowding += crowding_within(path, member.filled)
+}
+
+fn crowding_within(path: Str, member: Alone?) -> Size {
+  alone = member else return 0
+  alone.crowding - crowd.outsiders(alone.partings, path)
 }
 
 fn Group.is_unexplained(self) -> Bool { @tally.counts.is_unexplained() }
 
 fn Group.is_suspect(self, threshold: F64) -> Bool { @is_unexplained() or @score() >= threshold }
 
-// Members that stand out in the same request aren't independent, so the variance is taken to be
-// larger by the size of the average crowd.
 fn Group.score(self) -> F64 {
   claim if @tally.counts.is_blameless() { not (result > 0.0) }
 
-  if @crowding == 0 { return 0.0 }
-  average_crowd = min(F64(@crowding) / F64(@tally.counts.stood_out().sum()), F64(@members))
-  sign_test(@tally.counts) / average_crowd.sqrt()
+  @score_of(@tally.counts.stood_out(), @crowding)
+}
+
+fn Group.leaning(self, direction: Direction, threshold: F64) -> Leaning? {
+  alone = try @tally.alone(direction)
+  crowding = if direction is :blank { @blank_crowding } else { @filled_crowding }
+  score = @score_of(alone.by_copy(), crowding)
+  old_alone = max(alone.first_old, alone.second_old)
+  one_sided = OneSided { direction, new_alone: alone.new, old_alone }
+  if score >= threshold { Leaning { one_sided, score, samples: alone.samples } } else { none }
+}
+
+// Members that are counted in the same request aren't independent, so the variance is taken to be
+// larger by the size of the average crowd.
+fn Group.score_of(self, counts: ByCopy, crowding: Size) -> F64 {
+  if crowding == 0 { return 0.0 }
+  average_crowd = min(F64(crowding) / F64(counts.sum()), F64(@members))
+  sign_test(counts) / average_crowd.sqrt()
 }
 
 // Tests the new version against the noisier old copy. Taking the noisier one allows for copies that
 // aren't quite alike, as when the one that's asked second is seldom alone in its clock's reading.
-fn sign_test(counts: Counts) -> F64 {
-  by_new = F64(counts.new_stood_out)
-  by_old = F64(counts.old_stood_out())
+fn sign_test(counts: ByCopy) -> F64 {
+  [first_old, second_old, new] = counts
+  by_new = F64(new)
+  by_old = F64(max(first_old, second_old))
   if by_new <= by_old { 0.0 } else { (by_new - by_old) / (by_new + by_old).sqrt() }
 }
 

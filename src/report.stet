@@ -3,7 +3,7 @@
 import ./collapse { Collapsed, Placement }
 import ./diff { Aspect, Site }
 import ./evidence { Evidence }
-import ./pool { Pool, Verdict }
+import ./pool { Leaning, OneSided, Pool, Verdict }
 import ./rules
 import ./tally { Counts, Sample, Tally }
 
@@ -28,6 +28,7 @@ pub data Finding {
   seen: Size,  // How many requests had the path.
   counts: Counts,
   samples: List<Sample>,
+  one_sided: OneSided? = none,  // Only for the verdict of that name.
 }
 
 pub data Report {
@@ -184,7 +185,7 @@ spec fn is_pooled(site: Site, tally: Tally, collapsed: Collapsed, found: Map<Sit
 
 fn judge(site: Site, pooled: Pool, seen: Size, threshold: Threshold) -> Finding {
   verdict = pooled.verdict(threshold)
-  Finding {
+  finding = Finding {
     path: site.path,
     aspect: site.aspect,
     verdict,
@@ -193,6 +194,10 @@ fn judge(site: Site, pooled: Pool, seen: Size, threshold: Threshold) -> Finding 
     counts: pooled.all.tally.counts,
     samples: pooled.samples(verdict, threshold),
   }
+
+  if verdict is not :noise { return finding }
+  Leaning { one_sided, score, samples } = pooled.leaning(threshold) else return finding
+  Finding { ..finding, verdict: :one_sided, score, samples, one_sided }
 }
 
 pub Report is Shown {
@@ -228,6 +233,10 @@ fn reason(finding: Finding) -> Text {
     :agreed_for_key => "the old copies always agreed under these keys"
     :beyond_noise => "new stood out {counts.new_stood_out} times, against {counts.old_stood_out()}"
     :beyond_noise_for_key => "new stood out too often under these keys"
+    :one_sided => {
+      side = finding.one_sided else return "new was alone too often"
+      "new was alone {side.direction.name} {side.new_alone} times, against {side.old_alone}"
+    }
     :noise => "noise"
   }
 }

@@ -2,7 +2,7 @@
 // keeps every reply, and holds a path as a list of keys.
 
 import random
-import shadow { Aspect, Counts, Options, Summary, Triple }
+import shadow { Aspect, Counts, Direction, OneSided, Options, Summary, Triple }
 
 type Keys = List<Text>
 type Reply = Map<Text, Map<Text, Int>>
@@ -40,8 +40,19 @@ fn distance(a: Reply, b: Reply, at: [Text], aspect: Aspect) -> Int {
   Int(aspect is :value and at.size == 2 and a[at[0]][at[1]] != b[at[0]][at[1]])
 }
 
+// Whether the replies differ by `a` having a blank.
+fn is_blank_against(a: Reply, b: Reply, at: [Text], aspect: Aspect) -> Bool {
+  if distance(a, b, at, aspect) == 0 or aspect is :key_count { return false }
+  if aspect is :presence { not has(a, at) } else { a[at[0]][at[1]] == 0 }
+}
+
 // What the batch shows of one path.
-type Facts { seen: Int = 0, as_object: Int = 0, counts: Map<Aspect, Counts> = Map() }
+type Facts {
+  seen: Int = 0,
+  as_object: Int = 0,
+  counts: Map<Aspect, Counts> = Map(),
+  alone: List<(Aspect, Direction, Int)> = [],  // With the server, each time that one was alone.
+}
 
 fn gather(batch: [Replies]) -> Map<Keys, Facts> {
   var all = Map<Keys, Facts>()
@@ -76,6 +87,15 @@ fn gather(batch: [Replies]) -> Map<Keys, Facts> {
         counts.first_old_stood_out += Int(second < old_pair and second < first)
         counts.second_old_stood_out += Int(first < old_pair and first < second)
         counts.new_stood_out += Int(old_pair < first and old_pair < second)
+        for server, reply in replies {
+          if replies.count(other => is_blank_against(reply, other, at, aspect)) == 2 {
+            facts.alone.push((aspect, :blank, server))
+          }
+
+          if replies.count(other => is_blank_against(other, reply, at, aspect)) == 2 {
+            facts.alone.push((aspect, :filled, server))
+          }
+        }
       }
     }
   }
@@ -141,9 +161,23 @@ fn is_unexplained(counts: Counts) -> Bool { counts.old_differed == 0 and counts.
 
 // The score of one path. That of several can be lower, if they move together.
 fn score(counts: Counts) -> F64 {
-  n = F64(counts.new_stood_out)
-  m = F64(max(counts.first_old_stood_out, counts.second_old_stood_out))
-  if n > m { (n - m) / (n + m).sqrt() } else { 0.0 }
+  formula(counts.new_stood_out, max(counts.first_old_stood_out, counts.second_old_stood_out))
+}
+
+fn formula(n: Int, m: Int) -> F64 {
+  if n > m { F64(n - m) / F64(n + m).sqrt() } else { 0.0 }
+}
+
+// The directions in which these paths reach the threshold, unless they move together.
+fn sides(paths: [Keys], all: Map<Keys, Facts>, aspect: Aspect, threshold: F64) -> List<OneSided> {
+  Direction.all.filter_map(direction => {
+    times = [0, 1, 2].map(server => {
+      paths.sum(at => all[at].alone.count(each => each == (aspect, direction, server)))
+    })
+
+    side = OneSided { direction, new_alone: times[2], old_alone: max(times[0], times[1]) }
+    if formula(side.new_alone, side.old_alone) >= threshold { side } else { none }
+  })
 }
 
 fn as_json(reply: Reply) -> Text {
@@ -200,10 +234,20 @@ fn expect_as_modeled(batch: [Replies], options: Options) {
         :beyond_noise => expect score(counts) >= options.threshold
         :agreed_for_key => expect has_agreed_key
         :beyond_noise_for_key => expect not has_agreed_key and not reaches.is_empty()
-        :noise => {
+        :one_sided | :noise => {
           expect not has_agreed_key and reaches.all(group => group.size > 1)
           expect paths.size > 1 or score(counts) < options.threshold
         }
+      }
+
+      judged = by_key + [paths]
+      expect (finding.verdict is :one_sided) == (finding.one_sided is not none)
+      if finding.one_sided is some(side) {
+        expect judged.any(group => sides(group, all, aspect, options.threshold).has(side))
+      } else if finding.verdict is :noise {
+        expect judged.all(
+          group => group.size > 1 or sides(group, all, aspect, options.threshold).is_empty()
+        )
       }
     }
 
