@@ -103,6 +103,28 @@ test "batches merge, in either order, to one combined batch" (
   expect forward.report() == combined.report() and backward.report() == combined.report()
 }
 
+// What a summary would hold if it had been saved without the counts of copies that were alone.
+fn with_no_copy_alone(take summary: Summary) -> Summary {
+  for _, edit each in summary.evidence.tallies {
+    each.blank = none
+    each.filled = none
+  }
+
+  Summary.from_json(summary.to_json())
+}
+
+test "blanks only ever turn noise into a one-sided suspect" (batch: List<Exchange>) {
+  summary = summary_of(batch)
+  for threshold in [0.1, 1.0, 3.0] {
+    report = summary.report(Options { threshold })
+    without = with_no_copy_alone(summary).report(Options { threshold })
+    expect report.suspects.filter(finding => finding.verdict is not :one_sided) == without.suspects
+    expect report.noise == without.noise.filter(finding => {
+      not report.suspects.any(each => each.path == finding.path and each.aspect == finding.aspect)
+    })
+  }
+}
+
 test "keys that no batch could collapse alone are collapsed once they're merged" {
   var total = Summary.new()
   for id in 0..4 {

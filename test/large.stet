@@ -63,6 +63,14 @@ fn main() {
     "\{\"u{request % 20_000}\": \{\"at\": {rng.next()}, \"n\": {is_new and request == 5}}}"
   })
 
+  check("2,000 keys at a time that go blank", 10, ["$.*.at"], (request, is_new, edit rng) => {
+    members = List.filled_by(2000, key => {
+      "\"u{request}-{key}\": \{\"at\": {if is_new { 0 } else { rng.next() }}}"
+    })
+
+    "\{{members.join(",")}}"
+  })
+
   check("1,000 levels", 3, ["$" + "[]".repeat(1000)], (_, is_new, _) => {
     "[0,".repeat(1000) + "{Int(is_new)}" + "]".repeat(1000)
   })
