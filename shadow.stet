@@ -29,6 +29,7 @@ pub type Sample = tally.Sample
 
 // What a batch of requests has shown. It keeps counts and a few samples, and not the replies.
 pub type Summary { evidence: Evidence }
+  claim evidence.is_consistent(@evidence.tallies)
 
 pub fn Summary.new() -> Summary {
   claim every what: Counted { result.count(what) == 0 }
@@ -86,7 +87,9 @@ pub fn Summary.report(self, options: Options = Options {}) -> Report {
   }
 
   // Nothing is a suspect unless the new version was counted as differing.
-  claim if report.is_blameless(@evidence) { result.suspects.is_empty() }
+  claim if (every _, tally in @evidence.tallies { tally.counts.is_blameless() }) {
+    result.suspects.is_empty()
+  }
 
   report.build(@evidence, options)
 }

@@ -34,7 +34,7 @@ pub data Difference {
   // These quote the first that is blank only on the right, and the first that is filled only there.
   blank: Quotes? = none,
   filled: Quotes? = none,
-}
+} where amount > 0 or (blank is none and filled is none)
 
 pub fn Difference.toward(self, direction: Direction) -> read Quotes? {
   if direction is :blank { @blank } else { @filled }

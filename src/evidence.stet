@@ -38,6 +38,8 @@ pub fn of_triple(triple: Triple) -> Evidence {
     }
   }
 
+  claim if succeeds { is_consistent(result.tallies) }
+
   first = value.parse(triple.first_old)
   second = value.parse(triple.second_old)
   new = value.parse(triple.new)
@@ -66,10 +68,12 @@ fn tally_up(
 ) -> Map<Site, Tally> {
   claim every site, difference in first_to_new { difference.amount == 0 or is_noted(result, site) }
   claim every site, difference in second_to_new { difference.amount == 0 or is_noted(result, site) }
+  claim is_consistent(result)
 
   var tallies = Map<Site, Tally>()
   sites = all_sites(between_old, first_to_new, second_to_new)
   for at, site in sites {
+    invariant is_consistent(tallies)
     invariant every done in sites[..at] { tallies.has(done) }
     invariant every done, tally in tallies {
       if amount(first_to_new, done) + amount(second_to_new, done) > 0 {
@@ -111,8 +115,6 @@ fn tally_up(
   }
 
   count_crowds(edit tallies)
-  count_alone_crowds(edit tallies, :blank)
-  count_alone_crowds(edit tallies, :filled)
   tallies
 }
 
@@ -179,6 +181,8 @@ fn count_crowds(edit tallies: Map<Site, Tally>) {
     tallies.get(site) is some(now) and now.counts == tally.counts
   }
 
+  claim if is_consistent(old tallies) { is_consistent(tallies) }
+
   var crowds = Map<Crowd, List<Site>>()
   for site, tally in tallies { join_crowds(edit crowds, site, tally.counts.stood_out()) }
 
@@ -189,12 +193,17 @@ fn count_crowds(edit tallies: Map<Site, Tally>) {
       tally.partings = partings
     }
   }
+
+  count_alone_crowds(edit tallies, :blank)
+  count_alone_crowds(edit tallies, :filled)
 }
 
 fn count_alone_crowds(edit tallies: Map<Site, Tally>, direction: Direction) {
   claim every site, tally in old tallies {
     tallies.get(site) is some(now) and now.counts == tally.counts
   }
+
+  claim if is_consistent(old tallies) { is_consistent(tallies) }
 
   var crowds = Map<Crowd, List<Site>>()
   for site, tally in tallies {
@@ -245,7 +254,11 @@ fn merge_tallies(edit total: Map<Site, Tally>, more: Map<Site, Tally>) {
     tallied(total, at, measure) == tallied(old total, at, measure) + tallied(more, at, measure)
   }
 
+  spec were_consistent = is_consistent(old total) and is_consistent(more)
+  claim if were_consistent { is_consistent(total) }
+
   for site, tally in more {
+    invariant if were_consistent { is_consistent(total) }
     invariant every at: Site, measure: Measure {
       tallied(total, at, measure)
         == tallied(old total, at, measure)
@@ -266,6 +279,10 @@ pub spec fn Evidence.count(self, what: Counted) -> Int {
     :seen_as_object(at) => times_seen(@seen, at, true)
     :tallied(site, measure) => tallied(@tallies, site, measure)
   }
+}
+
+pub spec fn is_consistent(all: Map<Site, Tally>) -> Bool {
+  every _, each in all { each.is_consistent() }
 }
 
 // How often the old copies differed here, plus how often the new version did.

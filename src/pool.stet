@@ -48,7 +48,7 @@ pub fn Pool.add(edit self, member: Tally, path: Str, own_path: Str?) {
         == (old self).new_differed(part) + if is_added { member.counts.new_differed } else { 0 }
   }
 
-  claim if (old self).is_blameless() and member.counts.is_blameless() { @is_blameless() }
+  claim if (old self).is_blameless() and member.is_blameless() { @is_blameless() }
 
   @all.add(member, path)
   if own_path is some(key) { @by_key.get_or_insert(key, Group {}).add(member, key) }
@@ -139,6 +139,8 @@ fn Group.score(self) -> F64 {
 }
 
 fn Group.leaning(self, direction: Direction, threshold: F64) -> Leaning? {
+  claim if @tally.is_blameless() and threshold > 0.0 { result is none }
+
   alone = try @tally.alone(direction)
   crowding = if direction is :blank { @blank_crowding } else { @filled_crowding }
   score = @score_of(alone.by_copy(), crowding)
@@ -176,6 +178,5 @@ pub spec fn Pool.new_differed(self, part: Text?) -> Int {
 }
 
 pub spec fn Pool.is_blameless(self) -> Bool {
-  @all.tally.counts.is_blameless()
-    and every _, group in @by_key { group.tally.counts.is_blameless() }
+  @all.tally.is_blameless() and every _, group in @by_key { group.tally.is_blameless() }
 }

@@ -60,7 +60,7 @@ pub spec fn is_always_judged(site: Site) -> Bool {
 }
 
 pub spec fn is_blameless(evidence: Evidence) -> Bool {
-  every _, tally in evidence.tallies { tally.counts.is_blameless() }
+  every _, tally in evidence.tallies { tally.is_blameless() }
 }
 
 spec fn Finding.covers(self, site: Site) -> Bool {

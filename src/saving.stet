@@ -27,10 +27,14 @@ pub fn encode(gathered: Evidence) -> Text {
 }
 
 pub fn decode(text: [u8]) -> Evidence fails BadSummary {
+  claim if succeeds { evidence.is_consistent(result.tallies) }
+
   saved = json.decode_strict<Saved>(text) catch e { fail BadSummary { reason: "{e}" } }
 
   var gathered = Evidence { requests: saved.requests }, total = i128(0)
   for each_path, entry in saved.paths {
+    invariant evidence.is_consistent(gathered.tallies)
+
     var chances = saved.requests
     if path.split_last(each_path) is some((parent_path, step)) {
       parent = saved.paths.get(parent_path)
@@ -49,6 +53,8 @@ pub fn decode(text: [u8]) -> Evidence fails BadSummary {
     gathered.seen[each_path] = entry.seen
     total += entry.seen.requests
     for (aspect, each) in entry.tallies {
+      invariant evidence.is_consistent(gathered.tallies)
+
       gathered.tallies[Site { path: each_path, aspect }] = each
       total += each.crowding + (each.blank?.crowding else 0) + (each.filled?.crowding else 0)
     }

@@ -116,6 +116,13 @@ pub fn Counts.add(edit self, other: Counts) {
   @new_stood_out += other.new_stood_out
 }
 
+pub spec fn Tally.is_blameless(self) -> Bool { @counts.is_blameless() and @is_consistent() }
+
+// The new version can only be alone in a request in which it differed.
+pub spec fn Tally.is_consistent(self) -> Bool {
+  max(count_alone(@blank, :new), count_alone(@filled, :new)) <= @counts.new_differed
+}
+
 pub fn Tally.add(edit self, other: Tally) {
   claim every measure: Measure {
     @count(measure) == (old self).count(measure) + other.count(measure)
