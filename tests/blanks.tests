@@ -127,9 +127,10 @@ test "blanks under other keys don't excuse those under a key that keeps coming b
 }
 
 test "the direction with the higher score is given, and blank on a tie" {
-  (filled, expected) = each((60, "blank 10 0 3.162"), (61, "filled 61 30 3.250"))
-  summary = summarize(40 + filled, 1, (request, server, _) => {
-    sent = if request < 10 { [1, 2, 0] } else if request < 40 { [1, 0, 0] } else { [0, 0, 1] }
+  // As floats, 45 / √135 is a little more than 15 / √15.
+  (filled, expected) = each((90, "blank 15 0 3.873"), (91, "filled 91 45 3.944"))
+  summary = summarize(60 + filled, 1, (request, server, _) => {
+    sent = if request < 15 { [1, 2, 0] } else if request < 60 { [1, 0, 0] } else { [0, 0, 1] }
     "{sent[Int(server)]}"
   })
 
