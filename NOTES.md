@@ -1,41 +1,19 @@
 # Notes
 
 ## Open questions
-- **What is a "path" inside a list?** We take all of a list's items to share one, as in
-  `$.items[].price`. So if the old copies vary on one item's price, that is background for all, and
-  a change in another item's price takes at least nine requests to become a suspect.
-- **What if the old copies always agreed under one collapsed key, but not under the others?** We
-  report a difference there, unless the key is an id or a made-up word that was seen just once, or
-  the caller declared the keys interchangeable. Only such a key is replaced by `*` to find the
-  background, so `$.host7.job1` is judged by `$.host7.*`, and not by `$.*.*`.
-- **Does rule 4 also cover a recurring key on which the old copies sometimes disagree?** We take it
-  to, so such a key is a suspect if it would be one uncollapsed. With thousands of them, one can
-  reach the threshold by chance.
-- **Should a caller be able to name the field that identifies a list's items?** We guess it, and a
-  wrong guess makes a steady price look noisy, which hides a change in it. We guess wrong for an
-  `id` that is only a row number, for `order_id` beside a varying `worker.name`, and for a feed
-  whose members vary and whose items have both a position and a cursor.
-- **Should lists that share no id be compared on a path of their own?** We use `[]`, since the ids
-  may be made up for each reply. So one request in which the old copies return wholly different
-  items makes every field noisy. A new path would stop that, but would move all findings on lists
-  whose ids are made up.
-- **Should a longer list's extra items be checked?** We count them only as length. So where the
-  length varies, a `null` that the new version appends once is noise. We could check their types.
-- **Should `.?` and `key_count` leave out fixed fields?** They're counted before we know which keys
-  change. So beside made-up keys, a field that comes and goes excuses a lost key, and two that take
-  turns, such as `hit` and `miss`, can excuse a changed value. We could count ids apart from words.
-- **Should it be a suspect if the new version varies less?** We only ask how often it's the odd one
-  out. So a timestamp that is now always 0 is noise, and so is the loss of a field that each old copy
-  sends 40% of the time, however many requests show it.
+None.
 
 ## Rules that must always hold
-1. A difference on a path where the old copies always agreed is never dismissed as noise.
+1. A difference on a path where the old copies always agreed is never dismissed as noise. A
+   collapsed id or made-up word that was seen once is judged with the other keys in its place.
 2. A list whose order varies is still checked for its contents. More widely, one kind of noise on a
    path never excuses another kind of difference there.
-3. Summaries of separate batches merge to the same counts as one combined batch.
-4. Collapsing changing keys never hides a difference under a key that keeps coming back, unless the
-   caller declared the keys interchangeable.
-5. A new version that answers as an old copy does is never a suspect.
+3. Summaries of separate batches, saved or not, merge to the same counts, samples and report as one
+   combined batch.
+4. Collapsing changing keys never hides a difference under a key that keeps coming back, even one on
+   which the old copies sometimes disagree, unless the caller declared the keys interchangeable.
+5. A new version that, in each request, answers as one of the old copies does is never a suspect.
+6. The rule on blanks only turns noise into a suspect. It never changes any other suspect.
 
 ## Other rules
 - Replies are compared by value. Key order, escapes, a byte-order mark and a number's spelling don't
@@ -60,6 +38,13 @@
 - A collapsed path's score is divided by the square root of how many of its keys stand out together
   in a request. That number can be taken too high, and never too low: it includes fixed fields beside
   the keys, and on a path with several `*`, some other fields.
+- A reply that isn't JSON is never a blank, even if it's empty. Zero against `""` or `false` is a
+  difference in type, where neither is a blank.
+- A copy isn't alone on a path if another copy lacks its parent. In a list, it can be alone by one
+  item against one copy and by another item against the other, and in both directions at once.
+- A `one_sided` finding's n, m, score and samples are all of the whole path, or all of one key,
+  whichever scores highest. Ties go to blank, then to the whole path, then to the first key as text.
+  Its samples quote the first old copy.
 - A finding has up to three samples from different requests. Those in which the old copies agreed
   come first, and then they go by the request's text. Values are cut to about 60 bytes, which
   include the place where they first differ.

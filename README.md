@@ -40,7 +40,7 @@ demo/main.stet is a longer example, with shuffled lists, changing keys and merge
 |-|-|
 | `summary.add(triple)` | Counts one request. It fails only for a reply that is over 1,000 levels deep, or 1 GiB or more |
 | `summary.merge(other)` | Adds another batch |
-| `summary.to_json()`, `Summary.from_json(text)` | Save and load a summary |
+| `summary.to_json()`, `Summary.from_json(text)` | Save and load a summary. One that was saved without counts of blanks has no copy alone blank or alone filled |
 | `summary.report(options)` | Returns ranked `suspects` and the `noise`, which you can print or read as data |
 
 Give each endpoint its own `route`, or one's noise will count as another's. To compare a status or
@@ -60,6 +60,7 @@ among changing keys for its `key_count`. So a noisy timestamp is still reported 
 | `beyond_noise` | The old copies vary here, but the new version is the odd one out too often |
 | `agreed_for_key` | The old copies vary on this collapsed path, but never did under the key where the new version differs |
 | `beyond_noise_for_key` | The collapsed path as a whole looks like noise, but under one key the new version is the odd one out too often |
+| `one_sided` | The path would be noise, but the new version is too often the only one with a blank there, or the only one without |
 | `noise` | Anything else that varies. It isn't a suspect |
 
 Suspects are ranked by score. If the new version was the odd one out in n requests, and the noisier
@@ -73,6 +74,38 @@ a suspect by itself and scores higher, the path takes its score, though the samp
 | `$.items[?]` | Items that only one reply has, compared with each other |
 | `$.users.*` | Any changing key. Counts here take a request once for each key |
 | `$.users.?` | Among changing keys, any keys that only one reply has, compared with each other |
+
+## Fields that are never filled in
+A new version that always sends 0 for a timestamp is no odder than two old copies that vary. So blanks
+are counted too.
+
+| Aspect | Its blank |
+|-|-|
+| `presence` | A missing key |
+| `json_type` | `null` |
+| `value` | Zero, `""` or `false` |
+| `length` | `[]` |
+
+In a request, a copy is **alone blank** on a path and aspect if it differs there from each of the
+other two by having a blank where that one doesn't. It's **alone filled** if each of them has a blank
+where it doesn't. One item of a list is enough.
+
+Each direction is scored by the same formula, where n counts the requests in which the new version was
+alone in that direction, and m is the larger of the old copies' counts. The higher score is taken, and
+blank on a tie. Here too, collapsed keys that move together count for less, and a key with a history
+is also judged by itself.
+
+If that score reaches the threshold, a finding that would have been noise is `one_sided`, with that
+score. Its field `one_sided` has the `direction`, `new_alone` (n) and `old_alone` (m), and its samples
+show the blank. If one key scored highest, these are all that key's.
+
+```text
+1. $.at (value): new was alone blank 9 times, against 0 (score 3.0)
+   seen 100, old differed 100, new differed 100
+   r091: 101 -> 0
+   r092: 101 -> 0
+   r093: 101 -> 0
+```
 
 ## Which keys are collapsed
 A key can only be collapsed if at most half of the objects at its path had it. The items of a list
@@ -90,12 +123,30 @@ A summary remembers each different key, so its size grows with their number, but
 of requests. One core compares about 10,000 triples a second, if each reply is a shuffled list of 20
 small records.
 
+## Limits
+A real change can pass as noise in these cases:
+- **A varying value turns into a wrong one that isn't a blank,** such as seconds into milliseconds.
+- **A list's items share one path.** Noise in one item's price is background for every item's.
+- **A key that was seen once is judged with the others in its place,** so their noise can excuse it.
+- **The field that identifies items is a guess,** and a wrong one makes steady fields look noisy. It's
+  wrong for an `id` that is only a row number, for `order_id` beside a varying `worker.name`, and for
+  a feed whose members vary and whose items have both a position and a cursor.
+- **Lists that share no id are still compared on `[]`.** One request in which the old copies return
+  wholly different items can make every field noisy.
+- **A longer list's extra items count only as length.** Where that varies, an appended `null` is noise.
+- **Fixed fields beside changing keys count in `.?` and `key_count`.** One that comes and goes can
+  excuse a lost key, and two that take turns can excuse a changed value. They can also lower a
+  collapsed path's score.
+
+The reverse can happen too. A key that keeps coming back is judged by itself even if the old copies
+sometimes disagree on it, so among thousands, one can reach the threshold by chance.
+
 ## What's proved
 These hold for every call that returns. The claims are in shadow.stet and proved.stet, and
 src/rules.stet says what they mean by a path.
 
 - **Merging.** Two batches that are summarized apart and merged have the same counts as one combined
-  batch. A triple that's refused changes nothing.
+  batch, including those of blanks. A triple that's refused changes nothing.
 - **Contents are checked in any order.** If the new reply differs from an old one by more than the
   order of its lists, `add` counts a difference in value, type, presence or length. Each item of the
   shorter of two lists gets a partner of its own. This starts from the replies as they were read,
@@ -117,8 +168,7 @@ The proofs that a difference is listed leave out `.?` and `key_count`. They don'
 collapsed, or that a `*` is never used where it needn't be.
 
 No proof says that the old copies really disagreed where they were counted as disagreeing. If list
-items are paired wrongly, a real change can pass as noise. The questions in NOTES.md have the cases
-that we know of.
+items are paired wrongly, a real change can pass as noise.
 
 ## What's only tested
 - Reading a reply: two are read alike only if they have the same value.
@@ -133,6 +183,9 @@ that we know of.
   impossible ones are refused.
 - Scores, ranks, the two `beyond_noise` verdicts, samples and the printed report. That includes that
   a record's fields don't lower each other's scores under a collapsed key.
+- What counts as a blank, which copy was alone, and when a finding is `one_sided`. Its direction,
+  counts, score and samples are compared with a third model, for a field at the top, in a list's items
+  and under one collapsed key. That blanks change no other suspect is only tested too.
 - Which items are paired. An item's own unique `id`, `_id`, `uuid`, `key`, `name` or `sku` decides,
   if one list has all of the other's and no two such fields conflict. Anything else is a best guess.
   A wrong guess can make a steady field or order look noisy, or put a change under `[?]`. Items are
