@@ -112,7 +112,7 @@ pub fn Pool.leaning(self, threshold: F64) -> Leaning? {
   tied.min_by(((key, leaning)) => (leaning.one_sided.direction is :filled, key)).map(each => each.1)
 }
 
-// Equal scores, such as 10 / √10 and 30 / √90, can differ by this fraction once they're rounded.
+// Equal scores, such as 15 / √15 and 45 / √135, can differ by this fraction once they're rounded.
 const rounding_error = 1e-14
 
 fn Group.add(edit self, member: Tally, path: Str) {

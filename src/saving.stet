@@ -75,7 +75,7 @@ fn SavedPath.is_possible(self, chances: Size, depth: Int) -> Bool {
 
 fn is_possible(each: Tally, seen: Size, depth: Int) -> Bool {
   counts = each.counts
-  stood_out = counts.stood_out().sum()
+  stood_out = counts.any_stood_out()
   1 <= max(counts.old_differed, counts.new_differed) <= seen
     and counts.first_old_stood_out + counts.second_old_stood_out <= counts.old_differed
     and counts.new_stood_out <= counts.new_differed

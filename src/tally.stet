@@ -104,7 +104,11 @@ pub spec fn Counts.is_blameless(self) -> Bool { @new_differed == 0 and @new_stoo
 // How often the noisier of the old copies stood out.
 pub fn Counts.old_stood_out(self) -> Size { max(@first_old_stood_out, @second_old_stood_out) }
 
-pub fn Counts.stood_out(self) -> ByCopy {
+pub fn Counts.any_stood_out(self) -> Int {
+  @first_old_stood_out + @second_old_stood_out + @new_stood_out
+}
+
+internal fn Counts.stood_out(self) -> ByCopy {
   [@first_old_stood_out, @second_old_stood_out, @new_stood_out]
 }
 
