@@ -1,19 +1,26 @@
 # Notes
 
 ## Open questions
-None.
+- Does rule 6 cover a suspect's list of named items? It's read as not doing so: an item that's only
+  `one_sided` by itself is listed under any suspect, since that turns the item's noise into a
+  suspect, and leaving it out would hide it. The verdict, score, counts and samples don't change.
 
 ## Rules that must always hold
 1. A difference on a path where the old copies always agreed is never dismissed as noise. A
-   collapsed id or made-up word that was seen once is judged with the other keys in its place.
+   collapsed id or made-up word that was seen once is judged with the other keys in its place, and
+   an item with no name, or one that was seen once, with the other items.
 2. A list whose order varies is still checked for its contents. More widely, one kind of noise on a
    path never excuses another kind of difference there.
 3. Summaries of separate batches, saved or not, merge to the same counts, samples and report as one
-   combined batch.
+   combined batch, including the listed items and what's unused.
 4. Collapsing changing keys never hides a difference under a key that keeps coming back, even one on
    which the old copies sometimes disagree, unless the caller declared the keys interchangeable.
-5. A new version that, in each request, answers as one of the old copies does is never a suspect.
+5. A new version that, in each request, answers as one of the old copies does is never a suspect,
+   whatever identities are given.
 6. The rule on blanks only turns noise into a suspect. It never changes any other suspect.
+7. Noise in one item never excuses a difference in an item with another name that keeps coming back,
+   unless the caller declared them interchangeable.
+8. Whatever identities are given, even wrong ones, a change in a list's contents is still counted.
 
 ## Other rules
 - Replies are compared by value. Key order, escapes, a byte-order mark and a number's spelling don't
@@ -37,7 +44,8 @@ None.
   number of values that differ or by length. How far apart two numbers are doesn't count.
 - A collapsed path's score is divided by the square root of how many of its keys stand out together
   in a request. That number can be taken too high, and never too low: it includes fixed fields beside
-  the keys, and on a path with several `*`, some other fields.
+  the keys, and on a path with several `*`, some other fields. A `[]` with names counts as a `*`,
+  and the `[?]` beside it as a fixed field.
 - A reply that isn't JSON is never a blank, even if it's empty. Zero against `""` or `false` is a
   difference in type, where neither is a blank.
 - A copy isn't alone on a path if another copy lacks its parent. In a list, it can be alone by one
@@ -48,7 +56,22 @@ None.
 - A finding has up to three samples from different requests. Those in which the old copies agreed
   come first, and then they go by the request's text. Values are cut to about 60 bytes, which
   include the place where they first differ.
-- In a path, a key's `.`, `[`, `*`, `?`, `%` and control characters are percent-encoded.
+- In a path, a key's `.`, `[`, `*`, `?`, `%` and control characters are percent-encoded. So are a
+  name's, and its `"`, so the number 1.5 is `[=1%2E5]`.
 - When words are collapsed, the number of keys that the average object holds is rounded down.
 - Equal scores are ranked by how often the new version differed, and then by path.
 - A saved summary is refused if a path's counts contradict each other or its parent's.
+- An identity is well formed if its path is `$` and then keys, `.*` and `[]`, its field is keys and
+  isn't empty, and each key is spelled just as a report would spell it.
+- An identity's `[]` also matches `[?]`, and its `.*` also matches `.?`.
+- Two items that are paired within one name are compared under that name, however unlike they are.
+  Nameless ones that the guess takes for different things are compared under `[?]`.
+- In a name's presence, two lists are as far apart as their numbers of items with that name.
+- A name's requests are counted over the whole collapsed path of its list. One request is one,
+  however many of its lists there had the name.
+- Under a key or a name with a history, the items that have none are also judged as one group.
+- A listed item's path has `[]` or `*` for each name or key in it that has no history.
+- An identity is used if it names an item in any of the three replies, even one that's compared with
+  nothing. One that always loses to an earlier identity is unused.
+- An interchangeable path has matched if it ends in `.*` or `[]`, and a key or an item, named or
+  not, was counted there.
