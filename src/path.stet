@@ -3,6 +3,9 @@
 
 import ./rules
 
+// What identifies an item. A number is in its one spelling, so names are compared by value.
+pub type Name = string(Text) | number(Text)
+
 pub type Step =
   | key(Text)
   | item            // Any item of a list.
@@ -64,6 +67,18 @@ pub fn split_last(path: Str) -> (Str, Step)? {
   }
 
   (path[..path.size - steps.size + at], step)
+}
+
+// Reads a path that has no route. Returns none unless it's written just as `child` would write it.
+pub fn parse(written: Str) -> List<Step>? {
+  var steps = List<Step>(), rewritten = root("")
+  for each in written_steps(written) {
+    step = (try split_last("${each}")).1
+    add_step(edit rewritten, step)
+    steps.push(step)
+  }
+
+  if rewritten == written { steps } else { none }
 }
 
 // The number of steps from the root.
