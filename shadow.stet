@@ -5,6 +5,7 @@ pub module
 
 import ./src/diff
 import ./src/evidence { Counted, Evidence }
+import ./src/identity
 import ./src/pool
 import ./src/report
 import ./src/rules
@@ -15,6 +16,8 @@ import ./src/value
 pub type Threshold = report.Threshold
 
 pub type Triple = evidence.Triple
+pub type Identity = identity.Identity
+pub type BadIdentity = identity.BadIdentity
 pub type Unreadable = value.Unreadable
 pub type BadSummary = saving.BadSummary
 pub type Options = report.Options

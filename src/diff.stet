@@ -1,7 +1,8 @@
 // Finds every way in which two replies differ.
 
 import ./excerpt
-import ./pairing { Pair }
+import ./identity { Identity }
+import ./pairing { Names, Pair }
 import ./path { Step }
 import ./value { Value }
 
@@ -75,17 +76,18 @@ pub fn compare(
   right: Value,
   root: Str,
   edit visited: Visited,
+  identities: [Identity] = [],
 ) -> Map<Site, Difference> {
   // However lists are ordered, and however their items are paired, a change in contents is found.
   claim if contents_agree(result) { same_contents(left, right) }
 
-  var walk = Walk { here: root, visited: replace(edit visited, Map()), found: Map() }
+  var walk = Walk { identities, here: root, visited: replace(edit visited, Map()), found: Map() }
   walk.compare(left, right)
   visited = take walk.visited
   take walk.found
 }
 
-type Walk { here: Text, visited: Visited, found: Map<Site, Difference> }
+type Walk { identities: [Identity], here: Text, visited: Visited, found: Map<Site, Difference> }
 
 // allow(may-not-terminate): each call is on a part of the last one's values, within `max_levels`.
 fn Walk.compare(edit self, left: Value, right: Value) {
@@ -200,7 +202,12 @@ fn Walk.compare_lists(edit self, left: List<Value>, right: List<Value>) {
     })
   }
 
-  pairs = pairing.pair_up(left, right)
+  names = @names_in(left, right)
+  pairs = match names {
+    some(known) => pairing.pair_by_name(left, right, known)
+    none => pairing.pair_up(left, right)
+  }
+
   if first_crossing(pairs) is some((earlier, later)) {
     @note(:order, 1, none, () => {
       (a, b) = excerpt.of_pair(left[earlier.left], left[later.left])
@@ -219,6 +226,13 @@ fn Walk.compare_lists(edit self, left: List<Value>, right: List<Value>) {
     step: Step = if pair.bond is :strangers { :unmatched_item } else { :item }
     @compare_under(step, left[pair.left], right[pair.right])
   }
+}
+
+// Returns none unless some item of the two lists here has a name.
+fn Walk.names_in(self, left: [Value], right: [Value]) -> Names? {
+  deciding = @identities[try identity.find_deciding(@identities, @here)]
+  names = Names(left.map(item => deciding.name_of(item)), right.map(item => deciding.name_of(item)))
+  if names.groups.any((name, _) => name is not none) { names } else { none }
 }
 
 // Finds two items that come in one order on the left, and in the other on the right.

@@ -3,6 +3,7 @@
 
 import ./crowd
 import ./diff { Aspect, Difference, Direction, Site }
+import ./identity { Identity }
 import ./path
 import ./tally { Alone, ByCopy, Counts, Measure, Sample, Tally }
 import ./value
@@ -14,6 +15,7 @@ pub data Triple {
   first_old: [u8],
   second_old: [u8],
   new: [u8],
+  identities: [Identity] = [],  // If several match a list, the first decides.
 }
 
 // How many requests had a path, and in how many it held an object with keys.
@@ -46,9 +48,9 @@ pub fn of_triple(triple: Triple) -> Evidence {
   root = path.root(triple.route)
 
   var visited = diff.Visited()
-  between_old = diff.compare(first, second, root, edit visited)
-  first_to_new = diff.compare(first, new, root, edit visited)
-  second_to_new = diff.compare(second, new, root, edit visited)
+  between_old = diff.compare(first, second, root, edit visited, triple.identities)
+  first_to_new = diff.compare(first, new, root, edit visited, triple.identities)
+  second_to_new = diff.compare(second, new, root, edit visited, triple.identities)
 
   tallies = tally_up(triple.request, between_old, first_to_new, second_to_new)
 

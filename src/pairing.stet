@@ -1,6 +1,7 @@
 // Decides which item of one list to compare with which item of another, whatever their order.
 
 import ./clues { Clues }
+import ./path { Name }
 import ./value { Value }
 
 // How many possible partners an item is measured against. This keeps the work on a long list
@@ -13,6 +14,22 @@ pub type Bond =
   | strangers  // These are different things, each of which only one list has.
 
 pub data Pair { left: Size, right: Size, bond: Bond }
+
+// The positions of some items of each list.
+pub data Group { left: List<Size> = [], right: List<Size> = [] }
+
+// The names of two lists' items.
+pub type Names {
+  pub readonly of_left: List<Name?>,
+  pub readonly groups: Map<Name?, Group>,  // The items with each name, and those with none.
+}
+
+pub fn Names.new(take of_left: List<Name?>, of_right: [Name?]) -> Names {
+  var groups = Map<Name?, Group>()
+  for at, name in of_left { groups.get_or_insert(name, Group {}).left.push(at) }
+  for at, name in of_right { groups.get_or_insert(name, Group {}).right.push(at) }
+  Names { of_left, groups }
+}
 
 // Whether each item of the shorter list has a partner of its own in the longer.
 pub spec fn is_complete(pairs: [Pair], left_size: Int, right_size: Int) -> Bool {
@@ -29,6 +46,11 @@ pub fn pair_up(left: [Value], right: [Value]) -> List<Pair> {
   claim is_complete(result, left.size, right.size)
 
   if left.size == 1 and right.size == 1 { return [Pair { left: 0, right: 0, bond: :firm }] }
+  guess(left, right)
+}
+
+fn guess(left: [Value], right: [Value]) -> List<Pair> {
+  claim is_complete(result, left.size, right.size)
 
   left_digests = left.map(item => item.digest())
   right_digests = right.map(item => item.digest())
@@ -45,6 +67,39 @@ pub fn pair_up(left: [Value], right: [Value]) -> List<Pair> {
   pair_from_left(right, left, right_digests, left_digests)
     .map(pair => Pair { left: pair.right, right: pair.left, bond: pair.bond })
     .sorted_by(pair => pair.left)
+}
+
+// As `pair_up`, but only guesses among items with the same name, and among those with none. Items
+// that are left over are paired as strangers.
+pub fn pair_by_name(left: [Value], right: [Value], names: Names) -> List<Pair> {
+  claim is_complete(result, left.size, right.size)
+
+  var pairing = Pairing.new(left.size, right.size)
+  for name, group in names.groups {
+    if name is not none and group.left.size == 1 and group.right.size == 1 {
+      pairing.join(group.left[0], group.right[0], :firm)
+      continue
+    }
+
+    for pair in group.pairs(left, right) {
+      // As strangers, namesakes would be judged with items of other names, and share their noise.
+      bond: Bond = if name is not none and pair.bond is :strangers { :loose } else { pair.bond }
+      pairing.join(pair.left, pair.right, bond)
+    }
+  }
+
+  rest = Group { left: pairing.free_left(), right: pairing.free_right() }
+  for pair in rest.pairs(left, right) { pairing.join(pair.left, pair.right, :strangers) }
+  pairing.finish()
+}
+
+// Pairs these items of the two lists by a guess.
+fn Group.pairs(self, left: [Value], right: [Value]) -> List<Pair> {
+  claim result.size == min(@left.size, @right.size)
+
+  if @left.is_empty() or @right.is_empty() { return [] }
+  guess(@left.map(at => left[at]), @right.map(at => right[at]))
+    .map(pair => Pair { left: @left[pair.left], right: @right[pair.right], bond: pair.bond })
 }
 
 fn pair_from_left(
@@ -192,8 +247,6 @@ fn Pairing.free_right(self) -> List<Size> {
 
   free
 }
-
-type Group { left: List<Size> = [], right: List<Size> = [] }
 
 // Pairs the free items that have the same hash, first with first.
 fn Pairing.pair_equal(edit self, left_hash: fn(Size) -> u64, right_hash: fn(Size) -> u64) {

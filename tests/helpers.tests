@@ -1,5 +1,5 @@
 import random
-import shadow { Finding, Summary, Triple }
+import shadow { Finding, Identity, Summary, Triple }
 
 pub type Server = first_old | second_old | new
 
@@ -16,6 +16,27 @@ pub fn summarize(
       first_old: as_json(reply(request, :first_old, edit rng)),
       second_old: as_json(reply(request, :second_old, edit rng)),
       new: as_json(reply(request, :new, edit rng)),
+    })
+  }
+
+  summary
+}
+
+// The same, with identities. The requests are called r000, r001 and so on.
+pub fn summarize_by(
+  identities: [Identity],
+  count: Int,
+  reply: fn(Int, Server) -> Text,
+  first_request: Int = 0,
+) -> Summary {
+  var summary = Summary.new()
+  for request in first_request..first_request + count {
+    summary.add(Triple {
+      request: "r{request.zero_pad(3)}",
+      first_old: as_json(reply(request, :first_old)),
+      second_old: as_json(reply(request, :second_old)),
+      new: as_json(reply(request, :new)),
+      identities,
     })
   }
 
