@@ -1,5 +1,5 @@
 // Learns which keys are data, such as ids, and not the names of fields. Each such key is replaced
-// by `*`, so that the paths under all of them become one.
+// by `*`, so that the paths under all of them become one. Every item's name is replaced by `[]`.
 
 import ./diff { Site }
 import ./evidence { Evidence, Seen }
@@ -16,8 +16,8 @@ const min_made_up_words = 8
 // Where the report counts a path.
 pub data Placement {
   path: Text,
-  // The same, with a `*` only for each key that has no history. Paths that share this are judged
-  // by themselves too, so that noise under one key that keeps coming back can't excuse another.
+  // The same, but with each key or name that has a history left in. Paths that share this are
+  // judged by themselves too, so that noise under one that keeps coming back can't excuse another.
   own_path: Text,
 }
 
@@ -62,7 +62,7 @@ pub spec fn Collapsed.is_fair(self, evidence: Evidence, interchangeable: [Text])
 }
 
 // Each level is done before the next, so that the objects under collapsed keys are studied as one.
-// `interchangeable` has paths such as `$.users.*`, whose keys are all anonymous.
+// `interchangeable` has paths such as `$.users.*` or `$.ads[]`, whose keys or names are anonymous.
 pub fn collapse(evidence: Evidence, interchangeable: [Text] = []) -> Collapsed {
   claim result.is_fair(evidence, interchangeable)
 
@@ -90,13 +90,14 @@ fn Collapsed.add_level(edit self, level: [Str], evidence: Evidence, interchangea
     }
   }
 
+  recurring = recurring_names(level, evidence, self)
   var placed = List<(Str, Placement?)>()
   for each_path in level {
     invariant every (done, placement) in placed {
       is_fair(placement, done, evidence, interchangeable)
     }
 
-    placed.push((each_path, place(each_path, objects, self, evidence, interchangeable)))
+    placed.push((each_path, place(each_path, objects, recurring, self, evidence, interchangeable)))
   }
 
   for (each_path, placement) in placed {
@@ -110,10 +111,10 @@ fn Collapsed.add_level(edit self, level: [Str], evidence: Evidence, interchangea
   }
 }
 
-// The last two parameters are only for the claims.
 fn place(
   each_path: Str,
   objects: Map<Text, Census>,
+  recurring: Set<Text>,
   collapsed: Collapsed,
   evidence: Evidence,
   interchangeable: [Text],
@@ -128,18 +129,41 @@ fn place(
   parent = try collapsed.placements[parent_path]
   if step is :unmatched_key and not collapsed.with_changing_keys.has(parent.path) { return none }
 
-  role: Role = if step is :key(key) { objects[parent.path].role(key) } else { :fixed }
+  last = each_path[parent_path.size..]
+  role: Role = match step {
+    :key(key) => objects[parent.path].role(key)
+    :named(_) if interchangeable.has(parent.path + "[]") => :anonymous
+    :named(_) if evidence.seen[each_path].requests > 1 => :changing
+    :named(_) => if recurring.has(parent.path + last) { :changing } else { :anonymous }
+    else => :fixed
+  }
+
   proof rules.add_step(parent.path, each_path, parent_path.size)
   proof rules.add_step(parent.own_path, each_path, parent_path.size)
   proof rules.add_own_step(
     parent.own_path, each_path, parent_path.size, evidence.seen, interchangeable,
   )
 
-  last = each_path[parent_path.size..]
+  wildcard: Str = if step is :named(_) { "[]" } else { ".*" }
   Placement {
-    path: parent.path + if role is :fixed { last } else { ".*" },
-    own_path: parent.own_path + if role is :anonymous { ".*" } else { last },
+    path: parent.path + if role is :fixed { last } else { wildcard },
+    own_path: parent.own_path + if role is :anonymous { wildcard } else { last },
   }
+}
+
+// The names that end paths in `level` and that several requests had, each after the collapsed path
+// of its list.
+fn recurring_names(level: [Str], evidence: Evidence, collapsed: Collapsed) -> Set<Text> {
+  var met = Set<Text>(), recurring = Set<Text>()
+  for each_path in level {
+    some((parent_path, :named(_))) = path.split_last(each_path) else continue
+    parent = collapsed.placements[parent_path]?.path else continue
+    name = parent + each_path[parent_path.size..]
+    if evidence.seen[each_path].requests > 1 or met.has(name) { recurring.add(name) }
+    met.add(name)
+  }
+
+  recurring
 }
 
 // Takes a census of the keys that end the paths in `level`, for each collapsed path above them.

@@ -222,10 +222,14 @@ fn Walk.compare_lists(edit self, left: List<Value>, right: List<Value>) {
         and every done in pairs[..at] { same_contents(left[done.left], right[done.right]) }
     }
 
-    // Strangers differ in most fields. On the items' own path, that would make all of them noisy.
-    step: Step = if pair.bond is :strangers { :unmatched_item } else { :item }
-    @compare_under(step, left[pair.left], right[pair.right])
+    @compare_under(step_to(pair, names), left[pair.left], right[pair.right])
   }
+}
+
+fn step_to(pair: Pair, names: Names?) -> Step {
+  // Strangers differ in most fields. On the items' own path, that would make all of them noisy.
+  if pair.bond is :strangers { return :unmatched_item }
+  if names is some(known) and known.of_left[pair.left] is some(name) { :named(name) } else { :item }
 }
 
 // Returns none unless some item of the two lists here has a name.

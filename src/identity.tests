@@ -52,6 +52,7 @@ test deciding {
   "$.?.b"         => 2
   "$[].b"         => none
   "$.a[]"         => 3
+  "$.a[=7]"       => 3
   "$.a[?]"        => 3
   "$.a[][]"       => none
 }

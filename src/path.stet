@@ -9,12 +9,14 @@ pub type Name = string(Text) | number(Text)
 pub type Step =
   | key(Text)
   | item            // Any item of a list.
+  | named(Name)     // The items of a list that have this name.
   | unmatched_item  // An item that the other reply's list doesn't have.
   | any_key         // Any of an object's changing keys.
   | unmatched_key   // A key that the other reply's object doesn't have.
 
 const separators = ascii_set(".[")
 const plain_in_key = ascii_set_where(c => c is ' '..='~' and c is not '.' | '[' | '*' | '?' | '%')
+const plain_in_name = ascii_set_where(c => plain_in_key.has(c) and c != '"')
 const plain_in_route = ascii_set_where(c => c is ' '..='~' and c is not '$' | '%')
 
 // The path of a whole reply.
@@ -34,10 +36,18 @@ pub fn add_step(edit path: Text, step: Step) {
   match step {
     :key(key) => add_key(edit path, key)
     :item => path.add("[]")
+    :named(:string(string)) => add_name(edit path, `[="`, string, `"]`)
+    :named(:number(number)) => add_name(edit path, "[=", number, "]")
     :unmatched_item => path.add("[?]")
     :any_key => path.add(".*")
     :unmatched_key => path.add(".?")
   }
+}
+
+fn add_name(edit path: Text, opening: Str, spelling: Str, closing: Str) {
+  path.add(opening)
+  add_escaped(edit path, spelling, plain_in_name)
+  path.add(closing)
 }
 
 pub fn child(parent: Str, step: Step) -> Text {
@@ -63,10 +73,17 @@ pub fn split_last(path: Str) -> (Str, Step)? {
     "[?]" => :unmatched_item
     ".*" => :any_key
     ".?" => :unmatched_key
+    written if written.starts_with("[=") => :named(try read_name(written))
     else => :key(try (try steps[at..].strip_prefix(".")).percent_decode())
   }
 
   (path[..path.size - steps.size + at], step)
+}
+
+fn read_name(step: Str) -> Name? {
+  written = try (try step.strip_prefix("[=")).strip_suffix("]")
+  quoted = written.strip_prefix(`"`) else return Name.number(try written.percent_decode())
+  Name.string(try (try quoted.strip_suffix(`"`)).percent_decode())
 }
 
 // Reads a path that has no route. Returns none unless it's written just as `child` would write it.

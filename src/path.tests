@@ -9,6 +9,13 @@ test "a key can't pass for punctuation, or reach a terminal" {
   expect child("$", :key("\n")) == "$.%0A"
 }
 
+test "a name can't pass for punctuation, or for another name" {
+  expect child("$", :named(:number("7"))) == "$[=7]"
+  expect child("$", :named(:string("7"))) == `$[="7"]`
+  expect child("$", :named(:number("-1.5"))) == "$[=-1%2E5]"
+  expect child("$", :named(:string("a\"].b[\n"))) == `$[="a%22]%2Eb%5B%0A"]`
+}
+
 test "any path can be taken apart again" (route: Text, steps: List<Step>) {
   var path = root(route)
   expect split_last(path) is none

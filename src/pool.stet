@@ -33,8 +33,8 @@ pub data Group {
 pub data Pool {
   all: Group = Group {},
 
-  // The parts of `all` that are under keys with a history, by their own paths. Noise under other
-  // keys mustn't explain these away.
+  // The parts of `all` that are under keys or names with a history, by their own paths. Noise under
+  // others mustn't explain these away.
   by_key: Map<Text, Group> = Map(),
 }
 

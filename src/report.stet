@@ -15,11 +15,12 @@ pub data Options {
   threshold: Threshold = 3.0,
 
   // Paths such as `$.users.*`, whose keys you know to be alike. All of them are collapsed, however
-  // few there are, and noise under one counts as noise under every other.
+  // few there are, and noise under one counts as noise under every other. A path such as
+  // `$.ads[]` says the same of its items' names.
   interchangeable: List<Text> = [],
 }
 
-// On a collapsed path, `seen` and `counts` take a request once for each of its keys.
+// On a collapsed path, `seen` and `counts` take a request once for each of its keys or names.
 pub data Finding {
   path: Text,
   aspect: Aspect,

@@ -39,7 +39,7 @@ pub fn decode(text: [u8]) -> Evidence fails BadSummary {
     if path.split_last(each_path) is some((parent_path, step)) {
       parent = saved.paths.get(parent_path)
         else fail BadSummary { reason: "{each_path} has no parent" }
-      chances = if step is :item | :unmatched_item {
+      chances = if step is :item | :named(_) | :unmatched_item {
         parent.seen.requests
       } else {
         parent.seen.as_object

@@ -1,5 +1,5 @@
-import shadow { BadIdentity, Finding, Identity, Options, Summary, Triple }
-import ./helpers { sites, summarize_by, suspects }
+import shadow { BadIdentity, Finding, Identity, OneSided, Options, Summary, Triple }
+import ./helpers { Server, sites, summarize_by, suspects }
 
 fn only_suspect(summary: Summary) -> Finding {
   [finding] = summary.report().suspects else panic("not one suspect in {summary.report()}")
@@ -73,4 +73,80 @@ test "the first identity that matches a list decides, whatever the route" {
   })
 
   expect sites(summary.report().suspects.filter(each => each.aspect is :value)) == [expected]
+}
+
+fn headers(date: Str, cache_control: Str) -> Text {
+  "<'headers': [<'name': 'Date', 'value': '{date}'>,"
+    + " <'name': 'Cache-Control', 'value': '{cache_control}'>]>"
+}
+
+// The date always varies, and the new version says "public" from request 92 on.
+fn goes_public(request: Int, server: Server) -> Text {
+  headers("{Int(server) + 1}", if server is :new and request >= 92 { "public" } else { "private" })
+}
+
+test "a noisy header doesn't hide a changed one" {
+  summary = summarize_by([Identity.new("$.headers", "name")], 100, goes_public)
+  expect suspects(summary) == ["$.headers[].value value agreed_for_key"]
+
+  finding = only_suspect(summary)
+  expect is_root_of(finding.score, 8.0)
+  expect (finding.seen, finding.counts.old_differed, finding.counts.new_differed) == (200, 100, 108)
+  expect finding.samples.map(sample => sample.request) == ["r092", "r093", "r094"]
+  expect finding.samples.all(sample => sample.path == `$.headers[="Cache-Control"].value`)
+
+  expect summary.report(Options { interchangeable: ["$.headers[]"] }).suspects.is_empty()
+  expect suspects(summarize_by([], 100, goes_public)).is_empty()
+}
+
+test "one header's blanks don't excuse another's" {
+  summary = summarize_by([Identity.new("$.headers", "name")], 100, (request, server) => {
+    date = "{Int(server) + 1}"
+    headers(
+      if server is :new and request < 9 { "" } else { date },
+      if server is :first_old and 9 <= request < 18 { "" } else { date },
+    )
+  })
+
+  expect suspects(summary) == ["$.headers[].value value one_sided"]
+  finding = only_suspect(summary)
+  expect finding.one_sided == OneSided { direction: :blank, new_alone: 9, old_alone: 0 }
+  expect finding.score == 3.0
+}
+
+test "a name that was seen once is judged with the others" {
+  is_same_name = each(false, true)
+  summary = summarize_by([Identity.new("$", "id")], 100, (request, server) => {
+    is_odd = if server is :new { request < 8 } else { request == 50 }
+    id = if is_same_name and request < 8 { 0 } else { request }
+    "[<'id': {id}, 'c': {if is_odd { Int(server) + 1 } else { 1 }}>]"
+  })
+
+  if is_same_name {
+    expect suspects(summary) == ["$[].c value agreed_for_key"]
+    expect is_root_of(only_suspect(summary).score, 8.0)
+  } else {
+    expect suspects(summary).is_empty()
+  }
+}
+
+test "a list inside a named item has names of its own" {
+  identities = [
+    Identity.new("$.shops.*.orders", "id"),
+    Identity.new("$.shops.*.orders[].lines", "sku"),
+  ]
+  summary = summarize_by(identities, 2, (_, server) => {
+    (a, b) = (1 + Int(server is :second_old), 1 + Int(server is :new))
+    lines = "[<'sku': 'a', 'qty': {a}>, <'sku': 'b', 'qty': {b}>]"
+    "<'shops': <'north': <'orders': [<'id': 7, 'lines': {lines}>]>>>"
+  })
+
+  expect suspects(summary) == ["$.shops.north.orders[].lines[].qty value agreed_for_key"]
+}
+
+test "noise that was counted without an identity doesn't excuse a named item" {
+  var summary = Summary.from_json(summarize_by([], 90, goes_public).to_json())
+  summary.merge(summarize_by([Identity.new("$.headers", "name")], 10, goes_public, 90))
+  expect suspects(summary) == ["$.headers[].value value agreed_for_key"]
+  expect only_suspect(summary).seen == 90 + 2 * 10
 }
