@@ -9,7 +9,7 @@ import ./value { Value }
 // The ways in which a path can differ. Each has its own background, so noise in one never excuses a
 // difference in another.
 pub type Aspect =
-  | presence   // Only one reply has the key.
+  | presence   // Only one reply has the key, or one has more items with the name.
   | json_type  // Such as a string in one reply, and null in the other.
   | value
   | length     // Of a list.
@@ -19,7 +19,7 @@ pub type Aspect =
 pub data Site { path: Text, aspect: Aspect }
 
 // Whether a reply has a blank where another doesn't, or the reverse. By aspect, a blank is a
-// missing key, null, a value that is zero, "" or false, or an empty list.
+// missing key or name, null, a value that is zero, "" or false, or an empty list.
 pub table Direction | opposite: Direction {
   blank             | :filled
   filled            | :blank
@@ -203,6 +203,8 @@ fn Walk.compare_lists(edit self, left: List<Value>, right: List<Value>) {
   }
 
   names = @names_in(left, right)
+  if names is some(known) { @compare_names(left, right, known) }
+
   pairs = match names {
     some(known) => pairing.pair_by_name(left, right, known)
     none => pairing.pair_up(left, right)
@@ -237,6 +239,27 @@ fn Walk.names_in(self, left: [Value], right: [Value]) -> Names? {
   deciding = @identities[try identity.find_deciding(@identities, @here)]
   names = Names(left.map(item => deciding.name_of(item)), right.map(item => deciding.name_of(item)))
   if names.groups.any((name, _) => name is not none) { names } else { none }
+}
+
+// Notes each name that one list has more often than the other.
+fn Walk.compare_names(edit self, left: [Value], right: [Value], names: Names) {
+  claim if contents_agree(@found) { contents_agree(old @found) }
+
+  size = @here.size
+  for shared_name, group in names.groups {
+    name = shared_name else continue
+    (on_left, on_right) = (group.left.size, group.right.size)
+    if on_left == on_right { continue }
+
+    path.add_step(edit @here, :named(name))
+    @note(:presence, (on_left - on_right).abs(), direction_of(on_left == 0, on_right == 0), () => {
+      if on_right == 0 { return (excerpt.of(left[group.left[0]]), absent) }
+      if on_left == 0 { return (absent, excerpt.of(right[group.right[0]])) }
+      (on_left.with_noun("item", "items"), on_right.with_noun("item", "items"))
+    })
+
+    @here.truncate(size)
+  }
 }
 
 // Finds two items that come in one order on the left, and in the other on the right.

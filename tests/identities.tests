@@ -150,3 +150,40 @@ test "noise that was counted without an identity doesn't excuse a named item" {
   expect suspects(summary) == ["$.headers[].value value agreed_for_key"]
   expect only_suspect(summary).seen == 90 + 2 * 10
 }
+
+// Items 1 and 2 stay among ads that vary, but the new version loses item 1 twice.
+fn among_ads(request: Int, server: Server) -> Text {
+  var ids: List<Int> = if server is :second_old { [1, 2, 91, 92] } else { [1, 2, 90] }
+  if server is :new and request < 2 { ids.retain(id => id != 1) }
+  "[{ids.map(id => "<'id': {id}>").join(",")}]"
+}
+
+test "an item can't vanish among others that come and go" {
+  summary = summarize_by([Identity.new("$", "id")], 20, among_ads)
+  expect suspects(summary) == ["$[] presence agreed_for_key"]
+  expect is_root_of(only_suspect(summary).score, 2.0)
+  expect "{summary.report()}".contains(`r000 at $[=1]: {"id":1} -> absent`)
+  expect suspects(summarize_by([], 20, among_ads)).is_empty()
+}
+
+test "items that are left over differ in presence, and are compared with each other" {
+  (old, new, aspect) = each(
+    ("[<'id': 1>]", "[<'id': '1'>]", "json_type"),
+    ("[<'id': 1>, <'id': 1>, <'id': 2>]", "[<'id': 1>, <'id': 2>, <'id': 2>]", "value"),
+  )
+
+  expect differences(old, new) == "$[?].id {aspect}, $[] presence"
+  report = changed(old, new).report()
+  finding = try report.suspects.first_where(each => each.aspect is :presence)
+  expect finding.verdict == :always_agreed and finding.counts.new_differed == 2
+}
+
+test "having no item with a name is its blank, and having fewer isn't" {
+  in_new = each(0, 1)
+  summary = summarize_by([Identity.new("$", "id")], 9, (_, server) => {
+    "[0{", <'id': 1>".repeat([2, 5, in_new][Int(server)])}]"
+  })
+
+  expect summary.report().suspects.map(finding => finding.one_sided)
+    == if in_new == 0 { [OneSided { direction: :blank, new_alone: 9, old_alone: 0 }] } else { [] }
+}
