@@ -26,6 +26,7 @@ pub data Collapsed {
   placements: Map<Text, Placement?> = Map(),
   seen: Map<Text, Seen> = Map(),          // For each collapsed path.
   with_changing_keys: Set<Text> = Set(),  // The collapsed paths of such objects.
+  with_names: Set<Text> = Set(),          // Those of lists in which some item had a name.
 }
 
 // Returns none for what only matters among changing keys, if the object has none.
@@ -35,6 +36,19 @@ pub fn Collapsed.placement(self, site: Site) -> Placement? {
   found = try @placements[site.path]
   if site.aspect is :key_count and not @with_changing_keys.has(found.path) { return none }
   found
+}
+
+// The positions of the steps in a collapsed path that lead into a list with names.
+pub fn Collapsed.named_levels(self, collapsed_path: Str) -> List<Size> {
+  var levels = List<Size>(), end = collapsed_path.size
+  if @with_names.is_empty() { return levels }
+
+  for level, step in reverse path.written_steps(collapsed_path) {
+    end -= step.size
+    if @with_names.has(collapsed_path[..end]) { levels.push(level) }
+  }
+
+  levels
 }
 
 pub spec fn Collapsed.placed(self, site: Site) -> Placement? {
@@ -90,14 +104,16 @@ fn Collapsed.add_level(edit self, level: [Str], evidence: Evidence, interchangea
     }
   }
 
-  recurring = recurring_names(level, evidence, self)
+  lists = study_lists(level, evidence, self)
+  for list_path, _ in lists { @with_names.add(list_path) }
+
   var placed = List<(Str, Placement?)>()
   for each_path in level {
     invariant every (done, placement) in placed {
       is_fair(placement, done, evidence, interchangeable)
     }
 
-    placed.push((each_path, place(each_path, objects, recurring, self, evidence, interchangeable)))
+    placed.push((each_path, place(each_path, objects, lists, self, evidence, interchangeable)))
   }
 
   for (each_path, placement) in placed {
@@ -114,7 +130,7 @@ fn Collapsed.add_level(edit self, level: [Str], evidence: Evidence, interchangea
 fn place(
   each_path: Str,
   objects: Map<Text, Census>,
-  recurring: Set<Text>,
+  lists: Map<Text, Roll>,
   collapsed: Collapsed,
   evidence: Evidence,
   interchangeable: [Text],
@@ -134,7 +150,7 @@ fn place(
     :key(key) => objects[parent.path].role(key)
     :named(_) if interchangeable.has(parent.path + "[]") => :anonymous
     :named(_) if evidence.seen[each_path].requests > 1 => :changing
-    :named(_) => if recurring.has(parent.path + last) { :changing } else { :anonymous }
+    :named(_) => if lists[parent.path].recurring.has(last) { :changing } else { :anonymous }
     else => :fixed
   }
 
@@ -151,19 +167,21 @@ fn place(
   }
 }
 
-// The names that end paths in `level` and that several requests had, each after the collapsed path
-// of its list.
-fn recurring_names(level: [Str], evidence: Evidence, collapsed: Collapsed) -> Set<Text> {
-  var met = Set<Text>(), recurring = Set<Text>()
+// The names in the lists at one path, as their steps are written.
+type Roll { met: Set<Text> = Set(), recurring: Set<Text> = Set() }
+
+// Takes a roll of the names that end the paths in `level`, for each collapsed path above them.
+fn study_lists(level: [Str], evidence: Evidence, collapsed: Collapsed) -> Map<Text, Roll> {
+  var lists = Map<Text, Roll>()
   for each_path in level {
-    some((parent_path, :named(_))) = path.split_last(each_path) else continue
+    (parent_path, name) = path.split_name(each_path) else continue
     parent = collapsed.placements[parent_path]?.path else continue
-    name = parent + each_path[parent_path.size..]
-    if evidence.seen[each_path].requests > 1 or met.has(name) { recurring.add(name) }
-    met.add(name)
+    edit roll = lists.get_or_insert(parent, Roll {})
+    if evidence.seen[each_path].requests > 1 or roll.met.has(name) { roll.recurring.add(name) }
+    roll.met.add(name)
   }
 
-  recurring
+  lists
 }
 
 // Takes a census of the keys that end the paths in `level`, for each collapsed path above them.

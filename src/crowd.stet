@@ -61,11 +61,16 @@ pub fn add(edit total: List<Parting>, more: [Parting]) {
 
 pub spec fn at_level(all: [Parting], level: Int) -> Parting { all.get(level) else Parting {} }
 
-// How many of a crowd are known not to be among the paths that `collapsed` stands for.
-pub fn outsiders(all: [Parting], collapsed: Str) -> Size {
+// How many of a crowd are known not to be among the paths that `collapsed` stands for. Its
+// `[]` stands for several paths only at `named_levels`.
+pub fn outsiders(all: [Parting], collapsed: Str, named_levels: [Size]) -> Size {
   if all.is_empty() { return 0 }
 
-  steps = path.written_steps(collapsed)
+  var steps = path.written_steps(collapsed)
+  for level in named_levels {
+    if steps[level] == "[]" { steps[level] = ".*" }
+  }
+
   has_one_star = steps.count(step => step == ".*") == 1
   var most: Size = 0
   for level, parting in all {

@@ -80,6 +80,13 @@ pub fn split_last(path: Str) -> (Str, Step)? {
   (path[..path.size - steps.size + at], step)
 }
 
+// If the path ends in a name, returns its list's path and that step as it's written.
+pub fn split_name(path: Str) -> (Str, Str)? {
+  if not path.ends_with("]") { return none }
+  some((list_path, :named(_))) = split_last(path) else return none
+  (list_path, path[list_path.size..])
+}
+
 fn read_name(step: Str) -> Name? {
   written = try (try step.strip_prefix("[=")).strip_suffix("]")
   quoted = written.strip_prefix(`"`) else return Name.number(try written.percent_decode())

@@ -31,6 +31,7 @@ pub data Group {
 }
 
 pub data Pool {
+  named_levels: List<Size>,  // Which steps of its path stand for names.
   all: Group = Group {},
 
   // The parts of `all` that are under keys or names with a history, by their own paths. Noise under
@@ -50,8 +51,10 @@ pub fn Pool.add(edit self, member: Tally, path: Str, own_path: Str?) {
 
   claim if (old self).is_blameless() and member.is_blameless() { @is_blameless() }
 
-  @all.add(member, path)
-  if own_path is some(key) { @by_key.get_or_insert(key, Group {}).add(member, key) }
+  @all.add(member, path, @named_levels)
+  if own_path is some(key) {
+    @by_key.get_or_insert(key, Group {}).add(member, key, @named_levels)
+  }
 }
 
 pub fn Pool.verdict(self, threshold: F64) -> Verdict {
@@ -115,17 +118,17 @@ pub fn Pool.leaning(self, threshold: F64) -> Leaning? {
 // Equal scores, such as 15 / √15 and 45 / √135, can differ by this fraction once they're rounded.
 const rounding_error = 1e-14
 
-fn Group.add(edit self, member: Tally, path: Str) {
+fn Group.add(edit self, member: Tally, path: Str, named_levels: [Size]) {
   @tally.add(member)
   @members += 1
-  @crowding += member.crowding - crowd.outsiders(member.partings, path)
-  @blank_crowding += crowding_within(path, member.blank)
-  @filled_crowding += crowding_within(path, member.filled)
+  @crowding += member.crowding - crowd.outsiders(member.partings, path, named_levels)
+  @blank_crowding += crowding_within(path, named_levels, member.blank)
+  @filled_crowding += crowding_within(path, named_levels, member.filled)
 }
 
-fn crowding_within(path: Str, member: Alone?) -> Size {
+fn crowding_within(path: Str, named_levels: [Size], member: Alone?) -> Size {
   alone = member else return 0
-  alone.crowding - crowd.outsiders(alone.partings, path)
+  alone.crowding - crowd.outsiders(alone.partings, path, named_levels)
 }
 
 fn Group.is_unexplained(self) -> Bool { @tally.counts.is_unexplained() }

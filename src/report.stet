@@ -170,7 +170,10 @@ fn pools(evidence: Evidence, collapsed: Collapsed) -> Map<Site, Pool> {
     }
 
     placement = collapsed.placement(site) else continue
-    edit each = found.get_or_insert(Site { path: placement.path, aspect: site.aspect }, Pool {})
+    edit each = found.get_or_insert_by(Site { path: placement.path, aspect: site.aspect }, () => {
+      Pool { named_levels: collapsed.named_levels(placement.path) }
+    })
+
     own_path: Str? = if placement.own_path == placement.path { none } else { placement.own_path }
     each.add(tally, placement.path, own_path)
   }

@@ -187,3 +187,16 @@ test "having no item with a name is its blank, and having fewer isn't" {
   expect summary.report().suspects.map(finding => finding.one_sided)
     == if in_new == 0 { [OneSided { direction: :blank, new_alone: 9, old_alone: 0 }] } else { [] }
 }
+
+test "names that move together count for less, but an item's other fields don't" {
+  summary = summarize_by([Identity.new("$", "id")], 4, (request, server) => {
+    items = List.filled_by(25, at => {
+      "<'id': {request * 25 + at}, 'a': {server is :new}, 'b': {server is :new}>"
+    })
+
+    "[{items.join(",")}]"
+  })
+
+  expect summary.report().suspects.map(each => (each.counts.new_differed, each.score))
+    == [(100, 2.0), (100, 2.0)]
+}
