@@ -168,7 +168,7 @@ fn place(
 }
 
 // The names in the lists at one path, as their steps are written.
-type Roll { met: Set<Text> = Set(), recurring: Set<Text> = Set() }
+type Roll { first_marks: Map<Text, u64?> = Map(), recurring: Set<Text> = Set() }
 
 // Takes a roll of the names that end the paths in `level`, for each collapsed path above them.
 fn study_lists(level: [Str], evidence: Evidence, collapsed: Collapsed) -> Map<Text, Roll> {
@@ -177,8 +177,13 @@ fn study_lists(level: [Str], evidence: Evidence, collapsed: Collapsed) -> Map<Te
     (parent_path, name) = path.split_name(each_path) else continue
     parent = collapsed.placements[parent_path]?.path else continue
     edit roll = lists.get_or_insert(parent, Roll {})
-    if evidence.seen[each_path].requests > 1 or roll.met.has(name) { roll.recurring.add(name) }
-    roll.met.add(name)
+    mark = evidence.marks.get(each_path)
+    if evidence.seen[each_path].requests > 1
+        or (roll.first_marks.get(name) is some(first) and (mark is none or mark != first)) {
+      roll.recurring.add(name)
+    }
+
+    _ = roll.first_marks.get_or_insert(name, mark)
   }
 
   lists

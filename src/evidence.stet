@@ -30,6 +30,10 @@ pub data Evidence {
   requests: Size = 0,
   seen: Map<Text, Seen> = Map(),
   tallies: Map<Site, Tally> = Map(),  // Only where some two replies have differed.
+
+  // Where a request had one name in several lists, those paths share a mark. If the lists are
+  // collapsed into one, that keeps the name from passing for one that came back.
+  marks: Map<Text, u64> = Map(),
 }
 
 // Compares each two of the three replies.
@@ -59,7 +63,27 @@ pub fn of_triple(triple: Triple) -> Evidence {
     seen[each_path] = Seen { requests: 1, as_object: Int(is_object) }
   }
 
-  Evidence { requests: 1, seen, tallies }
+  Evidence { requests: 1, seen, tallies, marks: mark_namesakes(visited) }
+}
+
+// A mark is a hash of the paths that share it. So if two requests give the same mark, each of those
+// paths was seen twice.
+fn mark_namesakes(visited: diff.Visited) -> Map<Text, u64> {
+  var namesakes = Map<(Int, Str), List<Str>>()
+  for each_path, _ in visited {
+    (list_path, name) = path.split_name(each_path) else continue
+    namesakes.get_or_insert((path.depth(list_path), name), []).push(each_path)
+  }
+
+  var marks = Map<Text, u64>()
+  for _, paths in namesakes {
+    if paths.size == 1 { continue }
+    var mark: u64 = 0
+    for each_path in paths { mark = mark +% value.hash(each_path) }
+    for each_path in paths { marks[each_path] = mark }
+  }
+
+  marks
 }
 
 fn tally_up(
@@ -232,6 +256,15 @@ pub fn Evidence.merge(edit self, other: Evidence) {
   @requests += other.requests
   merge_seen(edit @seen, other.seen)
   merge_tallies(edit @tallies, other.tallies)
+  merge_marks(edit @marks, other.marks)
+}
+
+// A path with two marks was seen twice, so either would do. The least is the same in any order.
+fn merge_marks(edit total: Map<Text, u64>, more: Map<Text, u64>) {
+  for each_path, mark in more {
+    edit kept = total.get_or_insert(each_path, mark)
+    kept = min(kept, mark)
+  }
 }
 
 fn merge_seen(edit total: Map<Text, Seen>, more: Map<Text, Seen>) {

@@ -15,14 +15,16 @@ pub BadSummary is Shown {
 }
 
 data Saved { requests: Size, paths: Map<Text, SavedPath> }
-data SavedPath { seen: Seen, tallies: List<(Aspect, Tally)> }
+data SavedPath { seen: Seen, tallies: List<(Aspect, Tally)>, mark: u64? = none }
 
 Saved is Json { is_saved = true }
+SavedPath is Json { omits_defaults = true }
 
 pub fn encode(gathered: Evidence) -> Text {
   var paths = Map<Text, SavedPath>()
   for each_path, seen in gathered.seen { paths[each_path] = SavedPath { seen, tallies: [] } }
   for site, each in gathered.tallies { paths[site.path].tallies.push((site.aspect, each)) }
+  for each_path, mark in gathered.marks { paths[each_path].mark = mark }
   json.encode(Saved { requests: gathered.requests, paths })
 }
 
@@ -51,6 +53,7 @@ pub fn decode(text: [u8]) -> Evidence fails BadSummary {
     }
 
     gathered.seen[each_path] = entry.seen
+    if entry.mark is some(mark) { gathered.marks[each_path] = mark }
     total += entry.seen.requests
     for (aspect, each) in entry.tallies {
       invariant evidence.is_consistent(gathered.tallies)

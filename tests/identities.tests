@@ -200,3 +200,21 @@ test "names that move together count for less, but an item's other fields don't"
   expect summary.report().suspects.map(each => (each.counts.new_differed, each.score))
     == [(100, 2.0), (100, 2.0)]
 }
+
+test "a name has a history once two requests had it, and not once two lists did" {
+  (again_in, is_in_both) = (each(0, 1), each(false, true))
+  identities = [Identity.new("$", "id"), Identity.new("$[].lines", "sku")]
+  summary = summarize_by(identities, 2, (request, server) => {
+    orders = [0, 1].map(order => {
+      a = "<'sku': 'a', 'qty': {Int(server is :second_old)}>"
+      b = "<'sku': 'b', 'qty': {Int(server is :new)}>"
+      has_b = request == 0 or (request == again_in and (order == 0 or is_in_both))
+      "<'id': {2 * request + order}, 'lines': [{a}{if has_b { ", {b}" } else { "" }}]>"
+    })
+
+    "[{orders.join(",")}]"
+  })
+
+  expect suspects(Summary.from_json(summary.to_json()))
+    == if again_in == 1 { ["$[].lines[].qty value agreed_for_key"] } else { [] }
+}
