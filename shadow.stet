@@ -25,6 +25,7 @@ pub type Report = report.Report
 pub type Finding = report.Finding
 pub type Verdict = pool.Verdict
 pub type OneSided = pool.OneSided
+pub type SuspectItem = pool.SuspectItem
 pub type Direction = diff.Direction
 pub type Aspect = diff.Aspect
 pub type Counts = tally.Counts

@@ -87,6 +87,8 @@ pub fn split_name(path: Str) -> (Str, Str)? {
   (list_path, path[list_path.size..])
 }
 
+pub fn has_name(path: Str) -> Bool { (path.cut('$').1 else "").contains("[=") }
+
 fn read_name(step: Str) -> Name? {
   written = try (try step.strip_prefix("[=")).strip_suffix("]")
   quoted = written.strip_prefix(`"`) else return Name.number(try written.percent_decode())

@@ -2,6 +2,7 @@
 
 import ./crowd
 import ./diff { Direction }
+import ./path { has_name }
 import ./tally { Alone, ByCopy, Sample, Tally }
 
 pub type Verdict =
@@ -16,6 +17,12 @@ pub data OneSided {
   direction: Direction,
   new_alone: Size,  // How often the new version was alone in that direction.
   old_alone: Size,  // The larger of the old copies' counts.
+}
+
+// A named item that is a suspect by itself.
+pub data SuspectItem {
+  path: Text,  // Its finding's, with the name, as in `$.headers[="Date"].value`.
+  new_differed: Size,
 }
 
 // The evidence that the new version is one-sided.
@@ -97,6 +104,18 @@ pub fn Pool.samples(self, verdict: Verdict, threshold: F64) -> List<Sample> {
   shown.samples
 }
 
+pub fn Pool.suspect_items(self, threshold: F64) -> List<SuspectItem> {
+  var items = List<SuspectItem>()
+  for own_path, group in @by_key {
+    if has_name(own_path) and (group.is_suspect(threshold) or group.is_one_sided(threshold)) {
+      items.push(SuspectItem { path: own_path, new_differed: group.tally.counts.new_differed })
+    }
+  }
+
+  items.sort_by(item => (-item.new_differed, item.path[..]))
+  items
+}
+
 // The strongest leaning of the pool or one of its keys, if any reaches the threshold.
 pub fn Pool.leaning(self, threshold: F64) -> Leaning? {
   claim if @is_blameless() and threshold > 0.0 { result is none }
@@ -134,6 +153,10 @@ fn crowding_within(path: Str, named_levels: [Size], member: Alone?) -> Size {
 fn Group.is_unexplained(self) -> Bool { @tally.counts.is_unexplained() }
 
 fn Group.is_suspect(self, threshold: F64) -> Bool { @is_unexplained() or @score() >= threshold }
+
+fn Group.is_one_sided(self, threshold: F64) -> Bool {
+  Direction.all.any(direction => @leaning(direction, threshold) is not none)
+}
 
 fn Group.score(self) -> F64 {
   claim if @tally.counts.is_blameless() { not (result > 0.0) }

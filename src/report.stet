@@ -3,7 +3,7 @@
 import ./collapse { Collapsed, Placement }
 import ./diff { Aspect, Site }
 import ./evidence { Evidence }
-import ./pool { Leaning, OneSided, Pool, Verdict }
+import ./pool { Leaning, OneSided, Pool, SuspectItem, Verdict }
 import ./rules
 import ./tally { Counts, Sample, Tally }
 
@@ -30,6 +30,9 @@ pub data Finding {
   counts: Counts,
   samples: List<Sample>,
   one_sided: OneSided? = none,  // Only for the verdict of that name.
+
+  // The named items that are suspects by themselves, from the one that differed most often.
+  items: List<SuspectItem> = [],
 }
 
 pub data Report {
@@ -197,6 +200,7 @@ fn judge(site: Site, pooled: Pool, seen: Size, threshold: Threshold) -> Finding 
     seen,
     counts: pooled.all.tally.counts,
     samples: pooled.samples(verdict, threshold),
+    items: pooled.suspect_items(threshold),
   }
 
   if verdict is not :noise { return finding }
@@ -216,6 +220,8 @@ pub Report is Shown {
   }
 }
 
+const max_printed_items = 5
+
 fn describe(finding: Finding) -> Text {
   var out = "{title(finding)}: {reason(finding)} (score {finding.score.to_fixed(1)})\n"
   out.add("   {counts_text(finding)}\n")
@@ -223,6 +229,15 @@ fn describe(finding: Finding) -> Text {
     place = if sample.path == finding.path { "" } else { " at {sample.path}" }
     change = "{sample.old_value} -> {sample.new_value}"
     out.add("   {printable("{sample.request}{place}: {change}")}\n")
+  }
+
+  for item in finding.items.first_items(max_printed_items) {
+    out.add("   {item.path}: new differed {item.new_differed}\n")
+  }
+
+  more = finding.items.size - max_printed_items
+  if more > 0 {
+    out.add("   and {more.with_noun("more item", "more items")}\n")
   }
 
   out

@@ -6,6 +6,10 @@ fn only_suspect(summary: Summary) -> Finding {
   finding
 }
 
+fn listed(summary: Summary) -> List<Text> {
+  only_suspect(summary).items.map(item => "{item.path} {item.new_differed}")
+}
+
 fn is_root_of(score: F64, square: F64) -> Bool { (score - square.sqrt()).abs() < 1e-9 }
 
 // One request in which the old copies agree, with `$` by `id`.
@@ -94,6 +98,7 @@ test "a noisy header doesn't hide a changed one" {
   expect (finding.seen, finding.counts.old_differed, finding.counts.new_differed) == (200, 100, 108)
   expect finding.samples.map(sample => sample.request) == ["r092", "r093", "r094"]
   expect finding.samples.all(sample => sample.path == `$.headers[="Cache-Control"].value`)
+  expect listed(summary) == [`$.headers[="Cache-Control"].value 8`]
 
   expect summary.report(Options { interchangeable: ["$.headers[]"] }).suspects.is_empty()
   expect suspects(summarize_by([], 100, goes_public)).is_empty()
@@ -112,6 +117,7 @@ test "one header's blanks don't excuse another's" {
   finding = only_suspect(summary)
   expect finding.one_sided == OneSided { direction: :blank, new_alone: 9, old_alone: 0 }
   expect finding.score == 3.0
+  expect listed(summary) == [`$.headers[="Date"].value 100`]
 }
 
 test "a name that was seen once is judged with the others" {
@@ -142,6 +148,7 @@ test "a list inside a named item has names of its own" {
   })
 
   expect suspects(summary) == ["$.shops.north.orders[].lines[].qty value agreed_for_key"]
+  expect listed(summary) == [`$.shops.north.orders[=7].lines[="b"].qty 2`]
 }
 
 test "noise that was counted without an identity doesn't excuse a named item" {
@@ -163,6 +170,7 @@ test "an item can't vanish among others that come and go" {
   expect suspects(summary) == ["$[] presence agreed_for_key"]
   expect is_root_of(only_suspect(summary).score, 2.0)
   expect "{summary.report()}".contains(`r000 at $[=1]: {"id":1} -> absent`)
+  expect listed(summary) == ["$[=1] 2"]
   expect suspects(summarize_by([], 20, among_ads)).is_empty()
 }
 
@@ -217,4 +225,30 @@ test "a name has a history once two requests had it, and not once two lists did"
 
   expect suspects(Summary.from_json(summary.to_json()))
     == if again_in == 1 { ["$[].lines[].qty value agreed_for_key"] } else { [] }
+}
+
+test "a one-sided item is listed beside one with another verdict" {
+  summary = summarize_by([Identity.new("$.headers", "name")], 100, (request, server) => {
+    if server is :new and request < 9 {
+      headers("", "private")
+    } else {
+      goes_public(request, server)
+    }
+  })
+
+  expect suspects(summary) == ["$.headers[].value value agreed_for_key"]
+  expect is_root_of(only_suspect(summary).score, 8.0)
+  expect listed(summary) == [`$.headers[="Date"].value 100`, `$.headers[="Cache-Control"].value 8`]
+}
+
+test "neither a name that was seen once nor a key is listed" {
+  expect listed(changed("[<'id': 1, 'x': 1>]", "[<'id': 1, 'x': 2>]")).is_empty()
+
+  var summary = Summary.new()
+  for request in 0..8 {
+    (old, new) = ("\{\"u{request % 4}\": 1}", "\{\"u{request % 4}\": 2}")
+    summary.add(Triple { request: "r", route: "[=1]", first_old: old, second_old: old, new })
+  }
+
+  expect listed(summary).is_empty()
 }

@@ -54,6 +54,7 @@ fn with_keys(path: Str) -> Text {
 fn findings_with_keys(report: Report) -> List<Finding> {
   (report.suspects + report.noise).map(finding => Finding {
     ..finding,
+    items: [],  // Keys aren't listed.
     path: with_keys(finding.path),
     samples: finding.samples.map(sample => shadow.Sample {
       ..sample,

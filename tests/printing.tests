@@ -1,5 +1,5 @@
-import shadow { Summary, Triple }
-import ./helpers { summarize }
+import shadow { Identity, Summary, Triple }
+import ./helpers { summarize, summarize_by }
 
 test "a report prints its suspects, and then the noise" {
   summary = summarize(20, 1, (request, server, _) => {
@@ -54,4 +54,31 @@ test "a sample of a change in order tells the two items apart" {
 
   expect summary.report().suspects[0].samples[0].old_value
     == `…xxxxx","id":1} before …xxxxx","id":2}`
+}
+
+test "a suspect prints its first five items, and how many more there are" {
+  summary = summarize_by([Identity.new("$", "id")], 2, (request, server) => {
+    items = [8, 9, 10, 11, 12, 13, 14].map(id => {
+      "<'id': {id}, 'ok': {server is not :new or (request == 1 and id != 9)}>"
+    })
+
+    "[{items.join(",")}]"
+  })
+
+  expect summary.report().suspects[0].items.size == 7
+  expect "{summary.report()}" == """
+    1 suspect in 2 requests
+
+    1. $[].ok (value): the old copies always agreed (score 1.4)
+       seen 14, old differed 0, new differed 8
+       r000 at $[=10].ok: true -> false
+       r001 at $[=9].ok: true -> false
+       $[=9].ok: new differed 2
+       $[=10].ok: new differed 1
+       $[=11].ok: new differed 1
+       $[=12].ok: new differed 1
+       $[=13].ok: new differed 1
+       and 2 more items
+
+    """
 }
