@@ -23,6 +23,7 @@ pub type BadSummary = saving.BadSummary
 pub type Options = report.Options
 pub type Report = report.Report
 pub type Finding = report.Finding
+pub type Unused = report.Unused
 pub type Verdict = pool.Verdict
 pub type OneSided = pool.OneSided
 pub type SuspectItem = pool.SuspectItem

@@ -3,10 +3,10 @@
 
 import ./crowd
 import ./diff { Aspect, Difference, Direction, Site }
-import ./identity { Identity }
+import ./identity { Identity, Written }
 import ./path
 import ./tally { Alone, ByCopy, Counts, Measure, Sample, Tally }
-import ./value
+import ./value { Value }
 
 // One request, and the three replies to it.
 pub data Triple {
@@ -26,10 +26,14 @@ pub fn Seen.add(edit self, other: Seen) {
   @as_object += other.as_object
 }
 
+// With how many requests an identity was given, and in how many it named an item.
+pub data Usage { given: Size = 0, used: Size = 0 }
+
 pub data Evidence {
   requests: Size = 0,
   seen: Map<Text, Seen> = Map(),
   tallies: Map<Site, Tally> = Map(),  // Only where some two replies have differed.
+  identities: Map<Written, Usage> = Map(),
 
   // Where a request had one name in several lists, those paths share a mark. If the lists are
   // collapsed into one, that keeps the name from passing for one that came back.
@@ -63,7 +67,24 @@ pub fn of_triple(triple: Triple) -> Evidence {
     seen[each_path] = Seen { requests: 1, as_object: Int(is_object) }
   }
 
-  Evidence { requests: 1, seen, tallies, marks: mark_namesakes(visited) }
+  identities = usage(triple.identities, first, second, new)
+  Evidence { requests: 1, seen, tallies, identities, marks: mark_namesakes(visited) }
+}
+
+fn usage(identities: [Identity], first: Value, second: Value, new: Value) -> Map<Written, Usage> {
+  var here = path.root(""), used = Set<Size>()
+  identity.find_used(identities, first, edit here, edit used)
+  identity.find_used(identities, second, edit here, edit used)
+  identity.find_used(identities, new, edit here, edit used)
+
+  // If one is given twice, only the first can have been used.
+  var all = Map<Written, Usage>()
+  for at, each in identities {
+    written = Written { path: each.path, field: each.field }
+    _ = all.get_or_insert(written, Usage { given: 1, used: Int(used.has(at)) })
+  }
+
+  all
 }
 
 // A mark is a hash of the paths that share it. So if two requests give the same mark, each of those
@@ -256,7 +277,27 @@ pub fn Evidence.merge(edit self, other: Evidence) {
   @requests += other.requests
   merge_seen(edit @seen, other.seen)
   merge_tallies(edit @tallies, other.tallies)
+  merge_usage(edit @identities, other.identities)
   merge_marks(edit @marks, other.marks)
+}
+
+fn merge_usage(edit total: Map<Written, Usage>, more: Map<Written, Usage>) {
+  claim every of: Written, is_used: Bool {
+    times_given(total, of, is_used)
+      == times_given(old total, of, is_used) + times_given(more, of, is_used)
+  }
+
+  for written, each in more {
+    invariant every of: Written, is_used: Bool {
+      times_given(total, of, is_used)
+        == times_given(old total, of, is_used)
+          + if _rest.has(of) { 0 } else { times_given(more, of, is_used) }
+    }
+
+    edit sum = total.get_or_insert(written, Usage {})
+    sum.given += each.given
+    sum.used += each.used
+  }
 }
 
 // A path with two marks was seen twice, so either would do. The least is the same in any order.
@@ -305,7 +346,13 @@ fn merge_tallies(edit total: Map<Site, Tally>, more: Map<Site, Tally>) {
 }
 
 // Names each number that evidence holds, so that one claim can speak of them all.
-pub type Counted = requests | seen(Text) | seen_as_object(Text) | tallied(Site, Measure)
+pub type Counted =
+  | requests
+  | seen(Text)
+  | seen_as_object(Text)
+  | tallied(Site, Measure)
+  | given(Written)
+  | used(Written)
 
 pub spec fn Evidence.count(self, what: Counted) -> Int {
   match what {
@@ -313,6 +360,8 @@ pub spec fn Evidence.count(self, what: Counted) -> Int {
     :seen(at) => times_seen(@seen, at, false)
     :seen_as_object(at) => times_seen(@seen, at, true)
     :tallied(site, measure) => tallied(@tallies, site, measure)
+    :given(written) => times_given(@identities, written, false)
+    :used(written) => times_given(@identities, written, true)
   }
 }
 
@@ -336,6 +385,11 @@ pub spec fn changes_contents(triple: Triple) -> Bool {
 spec fn times_seen(all: Map<Text, Seen>, at: Text, is_as_object: Bool) -> Int {
   seen = all.get(at) else return 0
   if is_as_object { seen.as_object } else { seen.requests }
+}
+
+spec fn times_given(all: Map<Written, Usage>, written: Written, is_used: Bool) -> Int {
+  found = all.get(written) else return 0
+  if is_used { found.used } else { found.given }
 }
 
 spec fn tallied(all: Map<Site, Tally>, site: Site, measure: Measure) -> Int {

@@ -18,6 +18,9 @@ pub Identity is Shown {
   fn text(self) -> Text { "{@path} by {@field}" }
 }
 
+// An identity as its caller wrote it.
+pub data Written { path: Text, field: Text }
+
 pub data BadIdentity { path: Text, field: Text, reason: Text }
 
 pub BadIdentity is Shown {
@@ -75,6 +78,31 @@ fn Identity.matches(self, steps: [Str]) -> Bool {
   }
 
   true
+}
+
+// Adds the position of each identity that names an item in this part of a reply. The comparison
+// can't say that, since it doesn't look into what only one reply has.
+// allow(may-not-terminate): each call is on a part of the last one's value, within `max_levels`.
+pub fn find_used(identities: [Identity], value: Value, edit here: Text, edit used: Set<Size>) {
+  if used.size == identities.size { return }
+
+  size = here.size
+  if value is :object(fields) {
+    for key, field in fields {
+      path.add_key(edit here, key)
+      find_used(identities, field, edit here, edit used)
+      here.truncate(size)
+    }
+  } else if value is :list(items) {
+    if find_deciding(identities, here) is some(at)
+        and items.any(item => identities[at].name_of(item) is not none) {
+      used.add(at)
+    }
+
+    path.add_step(edit here, :item)
+    for item in items { find_used(identities, item, edit here, edit used) }
+    here.truncate(size)
+  }
 }
 
 internal fn Identity.name_of(self, item: Value) -> Name? { name_at(item, @keys) }

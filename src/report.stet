@@ -35,10 +35,23 @@ pub data Finding {
   items: List<SuspectItem> = [],
 }
 
+// An identity that named no item, or an interchangeable path that matched nothing.
+pub data Unused {
+  path: Text,
+  field: Text? = none,  // Only an identity has one.
+}
+
+pub Unused is Shown {
+  fn text(self) -> Text {
+    if @field is some(field) { "{@path} by {field}" } else { @path }
+  }
+}
+
 pub data Report {
   requests: Size,
-  suspects: List<Finding>,  // What the new version adds, with the strongest evidence first.
-  noise: List<Finding>,     // What else varies, in the same order.
+  suspects: List<Finding>,    // What the new version adds, with the strongest evidence first.
+  noise: List<Finding>,       // What else varies, in the same order.
+  unused: List<Unused> = [],  // Probably mistyped. They're in order as text.
 }
 
 pub fn build(evidence: Evidence, options: Options) -> Report {
@@ -55,7 +68,28 @@ pub fn build(evidence: Evidence, options: Options) -> Report {
   claim if is_blameless(evidence) { result.suspects.is_empty() }
 
   collapsed = collapse.collapse(evidence, options.interchangeable)
-  weigh(evidence, collapsed, options.threshold)
+  var report = weigh(evidence, collapsed, options.threshold)
+  report.unused = unused(evidence, collapsed, options.interchangeable)
+  report
+}
+
+fn unused(evidence: Evidence, collapsed: Collapsed, interchangeable: [Text]) -> List<Unused> {
+  var found = List<Unused>()
+  for written, usage in evidence.identities {
+    if usage.used == 0 {
+      found.push(Unused { path: written.path, field: written.field })
+    }
+  }
+
+  for path in interchangeable {
+    can_match = path.ends_with(".*") or path.ends_with("[]")
+    if not (can_match and collapsed.seen.has(path)) { found.push(Unused { path }) }
+  }
+
+  // A key can have " by " in it, so two of these can have the same text.
+  found.sort_by(each => ("{each}", each.path.size))
+  found.dedup()
+  found
 }
 
 // The rest only matter among changing keys, and are left out elsewhere.
@@ -216,6 +250,9 @@ pub Report is Shown {
 
     if not @noise.is_empty() { out.add("\nNoise\n") }
     for finding in @noise { out.add("   {title(finding)}: {counts_text(finding)}\n") }
+
+    if not @unused.is_empty() { out.add("\nUnused\n") }
+    for each in @unused { out.add("   {printable("{each}")}\n") }
     out
   }
 }

@@ -3,7 +3,8 @@
 import json { Json }
 import ./crowd { Parting }
 import ./diff { Aspect, Site }
-import ./evidence { Evidence, Seen }
+import ./evidence { Evidence, Seen, Usage }
+import ./identity { Written }
 import ./path
 import ./tally { Alone, Counts, Tally }
 
@@ -14,10 +15,14 @@ pub BadSummary is Shown {
   fn text(self) -> Text { "not a saved summary: {@reason}" }
 }
 
-data Saved { requests: Size, paths: Map<Text, SavedPath> }
+data Saved { requests: Size, paths: Map<Text, SavedPath>, identities: List<(Written, Usage)> = [] }
 data SavedPath { seen: Seen, tallies: List<(Aspect, Tally)>, mark: u64? = none }
 
-Saved is Json { is_saved = true }
+Saved is Json {
+  is_saved = true
+  omits_defaults = true
+}
+
 SavedPath is Json { omits_defaults = true }
 
 pub fn encode(gathered: Evidence) -> Text {
@@ -25,7 +30,8 @@ pub fn encode(gathered: Evidence) -> Text {
   for each_path, seen in gathered.seen { paths[each_path] = SavedPath { seen, tallies: [] } }
   for site, each in gathered.tallies { paths[site.path].tallies.push((site.aspect, each)) }
   for each_path, mark in gathered.marks { paths[each_path].mark = mark }
-  json.encode(Saved { requests: gathered.requests, paths })
+  identities = gathered.identities.map((written, usage) => (written, usage))
+  json.encode(Saved { requests: gathered.requests, paths, identities })
 }
 
 pub fn decode(text: [u8]) -> Evidence fails BadSummary {
@@ -61,6 +67,15 @@ pub fn decode(text: [u8]) -> Evidence fails BadSummary {
       gathered.tallies[Site { path: each_path, aspect }] = each
       total += each.crowding + (each.blank?.crowding else 0) + (each.filled?.crowding else 0)
     }
+  }
+
+  for (written, usage) in saved.identities {
+    if gathered.identities.has(written)
+        or not (max(usage.used, 1) <= usage.given <= saved.requests) {
+      fail BadSummary { reason: "the counts for an identity are impossible" }
+    }
+
+    gathered.identities[written] = usage
   }
 
   // A report adds up the counts of many paths.

@@ -1,4 +1,4 @@
-import shadow { BadIdentity, Finding, Identity, OneSided, Options, Summary, Triple }
+import shadow { BadIdentity, Finding, Identity, OneSided, Options, Report, Summary, Triple, Unused }
 import ./helpers { Server, sites, summarize_by, suspects }
 
 fn only_suspect(summary: Summary) -> Finding {
@@ -42,8 +42,10 @@ test "a row number called id doesn't hide a changed price" {
 test "names are compared by value" { expect differences("[<'id': 1>]", "[<'id': 1.0>]") == "" }
 
 test "nameless items are paired among themselves, by the guess" {
-  expect suspects(changed("[<'id': null, 'x': 1>]", "[<'id': null, 'x': 2>]"))
-    == ["$[].x value always_agreed"]
+  summary = changed("[<'id': null, 'x': 1>]", "[<'id': null, 'x': 2>]")
+  expect suspects(summary) == ["$[].x value always_agreed"]
+  expect summary.report().unused == [Unused { path: "$", field: "id" }]
+
   expect differences("[<'id': 1, 'x': 1>, <'x': 2>]", "[<'id': 1, 'x': 2>, <'x': 1>]")
     == "$[].x value"
   expect differences("[<'id': 1>, <'sku': 1>, <'sku': 2>]", "[<'id': 1>, <'sku': 1>, <'sku': 3>]")
@@ -251,4 +253,24 @@ test "neither a name that was seen once nor a key is listed" {
   }
 
   expect listed(summary).is_empty()
+}
+
+test "saved batches merge in any order to the same findings, and the same unused" {
+  identities = [Identity.new("$.headers", "name"), Identity.new("$.header", "name")]
+  batches = [
+    summarize_by(identities, 95, goes_public),
+    summarize_by(identities, 5, goes_public, 95),
+    summarize_by(identities, 1, (_, _) => "<>", 100),
+  ]
+
+  var merged = Summary.new()
+  for at in each([0, 1, 2], [0, 2, 1], [1, 0, 2], [1, 2, 0], [2, 0, 1], [2, 1, 0]) {
+    merged.merge(Summary.from_json(batches[at].to_json()))
+  }
+
+  expect merged.report(Options { interchangeable: ["$.user.*"] }) == Report {
+    ..summarize_by(identities[..1], 100, goes_public).report(),
+    requests: 101,
+    unused: [Unused { path: "$.header", field: "name" }, Unused { path: "$.user.*" }],
+  }
 }

@@ -1,0 +1,61 @@
+import shadow { BadSummary, Identity, Options, Summary }
+import ./helpers { summarize_by }
+
+fn unused(identities: [Identity], reply: Text, interchangeable: List<Text> = []) -> List<Text> {
+  summary = summarize_by(identities, 2, (_, _) => reply)
+  summary.report(Options { interchangeable }).unused.map(each => "{each}")
+}
+
+test "an identity is unused if its list has no item with a name" {
+  reply = each("[<'id': null, 'x': 1>]", "[]", "[1]", "<'id': 1>", "[[<'id': 1>]]")
+  expect unused([Identity.new("$", "id")], reply) == ["$ by id"]
+}
+
+test "an identity that always loses to an earlier one is unused, unless it's the same one" {
+  (by_a, by_b) = (Identity.new("$", "a"), Identity.new("$", "b"))
+  expect unused([by_a, by_b, by_a, by_b], "[<'a': 1, 'b': 1>]") == ["$ by b"]
+}
+
+test "one item, in one reply of one batch, is enough to use an identity" {
+  identities = [Identity.new("$.*[].parts", "id")]
+  holder = each(0..3)
+  var summary = summarize_by(identities, 1, (_, _) => "<>")
+  summary.merge(summarize_by(identities, 1, (_, server) => {
+    if Int(server) == holder { "<'a': [0, <'parts': [0, <'id': 1>]>]>" } else { "<>" }
+  }))
+
+  expect summary.report().unused.is_empty()
+}
+
+test "an interchangeable path is unused unless it stands for some keys or items" {
+  declared: List<Text> = ["$.list[]", "$.user[]", "$.list.*", "$.user.*", "$.user", "$.list.*"]
+  expect unused([], "<'list': [1], 'user': <'a': 1>>", declared)
+    == ["$.list.*", "$.user", "$.user[]"]
+}
+
+test "what's unused is printed last, in order as text, and can't forge a line" {
+  summary = summarize_by([Identity.new("$.c", "id"), Identity.new("$.a", "id")], 1, (_, _) => "1")
+  expect "{summary.report(Options { interchangeable: ["$.b\n.*"] })}" == """
+    0 suspects in 1 request
+
+    Unused
+       $.a by id
+       $.b�.*
+       $.c by id
+
+    """
+}
+
+test "a summary whose counts for an identity are impossible is refused" {
+  saved = summarize_by([Identity.new("$", "id")], 1, (_, _) => "1").to_json()
+  bad = each(
+    `"given":2,"used":0`,
+    `"given":0,"used":0`,
+    `"given":1,"used":2`,
+    `"given":1,"used":0}],[{"path":"$","field":"id"},{"given":1,"used":1`,
+  )
+
+  expect Summary.from_json(saved.replace(`"given":1,"used":0`, bad)) fails BadSummary {
+    reason: "the counts for an identity are impossible",
+  }
+}
