@@ -3,7 +3,7 @@
 
 import json { Sample }
 import random
-import shadow { Aspect, Options, Report, Summary, Triple }
+import shadow { Aspect, Identity, Options, Report, Summary, Triple }
 
 // Makes a reply out of few parts, so that two of them have much in common.
 fn draw(edit rng: random.Rng, levels: Int) -> Sample {
@@ -42,7 +42,15 @@ fn contents(reply: Sample) -> Text {
   }
 }
 
-fn report_of(batch: [(Sample, Sample, Sample)], options: Options = Options {}) -> Report {
+// Some identities, which take no notice of what the replies' items are.
+fn draw_identities(edit rng: random.Rng) -> List<Identity> {
+  lists: List<Text> = ["$", "$", "$[]", "$.*", "$.a", "$[].*", "$.*[]", "$.*.*", "$[][]"]
+  List.filled_by(rng.between(1, 8), _ => {
+    Identity.new(lists[rng.below(lists.size)], ["id", "a", "a.id"][rng.below(3)])
+  })
+}
+
+fn summary_of(batch: [(Sample, Sample, Sample)], identities: [Identity]) -> Summary {
   var summary = Summary.new()
   for (first, second, new) in batch {
     summary.add(Triple {
@@ -50,8 +58,19 @@ fn report_of(batch: [(Sample, Sample, Sample)], options: Options = Options {}) -
       first_old: first.tree().json(),
       second_old: second.tree().json(),
       new: new.tree().json(),
+      identities,
     })
   }
+
+  summary
+}
+
+fn report_of(
+  batch: [(Sample, Sample, Sample)],
+  identities: [Identity] = [],
+  options: Options = Options {},
+) -> Report {
+  summary = summary_of(batch, identities)
 
   // No real summary is taken for a damaged one.
   expect Summary.from_json(summary.to_json()).report(options) == summary.report(options)
@@ -69,10 +88,12 @@ test "however the old copies shuffle, a change in the contents is a suspect" (se
     )
   })
 
-  report = report_of(batch)
-  expect report.noise.all(finding => finding.aspect is :order)
-  expect report.suspects.any(finding => finding.aspect is not :order)
-    == (contents(batch[0].2) != contents(reply))
+  for identities in [List<Identity>(), draw_identities(edit rng)] {
+    report = report_of(batch, identities)
+    expect report.noise.all(finding => finding.aspect is :order)
+    expect report.suspects.any(finding => finding.aspect is not :order)
+      == (contents(batch[0].2) != contents(reply))
+  }
 }
 
 test "where the old copies are steady, any change is a suspect" (seed: Int) {
@@ -82,9 +103,11 @@ test "where the old copies are steady, any change is a suspect" (seed: Int) {
     (reply, reply, varied(reply, 0.03, edit rng))
   })
 
-  report = report_of(batch)
-  expect report.noise.is_empty()
-  expect report.suspects.is_empty() == batch.all(((first, _, new)) => new == first)
+  for identities in [List<Identity>(), draw_identities(edit rng)] {
+    report = report_of(batch, identities)
+    expect report.noise.is_empty()
+    expect report.suspects.is_empty() == batch.all(((first, _, new)) => new == first)
+  }
 }
 
 test "however the old copies vary, a new version that copies one is never a suspect" (seed: Int) {
@@ -95,11 +118,40 @@ test "however the old copies vary, a new version that copies one is never a susp
     (first, second, if rng.chance(0.5) { first } else { second })
   })
 
-  report = report_of(batch, Options { threshold: 0.001 })
-  expect report.suspects.is_empty()
-  expect report.noise.all(
-    finding => finding.counts.new_differed + finding.counts.new_stood_out == 0
-  )
+  for identities in [List<Identity>(), draw_identities(edit rng)] {
+    report = report_of(batch, identities, Options { threshold: 0.001 })
+    expect report.suspects.is_empty()
+    expect report.noise.all(
+      finding => finding.counts.new_differed + finding.counts.new_stood_out == 0
+    )
+  }
+}
+
+// Every request's replies are variations of one, so that names come back.
+fn draw_batch(edit rng: random.Rng) -> List<(Sample, Sample, Sample)> {
+  reply = draw(edit rng, rng.between(2, 4))
+  List.filled_by(6, _ => {
+    (varied(reply, 0.1, edit rng), varied(reply, 0.1, edit rng), varied(reply, 0.2, edit rng))
+  })
+}
+
+test "with identities too, saved batches merge backwards to the report of one" (seed: Int) {
+  var rng = random.new(seed)
+  (batch, identities) = (draw_batch(edit rng), draw_identities(edit rng))
+  var merged = Summary.new()
+  for at in reverse 0..batch.size {
+    merged.merge(Summary.from_json(summary_of(batch[at..at + 1], identities).to_json()))
+  }
+
+  options = Options { threshold: 1.0 }
+  expect merged.report(options) == report_of(batch, identities, options)
+}
+
+test "identities that name nothing change no finding" (seed: Int) {
+  var rng = random.new(seed)
+  batch = draw_batch(edit rng)
+  mistyped = draw_identities(edit rng).map(each => Identity.new(each.path, "typo"))
+  expect Report { ..report_of(batch, mistyped), unused: [] } == report_of(batch)
 }
 
 test "strings that have the same FNV hash are still paired with themselves" {
