@@ -1,7 +1,7 @@
 // Runs large and awkward inputs through the package, and prints how long each takes.
 
 import random
-import shadow { Summary, Triple }
+import shadow { Identity, Summary, Triple }
 
 data WrongSuspects { name: Text, found: List<Text> }
 
@@ -11,6 +11,7 @@ fn check(
   requests: Int,
   expected: [Text],
   reply: fn(Int, Bool, edit random.Rng) -> Text,
+  identities: [Identity] = [],
 ) {
   start = Clock.monotonic()
   var summary = Summary.new(), rng = random.new(1)
@@ -20,6 +21,7 @@ fn check(
       first_old: reply(request, false, edit rng),
       second_old: reply(request, false, edit rng),
       new: reply(request, true, edit rng),
+      identities,
     })
   }
 
@@ -74,4 +76,30 @@ fn main() {
   check("1,000 levels", 3, ["$" + "[]".repeat(1000)], (_, is_new, _) => {
     "[0,".repeat(1000) + "{Int(is_new)}" + "]".repeat(1000)
   })
+
+  check_named_items()
+}
+
+fn check_named_items() {
+  by_id = [Identity.new("$", "id")]
+  check("10,000 requests of 20 named items", 10_000, ["$[].cents"], (request, is_new, edit rng) => {
+    shuffled(20, edit rng, (id, edit same) => product(id, is_new and request + id == 0, edit same))
+  }, by_id)
+
+  check("100,000 names that all break", 2, ["$[].n"], (_, is_new, edit rng) => {
+    shuffled(100_000, edit rng, (id, _) => "\{\"id\": {id}, \"n\": {is_new}}")
+  }, by_id)
+
+  check("100,000 items with one name", 1, [], (_, _, edit rng) => {
+    shuffled(100_000, edit rng, (at, _) => "\{\"id\": 1, \"n\": {at}}")
+  }, by_id)
+
+  check("50,000 made-up names in each list", 1, [], (_, _, edit rng) => {
+    shuffled(50_000, edit rng, (_, edit same) => "\{\"id\": {same.next()}}")
+  }, by_id)
+
+  nested = List.filled_by(500, level => Identity.new("$" + "[].a".repeat(level), "id"))
+  check("1,000 levels with names", 2, ["$" + "[].a".repeat(500)], (_, is_new, _) => {
+    `[{"id": 1, "a": `.repeat(500) + "{Int(is_new)}" + "}]".repeat(500)
+  }, nested)
 }
