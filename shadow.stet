@@ -70,19 +70,24 @@ pub fn Summary.merge(edit self, other: Summary) {
 
 pub fn Summary.report(self, options: Options = Options {}) -> Report {
   // A difference is only called noise if the old copies disagreed in the same way, on a path that
-  // is the same apart from keys with no history. So a list's order never excuses its contents.
+  // is the same apart from keys and items with no history. So a list's order never excuses its
+  // contents, and one item's noise never excuses another whose name keeps coming back.
   claim every site, tally in @evidence.tallies {
     if tally.counts.new_differed > 0 and report.is_always_judged(site) {
       report.is_suspected(result, site) or report.is_explained(result, site, @evidence, options)
     }
   }
 
-  // Under keys that keep coming back, a difference where the old copies always agreed is a suspect.
+  // Under keys and names that keep coming back, a difference where the old copies always agreed is
+  // a suspect. Only a nameless item among named ones is judged with them.
   claim every site, tally in @evidence.tallies {
     if tally.counts.new_differed > 0
         and tally.counts.old_differed == 0
         and report.is_always_judged(site)
-        and rules.keeps_coming_back(site.path, @evidence.seen, options.interchangeable) {
+        and rules.keeps_coming_back(site.path, @evidence.seen, options.interchangeable)
+        and (every other, _ in @evidence.tallies {
+          not rules.is_nameless_beside(site.path, other.path)
+        }) {
       report.is_suspected(result, site)
     }
   }

@@ -64,6 +64,7 @@ pub fn split_last(path: Str) -> (Str, Step)? {
       and parent == path[..parent.size]
       and (step is :unmatched_key) == (path[parent.size..] == ".?")
       and (step is not :key(_) or rules.is_key(path[parent.size..]))
+      and (step is not :named(_) or rules.is_name(path[parent.size..]))
   }
 
   steps = try path.cut('$').1

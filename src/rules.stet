@@ -8,7 +8,13 @@ pub spec fn last_step_at(path: [u8]) -> Int? { path.find_last_where(byte => byte
 
 pub spec fn is_key(step: [u8]) -> Bool { step.starts_with(".") and step != ".?" }
 
-// Whether `shown` is the path, with a `*` in place of none or some of its keys.
+pub spec fn is_name(step: [u8]) -> Bool { step.starts_with("[=") }
+
+spec fn ends_with_wildcard(shown: [u8], step: [u8]) -> Bool {
+  (is_key(step) and shown.ends_with(".*")) or (is_name(step) and shown.ends_with("[]"))
+}
+
+// Whether `shown` is the path, with a `*` or `[]` in place of none or some of its keys and names.
 pub spec fn stands_for(shown: [u8], path: [u8]) -> Bool {
   decreases path.size
 
@@ -16,16 +22,18 @@ pub spec fn stands_for(shown: [u8], path: [u8]) -> Bool {
   at = last_step_at(path) else return false
   (parent, step) = (path[..at], path[at..])
   (shown.ends_with(step) and stands_for(shown[..shown.size - step.size], parent))
-    or (is_key(step) and shown.ends_with(".*") and stands_for(shown[..shown.size - 2], parent))
+    or (ends_with_wildcard(shown, step) and stands_for(shown[..shown.size - 2], parent))
 }
 
-// Whether the path's last key was seen just once, or the caller declared it interchangeable.
+// Whether the path's last key or name was seen just once, or was declared interchangeable.
 pub spec fn lacks_history(path: [u8], seen: Map<Text, Seen>, interchangeable: [Text]) -> Bool {
   (any at, times in seen { at == path and times.requests <= 1 })
-    or any declared in interchangeable { declared.ends_with(".*") and stands_for(declared, path) }
+    or any declared in interchangeable {
+      (declared.ends_with(".*") or declared.ends_with("[]")) and stands_for(declared, path)
+    }
 }
 
-// Like `stands_for`, but a key that has a history can't be replaced.
+// Like `stands_for`, but a key or name that has a history can't be replaced.
 pub spec fn keeps_history(
   shown: [u8],
   path: [u8],
@@ -39,9 +47,8 @@ pub spec fn keeps_history(
   (parent, step) = (path[..at], path[at..])
   (shown.ends_with(step)
       and keeps_history(shown[..shown.size - step.size], parent, seen, interchangeable))
-    or (is_key(step)
+    or (ends_with_wildcard(shown, step)
       and lacks_history(path, seen, interchangeable)
-      and shown.ends_with(".*")
       and keeps_history(shown[..shown.size - 2], parent, seen, interchangeable))
 }
 
@@ -58,6 +65,7 @@ pub proof fn add_step(shown: [u8], path: [u8], at: Int) {
 
   claim stands_for(shown + path[at..], path)
   claim if is_key(path[at..]) { stands_for(shown + ".*", path) }
+  claim if is_name(path[at..]) { stands_for(shown + "[]", path) }
 }
 
 pub proof fn add_own_step(
@@ -73,10 +81,14 @@ pub proof fn add_own_step(
   claim if is_key(path[at..]) and lacks_history(path, seen, interchangeable) {
     keeps_history(shown + ".*", path, seen, interchangeable)
   }
+
+  claim if is_name(path[at..]) and lacks_history(path, seen, interchangeable) {
+    keeps_history(shown + "[]", path, seen, interchangeable)
+  }
 }
 
 // Whether noise on `other` may count as the path's own. It may if they're the same path, apart from
-// keys of the path that have no history.
+// keys and names of the path that have no history, and its items that have no name.
 pub spec fn shares_history(
   path: [u8],
   other: [u8],
@@ -88,15 +100,28 @@ pub spec fn shares_history(
   }
 }
 
-// Whether every key in the path was seen more than once, and isn't declared interchangeable.
+// Whether every key and name in the path was seen more than once, and isn't interchangeable.
 pub spec fn keeps_coming_back(path: [u8], seen: Map<Text, Seen>, interchangeable: [Text]) -> Bool {
   decreases path.size
 
   at = last_step_at(path) else return true
   step = path[at..]
   step != ".*"
-    and not (is_key(step) and lacks_history(path, seen, interchangeable))
+    and not ((is_key(step) or is_name(step)) and lacks_history(path, seen, interchangeable))
     and keeps_coming_back(path[..at], seen, interchangeable)
+}
+
+// Whether the path goes through a nameless item, and `other` through a named one of the same list.
+pub spec fn is_nameless_beside(path: [u8], other: [u8]) -> Bool {
+  any at in 0..min(path.size, other.size) { parts_at_name(path, other, at) }
+}
+
+spec fn parts_at_name(path: [u8], other: [u8], at: Int) -> Bool {
+  0 <= at
+    and at + 2 <= min(path.size, other.size)
+    and path[..at] == other[..at]
+    and path[at..at + 2] == "[]"
+    and other[at..at + 2] == "[="
 }
 
 pub proof fn shares_with_none(
@@ -109,7 +134,9 @@ pub proof fn shares_with_none(
 
   about shares_history(path, other, seen, interchangeable)
 
-  claim if shares_history(path, other, seen, interchangeable) { other == path }
+  claim if shares_history(path, other, seen, interchangeable) {
+    other == path or is_nameless_beside(path, other)
+  }
 
   prove every own: Text {
     if keeps_history(own, path, seen, interchangeable) { own == path }
@@ -140,10 +167,29 @@ proof fn stands_for_itself(
   require keeps_coming_back(path, seen, interchangeable)
   decreases other.size
 
-  claim if stands_for(path, other) { other == path }
+  claim if stands_for(path, other) { other == path or is_nameless_beside(path, other) }
 
   if last_step_at(other) is some(at) and path.ends_with(other[at..]) {
     start = path.size - (other.size - at)
     stands_for_itself(path[..start], other[..at], seen, interchangeable)
+    stays_beside(path, other, start, at)
+  }
+
+  if last_step_at(other) is some(at) and is_name(other[at..]) and path.ends_with("[]") {
+    stands_for_itself(path[..path.size - 2], other[..at], seen, interchangeable)
+    stays_beside(path, other, path.size - 2, at)
+    prove if path[..path.size - 2] == other[..at] { parts_at_name(path, other, at) }
+  }
+}
+
+proof fn stays_beside(path: [u8], other: [u8], path_end: Int, other_end: Int) {
+  require 0 <= path_end <= path.size, 0 <= other_end <= other.size
+
+  claim if is_nameless_beside(path[..path_end], other[..other_end]) {
+    is_nameless_beside(path, other)
+  }
+
+  prove every at: Int {
+    if parts_at_name(path[..path_end], other[..other_end], at) { parts_at_name(path, other, at) }
   }
 }
