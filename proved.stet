@@ -16,6 +16,7 @@ pub fn merged_and_combined(a: [Triple], b: [Triple]) -> (Summary, Summary) {
   }
 
   for triple in b {
+    // Each triple adds the same to the second batch as to the combined one.
     invariant every what: Counted {
       merged.count(what) + second.count(what) == combined.count(what)
     }

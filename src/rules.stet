@@ -172,24 +172,9 @@ proof fn stands_for_itself(
   if last_step_at(other) is some(at) and path.ends_with(other[at..]) {
     start = path.size - (other.size - at)
     stands_for_itself(path[..start], other[..at], seen, interchangeable)
-    stays_beside(path, other, start, at)
   }
 
   if last_step_at(other) is some(at) and is_name(other[at..]) and path.ends_with("[]") {
     stands_for_itself(path[..path.size - 2], other[..at], seen, interchangeable)
-    stays_beside(path, other, path.size - 2, at)
-    prove if path[..path.size - 2] == other[..at] { parts_at_name(path, other, at) }
-  }
-}
-
-proof fn stays_beside(path: [u8], other: [u8], path_end: Int, other_end: Int) {
-  require 0 <= path_end <= path.size, 0 <= other_end <= other.size
-
-  claim if is_nameless_beside(path[..path_end], other[..other_end]) {
-    is_nameless_beside(path, other)
-  }
-
-  prove every at: Int {
-    if parts_at_name(path[..path_end], other[..other_end], at) { parts_at_name(path, other, at) }
   }
 }
