@@ -69,7 +69,8 @@
 - In a name's presence, two lists are as far apart as their numbers of items with that name.
 - A name's requests are counted over the whole collapsed path of its list. One request is one,
   however many of its lists there had the name.
-- Under a key or a name with a history, the items that have none are also judged as one group.
+- Under a key or a name with a history, the items that have none are also judged as one group, apart
+  from the items beside them that have one. Keys are grouped in the same way.
 - A listed item's path has `[]` or `*` for each name or key in it that has no history.
 - An identity is used if it names an item in any of the three replies, even one that's compared with
   nothing. One that always loses to an earlier identity is unused.

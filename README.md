@@ -39,9 +39,10 @@ demo/main.stet is a longer example, with shuffled lists, changing keys and merge
 | Call | What it does |
 |-|-|
 | `summary.add(triple)` | Counts one request. It fails only for a reply that is over 1,000 levels deep, or 1 GiB or more |
+| `Identity.new(path, field)` | Says what identifies a list's items, for a triple's `identities`. It fails with a `BadIdentity` that quotes it, unless it's well formed |
 | `summary.merge(other)` | Adds another batch |
 | `summary.to_json()`, `Summary.from_json(text)` | Save and load a summary. One that was saved without counts of blanks has no copy alone blank or alone filled |
-| `summary.report(options)` | Returns ranked `suspects` and the `noise`, which you can print or read as data |
+| `summary.report(options)` | Returns ranked `suspects`, the `noise` and what's `unused`, which you can print or read as data |
 
 Give each endpoint its own `route`, or one's noise will count as another's. To compare a status or
 headers too, wrap each reply, as in `{"status": 200, "body": …}`. Samples quote requests and replies,
@@ -58,8 +59,8 @@ among changing keys for its `key_count`. So a noisy timestamp is still reported 
 |-|-|
 | `always_agreed` | The old copies never disagreed here, and the new version did. Once is enough |
 | `beyond_noise` | The old copies vary here, but the new version is the odd one out too often |
-| `agreed_for_key` | The old copies vary on this collapsed path, but never did under the key where the new version differs |
-| `beyond_noise_for_key` | The collapsed path as a whole looks like noise, but under one key the new version is the odd one out too often |
+| `agreed_for_key` | The old copies vary on this collapsed path, but never did under the key or name where the new version differs |
+| `beyond_noise_for_key` | The collapsed path as a whole looks like noise, but under one key or name the new version is the odd one out too often |
 | `one_sided` | The path would be noise, but the new version is too often the only one with a blank there, or the only one without |
 | `noise` | Anything else that varies. It isn't a suspect |
 
@@ -70,10 +71,76 @@ a suspect by itself and scores higher, the path takes its score, though the samp
 
 | In a path | Means |
 |-|-|
-| `$.items[]` | Any item. Items are paired by what they hold, whatever their order |
+| `$.items[]` | Any item. Items are paired by name, or else by what they hold, whatever their order |
+| `$.items[=7]`, `$.items[="a"]` | In a sample or a listed item, the items with that name |
 | `$.items[?]` | Items that only one reply has, compared with each other |
 | `$.users.*` | Any changing key. Counts here take a request once for each key |
 | `$.users.?` | Among changing keys, any keys that only one reply has, compared with each other |
+
+## Saying what identifies items
+Without help, a list's items are paired by a guess and share one history, so a noisy Date header hides
+a changed Cache-Control. To tell them apart, give identities with each triple.
+
+```stet
+import team/shadow { Identity, Summary, Triple }
+
+fn reply(date: Str, cache_control: Str) -> Text {
+  `{"headers": [{"name": "Date", "value": "` + date + `"},`
+    + `{"name": "Cache-Control", "value": "` + cache_control + `"}]}`
+}
+
+fn main() {
+  identities = [Identity.new("$.headers", "name"), Identity.new("$.rows", "product.id")]
+  var summary = Summary.new()
+  for request in ["r1", "r2"] {
+    summary.add(Triple {
+      request,
+      first_old: reply("1", "private"),
+      second_old: reply("2", "private"),
+      new: reply("3", "public"),
+      identities,
+    })
+  }
+
+  Console.print("{summary.report()}")
+}
+```
+```text
+1 suspect in 2 requests
+
+1. $.headers[].value (value): the old copies always agreed under these keys (score 1.4)
+   seen 4, old differed 2, new differed 4
+   r1 at $.headers[="Cache-Control"].value: "private" -> "public"
+   r2 at $.headers[="Cache-Control"].value: "private" -> "public"
+   $.headers[="Cache-Control"].value: new differed 2
+
+Unused
+   $.rows by product.id
+```
+
+An identity has a list's path, without the route, and a field of its items, which may be nested. Write
+keys as the report does. In the path, `[]` is any item and `.*` is any key, as in
+`$.shops.*.orders[].lines`. If several identities match a list, the first decides.
+
+- **Pairing.** An item's **name** is the string or number in that field, compared by value. Anything
+  else leaves it nameless. Items with the same name are paired. The guess pairs the items of a
+  repeated name among themselves, and the nameless ones too. What's left over goes under `[?]`.
+- **Presence.** If two lists have different numbers of items with a name, that's a difference in
+  `presence` on the items' path, such as `$.headers[]`.
+- **History.** Findings keep `[]` in their paths, and treat names as they do collapsed keys. Counts
+  take a request once for each name, and names that move together count for less. A name that was
+  seen there in more than one request is also judged by itself, on its own path and all below it.
+  Names that were seen once, nameless items and items that were counted without an identity, as in
+  an earlier saved summary, are judged with the others. With
+  `Options { interchangeable: ["$.headers[]"] }`, items are still paired by name, but no name there
+  is judged by itself. That path is written as the report does, with any route.
+- **Listed items.** A suspect's `items` has the `path` and `new_differed` of each named item that's a
+  suspect by itself, highest count first and then by path. The print has the first five, and how many
+  more there are.
+- **Unused.** The report's `unused` has each identity that named no item in any request, and each
+  interchangeable path that matched nothing. Each has a `path`, and an identity has a `field` too.
+
+A summary remembers each different name, so its size grows with their number.
 
 ## Fields that are never filled in
 A new version that always sends 0 for a timestamp is no odder than two old copies that vary. So blanks
@@ -81,7 +148,7 @@ are counted too.
 
 | Aspect | Its blank |
 |-|-|
-| `presence` | A missing key |
+| `presence` | A missing key, or no item with a name |
 | `json_type` | `null` |
 | `value` | Zero, `""` or `false` |
 | `length` | `[]` |
@@ -109,7 +176,7 @@ show the blank. If one key scored highest, these are all that key's.
 
 ## Which keys are collapsed
 A key can only be collapsed if at most half of the objects at its path had it. The items of a list
-count as one object for each request, which has all of their keys. Then:
+count as one object for each request, which has all of their keys, but each name counts apart. Then:
 - Keys with a digit in them are collapsed once there are 4.
 - Other keys are collapsed once there are 16, and five times as many as the average object holds.
 - Other keys that were seen just once are also collapsed if 8 such were each in only one old copy.
@@ -126,41 +193,49 @@ small records.
 ## Limits
 A real change can pass as noise in these cases:
 - **A varying value turns into a wrong one that isn't a blank,** such as seconds into milliseconds.
-- **A list's items share one path.** Noise in one item's price is background for every item's.
-- **A key that was seen once is judged with the others in its place,** so their noise can excuse it.
-- **The field that identifies items is a guess,** and a wrong one makes steady fields look noisy. It's
-  wrong for an `id` that is only a row number, for `order_id` beside a varying `worker.name`, and for
-  a feed whose members vary and whose items have both a position and a cursor.
-- **Lists that share no id are still compared on `[]`.** One request in which the old copies return
-  wholly different items can make every field noisy.
-- **A longer list's extra items count only as length.** Where that varies, an appended `null` is noise.
+- **Items with no name share one path.** Noise in any item's price is background for theirs. Items
+  with the same name, such as Set-Cookie headers, share one history too.
+- **A key or name that was seen once is judged with the others in its place,** so their noise can
+  excuse it.
+- **Without an identity, the field that identifies items is a guess,** and a wrong one makes steady
+  fields look noisy, as a wrong identity does. It's wrong for an `id` that is only a row number, for
+  `order_id` beside a varying `worker.name`, and for a feed whose members vary and whose items have
+  both a position and a cursor.
+- **Without an identity, lists that share no id are still compared on `[]`.** One request in which the
+  old copies return wholly different items can make every field noisy.
+- **A longer list's extra items count only as length, unless they have names.** Where that varies, an
+  appended `null` is noise.
+- **Items under `[?]` share one history, whatever their names.** Only their presence is judged by name.
 - **Fixed fields beside changing keys count in `.?` and `key_count`.** One that comes and goes can
   excuse a lost key, and two that take turns can excuse a changed value. They can also lower a
   collapsed path's score.
 
-The reverse can happen too. A key that keeps coming back is judged by itself even if the old copies
-sometimes disagree on it, so among thousands, one can reach the threshold by chance.
+The reverse can happen too. A key or name that keeps coming back is judged by itself even if the old
+copies sometimes disagree on it, so among thousands, one can reach the threshold by chance. And a
+random ad that only the new version happens to send twice is a suspect. Declare such lists
+interchangeable.
 
 ## What's proved
 These hold for every call that returns. The claims are in shadow.stet and proved.stet, and
 src/rules.stet says what they mean by a path.
 
 - **Merging.** Two batches that are summarized apart and merged have the same counts as one combined
-  batch, including those of blanks. A triple that's refused changes nothing.
+  batch, including those of blanks, of names and of each identity's use. A triple that's refused
+  changes nothing.
 - **Contents are checked in any order.** If the new reply differs from an old one by more than the
-  order of its lists, `add` counts a difference in value, type, presence or length. Each item of the
-  shorter of two lists gets a partner of its own. This starts from the replies as they were read,
-  and doesn't say on which path the difference is counted, or whether against the new version or the
-  old.
+  order of its lists, `add` counts a difference in value, type, presence or length, whatever
+  identities are given. Each item of the shorter of two lists gets a partner of its own. This starts
+  from the replies as they were read, and doesn't say on which path the difference is counted, or
+  whether against the new version or the old.
 - **Only like noise excuses a difference.** Once one is counted against the new version, `report`
-  lists it, under its path or that path with some keys collapsed. Whatever the threshold, it's a
-  suspect unless the old copies disagreed in the same aspect, on a path of the same finding. That
-  path has to be its own, apart from keys that were seen just once there or were declared
-  interchangeable.
+  lists it, under its path or that path with some keys or names collapsed. Whatever the threshold,
+  it's a suspect unless the old copies disagreed in the same aspect, on a path of the same finding.
+  That path has to be its own, apart from its nameless items, and its keys and names that were seen
+  just once there or were declared interchangeable.
 - **Counted agreement is never dismissed.** So a counted difference is a suspect if the old copies
-  were never counted as disagreeing there, and each key on its path was seen there more than once
-  and isn't declared interchangeable. Nor is any finding noise if its counts show that only the new
-  version differed.
+  were never counted as disagreeing there, each key and name on its path was seen there more than
+  once and isn't declared interchangeable, and it isn't in a nameless item beside named ones. Nor is
+  any finding noise if its counts show that only the new version differed.
 - **No suspect without a difference.** If the counts show that the new version never differed and
   never stood out, there are no suspects.
 
@@ -186,7 +261,13 @@ items are paired wrongly, a real change can pass as noise.
 - What counts as a blank, which copy was alone, and when a finding is `one_sided`. Its direction,
   counts, score and samples are compared with a third model, for a field at the top, in a list's items
   and under one collapsed key. That blanks change no other suspect is only tested too.
-- Which items are paired. An item's own unique `id`, `_id`, `uuid`, `key`, `name` or `sku` decides,
+- Which identities are refused, which lists they match, what an item's name is, that items are paired
+  and counted by name, and what's unused. Counts by name and the listed items are compared with a
+  fourth model, for one list with no repeated names. Verdicts, scores and samples are compared with
+  those of the same records under collapsed keys, nested up to two deep.
+- That a name in several lists of one request isn't taken for one that came back. Such requests are
+  told apart by a 64-bit hash.
+- Which items the guess pairs. An item's own unique `id`, `_id`, `uuid`, `key`, `name` or `sku` decides,
   if one list has all of the other's and no two such fields conflict. Anything else is a best guess.
   A wrong guess can make a steady field or order look noisy, or put a change under `[?]`. Items are
   known by a 64-bit hash, so two that were made to collide can be paired wrongly too, though they're
