@@ -1,3 +1,4 @@
+import ./evidence { Triple }
 import ./value
 
 test "a path that a report wouldn't write for a list is refused" {
@@ -31,12 +32,19 @@ test "a refusal quotes the identity" {
   expect message.starts_with(`"headers[" by "name" isn't an identity: its path has to be`)
 }
 
-test "any key can be given, as a report writes it" (key: Text) {
-  at = path.child("$", :key(key))
-  given = Identity.new(at, path.child("item", :key(key)))
-  expect find_deciding([given], at) == 0
-  expect given.name_of(value.parse("\{\"item\": \{{json.quote(key)}: 7}}")) == Name.number("7")
+fn expect_can_be_given(key: Str) {
+  object = "\{{json.quote(key)}: 7}"
+  triple = Triple { request: "", first_old: object, second_old: object, new: object }
+  [_, reported] = evidence.of_triple(triple).seen.keys() else panic("not the root and one key")
+
+  given = Identity.new(reported, "item{reported[1..]}")
+  expect find_deciding([given], reported) == 0
+  expect given.name_of(value.parse("\{\"item\": {object}}")) == Name.number("7")
 }
+
+test "any key can be given, as a report writes it" (key: Text) { expect_can_be_given(key) }
+
+test "so can a key that a report writes as its JSON" { expect_can_be_given("\u{fffd}\"") }
 
 fn deciding(list_path: Str) -> Size? {
   find_deciding(["$", "$.a.b", "$.*.b", "$.a[]"].map(each => Identity.new(each, "id")), list_path)
