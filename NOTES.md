@@ -1,14 +1,15 @@
 # Notes
 
 ## Open questions
-- Does rule 6 cover a suspect's list of named items? It's read as not doing so: an item that's only
-  `one_sided` by itself is listed under any suspect, since that turns the item's noise into a
-  suspect, and leaving it out would hide it. The verdict, score, counts and samples don't change.
+- Should muting also hide a difference where the old copies always agreed? The ticket on muting says
+  that a covered suspect becomes noise, but SPEC.md and rule 1 forbid that for such a difference,
+  and the ticket doesn't lift them. So that suspect stays, just as if nothing were muted. With
+  `$.took_ms` muted, a new version that drops the field is still reported.
 
 ## Rules that must always hold
-1. A difference on a path where the old copies always agreed is never dismissed as noise. A
-   collapsed id or made-up word that was seen once is judged with the other keys in its place, and
-   an item with no name, or one that was seen once, with the other items.
+1. A difference on a path where the old copies always agreed is never dismissed as noise, even if
+   the path is muted. A collapsed id or made-up word that was seen once is judged with the other
+   keys in its place, and an item with no name, or one that was seen once, with the other items.
 2. A list whose order varies is still checked for its contents. More widely, one kind of noise on a
    path never excuses another kind of difference there.
 3. Summaries of separate batches, saved or not, merge to the same counts, samples and report as one
@@ -17,10 +18,13 @@
    which the old copies sometimes disagree, unless the caller declared the keys interchangeable.
 5. A new version that, in each request, answers as one of the old copies does is never a suspect,
    whatever identities are given.
-6. The rule on blanks only turns noise into a suspect. It never changes any other suspect.
+6. The rule on blanks only turns noise into a suspect. It never changes any other suspect's verdict,
+   score, counts or samples. Any suspect does list an item that's only `one_sided` by itself.
 7. Noise in one item never excuses a difference in an item with another name that keeps coming back,
    unless the caller declared them interchangeable.
 8. Whatever identities are given, even wrong ones, a change in a list's contents is still counted.
+9. Muting changes no count, and no finding on a path that it doesn't cover.
+10. Every finding is still in the report, exactly once, whatever is muted.
 
 ## Other rules
 - Replies are compared by value. Key order, escapes, a byte-order mark and a number's spelling don't
@@ -76,3 +80,8 @@
   nothing. One that always loses to an earlier identity is unused.
 - An interchangeable path has matched if it ends in `.*` or `[]`, and a key or an item, named or
   not, was counted there.
+- A muted path is matched against paths as the report collapses them, both for findings and for
+  what's unused. So `$.users.u7` is unused once that key is collapsed, and so is `$.?` where no keys
+  change. `[]` doesn't match `[?]`, nor `.*` `.?`, and a route without its `$` covers nothing.
+- If the old copies always agreed under just one key or name of a muted finding, and the new version
+  differed there, the whole finding stays a suspect, with its verdict and all of its items.
