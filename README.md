@@ -135,8 +135,8 @@ keys as the report does. In the path, `[]` is any item and `.*` is any key, as i
   `Options { interchangeable: ["$.headers[]"] }`, items are still paired by name, but no name there
   is judged by itself. That path is written as the report does, with any route.
 - **Listed items.** A suspect's `items` has the `path` and `new_differed` of each named item that's a
-  suspect by itself, highest count first and then by path. The print has the first five, and how many
-  more there are.
+  suspect by itself, even if only as `one_sided`, highest count first and then by path. The print has
+  the first five, and how many more there are.
 - **Unused.** The report's `unused` has each identity that named no item in any request, and each
   interchangeable path that matched nothing. Each has a `path`, and an identity has a `field` too.
 
@@ -260,7 +260,8 @@ items are paired wrongly, a real change can pass as noise.
   a record's fields don't lower each other's scores under a collapsed key.
 - What counts as a blank, which copy was alone, and when a finding is `one_sided`. Its direction,
   counts, score and samples are compared with a third model, for a field at the top, in a list's items
-  and under one collapsed key. That blanks change no other suspect is only tested too.
+  and under one collapsed key. That blanks change no other suspect, apart from the items that it
+  lists, is only tested too.
 - Which identities are refused, which lists they match, what an item's name is, that items are paired
   and counted by name, and what's unused. Counts by name and the listed items are compared with a
   fourth model, for one list with no repeated names. Verdicts, scores and samples are compared with

@@ -122,6 +122,24 @@ test "one header's blanks don't excuse another's" {
   expect listed(summary) == [`$.headers[="Date"].value 100`]
 }
 
+test "a suspect lists an item that's only one-sided, and is otherwise the same" {
+  found = ["3", ""].map(odd_date => {
+    only_suspect(summarize_by([Identity.new("$.headers", "name")], 100, (request, server) => {
+      headers(
+        if server is :new and request < 9 { odd_date } else { "{Int(server) + 1}" },
+        if server is :new and request == 50 { "public" } else { "private" },
+      )
+    }))
+  })
+
+  (plain, with_blanks) = (found[0], found[1])
+  expect plain.verdict is :agreed_for_key
+  expect Finding { ..with_blanks, items: plain.items } == plain
+  expect plain.items.map(item => item.path) == [`$.headers[="Cache-Control"].value`]
+  expect with_blanks.items.map(item => item.path)
+    == [`$.headers[="Date"].value`, `$.headers[="Cache-Control"].value`]
+}
+
 test "a name that was seen once is judged with the others" {
   is_same_name = each(false, true)
   summary = summarize_by([Identity.new("$", "id")], 100, (request, server) => {
