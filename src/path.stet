@@ -90,6 +90,16 @@ pub fn split_name(path: Str) -> (Str, Str)? {
 
 pub fn has_name(path: Str) -> Bool { (path.cut('$').1 else "").contains("[=") }
 
+// Whether the path is one of `tops`, or is below one by whole steps.
+pub fn is_within(path: Str, tops: Set<Text>) -> Bool {
+  root_at = path.bytes.find('$') else return false  // A `.` or `[` in a route isn't a step.
+  for at in root_at..path.size {
+    if separators.has(path[at]) and tops.has(path[..at]) { return true }
+  }
+
+  tops.has(path)
+}
+
 fn read_name(step: Str) -> Name? {
   written = try (try step.strip_prefix("[=")).strip_suffix("]")
   quoted = written.strip_prefix(`"`) else return Name.number(try written.percent_decode())

@@ -29,3 +29,19 @@ test "any path can be taken apart again" (route: Text, steps: List<Step>) {
   expect depth(path) == steps.size
   expect written_steps(path).map(step => "{step}") == steps.map(step => child("", step))
 }
+
+test "a path is within another only by whole steps" {
+  path = "GET /v1.2/a[0] $.timing[].db_ms"
+  var tops = List<Text>()
+  for size in 0..=path.size {
+    if is_within(path, Set.of([copy path[..size]])) { tops.push(path[..size]) }
+  }
+
+  expect tops == ["GET /v1.2/a[0] $", "GET /v1.2/a[0] $.timing", "GET /v1.2/a[0] $.timing[]", path]
+}
+
+test "a wildcard covers only itself" {
+  (top, path) = each(("$.*", "$.a"), ("$.*", "$.?"), ("$[]", "$[?]"), ("$[=1]", "$[]"))
+  expect not is_within(path, Set.of([copy top]))
+  expect is_within("{top}.b", Set.of([copy top]))
+}

@@ -77,6 +77,12 @@ pub fn Pool.verdict(self, threshold: F64) -> Verdict {
   if @by_key.any((_, group) => group.score() >= threshold) { :beyond_noise_for_key } else { :noise }
 }
 
+// Whether the new version differed where the old copies always agreed, on the whole path or under
+// one key or name. The verdict doesn't say, since `beyond_noise` comes before `agreed_for_key`.
+pub fn Pool.has_unexplained(self) -> Bool {
+  @all.is_unexplained() or @by_key.any((_, group) => group.is_unexplained())
+}
+
 pub fn Pool.score(self, threshold: F64) -> F64 {
   var best = @all.score()
   for _, group in @by_key {

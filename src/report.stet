@@ -3,6 +3,7 @@
 import ./collapse { Collapsed, Placement }
 import ./diff { Aspect, Site }
 import ./evidence { Evidence }
+import ./path { is_within }
 import ./pool { Leaning, OneSided, Pool, SuspectItem, Verdict }
 import ./rules
 import ./tally { Counts, Sample, Tally }
@@ -18,6 +19,10 @@ pub data Options {
   // few there are, and noise under one counts as noise under every other. A path such as
   // `$.ads[]` says the same of its items' names.
   interchangeable: List<Text> = [],
+
+  // Paths such as `$.took_ms`, which you know to vary. A suspect at or below one goes with the
+  // noise, unless the new version differed where the old copies always agreed.
+  muted: List<Text> = [],
 }
 
 // On a collapsed path, `seen` and `counts` take a request once for each of its keys or names.
@@ -33,6 +38,7 @@ pub data Finding {
 
   // The named items that are suspects by themselves, from the one that differed most often.
   items: List<SuspectItem> = [],
+  is_muted: Bool = false,  // It's noise only because a muted path covers it.
 }
 
 // An identity that named no item, or an interchangeable path that matched nothing.
@@ -68,7 +74,7 @@ pub fn build(evidence: Evidence, options: Options) -> Report {
   claim if is_blameless(evidence) { result.suspects.is_empty() }
 
   collapsed = collapse.collapse(evidence, options.interchangeable)
-  var report = weigh(evidence, collapsed, options.threshold)
+  var report = weigh(evidence, collapsed, options.threshold, Set.of(options.muted))
   report.unused = unused(evidence, collapsed, options.interchangeable)
   report
 }
@@ -121,7 +127,12 @@ pub spec fn is_explained(report: Report, site: Site, evidence: Evidence, options
   }
 }
 
-fn weigh(evidence: Evidence, collapsed: Collapsed, threshold: Threshold) -> Report {
+fn weigh(
+  evidence: Evidence,
+  collapsed: Collapsed,
+  threshold: Threshold,
+  muted: Set<Text>,
+) -> Report {
   // Nothing is called noise unless the old copies have disagreed there.
   claim every finding in result.noise {
     finding.counts.old_differed > 0 or finding.counts.new_differed == 0
@@ -142,7 +153,8 @@ fn weigh(evidence: Evidence, collapsed: Collapsed, threshold: Threshold) -> Repo
   claim if is_blameless(evidence) { result.suspects.is_empty() }
 
   var findings = pools(evidence, collapsed).map((site, each) => {
-    judge(site, each, collapsed.seen[site.path].requests, threshold)
+    finding = judge(site, each, collapsed.seen[site.path].requests, threshold)
+    mute(finding, each, muted)
   })
 
   findings.sort_by(each => {
@@ -242,6 +254,14 @@ fn judge(site: Site, pooled: Pool, seen: Size, threshold: Threshold) -> Finding 
   Finding { ..finding, verdict: :one_sided, score, samples, one_sided }
 }
 
+// Muting is for what's known to vary. Where the old copies always agreed, a difference is never
+// dismissed as noise.
+fn mute(take finding: Finding, pooled: Pool, muted: Set<Text>) -> Finding {
+  if muted.is_empty() or finding.verdict is :noise { return finding }
+  if not is_within(finding.path, muted) or pooled.has_unexplained() { return finding }
+  Finding { ..finding, verdict: :noise, one_sided: none, items: [], is_muted: true }
+}
+
 pub Report is Shown {
   fn text(self) -> Text {
     suspects = @suspects.size.with_noun("suspect", "suspects")
@@ -249,7 +269,10 @@ pub Report is Shown {
     for at, finding in @suspects { out.add("\n{at + 1}. {describe(finding)}") }
 
     if not @noise.is_empty() { out.add("\nNoise\n") }
-    for finding in @noise { out.add("   {title(finding)}: {counts_text(finding)}\n") }
+    for finding in @noise {
+      mark = if finding.is_muted { " (muted)" } else { "" }
+      out.add("   {title(finding)}: {counts_text(finding)}{mark}\n")
+    }
 
     if not @unused.is_empty() { out.add("\nUnused\n") }
     for each in @unused { out.add("   {printable("{each}")}\n") }
