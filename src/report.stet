@@ -41,7 +41,7 @@ pub data Finding {
   is_muted: Bool = false,  // It's noise only because a muted path covers it.
 }
 
-// An identity that named no item, or an interchangeable path that matched nothing.
+// An identity that named no item, or an interchangeable or muted path that matched nothing.
 pub data Unused {
   path: Text,
   field: Text? = none,  // Only an identity has one.
@@ -75,11 +75,11 @@ pub fn build(evidence: Evidence, options: Options) -> Report {
 
   collapsed = collapse.collapse(evidence, options.interchangeable)
   var report = weigh(evidence, collapsed, options.threshold, Set.of(options.muted))
-  report.unused = unused(evidence, collapsed, options.interchangeable)
+  report.unused = unused(evidence, collapsed, options)
   report
 }
 
-fn unused(evidence: Evidence, collapsed: Collapsed, interchangeable: [Text]) -> List<Unused> {
+fn unused(evidence: Evidence, collapsed: Collapsed, options: Options) -> List<Unused> {
   var found = List<Unused>()
   for written, usage in evidence.identities {
     if usage.used == 0 {
@@ -87,9 +87,14 @@ fn unused(evidence: Evidence, collapsed: Collapsed, interchangeable: [Text]) -> 
     }
   }
 
-  for path in interchangeable {
+  for path in options.interchangeable {
     can_match = path.ends_with(".*") or path.ends_with("[]")
     if not (can_match and collapsed.seen.has(path)) { found.push(Unused { path }) }
+  }
+
+  // If a path was compared, so was each one above it.
+  for path in options.muted {
+    if not collapsed.seen.has(path) { found.push(Unused { path }) }
   }
 
   // A key can have " by " in it, so two of these can have the same text.

@@ -1,4 +1,4 @@
-import shadow { Finding, Identity, Options, Report, Summary, Triple }
+import shadow { Finding, Identity, Options, Report, Summary, Triple, Unused }
 import ./helpers { Server, sites, summarize_by }
 
 // The old copies vary a little, and the new version is usually faster.
@@ -63,6 +63,7 @@ test "a muted path has its route" {
 
   report = muting(summary, ["$.took_ms"])
   expect sites(report.suspects) == ["GET /a $.took_ms value", "GET /b $.took_ms value"]
+  expect report.unused == [Unused { path: "$.took_ms" }]
 }
 
 fn with_zeros(count: Int) -> Summary {
@@ -101,6 +102,7 @@ test "named items are muted by their finding's path, and then aren't listed" {
   suspect = only(by_name.suspects)
   expect suspect.path == "$[].ms" and suspect.aspect is :value and suspect.verdict is :beyond_noise
   expect suspect.items.map(item => "{item.path} {item.new_differed}") == ["$[=1].ms 90"]
+  expect by_name.unused == [Unused { path: "$[=1].ms" }]
 }
 
 fn priced(request: Int, server: Server) -> Text {
@@ -118,6 +120,7 @@ test "muting belongs to one report of merged batches" {
   suspect = only(report.suspects)
   expect suspect.path == "$.cents" and suspect.aspect is :value
   expect suspect.verdict is :always_agreed and suspect.score == 1.0
+  expect report.unused == [Unused { path: "$.tok_ms" }]
   expect summary.report().suspects.map(finding => finding.path) == ["$.took_ms", "$.cents"]
 }
 

@@ -33,6 +33,20 @@ test "an interchangeable path is unused unless it stands for some keys or items"
     == ["$.list.*", "$.user", "$.user[]"]
 }
 
+test "a muted path is unused unless a report could show it" {
+  summary = summarize_by([], 8, (request, _) => "<'list': [], 'users': <'u{request}': <'n': 1>>>")
+  used: List<Text> = ["$", "$.list", "$.users", "$.users.*", "$.users.*.n"]
+  idle: List<Text> = ["", "$.", "$.*", "$.list[]", "$.user", "$.users.*.n.m", "$.users.u1", "users"]
+  expect summary.report(Options { muted: used + idle }).unused.map(each => each.path) == idle
+}
+
+test "an unused muted path is listed once, in order among the others" {
+  summary = summarize_by([Identity.new("$.b", "id")], 1, (_, _) => "1")
+  options = Options { interchangeable: ["$.d[]", "$.a.*"], muted: ["$.c", "$.d[]", "$.a", "$.c"] }
+  expect summary.report(options).unused.map(each => "{each}")
+    == ["$.a", "$.a.*", "$.b by id", "$.c", "$.d[]"]
+}
+
 test "what's unused is printed last, in order as text, and can't forge a line" {
   summary = summarize_by([Identity.new("$.c", "id"), Identity.new("$.a", "id")], 1, (_, _) => "1")
   expect "{summary.report(Options { interchangeable: ["$.b\n.*"] })}" == """
