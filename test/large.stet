@@ -1,7 +1,7 @@
 // Runs large and awkward inputs through the package, and prints how long each takes.
 
 import random
-import shadow { Identity, Summary, Triple }
+import shadow { Identity, Options, Summary, Triple }
 
 data WrongSuspects { name: Text, found: List<Text> }
 
@@ -12,6 +12,7 @@ fn check(
   expected: [Text],
   reply: fn(Int, Bool, edit random.Rng) -> Text,
   identities: [Identity] = [],
+  options: Options = Options {},
 ) {
   start = Clock.monotonic()
   var summary = Summary.new(), rng = random.new(1)
@@ -25,7 +26,7 @@ fn check(
     })
   }
 
-  found = Summary.from_json(summary.to_json()).report().suspects.map(finding => finding.path)
+  found = Summary.from_json(summary.to_json()).report(options).suspects.map(finding => finding.path)
   if found != expected { fail WrongSuspects { name, found } }
   Console.print("{name}: {Clock.monotonic() - start}")
 }
@@ -78,6 +79,7 @@ fn main() {
   })
 
   check_named_items()
+  check_muting()
 }
 
 fn check_named_items() {
@@ -102,4 +104,29 @@ fn check_named_items() {
   check("1,000 levels with names", 2, ["$" + "[].a".repeat(500)], (_, is_new, _) => {
     `[{"id": 1, "a": `.repeat(500) + "{Int(is_new)}" + "}]".repeat(500)
   }, nested)
+}
+
+// The old copies differ in the first request, and after that the new version does.
+fn varying(request: Int, is_new: Bool, edit rng: random.Rng) -> Text {
+  if request == 0 { "{rng.next()}" } else { "{Int(is_new)}" }
+}
+
+fn check_muting() {
+  muted = List.filled_by(200_000, key => "$.k{key + 1}")
+  check(
+    "200,000 muted paths and 50,000 suspects",
+    3,
+    ["$.k0"],
+    (request, is_new, edit rng) => {
+      members = List.filled_by(50_000, key => "\"k{key}\": {varying(request, is_new, edit rng)}")
+      "\{{members.join(",")}}"
+    },
+    options: Options { threshold: 1.0, muted },
+  )
+
+  deepest = Options { threshold: 1.0, muted: ["$" + ".a".repeat(999)] }
+  check("1,000 levels with a muted path", 3, [], (request, is_new, edit rng) => {
+    members = List.filled_by(100, key => "\"k{key}\": {varying(request, is_new, edit rng)}")
+    `{"a": `.repeat(999) + "\{{members.join(",")}" + "}".repeat(1000)
+  }, options: deepest)
 }

@@ -3,7 +3,7 @@
 
 import json { Sample }
 import random
-import shadow { Aspect, Identity, Options, Report, Summary, Triple }
+import shadow { Aspect, Finding, Identity, Options, Report, Summary, Triple }
 
 // Makes a reply out of few parts, so that two of them have much in common.
 fn draw(edit rng: random.Rng, levels: Int) -> Sample {
@@ -152,6 +152,56 @@ test "identities that name nothing change no finding" (seed: Int) {
   batch = draw_batch(edit rng)
   mistyped = draw_identities(edit rng).map(each => Identity.new(each.path, "typo"))
   expect Report { ..report_of(batch, mistyped), unused: [] } == report_of(batch)
+}
+
+// The starts of some findings' paths, which may be cut in the middle of a step.
+fn draw_muted(findings: [Finding], edit rng: random.Rng) -> List<Text> {
+  findings
+    .filter(_ => rng.chance(0.3))
+    .map(finding => { copy finding.path[..rng.below(finding.path.size + 1)] })
+}
+
+fn covers(muted: Str, path: Str) -> Bool {
+  path == muted or path.starts_with("{muted}.") or path.starts_with("{muted}[")
+}
+
+test "muting moves the suspects that it covers to the noise, and does nothing else" (seed: Int) {
+  var rng = random.new(seed)
+  batch = draw_batch(edit rng)
+  for identities in [List<Identity>(), draw_identities(edit rng)] {
+    summary = summary_of(batch, identities)
+    plain = summary.report(Options { threshold: 0.3 })
+    muted = draw_muted(plain.suspects + plain.noise, edit rng)
+
+    // No score reaches this, which leaves the differences where the old copies always agreed.
+    certain = summary.report(Options { threshold: 1e300 }).suspects
+
+    var suspects = List<Finding>(), noise = copy plain.noise
+    for finding in plain.suspects {
+      if muted.any(each => covers(each, finding.path))
+          and not certain.any(each => each.path == finding.path and each.aspect == finding.aspect) {
+        noise.push(Finding {
+          ..finding,
+          verdict: :noise,
+          one_sided: none,
+          items: [],
+          is_muted: true,
+        })
+      } else {
+        suspects.push(finding)
+      }
+    }
+
+    noise.sort_by(each => (-each.score, -each.counts.new_differed, each.path[..], Int(each.aspect)))
+    report = summary.report(Options { threshold: 0.3, muted })
+    expect report == Report { requests: batch.size, suspects, noise, unused: report.unused }
+
+    expect report.unused.filter(each => each.field is not none) == plain.unused
+    for each in report.unused {
+      expect each.field is not none
+        or not (suspects + noise).any(finding => covers(each.path, finding.path))
+    }
+  }
 }
 
 test "strings that have the same FNV hash are still paired with themselves" {

@@ -62,7 +62,7 @@ test "each name that comes back is a suspect just when it would be one alone" (s
   requests = 1 + rng.below(25)
   histories = List.filled_by(1 + rng.below(12), _ => draw_history(requests, edit rng))
   threshold = if rng.chance(0.5) { 1.5 } else { 3.0 }
-  report = summarize_by([Identity.new("$", "of.n")], requests, (request, server) => {
+  summary = summarize_by([Identity.new("$", "of.n")], requests, (request, server) => {
     var items = List<Text>()
     for name, history in histories {
       sent = history[request][Int(server)] else continue
@@ -70,8 +70,10 @@ test "each name that comes back is a suspect just when it would be one alone" (s
     }
 
     shuffled(items, edit rng)
-  }).report(Options { threshold })
+  })
 
+  report = summary.report(Options { threshold })
+  all_muted = summary.report(Options { threshold, muted: ["$"] })
   expect report.noise.all(finding => finding.items.is_empty())
   for (aspect, field) in [(Aspect.presence, ""), (Aspect.value, ".v")] {
     judged = histories.map(history => judge(history, aspect, threshold))
@@ -82,12 +84,14 @@ test "each name that comes back is a suspect just when it would be one alone" (s
     expect finding.aspect == aspect
     expect finding.counts.old_differed == totals.0 and finding.counts.new_differed == totals.1
 
-    var expected = List<(Int, Text)>()
+    var expected = List<(Int, Text)>(), outlasts_muting = totals.0 == 0
     for name, each in judged {
       seen = histories[name].count(sent => sent.any(one => one is not none))
       if seen > 1 and each.is_suspect { expected.push((-each.new_differed, "$[={name}]{field}")) }
+      if seen > 1 and each.old_differed == 0 and each.new_differed > 0 { outlasts_muting = true }
     }
 
     expect finding.items.map(item => (-item.new_differed, item.path)) == expected.sorted()
+    expect all_muted.suspects.has(finding) == outlasts_muting
   }
 }
