@@ -96,6 +96,17 @@ pub fn Summary.report(self, options: Options = Options {}) -> Report {
     finding.counts.old_differed > 0 or finding.counts.new_differed == 0
   }
 
+  // Only what a muted path covers is marked, and it's then plain noise.
+  claim every finding in result.suspects { not finding.is_muted }
+  claim every finding in result.noise {
+    if finding.is_muted {
+      finding.verdict is :noise
+        and finding.one_sided is none
+        and finding.items.is_empty()
+        and any muted in options.muted { rules.is_at_or_below(finding.path, muted) }
+    }
+  }
+
   // Nothing is a suspect unless the new version was counted as differing.
   claim if (every _, tally in @evidence.tallies { tally.counts.is_blameless() }) {
     result.suspects.is_empty()

@@ -92,6 +92,8 @@ pub fn has_name(path: Str) -> Bool { (path.cut('$').1 else "").contains("[=") }
 
 // Whether the path is one of `tops`, or is below one by whole steps.
 pub fn is_within(path: Str, tops: Set<Text>) -> Bool {
+  claim result == any top in tops { rules.is_at_or_below(path, top) }
+
   root_at = path.bytes.find('$') else return false  // A `.` or `[` in a route isn't a step.
   for at in root_at..path.size {
     if separators.has(path[at]) and tops.has(path[..at]) { return true }

@@ -60,6 +60,11 @@ pub spec fn is_among_unmatched_keys(path: [u8]) -> Bool {
   path[at..] == ".?" or is_among_unmatched_keys(path[..at])
 }
 
+// Whether the path is `top`, or is `top` and then more steps. A route has no `$`, and no steps.
+pub spec fn is_at_or_below(path: [u8], top: [u8]) -> Bool {
+  top.has('$') and path.starts_with(top) and (path.size == top.size or path[top.size] is '.' | '[')
+}
+
 pub proof fn add_step(shown: [u8], path: [u8], at: Int) {
   require last_step_at(path) == at, stands_for(shown, path[..at])
 
