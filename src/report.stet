@@ -157,6 +157,15 @@ fn weigh(
 
   claim if is_blameless(evidence) { result.suspects.is_empty() }
 
+  // Muting loses and adds no finding, and leaves alone each one that it doesn't cover.
+  claim result.suspects.size + result.noise.size == pools(evidence, collapsed).size
+  claim every site, each in pools(evidence, collapsed) {
+    judged = judge(site, each, collapsed.seen[site.path].requests, threshold)
+    is_covered = any top in muted { rules.is_at_or_below(site.path, top) }
+    lists(if judged.verdict is :noise { result.noise } else { result.suspects }, judged)
+      or (is_covered and judged.verdict is not :noise and lists(result.noise, as_muted(judged)))
+  }
+
   var findings = pools(evidence, collapsed).map((site, each) => {
     finding = judge(site, each, collapsed.seen[site.path].requests, threshold)
     mute(finding, each, muted)
@@ -175,6 +184,14 @@ fn weigh(
 
 spec fn has(findings: [Finding], site: Site) -> Bool {
   any finding in findings { finding.path == site.path and finding.aspect == site.aspect }
+}
+
+spec fn lists(findings: [Finding], finding: Finding) -> Bool {
+  any each in findings { identical(each, finding) }
+}
+
+spec fn as_muted(finding: Finding) -> Finding {
+  Finding { ..finding, verdict: :noise, one_sided: none, items: [], is_muted: true }
 }
 
 // The part of its pool by which a path is judged, or none for the whole.
