@@ -62,7 +62,7 @@ among changing keys for its `key_count`. So a noisy timestamp is still reported 
 | `agreed_for_key` | The old copies vary on this collapsed path, but never did under the key or name where the new version differs |
 | `beyond_noise_for_key` | The collapsed path as a whole looks like noise, but under one key or name the new version is the odd one out too often |
 | `one_sided` | The path would be noise, but the new version is too often the only one with a blank there, or the only one without |
-| `noise` | Anything else that varies. It isn't a suspect |
+| `noise` | Anything else that varies, and what was muted. It isn't a suspect |
 
 Suspects are ranked by score. If the new version was the odd one out in n requests, and the noisier
 old copy in m, that's (n − m) / √(n + m), and less where many collapsed keys move together. A noisy
@@ -76,6 +76,51 @@ a suspect by itself and scores higher, the path takes its score, though the samp
 | `$.items[?]` | Items that only one reply has, compared with each other |
 | `$.users.*` | Any changing key. Counts here take a request once for each key |
 | `$.users.?` | Among changing keys, any keys that only one reply has, compared with each other |
+
+## Muting a path that's known to vary
+If the new version is faster, `$.took_ms` can top every report. Mute it, and leave the threshold as it
+is for the other paths.
+
+```stet
+import team/shadow { Options, Summary, Triple }
+
+fn main() {
+  var summary = Summary.new()
+  for request in 0..100 {
+    summary.add(Triple {
+      request: "r{request}",
+      first_old: `{"took_ms": 20}`,
+      second_old: if request < 10 { `{"took_ms": 21}` } else { `{"took_ms": 20}` },
+      new: if request < 10 { `{"took_ms": 20}` } else { `{"took_ms": 5}` },
+    })
+  }
+
+  Console.print("{summary.report(Options { muted: ["$.took_ms", "$.tok_ms"] })}")
+}
+```
+```text
+0 suspects in 100 requests
+
+Noise
+   $.took_ms (value): seen 100, old differed 10, new differed 90 (muted)
+
+Unused
+   $.tok_ms
+```
+
+Write a muted path as a finding's is, with any route, as in `GET /carts/:id $.items[].ms`. Its `*` and
+`[]` match only the same in a finding's path. Muting belongs to one report, and isn't saved.
+
+- **What's covered.** The path and all below it, by whole steps. `$.timing` covers `$.timing.db_ms`
+  and `$.timing[]`, but not `$.timing_ms`.
+- **What changes.** A covered suspect goes with the noise, with the verdict `noise` and `is_muted`
+  set. It keeps its score, counts and samples, and has no `items` or `one_sided`. What was noise anyway
+  isn't marked.
+- **What can't be muted.** A difference where the old copies always agreed stays a suspect. So you're
+  still told if `took_ms` goes missing or becomes null, or if it changes where the old copies never
+  varied. That goes for a single key or name with a history too, which keeps its whole finding a
+  suspect unless you declare the keys or names interchangeable.
+- **Unused.** A muted path that covers no path that was compared is listed in `unused`.
 
 ## Saying what identifies items
 Without help, a list's items are paired by a guess and share one history, so a noisy Date header hides
@@ -138,7 +183,8 @@ keys as the report does. In the path, `[]` is any item and `.*` is any key, as i
   suspect by itself, even if only as `one_sided`, highest count first and then by path. The print has
   the first five, and how many more there are.
 - **Unused.** The report's `unused` has each identity that named no item in any request, and each
-  interchangeable path that matched nothing. Each has a `path`, and an identity has a `field` too.
+  interchangeable or muted path that matched nothing. Each has a `path`, and an identity has a `field`
+  too.
 
 A summary remembers each different name, so its size grows with their number.
 
@@ -216,8 +262,8 @@ random ad that only the new version happens to send twice is a suspect. Declare 
 interchangeable.
 
 ## What's proved
-These hold for every call that returns. The claims are in shadow.stet and proved.stet, and
-src/rules.stet says what they mean by a path.
+These hold for every call that returns. The claims are in shadow.stet, proved.stet and
+src/report.stet, and src/rules.stet says what they mean by a path.
 
 - **Merging.** Two batches that are summarized apart and merged have the same counts as one combined
   batch, including those of blanks, of names and of each identity's use. A triple that's refused
@@ -228,16 +274,19 @@ src/rules.stet says what they mean by a path.
   from the replies as they were read, and doesn't say on which path the difference is counted, or
   whether against the new version or the old.
 - **Only like noise excuses a difference.** Once one is counted against the new version, `report`
-  lists it, under its path or that path with some keys or names collapsed. Whatever the threshold,
-  it's a suspect unless the old copies disagreed in the same aspect, on a path of the same finding.
-  That path has to be its own, apart from its nameless items, and its keys and names that were seen
-  just once there or were declared interchangeable.
+  lists it, under its path or that path with some keys or names collapsed. Whatever the threshold
+  and whatever is muted, it's a suspect unless the old copies disagreed in the same aspect, on a path
+  of the same finding. That path has to be its own, apart from its nameless items, and its keys and
+  names that were seen just once there or were declared interchangeable.
 - **Counted agreement is never dismissed.** So a counted difference is a suspect if the old copies
   were never counted as disagreeing there, each key and name on its path was seen there more than
   once and isn't declared interchangeable, and it isn't in a nameless item beside named ones. Nor is
   any finding noise if its counts show that only the new version differed.
 - **No suspect without a difference.** If the counts show that the new version never differed and
   never stood out, there are no suspects.
+- **Muting loses nothing.** Findings are judged before they're muted, and each is then listed exactly
+  once. It's unchanged, unless it's a suspect that a muted path covers. That one may be marked noise
+  instead, with the same score, counts and samples. Nothing else is marked.
 
 The proofs that a difference is listed leave out `.?` and `key_count`. They don't say which keys are
 collapsed, or that a `*` is never used where it needn't be.
@@ -262,6 +311,8 @@ items are paired wrongly, a real change can pass as noise.
   counts, score and samples are compared with a third model, for a field at the top, in a list's items
   and under one collapsed key. That blanks change no other suspect, apart from the items that it
   lists, is only tested too.
+- That a covered suspect does get muted, where it's ranked, and which muted paths are unused. Whole
+  reports, with and without muting, are compared for replies of any shape.
 - Which identities are refused, which lists they match, what an item's name is, that items are paired
   and counted by name, and what's unused. Counts by name and the listed items are compared with a
   fourth model, for one list with no repeated names. Verdicts, scores and samples are compared with
