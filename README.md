@@ -116,10 +116,10 @@ Write a muted path as a finding's is, with any route, as in `GET /carts/:id $.it
 - **What changes.** A covered suspect goes with the noise, with the verdict `noise` and `is_muted`
   set. It keeps its score, counts and samples, and has no `items` or `one_sided`. What was noise anyway
   isn't marked.
-- **What can't be muted.** A difference where the old copies always agreed stays a suspect. So you're
-  still told if `took_ms` goes missing or becomes null, or if it changes where the old copies never
-  varied. That goes for a single key or name with a history too, which keeps its whole finding a
-  suspect unless you declare the keys or names interchangeable.
+- **What can't be muted.** A difference where the old copies always agreed stays a suspect. So if
+  they always send a number for `took_ms`, you're still told when it goes missing or becomes null.
+  Such a difference under a single key or name with a history keeps its whole finding a suspect,
+  unless you declare the keys or names interchangeable.
 - **Unused.** A muted path that covers no path that was compared is listed in `unused`.
 
 ## Saying what identifies items
