@@ -265,34 +265,35 @@ interchangeable.
 These hold for every call that returns. The claims are in shadow.stet, proved.stet and
 src/report.stet, and src/rules.stet says what they mean by a path.
 
-- **Merging.** Two batches that are summarized apart and merged have the same counts as one combined
+- **Merging.** Two batches that are summarized apart and merged hold the same counts as one combined
   batch, including those of blanks, of names and of each identity's use. A triple that's refused
   changes nothing.
 - **Contents are checked in any order.** If the new reply differs from an old one by more than the
   order of its lists, `add` counts a difference in value, type, presence or length, whatever
-  identities are given. Each item of the shorter of two lists gets a partner of its own. This starts
-  from the replies as they were read, and doesn't say on which path the difference is counted, or
-  whether against the new version or the old.
-- **Only like noise excuses a difference.** Once one is counted against the new version, `report`
-  lists it, under its path or that path with some keys or names collapsed. Whatever the threshold
-  and whatever is muted, it's a suspect unless the old copies disagreed in the same aspect, on a path
-  of the same finding. That path has to be its own, apart from its nameless items, and its keys and
-  names that were seen just once there or were declared interchangeable.
-- **Counted agreement is never dismissed.** So a counted difference is a suspect if the old copies
-  were never counted as disagreeing there, each key and name on its path was seen there more than
-  once and isn't declared interchangeable, and it isn't in a nameless item beside named ones. Nor is
-  any finding noise if its counts show that only the new version differed.
-- **No suspect without a difference.** If the counts show that the new version never differed and
-  never stood out, there are no suspects.
-- **Muting loses nothing.** Findings are judged before they're muted, and each is then listed exactly
-  once. It's unchanged, unless it's a suspect that a muted path covers. That one may be marked noise
-  instead, with the same score, counts and samples. Nothing else is marked.
+  identities are given.
+- **Only like noise excuses a difference.** The report lists each difference that was counted against
+  the new version, perhaps under a collapsed path. Whatever the threshold and whatever is muted, it's
+  a suspect unless the old copies were counted as disagreeing on that path, in the same aspect.
+- **One key's noise doesn't excuse another's difference, nor one item's another's.** The exceptions
+  are nameless items, and keys and names that were seen just once on that exact path or were declared
+  interchangeable. Those may be excused by the others in the same finding.
+- **Counted agreement is never dismissed.** No finding is noise if its counts show that the new version
+  differed and the old copies never did.
+- **A new version that never differs has no suspects.** If it wasn't counted as differing or as the
+  odd one out on any path, there are none.
+- **Only what you mute is marked as muted.** A marked finding is at or below a muted path. It's noise,
+  with no `items` or `one_sided`.
+- **Muting loses nothing.** The step that mutes and ranks findings lists each exactly once. It changes
+  only suspects that a muted path covers, and those keep their scores, counts and samples. That the
+  rest of `report` does nothing else when paths are muted is only tested.
 
-The proofs that a difference is listed leave out `.?` and `key_count`. They don't say which keys are
-collapsed, or that a `*` is never used where it needn't be.
-
-No proof says that the old copies really disagreed where they were counted as disagreeing. If list
-items are paired wrongly, a real change can pass as noise.
+The proofs leave these gaps:
+- They start from the replies as they were read. They don't say that a difference is counted on the
+  right path or against the right copy. If list items are paired wrongly, the old copies can be counted
+  as disagreeing where they didn't, and a real change can pass as noise.
+- They don't say which keys are collapsed, that a finding shows the right counts, or that what only
+  varies naturally is called noise.
+- The rules on what excuses a difference leave out `.?` and `key_count`.
 
 ## What's only tested
 - Reading a reply: two are read alike only if they have the same value.
