@@ -68,3 +68,53 @@ Real changes that passed. Each of these gave no suspects, as README.md warns:
 - Every price became negative, in named items that no two replies share.
 - One of three made-up keys was lost in all of 100 requests, beside a field that comes and goes.
 - An HTML page with a timestamp changed its text in all of 100 requests.
+
+## 2027-01-08, at bd9c68e
+A second look, mostly at how items are paired without an identity. Through a caller that isn't
+committed, I found nothing wrong with these:
+- 30,000 random triples of shuffled lists, with each of the six trusted id fields and noisy ids
+  further in. No item was paired with one of another id.
+- 1,100,000 requests with made-up keys, saved as 1.2 GB and loaded again, and a summary merged with
+  itself.
+- Chance alarms: 1 of 5,000 equally noisy paths was a suspect in 300 requests.
+- 1,000 vectors of 1,536 numbers, a thread 100 replies deep, 50 MB strings and 500 identities. The
+  slowest, the vectors, took 6 s.
+
+Below, the threshold is the default, and no identity is given unless one is named.
+
+### Bugs
+1. **In a long list, one noisy field makes the steady fields and the order look noisy, and real changes
+   pass.**
+   - Input: draw 3,000 rows once, each with 20 fields, `q0` to `q19`, that hold a random number from 1
+     to 5. Every reply to 10 requests is those rows in the same order, each with an `ms` that's drawn
+     afresh from 1 to 50. The new version always sends 99 for the first row's `q0`.
+   - Right answer: `$[].q0` (value) is `always_agreed`, as it is with 500, 1,000 or 2,000 rows. The old
+     copies' rows match in position and in all but `ms`, and SPEC.md never lets such a difference be
+     noise. README.md allows for a wrong guess, but nothing here points to another pairing.
+   - It printed `0 suspects in 10 requests`, with each of three seeds. All 20 steady fields are listed as
+     noise, as in `$[].q0 (value): seen 10, old differed 10, new differed 10`.
+   - If the new version reverses the whole list instead, there are no suspects either. `$` (order) has
+     `old differed 10`, though the old copies never changed the order.
+2. **An item's own `_id` doesn't decide if it's an object, as MongoDB writes it.**
+   - Input: in each of 100 requests, the first old copy sends
+     `[{"_id": {"$oid": "a"}, "cents": 100, "worker": {"name": "w1"}},
+     {"_id": {"$oid": "b"}, "cents": 200, "worker": {"name": "w2"}}]`. The second swaps the two workers.
+     The new version answers as the first does, but with 99 for 100.
+   - Right answer: `$[].cents` (value) is `always_agreed` with score 10, as it is with `"_id": "a"` or
+     with `$` by `_id.$oid`. README.md says that an item's own unique `_id` decides, and NOTES.md that
+     items whose own ids differ aren't made the same item by an id further in. Only an identity's names
+     are limited to strings and numbers.
+   - It printed `0 suspects in 100 requests`. `$[].cents` and `$[]._id.$oid` are noise, each with
+     `old differed 100`. An `_id` that is a list, such as `["a"]`, was outvoted too.
+
+### For the owner to decide
+- **Two noisy fields can hide a change in a short list that's never shuffled.** Each reply to 1,000
+  requests is three items `{"host": H, "cpu": C, "mem": M}`, with H as `a`, `b` and `c`, and C and M
+  random from 0 to 9. The new version sends `x` for `a` in 8 requests. Two of three seeds gave no
+  suspects, since the old copies were counted as differing on `host`. The third found it, but also made
+  the order a suspect. README.md says that a guess can be wrong, but its examples are far rarer than this.
+- **A printed sample can show the same text on both sides.** A change from `"\u200e5"` to `"\u200f5"`,
+  which differ in a direction mark, is a suspect, but both marks print as U+FFFD.
+- **With nested keys, a summary grows with their pairs.** README.md says that it grows with the number
+  of keys, and not of requests. With replies `{"uN": {"pM": 1}}` over 1,000 users and 1,000 products,
+  it's saved as 0.7 MB after 10,000 requests, and 6.2 MB after 100,000.
