@@ -65,3 +65,66 @@ test "items that take two fields to tell apart are paired too" {
     "\{\"row\": {thing / 20}, \"seat\": {thing % 20}, \"ms\": {rng.below(spread)}}"
   })
 }
+
+// Wherever two items in one position aren't paired, one of them has a partner that's as alike.
+fn expect_parted_for_a_reason(pairs: [Pair], likeness: fn(Size, Size) -> F64) {
+  of_left = Map.of(pairs, pair => (pair.left, likeness(pair.left, pair.right)))
+  of_right = Map.of(pairs, pair => (pair.right, likeness(pair.left, pair.right)))
+  for at in 0..pairs.size {
+    expect max(of_left.get(at) else 0.0, of_right.get(at) else 0.0) >= likeness(at, at)
+  }
+}
+
+fn record(fields: [Int]) -> Value {
+  :object(
+    Map.of_pairs(
+      List.filled_by(
+        fields.size,
+        at => ("f{at.zero_pad(2)}", Value.scalar(:number, "{fields[at]}")),
+      )
+    )
+  )
+}
+
+test "in any two lists, items in one position are only parted for one as alike" (seed: Int) {
+  var rng = random.new(seed)
+  for _ in 0..5 {
+    spreads = List.filled_by(2 + rng.below(6), _ => 2 + rng.below(5))
+    lists = List.filled_by(2, _ => {
+      List.filled_by(rng.below(30), _ => record(spreads.map(spread => rng.below(spread))))
+    })
+
+    found = clues.gather(lists[0], lists[1])
+
+    // The clues may have been added up in another order.
+    expect_parted_for_a_reason(pair_up(lists[0], lists[1]), (left, right) => {
+      (found.likeness(left, right) * 1e9).round()
+    })
+  }
+}
+
+test "rows that never move are only parted for one with as many equal fields" (seed: Int) {
+  var rng = random.new(seed)
+  size = [60, 3 * max_candidates][rng.below(2)]
+  (width, spread) = (12 + rng.below(10), 2 + rng.below(40))
+  rows = Set.of(List.filled_by(size, _ => List.filled_by(width, _ => Int(rng.below(2))))).keys()
+  sent = List.filled_by(2, _ => rows.map(row => row + [rng.below(spread)]))
+  (left, right) = (sent[0].map(row => record(row)), sent[1].map(row => record(row)))
+
+  // If one list's first item has a name, the rest of its items are one place earlier among the
+  // nameless.
+  has_name = rng.chance(0.5)
+  nameless = List<Name?>.filled(rows.size, none)
+  var names = copy nameless
+  names[0] = Name.number("1")
+  pairs = if has_name {
+    pair_by_name(left, right, Names(names, nameless))
+  } else {
+    pair_up(left, right)
+  }
+
+  expect_parted_for_a_reason(pairs, (a, b) => {
+    if has_name and a == 0 { return 0.0 }
+    F64(List.filled_by(width + 1, at => Int(sent[0][a][at] == sent[1][b][at])).sum())
+  })
+}
