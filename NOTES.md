@@ -40,6 +40,11 @@
 - If such a field is the item's own, and one list has all of the other's values in it, only another
   such field can outweigh it.
 - Items whose own ids differ aren't made the same item by an id further in, such as their owner's.
+- Items are more alike for each value that they share, and more so for a rare one. If most items
+  haven't moved, two in the same position are only parted for a partner that also shares as many
+  values, or shares what's taken for their id.
+- Two items in the same position are still compared under `[?]` if they differ in what's taken for
+  their id. Without a trusted field, that's any unique one with half of its values in both lists.
 - A list's order is judged only among the items that both lists have equally often. If an item is
   repeated and only some of its copies changed, none of them counts.
 - "New differed" counts requests in which the new version matched neither old copy, or differed from

@@ -77,6 +77,9 @@ a suspect by itself and scores higher, the path takes its score, though the samp
 | `$.users.*` | Any changing key. Counts here take a request once for each key |
 | `$.users.?` | Among changing keys, any keys that only one reply has, compared with each other |
 
+However long two lists are, items in the same position are paired, unless an identity, an id or a
+partner that's at least as alike says otherwise.
+
 ## Muting a path that's known to vary
 If the new version is faster, `$.took_ms` can top every report. Mute it, and leave the threshold as it
 is for the other paths.
@@ -247,6 +250,8 @@ A real change can pass as noise in these cases:
   fields look noisy, as a wrong identity does. It's wrong for an `id` that is only a row number, for
   `order_id` beside a varying `worker.name`, and for a feed whose members vary and whose items have
   both a position and a cursor.
+- **Without an identity, the guess can be wrong where noisy fields outnumber steady ones,** and in a
+  long list that's reordered and has no telling field.
 - **Without an identity, lists that share no id are still compared on `[]`.** One request in which the
   old copies return wholly different items can make every field noisy.
 - **A longer list's extra items count only as length, unless they have names.** Where that varies, an
@@ -320,6 +325,7 @@ The proofs leave these gaps:
   those of the same records under collapsed keys, nested up to two deep.
 - That a name in several lists of one request isn't taken for one that came back. Such requests are
   told apart by a 64-bit hash.
+- That items in the same position are only parted for a partner that's at least as alike.
 - Which items the guess pairs. An item's own unique `id`, `_id`, `uuid`, `key`, `name` or `sku` decides,
   if one list has all of the other's and no two such fields conflict. Anything else is a best guess.
   A wrong guess can make a steady field or order look noisy, or put a change under `[?]`. Items are

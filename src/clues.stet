@@ -123,14 +123,23 @@ pub fn Clues.likeness(self, left: Size, right: Size) -> F64 {
   total
 }
 
+pub fn Clues.shared_count(self, left: Size, right: Size) -> Int {
+  var count = 0
+  @each_shared(left, right, _ => count += 1)
+  count
+}
+
 // Whether these are two different things, and not two versions of one thing.
 pub fn Clues.are_strangers(self, left: Size, right: Size) -> Bool {
   if not @of_left[left].any(clue => @is_identity(clue)) { return false }
   if not @of_right[right].any(clue => @is_identity(clue)) { return false }
+  not @share_identity(left, right)
+}
 
-  var shares_identity = false
-  @each_shared(left, right, clue => if @is_identity(clue) { shares_identity = true })
-  not shares_identity
+pub fn Clues.share_identity(self, left: Size, right: Size) -> Bool {
+  var is_shared = false
+  @each_shared(left, right, clue => if @is_identity(clue) { is_shared = true })
+  is_shared
 }
 
 fn Clues.is_identity(self, clue: Size) -> Bool { @identifies[@all[clue].field] }

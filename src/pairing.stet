@@ -15,7 +15,7 @@ pub type Bond =
 
 pub data Pair { left: Size, right: Size, bond: Bond }
 
-// The positions of some items of each list.
+// The positions of some items of each list, in order.
 pub data Group { left: List<Size> = [], right: List<Size> = [] }
 
 // The names of two lists' items.
@@ -46,10 +46,11 @@ pub fn pair_up(left: [Value], right: [Value]) -> List<Pair> {
   claim is_complete(result, left.size, right.size)
 
   if left.size == 1 and right.size == 1 { return [Pair { left: 0, right: 0, bond: :firm }] }
-  guess(left, right)
+  guess(left, right, List.filled_by(min(left.size, right.size), at => (at, at)))
 }
 
-fn guess(left: [Value], right: [Value]) -> List<Pair> {
+// `in_place` has each two of these items that are in the same position in their whole lists.
+fn guess(left: [Value], right: [Value], in_place: [(Size, Size)]) -> List<Pair> {
   claim is_complete(result, left.size, right.size)
 
   left_digests = left.map(item => item.digest())
@@ -61,10 +62,10 @@ fn guess(left: [Value], right: [Value]) -> List<Pair> {
   // Ties are broken from one side. If that were always the old reply's, a new version that copies
   // an old one could be charged with differences that the old copies' own comparison didn't show.
   if left_digests < right_digests {
-    return pair_from_left(left, right, left_digests, right_digests)
+    return pair_from_left(left, right, left_digests, right_digests, in_place)
   }
 
-  pair_from_left(right, left, right_digests, left_digests)
+  pair_from_left(right, left, right_digests, left_digests, in_place.map(((a, b)) => (b, a)))
     .map(pair => Pair { left: pair.right, right: pair.left, bond: pair.bond })
     .sorted_by(pair => pair.left)
 }
@@ -98,7 +99,14 @@ fn Group.pairs(self, left: [Value], right: [Value]) -> List<Pair> {
   claim result.size == min(@left.size, @right.size)
 
   if @left.is_empty() or @right.is_empty() { return [] }
-  guess(@left.map(at => left[at]), @right.map(at => right[at]))
+
+  var in_place = List<(Size, Size)>()
+  for at, position in @left {
+    across = @right.partition_point(other => other < position)
+    if @right.get(across) == position { in_place.push((at, across)) }
+  }
+
+  guess(@left.map(at => left[at]), @right.map(at => right[at]), in_place)
     .map(pair => Pair { left: @left[pair.left], right: @right[pair.right], bond: pair.bond })
 }
 
@@ -107,6 +115,7 @@ fn pair_from_left(
   right: [Value],
   left_digests: [u64],
   right_digests: [u64],
+  in_place: [(Size, Size)],
 ) -> List<Pair> {
   claim is_complete(result, left.size, right.size)
 
@@ -125,7 +134,7 @@ fn pair_from_left(
       at => found.digest(found.of_left[at]),
       at => found.digest(found.of_right[at]),
     )
-    pairing.pair_alike(found)
+    pairing.pair_alike(found, in_place)
     pairing.pair_the_rest()
     pairing.finish().map(pair => Pair { ..pair, bond: checked_bond(pair, left[pair.left], found) })
   }
@@ -272,26 +281,36 @@ fn Pairing.pair_equal(edit self, left_hash: fn(Size) -> u64, right_hash: fn(Size
 
 type Offer { left: Size, right: Size, likeness: F64 }
 
+// For each item, what the one in the same position offers, if they have anything in common.
+type Places { of_left: List<Offer?>, of_right: List<Offer?> }
+
 // Pairs each free item with the one that it's most like, beginning with the closest likenesses.
-fn Pairing.pair_alike(edit self, found: Clues) {
+fn Pairing.pair_alike(edit self, found: Clues, in_place: [(Size, Size)]) {
   proved require @is_sound(@pairs.size, @is_taken.size)
   claim @is_sound(old @pairs.size, old @is_taken.size)
 
   if @missing == 0 { return }
 
+  places = @places(found, in_place)
   var holders = found.all.map(clue => clue.right.reversed())
-  var offers = @free_left().filter_map(left => @best_offer(left, found, edit holders))
+  var offers =
+    @free_left().filter_map(left => @best_offer(left, found, places, edit holders, _ => true))
+  are_unmoved = @look_unmoved(found, in_place, places, offers)
 
   // An item whose best partner has gone waits a turn, so that it can't take another's best.
   for is_last_turn in [false, true] {
     offers.sort_by(offer => -offer.likeness)
     var waiting = List<Offer>()
     for offer in offers {
-      best = @best_offer(offer.left, found, edit holders) else continue
-      if is_last_turn or best.likeness >= offer.likeness {
-        @join(best.left, best.right, :firm)
+      best = @best_offer(offer.left, found, places, edit holders, rival => {
+        @may_part(places.of_left[rival.left], rival, found, are_unmoved)
+          and @may_part(places.of_right[rival.right], rival, found, are_unmoved)
+      })
+
+      if best is some(chosen) and (is_last_turn or chosen.likeness >= offer.likeness) {
+        @join(chosen.left, chosen.right, :firm)
       } else {
-        waiting.push(best)
+        waiting.push(best else Offer { ..offer, likeness: 0.0 })
       }
     }
 
@@ -299,10 +318,71 @@ fn Pairing.pair_alike(edit self, found: Clues) {
   }
 }
 
+fn Pairing.are_free(self, left: Size, right: Size) -> Bool {
+  @pairs[left] is none and not @is_taken[right]
+}
+
+fn Pairing.places(self, found: Clues, in_place: [(Size, Size)]) -> Places {
+  var places = Places {
+    of_left: List.filled(@pairs.size, none),
+    of_right: List.filled(@is_taken.size, none),
+  }
+
+  for (left, right) in in_place {
+    if not @are_free(left, right) { continue }
+    offer = Offer { left, right, likeness: found.likeness(left, right) }
+    if offer.likeness == 0.0 { continue }
+    places.of_left[left] = offer
+    places.of_right[right] = offer
+  }
+
+  places
+}
+
+// Whether most items share as many clues with the one in the same position as with their best
+// offer.
+fn Pairing.look_unmoved(
+  self,
+  found: Clues,
+  in_place: [(Size, Size)],
+  places: Places,
+  offers: [Offer],
+) -> Bool {
+  paired = in_place.count(((left, right)) => @pairs[left]?.right == right)
+  unpaired = offers.count(best => {
+    places.of_left[best.left] is some(own) and own.shared_count(found) >= best.shared_count(found)
+  })
+
+  paired + unpaired > min(@pairs.size, @is_taken.size) / 2
+}
+
+// Two items in the same position are only parted for a rival that's at least as alike.
+fn Pairing.may_part(self, place: Offer?, rival: Offer, found: Clues, are_unmoved: Bool) -> Bool {
+  own = place else return true
+  if not @are_free(own.left, own.right) { return true }
+  if rival.likeness < own.likeness { return false }
+
+  // A rare value that matches by chance can outweigh several steady ones, so clues are counted too.
+  // But in a shuffled list, it's the items in the same position that match by chance.
+  not are_unmoved
+    or found.share_identity(rival.left, rival.right)
+    or rival.shared_count(found) >= own.shared_count(found)
+}
+
 // `holders` has the items on the right that have each clue, last first. Taken ones are dropped from
 // it as they're met.
-fn Pairing.best_offer(self, left: Size, found: Clues, edit holders: [List<Size>]) -> Offer? {
+fn Pairing.best_offer(
+  self,
+  left: Size,
+  found: Clues,
+  places: Places,
+  edit holders: [List<Size>],
+  is_allowed: fn(Offer) -> Bool,
+) -> Offer? {
+  // In a long list, the search may end before it meets the item in the same position.
   var best: Offer? = none, tried = 0
+  if places.of_left[left] is some(own) and not @is_taken[own.right] { best = own }
+
   var unexplored = 0.0
   for clue in found.of_left[left] { unexplored += found.weights[clue] }
 
@@ -319,7 +399,7 @@ fn Pairing.best_offer(self, left: Size, found: Clues, edit holders: [List<Size>]
       }
 
       offer = Offer { left, right, likeness: found.likeness(left, right) }
-      if best.map(rival => offer.beats(rival)) else true { best = offer }
+      if (best.map(rival => offer.beats(rival)) else true) and is_allowed(offer) { best = offer }
       tried += 1
       if tried == max_candidates { return best }
     }
@@ -333,6 +413,8 @@ fn Offer.beats(self, rival: Offer) -> Bool {
   if @likeness != rival.likeness { return @likeness > rival.likeness }
   (@left - @right).abs() < (rival.left - rival.right).abs()
 }
+
+fn Offer.shared_count(self, found: Clues) -> Int { found.shared_count(@left, @right) }
 
 fn Pairing.pair_the_rest(edit self) {
   proved require @is_sound(@pairs.size, @is_taken.size)
