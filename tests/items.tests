@@ -3,7 +3,7 @@
 
 import random
 import shadow { Summary }
-import ./helpers { sites, summarize }
+import ./helpers { sites, summarize, suspects }
 
 // Fields that could be mistaken for what tells items apart. Each N is one drawn number.
 const decoys: List<Text> = [
@@ -63,4 +63,18 @@ test "an item is compared with itself, whatever else it holds" (seed: Int) {
     fields = List.filled_by(count, _ => copy decoys[rng.below(decoys.size)])
     expect_paired_by_id(draw_ids(edit rng), draw_ids(edit rng), fields, edit rng)
   }
+}
+
+test "an item's own id decides, even if it's an object or a list" {
+  (a, b) = each(("<'$oid': 'a'>", "<'$oid': 'b'>"), ("['a']", "['b']"))
+  summary = summarize(100, 1, (_, server, _) => {
+    (first, second) = if server is :second_old { ("w2", "w1") } else { ("w1", "w2") }
+    cents = if server is :new { 99 } else { 100 }
+    "[<'_id': {a}, 'cents': {cents}, 'worker': <'name': '{first}'>>,"
+      + " <'_id': {b}, 'cents': 200, 'worker': <'name': '{second}'>>]"
+  })
+
+  expect suspects(summary) == ["$[].cents value always_agreed"]
+  expect summary.report().suspects[0].score == 10.0
+  expect sites(summary.report().noise) == ["$[].worker.name value"]
 }
