@@ -14,8 +14,18 @@ const decoys: List<Text> = [
   "[1N, 2N, 3N, 4N, 5N, 6N, 7N, 8N, 9N]",
 ]
 
-fn item(id_key: Str, id: Int, fields: [Text], edit rng: random.Rng) -> Text {
-  var text = "<'{id_key}': {id}, 'cents': {id}"
+// Ways to write four different ids. In some, no one part tells them apart.
+const spellings: List<List<Text>> = [
+  ["0", "1", "2", "3"],
+  ["<'$oid': 'a'>", "<'$oid': 'b'>", "<'$oid': 'c'>", "<'$oid': 'd'>"],
+  ["<'id': 0, 'of': 0>", "<'id': 0, 'of': 1>", "<'id': 1, 'of': 0>", "<'id': 1, 'of': 1>"],
+  ["[0, 1]", "[1, 0]", "[0, 1, 1]", "[1, 1, 0]"],
+  ["<'at': [0, 1]>", "<'at': [1, 0]>", "<'at': [0]>", "<'at': [0, 0]>"],
+  ["[]", "<>", "[[]]", "''"],
+]
+
+fn item(id_key: Str, id: Str, cents: Int, fields: [Text], edit rng: random.Rng) -> Text {
+  var text = "<'{id_key}': {id}, 'cents': {cents}"
   for at, field in fields {
     text.add(", 'f{at}': {field.replace("N", "{rng.below(4)}")}")
   }
@@ -28,13 +38,20 @@ fn differences(old: Text, new: Text) -> List<Text> {
   sites(summary.report().suspects)
 }
 
-fn expect_paired_by_id(old_ids: [Int], new_ids: [Int], fields: [Text], edit rng: random.Rng) {
+fn expect_paired_by_id(
+  old_ids: [Int],
+  new_ids: [Int],
+  written: [Text],
+  cents: [Int],
+  fields: [Text],
+  edit rng: random.Rng,
+) {
   // If each list has ids of its own, they may be made up, and then pairing is a guess. If each has
   // names of its own, an item may have been renamed.
   one_has_all = old_ids.all(id => new_ids.has(id)) or new_ids.all(id => old_ids.has(id))
   id_key = ["id", "_id", "uuid", "key", "sku", "name"][rng.below(if one_has_all { 6 } else { 5 })]
-  old = Map.of(old_ids, id => (id, item(id_key, id, fields, edit rng)))
-  new = Map.of(new_ids, id => (id, item(id_key, id, fields, edit rng)))
+  old = Map.of(old_ids, id => (id, item(id_key, written[id], cents[id], fields, edit rng)))
+  new = Map.of(new_ids, id => (id, item(id_key, written[id], cents[id], fields, edit rng)))
 
   var expected = Set<Text>()
   for id, was in old {
@@ -61,7 +78,18 @@ test "an item is compared with itself, whatever else it holds" (seed: Int) {
   var rng = random.new(seed)
   for count in [1, 2, 3, 20] {
     fields = List.filled_by(count, _ => copy decoys[rng.below(decoys.size)])
-    expect_paired_by_id(draw_ids(edit rng), draw_ids(edit rng), fields, edit rng)
+    for written in spellings {
+      for cents in [[0, 1, 2, 3], [5, 5, 5, 5]] {
+        expect_paired_by_id(
+          draw_ids(edit rng),
+          draw_ids(edit rng),
+          written,
+          cents,
+          fields,
+          edit rng,
+        )
+      }
+    }
   }
 }
 
