@@ -37,6 +37,8 @@
 - A unique field named id, _id, uuid, key, name or sku is trusted most when items are paired, at any
   depth. A match there outweighs one matching value in a field with another name, however few ids
   two lists share.
+- Such a field is compared whole, so `[1, 2]` and `[2, 1]` are different ids. An item whose id the
+  other list lacks is still paired with one that differs from it only in the order of its lists.
 - If such a field is the item's own, and one list has all of the other's values in it, only another
   such field can outweigh it.
 - Items whose own ids differ aren't made the same item by an id further in, such as their owner's.

@@ -327,7 +327,8 @@ The proofs leave these gaps:
   told apart by a 64-bit hash.
 - That items in the same position are only parted for a partner that's at least as alike.
 - Which items the guess pairs. An item's own unique `id`, `_id`, `uuid`, `key`, `name` or `sku` decides,
-  if one list has all of the other's and no two such fields conflict. Anything else is a best guess.
+  if one list has all of the other's and no two such fields conflict. It may be an object or a list,
+  which is compared whole. Anything else is a best guess.
   A wrong guess can make a steady field or order look noisy, or put a change under `[?]`. Items are
   known by a 64-bit hash, so two that were made to collide can be paired wrongly too, though they're
   never taken as equal.

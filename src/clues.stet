@@ -1,5 +1,5 @@
 // Measures how alike the items of two lists are. A clue is one scalar in one field of an item, such
-// as `"id": 7`, and items that share telling clues are probably the same item.
+// as `"cents": 7`, or the whole of an id. Items that share telling clues are probably the same.
 
 import splitmix
 import ./value { Value, hash }
@@ -158,22 +158,66 @@ const whole_item: u64 = 0  // The hash of the field that holds all the others.
 
 fn Index.clues_of(edit self, item: Value) -> List<Size> {
   var clues = List<Size>()
-  @collect(item, whole_item, :other, edit clues)
+  _ = @collect(item, whole_item, :other, edit clues)
   clues.sort()
   clues.dedup()
   clues
 }
 
-fn Index.collect(edit self, value: Value, field: u64, meaning: Meaning, edit clues: List<Size>) {
+// Returns a hash of the field and its whole value, so that ids within ids are only read once.
+fn Index.collect(
+  edit self,
+  value: Value,
+  field: u64,
+  meaning: Meaning,
+  edit clues: List<Size>,
+) -> u64 {
   inner = splitmix.mix(field +% splitmix.increment)
+  var whole = inner +% u64(Int(value.type_of()))
   match value {
     :object(members) => for key, member in members {
-      @collect(member, hash(key, inner), meaning_of(key, field != whole_item), edit clues)
+      part = @collect(member, hash(key, inner), meaning_of(key, field != whole_item), edit clues)
+      whole = splitmix.mix(whole +% part)
     }
-    :list(items) => for item in items { @collect(item, inner, :other, edit clues) }
-    :scalar(_, _) | :not_json(_) => {
-      clue = Clue { field: @fields.position_or_insert(field, Field { meaning }) }
-      clues.push(@clues.position_or_insert(inner ^ value.digest(), clue))
+    :list(items) => for item in items {
+      whole = splitmix.mix(whole +% @collect(item, inner, :other, edit clues))
+    }
+    :scalar(_, _) | :not_json(_) => whole = inner ^ value.digest()
+  }
+
+  if meaning is not :other or value is not :object(_) | :list(_) {
+    clue = Clue { field: @fields.position_or_insert(field, Field { meaning }) }
+    clues.push(@clues.position_or_insert(whole, clue))
+  }
+
+  whole
+}
+
+// For each item of the two lists, a hash of its own unique ids that are objects or lists, and that
+// the other list has too. It tells the ids [1, 2] and [2, 1] from one list that was shuffled.
+pub fn shared_compound_ids(left: [Value], right: [Value]) -> (List<u64>, List<u64>) {
+  var of_left = List.filled(left.size, u64(0)), of_right = List.filled(right.size, u64(0))
+  for key in naming_keys {
+    on_left = compound_ids(left, key) else continue
+    on_right = compound_ids(right, key) else continue
+    for id, at in on_left {
+      other = on_right.get(id) else continue
+      of_left[at] = of_left[at] +% id
+      of_right[other] = of_right[other] +% id
     }
   }
+
+  (of_left, of_right)
+}
+
+// Which item has each object or list in this field. Returns none if two have the same.
+fn compound_ids(items: [Value], key: Str) -> Map<u64, Size>? {
+  var holders = Map<u64, Size>()
+  for at, item in items {
+    if item is :object(members) and members.get(key) is some(id) and id is :object(_) | :list(_) {
+      if holders.get_or_insert(hash(key, id.digest()), at) != at { return none }
+    }
+  }
+
+  holders
 }

@@ -121,10 +121,13 @@ fn pair_from_left(
 
   var pairing = Pairing.new(left.size, right.size)
   pairing.pair_equal(at => left_digests[at], at => right_digests[at])
-  pairing.pair_equal(
-    at => left[at].digest(ignores_order: true),
-    at => right[at].digest(ignores_order: true),
-  )
+  if pairing.missing > 0 {
+    (left_ids, right_ids) = clues.shared_compound_ids(left, right)
+    pairing.pair_equal(
+      at => left[at].digest(ignores_order: true) +% left_ids[at],
+      at => right[at].digest(ignores_order: true) +% right_ids[at],
+    )
+  }
 
   pairs = if pairing.missing <= 0 {
     pairing.finish()

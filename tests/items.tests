@@ -106,3 +106,8 @@ test "an item's own id decides, even if it's an object or a list" {
   expect summary.report().suspects[0].score == 10.0
   expect sites(summary.report().noise) == ["$[].worker.name value"]
 }
+
+test "a list that's only shuffled isn't taken for another id" {
+  expect differences("[<'sku': [1, 2]>, <'sku': [3]>]", "[<'sku': [2, 1]>, <'sku': [3]>]")
+    == ["$[].sku order"]
+}
