@@ -1,0 +1,82 @@
+// Keys and names that the old copies never both had.
+
+import shadow { Identity, Summary }
+import ./helpers { Server, summarize_by, suspects }
+
+fn has_extra(request: Int, server: Server) -> Bool { request < 2 and server is not :second_old }
+
+fn item(id: Int, server: Server) -> Text { "<'id': {id}, 'at': {Int(server) + 1}>" }
+
+fn items(request: Int, server: Server) -> List<Text> {
+  if has_extra(request, server) { [item(1, server), item(2, server)] } else { [item(1, server)] }
+}
+
+fn by_id(count: Int, reply: fn(Int, Server) -> List<Text>, first_request: Int = 0) -> Summary {
+  summarize_by(
+    [Identity.new("$", "id")],
+    count,
+    (request, server) => "[{reply(request, server).join(",")}]",
+    first_request,
+  )
+}
+
+fn listed(summary: Summary) -> List<Text> {
+  summary.report().suspects[0].items.map(each => "{each.path} {each.new_differed}")
+}
+
+fn expect_only_noise(summary: Summary, path: Str) {
+  expect suspects(summary) == []
+  [finding] = summary.report().noise.filter(each => each.path == path) else panic("not one finding")
+  expect finding.aspect is :value
+  expect (finding.seen, finding.counts.old_differed, finding.counts.new_differed) == (102, 100, 102)
+}
+
+test "what an item holds is judged with the others, if the old copies never both had it" {
+  expect_only_noise(by_id(100, items), "$[].at")
+}
+
+test "so is what a collapsed key holds" {
+  summary = summarize_by([], 100, (request, server) => {
+    held = "<'at': {Int(server) + 1}>"
+    "<'u{request % 10}': {held}{if has_extra(request, server) { ", 'u77': {held}" } else { "" }}>"
+  })
+
+  expect_only_noise(summary, "$.*.at")
+}
+
+fn agreeing_once(request: Int, server: Server) -> List<Text> {
+  if request == 2 { [item(1, server), item(2, :first_old)] } else { items(request, server) }
+}
+
+test "one request in which both had the item is enough, even in another batch" {
+  summary = by_id(100, agreeing_once)
+  expect suspects(summary) == ["$[].at value agreed_for_key"]
+  expect listed(summary) == ["$[=2].at 2"]
+
+  var merged = Summary.new()
+  for (first, count) in [(0, 2), (3, 97), (2, 1)] {
+    merged.merge(Summary.from_json(by_id(count, agreeing_once, first).to_json()))
+  }
+
+  expect merged.report() == summary.report()
+}
+
+test "a path on which the old copies never disagreed is still a suspect" {
+  summary = by_id(100, (request, server) => {
+    items(request, server).map(each => {
+      each.replace(">", ", 'cents': {if each == item(2, :new) { 6 } else { 5 }}>")
+    })
+  })
+
+  expect suspects(summary) == ["$[].cents value always_agreed"]
+}
+
+test "an item's presence is still judged by itself" {
+  summary = by_id(100, (request, server) => {
+    is_added = request >= 98 and server is :new
+    if is_added { [item(1, server), item(3, server)] } else { items(request, server) }
+  })
+
+  expect suspects(summary) == ["$[] presence agreed_for_key"]
+  expect listed(summary) == ["$[=3] 2"]
+}
