@@ -50,6 +50,7 @@ fn is_blank_against(a: Reply, b: Reply, at: [Text], aspect: Aspect) -> Bool {
 type Facts {
   seen: Int = 0,
   as_object: Int = 0,
+  in_both_old_copies: Int = 0,
   counts: Map<Aspect, Counts> = Map(),
   alone: List<(Aspect, Direction, Int)> = [],  // With the server, each time that one was alone.
 }
@@ -71,6 +72,7 @@ fn gather(batch: [Replies]) -> Map<Keys, Facts> {
       if not pairs.any(((a, b)) => is_compared(replies[a], replies[b], at)) { continue }
       edit facts = all.get_or_insert(at, Facts {})
       facts.seen += 1
+      facts.in_both_old_copies += Int(has(replies[0], at) and has(replies[1], at))
       holders = replies.filter(reply => has(reply, at))
       if holders.size > 1 and holders.any(reply => key_count(reply, at) > 0) {
         facts.as_object += 1
@@ -104,11 +106,16 @@ fn gather(batch: [Replies]) -> Map<Keys, Facts> {
 }
 
 // A path as the report shows it, and with a `*` only for the keys that have no history.
-type Names { shown: Keys, own: Keys }
+// That can differ between the last key's presence and what it holds.
+type Names { shown: Keys, of_presence: Keys, of_contents: Keys }
+
+fn Names.own(self, aspect: Aspect) -> Keys {
+  if aspect is :presence { @of_presence } else { @of_contents }
+}
 
 fn name_paths(all: Map<Keys, Facts>, interchangeable: [Text]) -> Map<Keys, Names> {
   var names = Map<Keys, Names>()
-  names[[]] = Names { shown: [], own: [] }
+  names[[]] = Names { shown: [], of_presence: [], of_contents: [] }
   for depth in 1..=2 {
     level = all.keys().filter(at => at.size == depth)
     for shown, paths in level.group_by(at => copy names[at[..depth - 1]].shown) {
@@ -133,11 +140,18 @@ fn name_paths(all: Map<Keys, Facts>, interchangeable: [Text]) -> Map<Keys, Names
         key = at[depth - 1]
         as_id = ids.has(key) and ids.size >= 4
         as_word = words.has(key) and words.size >= 16 and words.size >= 5 * average
-        has_no_history = interchangeable.has(written(shown + ["*"]))
-          or (once.has(key) and (as_id or (words.has(key) and made_up >= 8)))
+        lacks_history_if_once = as_id or (words.has(key) and made_up >= 8)
+        has_no_history =
+          interchangeable.has(written(shown + ["*"])) or (once.has(key) and lacks_history_if_once)
+        is_collapsed = has_no_history or as_id or as_word
+        both_had = paths.any(each => each[depth - 1] == key and all[each].in_both_old_copies > 0)
+        holds_no_history =
+          has_no_history or (is_collapsed and not both_had and lacks_history_if_once)
+        above = names[at[..depth - 1]].of_contents
         names[at] = Names {
-          shown: shown + [if has_no_history or as_id or as_word { "*" } else { key }],
-          own: names[at[..depth - 1]].own + [if has_no_history { "*" } else { key }],
+          shown: shown + [if is_collapsed { "*" } else { key }],
+          of_presence: above + [if has_no_history { "*" } else { key }],
+          of_contents: above + [if holds_no_history { "*" } else { key }],
         }
       }
     }
@@ -224,8 +238,10 @@ fn expect_as_modeled(batch: [Replies], options: Options) {
       finding = found else continue
       expect finding.counts == counts and finding.seen == paths.sum(at => all[at].seen)
 
-      by_key =
-        paths.filter(at => names[at].own != shown).group_by(at => copy names[at].own).values()
+      by_key = paths
+        .filter(at => names[at].own(aspect) != shown)
+        .group_by(at => names[at].own(aspect))
+        .values()
       reaches = by_key.filter(group => score(total(group, all, aspect)) >= options.threshold)
       has_agreed_key = by_key.any(group => is_unexplained(total(group, all, aspect)))
       expect (finding.verdict is :always_agreed) == is_unexplained(counts)
@@ -290,7 +306,7 @@ fn Style.kept(self, keys: [Text], loss: F64, edit rng: random.Rng) -> Keys {
 
 fn draw_batch(edit rng: random.Rng) -> List<Replies> {
   (outer, inner) = (draw_style(edit rng), draw_style(edit rng))
-  loss = [0.0, 0.03][rng.below(2)]
+  loss = [0.0, 0.03, 0.3][rng.below(3)]
   fault = [0.02, 0.1, 0.7][rng.below(3)]
   var noise = Map<(Text, Text), F64>()
   List.filled_by(rng.between(1, 40), _ => {

@@ -87,8 +87,10 @@ test "each name that comes back is a suspect just when it would be one alone" (s
     var expected = List<(Int, Text)>(), outlasts_muting = totals.0 == 0
     for name, each in judged {
       seen = histories[name].count(sent => sent.any(one => one is not none))
-      if seen > 1 and each.is_suspect { expected.push((-each.new_differed, "$[={name}]{field}")) }
-      if seen > 1 and each.old_differed == 0 and each.new_differed > 0 { outlasts_muting = true }
+      both_had = histories[name].any(sent => sent[0] is not none and sent[1] is not none)
+      if seen <= 1 or not (both_had or aspect is :presence) { continue }
+      if each.is_suspect { expected.push((-each.new_differed, "$[={name}]{field}")) }
+      if each.old_differed == 0 and each.new_differed > 0 { outlasts_muting = true }
     }
 
     expect finding.items.map(item => (-item.new_differed, item.path)) == expected.sorted()

@@ -1,5 +1,6 @@
 // Keys and names that the old copies never both had.
 
+import random
 import shadow { Identity, Summary }
 import ./helpers { Server, summarize_by, suspects }
 
@@ -79,4 +80,30 @@ test "an item's presence is still judged by itself" {
 
   expect suspects(summary) == ["$[] presence agreed_for_key"]
   expect listed(summary) == ["$[=3] 2"]
+}
+
+test "a value that always varies is no suspect, whichever requests the old copies fail" (
+  seed: Int,
+) {
+  var rng = random.new(seed)
+  shapes: List<Text> = [
+    "[<'id': K, 'at': V>]",
+    "[<'id': K, 'times': [V]>]",
+    "[<'id': K, 'by': <'uK': V>>]",
+    "<'uK': V>",
+    "<'uK': <'at': V>>",
+    "<'uK': [<'id': K, 'at': V>]>",
+  ]
+
+  // The first requests have ids of their own, so that keys are collapsed, and none of them fails.
+  asked = List.filled_by(30, at => if at < 4 { Int(at) } else { rng.below(30) })
+  failing = List.filled_by(30, at => if at < 4 or rng.chance(0.6) { -1 } else { rng.below(2) })
+  shape = shapes[rng.below(shapes.size)]
+  identities = [Identity.new("$", "id"), Identity.new("$.*", "id")]
+  summary = summarize_by(identities, 30, (request, server) => {
+    if failing[request] == Int(server) { return "Bad gateway" }
+    shape.replace("K", "{asked[request]}").replace("V", "{Int(server) + 1}")
+  })
+
+  expect suspects(summary) == []
 }
