@@ -5,23 +5,34 @@
   that a covered suspect becomes noise, but SPEC.md and rule 1 forbid that for such a difference,
   and the ticket doesn't lift them. So that suspect stays, just as if nothing were muted. With
   `$.took_ms` muted, a new version that drops the field is still reported.
+- Should "as if it had been seen once" go further? It's taken literally, so `agreed_for_key` is still
+  said without a comparison wherever it would be for a key or name that was seen once. That's under a
+  collapsed word that isn't made up, and where another key or name in the path has a history but
+  nothing that's judged with it was compared.
+- What if a trusted field, such as `sku`, holds a list whose order varies? Its whole value is taken to
+  include that order. So if its item has other noise too, the item can be compared under `[?]`.
 
 ## Rules that must always hold
 1. A difference on a path where the old copies always agreed is never dismissed as noise, even if
    the path is muted. A collapsed id or made-up word that was seen once is judged with the other
    keys in its place, and an item with no name, or one that was seen once, with the other items.
+   If the old copies never both had a collapsed key or a name in one request, what it holds is judged
+   as if it had been seen once, though its presence isn't. A finding on which they never disagreed at
+   all is a suspect, even if they were never compared there.
 2. A list whose order varies is still checked for its contents. More widely, one kind of noise on a
    path never excuses another kind of difference there.
 3. Summaries of separate batches, saved or not, merge to the same counts, samples and report as one
    combined batch, including the listed items and what's unused.
 4. Collapsing changing keys never hides a difference under a key that keeps coming back, even one on
-   which the old copies sometimes disagree, unless the caller declared the keys interchangeable.
+   which the old copies sometimes disagree, unless the caller declared the keys interchangeable. The
+   only other exception is what's held by a key that the old copies never both had.
 5. A new version that, in each request, answers as one of the old copies does is never a suspect,
    whatever identities are given.
 6. The rule on blanks only turns noise into a suspect. It never changes any other suspect's verdict,
    score, counts or samples. Any suspect does list an item that's only `one_sided` by itself.
 7. Noise in one item never excuses a difference in an item with another name that keeps coming back,
-   unless the caller declared them interchangeable.
+   unless the caller declared them interchangeable. The only other exception is what's held by a name
+   that the old copies never both had.
 8. Whatever identities are given, even wrong ones, a change in a list's contents is still counted.
 9. Muting changes no count, and no finding on a path that it doesn't cover.
 10. Every finding is still in the report, exactly once, whatever is muted.
@@ -80,6 +91,9 @@
 - In a name's presence, two lists are as far apart as their numbers of items with that name.
 - A name's requests are counted over the whole collapsed path of its list. One request is one,
   however many of its lists there had the name.
+- The old copies both had a key or name if they once had it in the same object or list, anywhere on
+  that one's collapsed path. What it holds is its own type, value, length, order and key count, and
+  all below it.
 - Under a key or a name with a history, the items that have none are also judged as one group, apart
   from the items beside them that have one. Keys are grouped in the same way.
 - A listed item's path has `[]` or `*` for each name or key in it that has no history.

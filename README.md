@@ -41,7 +41,7 @@ demo/main.stet is a longer example, with shuffled lists, changing keys and merge
 | `summary.add(triple)` | Counts one request. It fails only for a reply that is over 1,000 levels deep, or 1 GiB or more |
 | `Identity.new(path, field)` | Says what identifies a list's items, for a triple's `identities`. It fails with a `BadIdentity` that quotes it, unless it's well formed |
 | `summary.merge(other)` | Adds another batch |
-| `summary.to_json()`, `Summary.from_json(text)` | Save and load a summary. One that was saved without counts of blanks has no copy alone blank or alone filled |
+| `summary.to_json()`, `Summary.from_json(text)` | Save and load a summary. One that was saved without counts of blanks has no copy alone blank or alone filled. In one that doesn't say which keys and names both old copies had, they had them all |
 | `summary.report(options)` | Returns ranked `suspects`, the `noise` and what's `unused`, which you can print or read as data |
 
 Give each endpoint its own `route`, or one's noise will count as another's. To compare a status or
@@ -235,9 +235,13 @@ with the other keys in its place. Any other key is also judged by itself, even a
 with no history. If that gives false alarms and you know that the keys are alike, report with
 `Options { interchangeable: ["$.users.*"] }`, writing the path as the report does.
 
+If the old copies never both had a collapsed key or a name in one request, they were never compared on
+what it holds. That's then judged as if the key or name had been seen once. Its own presence keeps its
+history.
+
 A summary remembers each different key, so its size grows with their number, but not with the number
-of requests. One core compares about 10,000 triples a second, if each reply is a shuffled list of 20
-small records.
+of requests. With nested keys, it grows with the number of their combinations. One core compares about
+10,000 triples a second, if each reply is a shuffled list of 20 small records.
 
 ## Limits
 A real change can pass as noise in these cases:
@@ -245,7 +249,7 @@ A real change can pass as noise in these cases:
 - **Items with no name share one path.** Noise in any item's price is background for theirs. Items
   with the same name, such as Set-Cookie headers, share one history too.
 - **A key or name that was seen once is judged with the others in its place,** so their noise can
-  excuse it.
+  excuse it. So is what a key or name holds, if the old copies never both had it.
 - **Without an identity, the field that identifies items is a guess,** and a wrong one makes steady
   fields look noisy, as a wrong identity does. It's wrong for an `id` that is only a row number, for
   `order_id` beside a varying `worker.name`, and for a feed whose members vary and whose items have
@@ -266,6 +270,10 @@ copies sometimes disagree on it, so among thousands, one can reach the threshold
 random ad that only the new version happens to send twice is a suspect. Declare such lists
 interchangeable.
 
+`always_agreed` includes a path on which the old copies were never compared, as when one of them
+failed each request that had it. `agreed_for_key` can too, under a collapsed word, or where keys or
+names are nested.
+
 ## What's proved
 These hold for every call that returns. The claims are in shadow.stet, proved.stet and
 src/report.stet, and src/rules.stet says what they mean by a path.
@@ -281,7 +289,8 @@ src/report.stet, and src/rules.stet says what they mean by a path.
   a suspect unless the old copies were counted as disagreeing on that path, in the same aspect.
 - **One key's noise doesn't excuse another's difference, nor one item's another's.** The exceptions
   are nameless items, and keys and names that were seen just once on that exact path or were declared
-  interchangeable. Those may be excused by the others in the same finding.
+  interchangeable. So is what a key or name holds, but not its presence, if the old copies were never
+  counted as both having it on that exact path. Those may be excused by the others in the same finding.
 - **Counted agreement is never dismissed.** No finding is noise if its counts show that the new version
   differed and the old copies never did.
 - **A new version that never differs has no suspects.** If it wasn't counted as differing or as the
@@ -304,10 +313,13 @@ The proofs leave these gaps:
 - Reading a reply: two are read alike only if they have the same value.
 - That a difference is counted on the right path and against the right copy, that a change in order
   alone is found, and that a shuffle counts as nothing else. Counts and verdicts are compared with a
-  plain model, for optional fields, lists of numbers and lists of records with ids.
+  plain model, for optional fields, lists of numbers and lists of records with ids. A shuffle does
+  count as more if it turns one item's id into another's.
 - Which keys are collapsed, and when `key_count` is shown. These are compared with a second model,
   for objects nested two deep. So is the history of a key that comes back under different parents,
   each of which was seen just once. `.?` has examples only.
+- Which keys and names both old copies had, and that having one under one parent gives it a history
+  under the others.
 - A new version that copies an old one is never counted as differing, so it's never a suspect.
 - Merged batches have the same samples and report as one batch. A saved summary reads back, and some
   impossible ones are refused.

@@ -79,12 +79,18 @@ pub fn Summary.report(self, options: Options = Options {}) -> Report {
   }
 
   // Under keys and names that keep coming back, a difference where the old copies always agreed is
-  // a suspect. Only a nameless item among named ones is judged with them.
+  // a suspect. The exceptions are a nameless item among named ones, and what's held by a key or
+  // name that the old copies never both had.
   claim every site, tally in @evidence.tallies {
     if tally.counts.new_differed > 0
         and tally.counts.old_differed == 0
         and report.is_always_judged(site)
-        and rules.keeps_coming_back(site.path, @evidence.seen, options.interchangeable)
+        and rules.keeps_coming_back(
+          site.path,
+          rules.subject_of(site.aspect),
+          @evidence.seen,
+          options.interchangeable,
+        )
         and (every other, _ in @evidence.tallies {
           not rules.is_nameless_beside(site.path, other.path)
         }) {

@@ -64,6 +64,7 @@ test "a damaged summary is refused" {
     (`"crowding":1`, `"crowding":2,"partings":[{"elsewhere":2}]`),
     (`"crowding":1`, `"crowding":2,"partings":[{},{}]`),
     (`"new_stood_out":1`, `"new_stood_out":0`),
+    (`"tallies":[]`, `"tallies":[],"uncompared":3`),
     (`"as_object":2`, `"as_object":0`),
     (`"requests":2`, `"requests":72057594037927936`),
   )

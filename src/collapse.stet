@@ -1,7 +1,7 @@
 // Learns which keys are data, such as ids, and not the names of fields. Each such key is replaced
 // by `*`, so that the paths under all of them become one. Every item's name is replaced by `[]`.
 
-import ./diff { Site }
+import ./diff { Aspect, Site }
 import ./evidence { Evidence, Seen }
 import ./path
 import ./rules
@@ -19,6 +19,13 @@ pub data Placement {
   // The same, but with each key or name that has a history left in. Paths that share this are
   // judged by themselves too, so that noise under one that keeps coming back can't excuse another.
   own_path: Text,
+  // If the last key or name has a history only of its presence, the own path for that.
+  presence_path: Text? = none,
+}
+
+pub fn Placement.for_aspect(self, aspect: Aspect) -> Placement {
+  own_path = if aspect is :presence { @presence_path else @own_path } else { @own_path }
+  Placement { path: @path, own_path }
 }
 
 pub data Collapsed {
@@ -35,7 +42,7 @@ pub fn Collapsed.placement(self, site: Site) -> Placement? {
 
   found = try @placements[site.path]
   if site.aspect is :key_count and not @with_changing_keys.has(found.path) { return none }
-  found
+  found.for_aspect(site.aspect)
 }
 
 // The positions of the steps in a collapsed path that lead into a list with names.
@@ -53,7 +60,8 @@ pub fn Collapsed.named_levels(self, collapsed_path: Str) -> List<Size> {
 
 pub spec fn Collapsed.placed(self, site: Site) -> Placement? {
   some(some(found)) = @placements.get(site.path) else return none
-  if site.aspect is :key_count and not @with_changing_keys.has(found.path) { none } else { found }
+  if site.aspect is :key_count and not @with_changing_keys.has(found.path) { return none }
+  found.for_aspect(site.aspect)
 }
 
 // The path is only changed as the rules allow, and is only left out if it goes through a `.?`.
@@ -64,9 +72,12 @@ pub spec fn is_fair(
   interchangeable: [Text],
 ) -> Bool {
   found = placement else return rules.is_among_unmatched_keys(of_path)
+  presence_path = found.presence_path else found.own_path
   rules.stands_for(found.path, of_path)
     and rules.stands_for(found.own_path, of_path)
-    and rules.keeps_history(found.own_path, of_path, evidence.seen, interchangeable)
+    and rules.stands_for(presence_path, of_path)
+    and rules.keeps_history(found.own_path, of_path, :contents, evidence.seen, interchangeable)
+    and rules.keeps_history(presence_path, of_path, :presence, evidence.seen, interchangeable)
 }
 
 pub spec fn Collapsed.is_fair(self, evidence: Evidence, interchangeable: [Text]) -> Bool {
@@ -149,26 +160,39 @@ fn place(
   role: Role = match step {
     :key(key) => objects[parent.path].role(key)
     :named(_) if interchangeable.has(parent.path + "[]") => :anonymous
-    :named(_) if evidence.seen[each_path].requests > 1 => :changing
-    :named(_) => if lists[parent.path].recurring.has(last) { :changing } else { :anonymous }
+    :named(_) => lists[parent.path].role(last, evidence.seen[each_path])
     else => :fixed
   }
 
   proof rules.add_step(parent.path, each_path, parent_path.size)
   proof rules.add_step(parent.own_path, each_path, parent_path.size)
   proof rules.add_own_step(
-    parent.own_path, each_path, parent_path.size, evidence.seen, interchangeable,
+    parent.own_path, each_path, parent_path.size, :presence, evidence.seen, interchangeable,
+  )
+  proof rules.add_own_step(
+    parent.own_path, each_path, parent_path.size, :contents, evidence.seen, interchangeable,
   )
 
   wildcard: Str = if step is :named(_) { "[]" } else { ".*" }
   Placement {
     path: parent.path + if role is :fixed { last } else { wildcard },
-    own_path: parent.own_path + if role is :anonymous { wildcard } else { last },
+    own_path: parent.own_path + if role is :anonymous | :uncompared { wildcard } else { last },
+    presence_path: if role is :uncompared { parent.own_path + last } else { none },
   }
 }
 
 // The names in the lists at one path, as their steps are written.
-type Roll { first_marks: Map<Text, u64?> = Map(), recurring: Set<Text> = Set() }
+type Roll {
+  first_marks: Map<Text, u64?> = Map(),
+  recurring: Set<Text> = Set(),
+  compared: Set<Text> = Set(),  // Both old copies have had these in some list.
+}
+
+// `seen` is of the name in just one of the lists.
+fn Roll.role(self, name: Str, seen: Seen) -> Role {
+  if seen.requests <= 1 and not @recurring.has(name) { return :anonymous }
+  if seen.is_compared() or @compared.has(name) { :changing } else { :uncompared }
+}
 
 // Takes a roll of the names that end the paths in `level`, for each collapsed path above them.
 fn study_lists(level: [Str], evidence: Evidence, collapsed: Collapsed) -> Map<Text, Roll> {
@@ -183,6 +207,7 @@ fn study_lists(level: [Str], evidence: Evidence, collapsed: Collapsed) -> Map<Te
       roll.recurring.add(name)
     }
 
+    if evidence.seen[each_path].is_compared() { roll.compared.add(name) }
     _ = roll.first_marks.get_or_insert(name, mark)
   }
 
@@ -213,6 +238,7 @@ fn study_objects(
 
     edit history = census.keys.get_or_insert(key, History {})
     history.seen += evidence.seen[each_path].requests
+    if evidence.seen[each_path].is_compared() { history.is_compared = true }
     if evidence.tallies.get(Site { path: each_path, aspect: :presence }) is some(tally) {
       history.in_one_old_copy += tally.counts.old_differed
     }
@@ -235,6 +261,7 @@ spec fn is_counted(
     and census.keys.get(key) is some(history)
     and evidence.seen.get(each_path) is some(seen)
     and history.seen >= seen.requests
+    and (history.is_compared or seen.uncompared >= seen.requests)
 }
 
 spec fn are_declared(objects: Map<Text, Census>, interchangeable: [Text]) -> Bool {
@@ -245,11 +272,12 @@ spec fn are_declared(objects: Map<Text, Census>, interchangeable: [Text]) -> Boo
 }
 
 type Role =
-  | fixed      // It stays in the path.
-  | changing   // It's collapsed, but what the old copies did under it still counts by itself.
-  | anonymous  // It's collapsed, and is judged with all the others.
+  | fixed       // It stays in the path.
+  | changing    // It's collapsed, but what the old copies did under it still counts by itself.
+  | uncompared  // The old copies never both had it, so only its presence counts by itself.
+  | anonymous   // It's collapsed, and is judged with all the others.
 
-type History { seen: Size = 0, in_one_old_copy: Int = 0 }
+type History { seen: Size = 0, in_one_old_copy: Int = 0, is_compared: Bool = false }
 
 // The keys of the objects at one path.
 type Census {
@@ -282,6 +310,8 @@ fn Census.role(self, key: Str) -> Role {
     @is_interchangeable or (@keys.get(key) is some(known) and known.seen == 1)
   }
 
+  claim if result is :uncompared { @keys.get(key) is some(known) and not known.is_compared }
+
   if @is_interchangeable { return :anonymous }
 
   history = @keys[key]
@@ -289,15 +319,15 @@ fn Census.role(self, key: Str) -> Role {
 
   if is_id(key) {
     if @ids < min_ids { return :fixed }
-    return if history.seen == 1 { :anonymous } else { :changing }
+    if history.seen == 1 { return :anonymous }
+    return if history.is_compared { :changing } else { :uncompared }
   }
 
-  if history.seen == 1 and @made_up_words >= min_made_up_words { return :anonymous }
-  if @words >= min_words and @words >= min_word_turnover * (@total_seen / @objects) {
-    :changing
-  } else {
-    :fixed
-  }
+  // Unless words are made up, even one that was seen once is judged by itself.
+  are_made_up = @made_up_words >= min_made_up_words
+  if history.seen == 1 and are_made_up { return :anonymous }
+  if @words < min_words or @words < min_word_turnover * (@total_seen / @objects) { return :fixed }
+  if are_made_up and not history.is_compared { :uncompared } else { :changing }
 }
 
 fn is_rare(history: History, objects: Int) -> Bool { history.seen <= objects / 2 }

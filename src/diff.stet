@@ -41,8 +41,13 @@ pub fn Difference.toward(self, direction: Direction) -> read Quotes? {
   if direction is :blank { @blank } else { @filled }
 }
 
-// The paths that have been looked at, and whether each held objects with keys to compare.
-pub type Visited = Map<Text, Bool>
+pub data Visit {
+  is_in_both: Bool = false,  // Both replies had the path, so what it holds was compared.
+  is_object: Bool = false,   // It held objects with keys to compare.
+}
+
+// The paths that have been looked at.
+pub type Visited = Map<Text, Visit>
 
 // Whether two values are equal once their lists, at every level, are put in some other order.
 pub spec fn same_contents(left: Value, right: Value) -> Bool {
@@ -93,7 +98,7 @@ type Walk { identities: [Identity], here: Text, visited: Visited, found: Map<Sit
 fn Walk.compare(edit self, left: Value, right: Value) {
   claim if contents_agree(@found) { contents_agree(old @found) and same_contents(left, right) }
 
-  _ = @visited.get_or_insert(@here, false)
+  @visited.get_or_insert(@here, Visit {}).is_in_both = true
   match (left, right) {
     (:object(a), :object(b)) => @compare_objects(a, b)
     (:list(a), :list(b)) => @compare_lists(a, b)
@@ -130,7 +135,7 @@ fn Walk.compare_objects(edit self, left: Map<Text, Value>, right: Map<Text, Valu
     contents_agree(old @found) and same_contents(:object(left), :object(right))
   }
 
-  if left.size + right.size > 0 { @visited[@here] = true }
+  if left.size + right.size > 0 { @visited[@here].is_object = true }
 
   size = @here.size
   for key, field in left {
@@ -283,7 +288,7 @@ fn Walk.note(
     contents_agree(old @found) and (amount == 0 or not is_of_contents(aspect))
   }
 
-  _ = @visited.get_or_insert(@here, false)
+  _ = @visited.get_or_insert(@here, Visit {})
   edit difference = @found.get_or_insert_by(Site { path: @here, aspect }, () => {
     (left, right) = quote()
     Difference { amount: 0, left, right }

@@ -1,6 +1,7 @@
 // The counts for a batch of requests. Nothing here depends on what has been learned so far, and
 // every decision waits for the report. That is why batches can be merged in any order.
 
+import json { Json }
 import ./crowd
 import ./diff { Aspect, Difference, Direction, Site }
 import ./identity { Identity, Written }
@@ -18,12 +19,22 @@ pub data Triple {
   identities: [Identity] = [],  // If several match a list, the first decides.
 }
 
-// How many requests had a path, and in how many it held an object with keys.
-pub data Seen { requests: Size = 0, as_object: Size = 0 }
+pub data Seen {
+  requests: Size = 0,    // How many requests had a path.
+  as_object: Size = 0,   // In how many of those it held an object with keys.
+  uncompared: Size = 0,  // In how many of those the old copies didn't both have it.
+}
+
+// `uncompared` is saved beside these, where it's left out if it's zero.
+pub Seen is Json { skip uncompared }
+
+// Whether both old copies ever had the path in one request.
+pub fn Seen.is_compared(self) -> Bool { @uncompared < @requests }
 
 pub fn Seen.add(edit self, other: Seen) {
   @requests += other.requests
   @as_object += other.as_object
+  @uncompared += other.uncompared
 }
 
 // With how many requests an identity was given, and in how many it named an item.
@@ -57,14 +68,20 @@ pub fn of_triple(triple: Triple) -> Evidence {
 
   var visited = diff.Visited()
   between_old = diff.compare(first, second, root, edit visited, triple.identities)
+  old_visits = visited.values()  // A path keeps its position in the map as others are added.
   first_to_new = diff.compare(first, new, root, edit visited, triple.identities)
   second_to_new = diff.compare(second, new, root, edit visited, triple.identities)
 
   tallies = tally_up(triple.request, between_old, first_to_new, second_to_new)
 
   var seen = Map<Text, Seen>()
-  for each_path, is_object in visited {
-    seen[each_path] = Seen { requests: 1, as_object: Int(is_object) }
+  for each_path, visit in visited {
+    is_compared = old_visits.get(seen.size) is some(earlier) and earlier.is_in_both
+    seen[each_path] = Seen {
+      requests: 1,
+      as_object: Int(visit.is_object),
+      uncompared: Int(not is_compared),
+    }
   }
 
   identities = usage(triple.identities, first, second, new)
@@ -309,16 +326,15 @@ fn merge_marks(edit total: Map<Text, u64>, more: Map<Text, u64>) {
 }
 
 fn merge_seen(edit total: Map<Text, Seen>, more: Map<Text, Seen>) {
-  claim every at: Text, is_as_object: Bool {
-    times_seen(total, at, is_as_object)
-      == times_seen(old total, at, is_as_object) + times_seen(more, at, is_as_object)
+  claim every at: Text, how: Sighting {
+    times_seen(total, at, how) == times_seen(old total, at, how) + times_seen(more, at, how)
   }
 
   for each_path, seen in more {
-    invariant every at: Text, is_as_object: Bool {
-      times_seen(total, at, is_as_object)
-        == times_seen(old total, at, is_as_object)
-          + if _rest.has(at) { 0 } else { times_seen(more, at, is_as_object) }
+    invariant every at: Text, how: Sighting {
+      times_seen(total, at, how)
+        == times_seen(old total, at, how)
+          + if _rest.has(at) { 0 } else { times_seen(more, at, how) }
     }
 
     total.get_or_insert(each_path, Seen {}).add(seen)
@@ -348,17 +364,17 @@ fn merge_tallies(edit total: Map<Site, Tally>, more: Map<Site, Tally>) {
 // Names each number that evidence holds, so that one claim can speak of them all.
 pub type Counted =
   | requests
-  | seen(Text)
-  | seen_as_object(Text)
+  | seen(Text, Sighting)
   | tallied(Site, Measure)
   | given(Written)
   | used(Written)
 
+pub type Sighting = at_all | as_object | uncompared
+
 pub spec fn Evidence.count(self, what: Counted) -> Int {
   match what {
     :requests => @requests
-    :seen(at) => times_seen(@seen, at, false)
-    :seen_as_object(at) => times_seen(@seen, at, true)
+    :seen(at, how) => times_seen(@seen, at, how)
     :tallied(site, measure) => tallied(@tallies, site, measure)
     :given(written) => times_given(@identities, written, false)
     :used(written) => times_given(@identities, written, true)
@@ -382,9 +398,13 @@ pub spec fn changes_contents(triple: Triple) -> Bool {
     and not (diff.same_contents(first, new) and diff.same_contents(second, new))
 }
 
-spec fn times_seen(all: Map<Text, Seen>, at: Text, is_as_object: Bool) -> Int {
+spec fn times_seen(all: Map<Text, Seen>, at: Text, how: Sighting) -> Int {
   seen = all.get(at) else return 0
-  if is_as_object { seen.as_object } else { seen.requests }
+  match how {
+    :at_all => seen.requests
+    :as_object => seen.as_object
+    :uncompared => seen.uncompared
+  }
 }
 
 spec fn times_given(all: Map<Written, Usage>, written: Written, is_used: Bool) -> Int {

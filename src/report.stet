@@ -127,7 +127,13 @@ pub spec fn is_explained(report: Report, site: Site, evidence: Evidence, options
     finding.covers(site) and any other, tally in evidence.tallies {
       tally.counts.old_differed > 0
         and finding.covers(other)
-        and rules.shares_history(site.path, other.path, evidence.seen, options.interchangeable)
+        and rules.shares_history(
+          site.path,
+          other.path,
+          rules.subject_of(site.aspect),
+          evidence.seen,
+          options.interchangeable,
+        )
     }
   }
 }

@@ -1,6 +1,7 @@
 // What the claims about a report mean by a path. This reads paths from their text, and shares
 // nothing with the code that collapses them, so that a slip there can't change what's promised.
 
+import ./diff { Aspect }
 import ./evidence { Seen }
 
 // Where the path's last step begins.
@@ -25,9 +26,25 @@ pub spec fn stands_for(shown: [u8], path: [u8]) -> Bool {
     or (ends_with_wildcard(shown, step) and stands_for(shown[..shown.size - 2], parent))
 }
 
-// Whether the path's last key or name was seen just once, or was declared interchangeable.
-pub spec fn lacks_history(path: [u8], seen: Map<Text, Seen>, interchangeable: [Text]) -> Bool {
-  (any at, times in seen { at == path and times.requests <= 1 })
+// What's judged of a key or name: whether it's there, or anything that it holds.
+pub type Subject = presence | contents
+
+pub spec fn subject_of(aspect: Aspect) -> Subject {
+  if aspect is :presence { :presence } else { :contents }
+}
+
+// Whether the path's last key or name was seen just once, or was declared interchangeable. Its
+// contents also lack a history if the old copies never both had it.
+pub spec fn lacks_history(
+  path: [u8],
+  subject: Subject,
+  seen: Map<Text, Seen>,
+  interchangeable: [Text],
+) -> Bool {
+  (any at, times in seen {
+    at == path
+      and (times.requests <= 1 or (subject is :contents and times.uncompared >= times.requests))
+  })
     or any declared in interchangeable {
       (declared.ends_with(".*") or declared.ends_with("[]")) and stands_for(declared, path)
     }
@@ -37,6 +54,7 @@ pub spec fn lacks_history(path: [u8], seen: Map<Text, Seen>, interchangeable: [T
 pub spec fn keeps_history(
   shown: [u8],
   path: [u8],
+  subject: Subject,
   seen: Map<Text, Seen>,
   interchangeable: [Text],
 ) -> Bool {
@@ -46,10 +64,10 @@ pub spec fn keeps_history(
   at = last_step_at(path) else return false
   (parent, step) = (path[..at], path[at..])
   (shown.ends_with(step)
-      and keeps_history(shown[..shown.size - step.size], parent, seen, interchangeable))
+      and keeps_history(shown[..shown.size - step.size], parent, :contents, seen, interchangeable))
     or (ends_with_wildcard(shown, step)
-      and lacks_history(path, seen, interchangeable)
-      and keeps_history(shown[..shown.size - 2], parent, seen, interchangeable))
+      and lacks_history(path, subject, seen, interchangeable)
+      and keeps_history(shown[..shown.size - 2], parent, :contents, seen, interchangeable))
 }
 
 // Whether the path goes through `.?`, where keys that only one reply has are compared.
@@ -77,18 +95,20 @@ pub proof fn add_own_step(
   shown: [u8],
   path: [u8],
   at: Int,
+  subject: Subject,
   seen: Map<Text, Seen>,
   interchangeable: [Text],
 ) {
-  require last_step_at(path) == at, keeps_history(shown, path[..at], seen, interchangeable)
+  require last_step_at(path) == at,
+    keeps_history(shown, path[..at], :contents, seen, interchangeable)
 
-  claim keeps_history(shown + path[at..], path, seen, interchangeable)
-  claim if is_key(path[at..]) and lacks_history(path, seen, interchangeable) {
-    keeps_history(shown + ".*", path, seen, interchangeable)
+  claim keeps_history(shown + path[at..], path, subject, seen, interchangeable)
+  claim if is_key(path[at..]) and lacks_history(path, subject, seen, interchangeable) {
+    keeps_history(shown + ".*", path, subject, seen, interchangeable)
   }
 
-  claim if is_name(path[at..]) and lacks_history(path, seen, interchangeable) {
-    keeps_history(shown + "[]", path, seen, interchangeable)
+  claim if is_name(path[at..]) and lacks_history(path, subject, seen, interchangeable) {
+    keeps_history(shown + "[]", path, subject, seen, interchangeable)
   }
 }
 
@@ -97,23 +117,30 @@ pub proof fn add_own_step(
 pub spec fn shares_history(
   path: [u8],
   other: [u8],
+  subject: Subject,
   seen: Map<Text, Seen>,
   interchangeable: [Text],
 ) -> Bool {
   any own: Text {
-    keeps_history(own, path, seen, interchangeable) and stands_for(own, other)
+    keeps_history(own, path, subject, seen, interchangeable) and stands_for(own, other)
   }
 }
 
-// Whether every key and name in the path was seen more than once, and isn't interchangeable.
-pub spec fn keeps_coming_back(path: [u8], seen: Map<Text, Seen>, interchangeable: [Text]) -> Bool {
+// Whether every key and name in the path has a history.
+pub spec fn keeps_coming_back(
+  path: [u8],
+  subject: Subject,
+  seen: Map<Text, Seen>,
+  interchangeable: [Text],
+) -> Bool {
   decreases path.size
 
   at = last_step_at(path) else return true
   step = path[at..]
   step != ".*"
-    and not ((is_key(step) or is_name(step)) and lacks_history(path, seen, interchangeable))
-    and keeps_coming_back(path[..at], seen, interchangeable)
+    and not ((is_key(step) or is_name(step))
+      and lacks_history(path, subject, seen, interchangeable))
+    and keeps_coming_back(path[..at], :contents, seen, interchangeable)
 }
 
 // Whether the path goes through a nameless item, and `other` through a named one of the same list.
@@ -132,54 +159,68 @@ spec fn parts_at_name(path: [u8], other: [u8], at: Int) -> Bool {
 pub proof fn shares_with_none(
   path: [u8],
   other: [u8],
+  subject: Subject,
   seen: Map<Text, Seen>,
   interchangeable: [Text],
 ) {
-  require keeps_coming_back(path, seen, interchangeable)
+  require keeps_coming_back(path, subject, seen, interchangeable)
 
-  about shares_history(path, other, seen, interchangeable)
+  about shares_history(path, other, subject, seen, interchangeable)
 
-  claim if shares_history(path, other, seen, interchangeable) {
+  claim if shares_history(path, other, subject, seen, interchangeable) {
     other == path or is_nameless_beside(path, other)
   }
 
   prove every own: Text {
-    if keeps_history(own, path, seen, interchangeable) { own == path }
+    if keeps_history(own, path, subject, seen, interchangeable) { own == path }
   } by {
-    nothing_replaced(own, path, seen, interchangeable)
+    nothing_replaced(own, path, subject, seen, interchangeable)
   }
 
-  stands_for_itself(path, other, seen, interchangeable)
+  stands_for_itself(path, other, subject, seen, interchangeable)
 }
 
-proof fn nothing_replaced(own: [u8], path: [u8], seen: Map<Text, Seen>, interchangeable: [Text]) {
-  require keeps_coming_back(path, seen, interchangeable)
+proof fn nothing_replaced(
+  own: [u8],
+  path: [u8],
+  subject: Subject,
+  seen: Map<Text, Seen>,
+  interchangeable: [Text],
+) {
+  require keeps_coming_back(path, subject, seen, interchangeable)
   decreases path.size
 
-  claim if keeps_history(own, path, seen, interchangeable) { own == path }
+  claim if keeps_history(own, path, subject, seen, interchangeable) { own == path }
 
   if last_step_at(path) is some(at) and own.ends_with(path[at..]) {
-    nothing_replaced(own[..own.size - (path.size - at)], path[..at], seen, interchangeable)
+    nothing_replaced(
+      own[..own.size - (path.size - at)],
+      path[..at],
+      :contents,
+      seen,
+      interchangeable,
+    )
   }
 }
 
 proof fn stands_for_itself(
   path: [u8],
   other: [u8],
+  subject: Subject,
   seen: Map<Text, Seen>,
   interchangeable: [Text],
 ) {
-  require keeps_coming_back(path, seen, interchangeable)
+  require keeps_coming_back(path, subject, seen, interchangeable)
   decreases other.size
 
   claim if stands_for(path, other) { other == path or is_nameless_beside(path, other) }
 
   if last_step_at(other) is some(at) and path.ends_with(other[at..]) {
     start = path.size - (other.size - at)
-    stands_for_itself(path[..start], other[..at], seen, interchangeable)
+    stands_for_itself(path[..start], other[..at], :contents, seen, interchangeable)
   }
 
   if last_step_at(other) is some(at) and is_name(other[at..]) and path.ends_with("[]") {
-    stands_for_itself(path[..path.size - 2], other[..at], seen, interchangeable)
+    stands_for_itself(path[..path.size - 2], other[..at], :contents, seen, interchangeable)
   }
 }

@@ -16,7 +16,13 @@ pub BadSummary is Shown {
 }
 
 data Saved { requests: Size, paths: Map<Text, SavedPath>, identities: List<(Written, Usage)> = [] }
-data SavedPath { seen: Seen, tallies: List<(Aspect, Tally)>, mark: u64? = none }
+
+data SavedPath {
+  seen: Seen,
+  tallies: List<(Aspect, Tally)>,
+  mark: u64? = none,
+  uncompared: Size = 0,
+}
 
 Saved is Json {
   is_saved = true
@@ -27,7 +33,10 @@ SavedPath is Json { omits_defaults = true }
 
 pub fn encode(gathered: Evidence) -> Text {
   var paths = Map<Text, SavedPath>()
-  for each_path, seen in gathered.seen { paths[each_path] = SavedPath { seen, tallies: [] } }
+  for each_path, seen in gathered.seen {
+    paths[each_path] = SavedPath { seen, tallies: [], uncompared: seen.uncompared }
+  }
+
   for site, each in gathered.tallies { paths[site.path].tallies.push((site.aspect, each)) }
   for each_path, mark in gathered.marks { paths[each_path].mark = mark }
   identities = gathered.identities.map((written, usage) => (written, usage))
@@ -58,7 +67,7 @@ pub fn decode(text: [u8]) -> Evidence fails BadSummary {
       fail BadSummary { reason: "the counts for {each_path} are impossible" }
     }
 
-    gathered.seen[each_path] = entry.seen
+    gathered.seen[each_path] = Seen { ..entry.seen, uncompared: entry.uncompared }
     if entry.mark is some(mark) { gathered.marks[each_path] = mark }
     total += entry.seen.requests
     for (aspect, each) in entry.tallies {
@@ -86,7 +95,7 @@ pub fn decode(text: [u8]) -> Evidence fails BadSummary {
 // `chances` is how many requests could have had the path.
 fn SavedPath.is_possible(self, chances: Size, depth: Int) -> Bool {
   seen = @seen.requests
-  if seen == 0 or seen > chances or @seen.as_object > seen { return false }
+  if seen == 0 or seen > chances or max(@seen.as_object, @uncompared) > seen { return false }
   if Set.of(@tallies.map(each => each.0)).size < @tallies.size { return false }
   @tallies.all(((_, each)) => is_possible(each, seen, depth))
 }

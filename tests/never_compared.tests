@@ -82,6 +82,38 @@ test "an item's presence is still judged by itself" {
   expect listed(summary) == ["$[=3] 2"]
 }
 
+// Twice, the second old copy lacked item 2, and the new version differed from the first on it.
+const saved_earlier = `{"requests":2,"paths":{`
+  + `"$":{"seen":{"requests":2,"as_object":0},"tallies":[]},`
+  + `"$[=1]":{"seen":{"requests":2,"as_object":2},"tallies":[]},`
+  + `"$[=2]":{"seen":{"requests":2,"as_object":2},"tallies":[["presence",`
+  + `{"counts":{"old_differed":2,"second_old_stood_out":2},"crowding":2}]]},`
+  + `"$[=1].at":{"seen":{"requests":2},"tallies":[["value",{"counts":{"old_differed":2}}]]},`
+  + `"$[=2].at":{"seen":{"requests":2},"tallies":[["value",{"counts":{"new_differed":2}}]]}}}`
+
+test "in an earlier saved summary, both old copies had every name" {
+  var summary = Summary.from_json(saved_earlier)
+  expect suspects(summary) == ["$[].at value agreed_for_key"]
+  summary.merge(by_id(100, items))
+  expect listed(Summary.from_json(summary.to_json())) == ["$[=2].at 4"]
+}
+
+test "a key or name that both old copies had under one parent has a history under the others" {
+  (shape, expected) = each(
+    ("<'jobN': <'hostK': V>>", "$.*.*"),
+    ("[<'id': N, 'hosts': [<'id': K, 'up': V>]>]", "$[].hosts[].up"),
+  )
+
+  identities = [Identity.new("$", "id"), Identity.new("$[].hosts", "id")]
+  summary = summarize_by(identities, 20, (request, server) => {
+    if request == 5 and server is :second_old { return "Bad gateway" }
+    sent = if request % 5 == 0 and request != 5 { 1 } else { Int(server) + 1 }
+    shape.replace("N", "{request}").replace("K", "{request % 5}").replace("V", "{sent}")
+  })
+
+  expect suspects(summary) == ["{expected} value agreed_for_key"]
+}
+
 test "a value that always varies is no suspect, whichever requests the old copies fail" (
   seed: Int,
 ) {
