@@ -81,6 +81,7 @@
 - In a path, a key's `.`, `[`, `*`, `?`, `%` and control characters are percent-encoded. So are a
   name's, and its `"`, so the number 1.5 is `[=1%2E5]`.
 - When words are collapsed, the number of keys that the average object holds is rounded down.
+- A threshold may have been rounded, so a score that's short of it by one part in 10^15 reaches it.
 - Equal scores are ranked by how often the new version differed, and then by path.
 - A saved summary is refused if a path's counts contradict each other or its parent's.
 - An identity is well formed if its path is `$` and then keys, `.*` and `[]`, its field is keys and

@@ -68,6 +68,7 @@ Suspects are ranked by score. If the new version was the odd one out in n reques
 old copy in m, that's (n − m) / √(n + m), and less where many collapsed keys move together. A noisy
 path becomes a suspect at a score of 3, or at `Options.threshold`. If one key of a collapsed path is
 a suspect by itself and scores higher, the path takes its score, though the samples may be of others.
+A score that equals the threshold by the formula reaches it, and scores that are equal by it tie.
 
 | In a path | Means |
 |-|-|

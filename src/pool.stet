@@ -1,5 +1,6 @@
 // Judges one aspect of one collapsed path, from the tallies of all the paths that it stands for.
 
+import big { Integer }
 import ./crowd
 import ./diff { Direction }
 import ./path { has_name }
@@ -72,9 +73,13 @@ pub fn Pool.verdict(self, threshold: F64) -> Verdict {
   claim if @is_blameless() and threshold > 0.0 { result is :noise }
 
   if @all.is_unexplained() { return :always_agreed }
-  if @all.score() >= threshold { return :beyond_noise }
+  if reaches(@all.score(), threshold) { return :beyond_noise }
   if @by_key.any((_, group) => group.is_unexplained()) { return :agreed_for_key }
-  if @by_key.any((_, group) => group.score() >= threshold) { :beyond_noise_for_key } else { :noise }
+  if @by_key.any((_, group) => reaches(group.score(), threshold)) {
+    :beyond_noise_for_key
+  } else {
+    :noise
+  }
 }
 
 // Whether the new version differed where the old copies always agreed, on the whole path or under
@@ -136,12 +141,14 @@ pub fn Pool.leaning(self, threshold: F64) -> Leaning? {
 
   // A tie goes to blank, then to the whole pool and then by key, whatever order the keys came in.
   best = try found.max_by(each => each.1.score)
-  tied = found.filter(each => each.1.score >= best.1.score * (1.0 - rounding_error))
+  tied = found.filter(each => each.1.score == best.1.score)
   tied.min_by(((key, leaning)) => (leaning.one_sided.direction is :filled, key)).map(each => each.1)
 }
 
-// Equal scores, such as 15 / √15 and 45 / √135, can differ by this fraction once they're rounded.
-const rounding_error = 1e-14
+// A threshold such as 3 / √3 was rounded by its caller, so it can be this far above the score √3.
+const rounding_error = 1e-15
+
+fn reaches(score: F64, threshold: F64) -> Bool { score * (1.0 + rounding_error) >= threshold }
 
 fn Group.add(edit self, member: Tally, path: Str, named_levels: [Size]) {
   @tally.add(member)
@@ -158,7 +165,9 @@ fn crowding_within(path: Str, named_levels: [Size], member: Alone?) -> Size {
 
 fn Group.is_unexplained(self) -> Bool { @tally.counts.is_unexplained() }
 
-fn Group.is_suspect(self, threshold: F64) -> Bool { @is_unexplained() or @score() >= threshold }
+fn Group.is_suspect(self, threshold: F64) -> Bool {
+  @is_unexplained() or reaches(@score(), threshold)
+}
 
 fn Group.is_one_sided(self, threshold: F64) -> Bool {
   Direction.all.any(direction => @leaning(direction, threshold) is not none)
@@ -178,24 +187,43 @@ fn Group.leaning(self, direction: Direction, threshold: F64) -> Leaning? {
   score = @score_of(alone.by_copy(), crowding)
   old_alone = max(alone.first_old, alone.second_old)
   one_sided = OneSided { direction, new_alone: alone.new, old_alone }
-  if score >= threshold { Leaning { one_sided, score, samples: alone.samples } } else { none }
-}
-
-// Members that are counted in the same request aren't independent, so the variance is taken to be
-// larger by the size of the average crowd.
-fn Group.score_of(self, counts: ByCopy, crowding: Size) -> F64 {
-  if crowding == 0 { return 0.0 }
-  average_crowd = min(F64(crowding) / F64(counts.sum()), F64(@members))
-  sign_test(counts) / average_crowd.sqrt()
+  if reaches(score, threshold) {
+    Leaning { one_sided, score, samples: alone.samples }
+  } else {
+    none
+  }
 }
 
 // Tests the new version against the noisier old copy. Taking the noisier one allows for copies that
 // aren't quite alike, as when the one that's asked second is seldom alone in its clock's reading.
-fn sign_test(counts: ByCopy) -> F64 {
-  [first_old, second_old, new] = counts
-  by_new = F64(new)
-  by_old = F64(max(first_old, second_old))
-  if by_new <= by_old { 0.0 } else { (by_new - by_old) / (by_new + by_old).sqrt() }
+fn Group.score_of(self, counts: ByCopy, crowding: Size) -> F64 {
+  [first_old, second_old, by_new] = counts
+  by_old = max(first_old, second_old)
+  if crowding == 0 or by_new <= by_old { return 0.0 }
+
+  // Members that are counted in the same request aren't independent, so the variance is taken to be
+  // larger by the size of the average crowd, which is `together / times`.
+  (together, times) = if crowding / counts.sum() < @members {
+    (Int(crowding), counts.sum())
+  } else {
+    (@members, 1)
+  }
+
+  root_of_ratio(
+    Integer.from_int(by_new - by_old).mul_int(by_new - by_old).mul_int(times),
+    Integer.from_int(by_new + by_old).mul_int(together),
+  )
+}
+
+// Nothing is rounded until the ratio is in its lowest terms. So equal ratios have the same root,
+// and one such as 3 or 1.4 comes out as just that.
+fn root_of_ratio(above: Integer, below: Integer) -> F64 {
+  common = above.magnitude.gcd(below.magnitude).to_integer()
+  root_of_quotient(above, common) / root_of_quotient(below, common)
+}
+
+fn root_of_quotient(multiple: Integer, factor: Integer) -> F64 {
+  (multiple.divide_to_float(factor) else panic("a product of three counts fits in a float")).sqrt()
 }
 
 // These count the part of the pool that has an own path, or for none, all of it.
