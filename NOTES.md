@@ -9,6 +9,9 @@
   said without a comparison wherever it would be for a key or name that was seen once. That's under a
   collapsed word that isn't made up, and where another key or name in the path has a history but
   nothing that's judged with it was compared.
+- Did the old copies "agree" in a request where one lacked the path's parent? A sample's
+  `old_copies_agreed` says so, as `always_agreed` does. So such a sample comes before one in which they
+  differed and the new version was the odd one out, though it may show only noise.
 - What if a trusted field, such as `sku`, holds a list whose order varies? Its whole value is taken to
   include that order. So if its item has other noise too, the item can be compared under `[?]`.
 
@@ -75,9 +78,10 @@
 - A `one_sided` finding's n, m, score and samples are all of the whole path, or all of one key,
   whichever scores highest. Ties go to blank, then to the whole path, then to the first key as text.
   Its samples quote the first old copy.
-- A finding has up to three samples from different requests. Those in which the old copies agreed
-  come first, and then they go by the request's text. Values are cut to about 60 bytes, which
-  include the place where they first differ.
+- Each rule on the order of samples breaks the ties of the one before. Samples of one request go by
+  their paths, and then their values.
+- A sample quotes the first value that differs on its path. Among items with one name or none, that
+  may be a noisy one. Values are cut to about 60 bytes, which include the place where they first differ.
 - In a path, a key's `.`, `[`, `*`, `?`, `%` and control characters are percent-encoded. So are a
   name's, and its `"`, so the number 1.5 is `[=1%2E5]`.
 - When words are collapsed, the number of keys that the average object holds is rounded down.

@@ -70,6 +70,11 @@ path becomes a suspect at a score of 3, or at `Options.threshold`. If one key of
 a suspect by itself and scores higher, the path takes its score, though the samples may be of others.
 A score that equals the threshold by the formula reaches it, and scores that are equal by it tie.
 
+A finding has up to three samples, from different requests. In a `beyond_noise` finding, those under a
+key or name with a history, where the old copies always agreed, come first. Then come those in which
+the old copies agreed (`old_copies_agreed`), and then those in which the new version was the odd one
+out (`new_stood_out`, which an earlier saved sample may not have). Ties go by the request's text.
+
 | In a path | Means |
 |-|-|
 | `$.items[]` | Any item. Items are paired by name, or else by what they hold, whatever their order |
@@ -325,7 +330,8 @@ The proofs leave these gaps:
 - Merged batches have the same samples and report as one batch. A saved summary reads back, and some
   impossible ones are refused.
 - Scores, ranks, the two `beyond_noise` verdicts, samples and the printed report. That includes that
-  a record's fields don't lower each other's scores under a collapsed key.
+  a record's fields don't lower each other's scores under a collapsed key, and that a score that equals
+  the threshold reaches it. The choice of samples is compared with a model, for one list with names.
 - What counts as a blank, which copy was alone, and when a finding is `one_sided`. Its direction,
   counts, score and samples are compared with a third model, for a field at the top, in a list's items
   and under one collapsed key. That blanks change no other suspect, apart from the items that it

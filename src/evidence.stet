@@ -155,13 +155,7 @@ fn tally_up(
     var samples = List<Sample>()
     if counts.new_differed > 0
         and (first_to_new.get(site) else second_to_new.get(site)) is some(shown) {
-      samples.push(Sample {
-        request,
-        path: site.path,
-        old_value: shown.left,
-        new_value: shown.right,
-        old_copies_agreed: counts.old_differed == 0,
-      })
+      samples.push(sample_of(request, site.path, shown.left, shown.right, counts))
     }
 
     found = Differences {
@@ -173,13 +167,25 @@ fn tally_up(
     tallies[site] = Tally {
       counts,
       samples,
-      blank: found.alone(:blank, request, site.path),
-      filled: found.alone(:filled, request, site.path),
+      blank: found.alone(:blank, request, site.path, counts),
+      filled: found.alone(:filled, request, site.path, counts),
     }
   }
 
   count_crowds(edit tallies)
   tallies
+}
+
+// `counts` are those of just this request.
+fn sample_of(request: Str, at: Str, old_value: Str, new_value: Str, counts: Counts) -> Sample {
+  Sample {
+    request,
+    path: at,
+    old_value,
+    new_value,
+    old_copies_agreed: counts.old_differed == 0,
+    new_stood_out: counts.new_stood_out > 0,
+  }
 }
 
 // How each two of a request's replies differ at one site.
@@ -189,7 +195,7 @@ type Differences {
   second_to_new: read Difference?,
 }
 
-fn Differences.alone(self, direction: Direction, request: Str, at: Str) -> Alone? {
+fn Differences.alone(self, direction: Direction, request: Str, at: Str, counts: Counts) -> Alone? {
   // A difference's direction is that of its right reply, so the left one's is the opposite.
   back = direction.opposite
   var alone = Alone {
@@ -200,9 +206,7 @@ fn Differences.alone(self, direction: Direction, request: Str, at: Str) -> Alone
   if goes(@second_to_new, direction)
       and @first_to_new?.toward(direction) is some((old_value, new_value)) {
     alone.new = 1
-    alone.samples = [
-      Sample { request, path: at, old_value, new_value, old_copies_agreed: @between_old is none },
-    ]
+    alone.samples = [sample_of(request, at, old_value, new_value, counts)]
   }
 
   if alone.by_copy().sum() > 0 { alone } else { none }

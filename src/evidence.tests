@@ -10,7 +10,14 @@ test "a request counts once, however many items differ" {
   tally = found.tallies[Site { path: "$.a[]", aspect: :value }]
   expect tally.counts == Counts { new_differed: 1, new_stood_out: 1 }
   expect tally.samples == [
-    Sample { request: "r", path: "$.a[]", old_value: "1", new_value: "4", old_copies_agreed: true },
+    Sample {
+      request: "r",
+      path: "$.a[]",
+      old_value: "1",
+      new_value: "4",
+      old_copies_agreed: true,
+      new_stood_out: true,
+    },
   ]
 }
 

@@ -4,7 +4,7 @@ import big { Integer }
 import ./crowd
 import ./diff { Direction }
 import ./path { has_name }
-import ./tally { Alone, ByCopy, Sample, Tally }
+import ./tally { Alone, ByCopy, Sample, Tally, max_samples }
 
 pub type Verdict =
   | always_agreed  // The old copies never disagreed here, and the new version did.
@@ -99,17 +99,24 @@ pub fn Pool.score(self, threshold: F64) -> F64 {
 
 // Samples that show why the pool got this verdict.
 pub fn Pool.samples(self, verdict: Verdict, threshold: F64) -> List<Sample> {
-  if verdict is not :agreed_for_key | :beyond_noise_for_key { return @all.tally.samples }
+  match verdict {
+    :agreed_for_key => @samples_under(group => group.is_unexplained())
+    :beyond_noise_for_key => @samples_under(group => group.is_suspect(threshold))
+    :beyond_noise => {
+      // A change under a steady key is the surest, and is why muting leaves the finding a suspect.
+      surest = @samples_under(group => group.is_unexplained())
+      others = @all.tally.samples.filter(each => surest.all(shown => shown.request != each.request))
+      surest + others.first_items(max_samples - surest.size)
+    }
+    :always_agreed | :one_sided | :noise => @all.tally.samples
+  }
+}
 
+// The best samples under some of the keys or names that have a history.
+fn Pool.samples_under(self, is_shown: fn(Group) -> Bool) -> List<Sample> {
   var shown = Tally {}
   for _, group in @by_key {
-    is_shown = if verdict is :agreed_for_key {
-      group.is_unexplained()
-    } else {
-      group.is_suspect(threshold)
-    }
-
-    if is_shown { shown.add(group.tally) }
+    if is_shown(group) { shown.add(group.tally) }
   }
 
   shown.samples

@@ -27,7 +27,11 @@ pub data Sample {
   old_value: Text,
   new_value: Text,
   old_copies_agreed: Bool,
+  // It was the odd one out. A sample that was saved earlier may not say.
+  new_stood_out: Bool = false,
 }
+
+pub Sample is Json { omits_defaults = true }
 
 pub data Tally {
   counts: Counts = Counts {},
@@ -166,11 +170,12 @@ fn keep_sample(edit samples: List<Sample>, sample: Sample) {
   samples.truncate(max_samples)
 }
 
-// A request in which the old copies agreed makes the clearest sample. The rest only breaks ties.
+// A request in which the old copies agreed makes the clearest sample, and then one in which the new
+// version stood out. The rest only breaks ties.
 fn Sample.is_better_than(self, other: Sample) -> Bool { @rank() < other.rank() }
 
-fn Sample.rank(self) -> (Bool, Str, Str, Str, Str) {
-  (not @old_copies_agreed, @request, @path, @old_value, @new_value)
+fn Sample.rank(self) -> (Bool, Bool, Str, Str, Str, Str) {
+  (not @old_copies_agreed, not @new_stood_out, @request, @path, @old_value, @new_value)
 }
 
 // Names each number in a Tally, for claims.

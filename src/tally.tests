@@ -13,16 +13,29 @@ test "the new version stands out if it is further off than the old copies are" {
 
 type Request = a | b | c | d | e
 
-test "samples are the best of the best requests, in any order" (drawn: List<(Request, Bool)>) {
-  samples = drawn.map(((request, old_copies_agreed)) => {
-    Sample { request: request.name, path: "$", old_value: "1", new_value: "2", old_copies_agreed }
+test "samples are the best of the best requests, in any order" (
+  drawn: List<(Request, Bool, Bool)>,
+) {
+  samples = drawn.map(((request, old_copies_agreed, new_stood_out)) => {
+    Sample {
+      request: request.name,
+      path: "$",
+      old_value: "1",
+      new_value: "2",
+      old_copies_agreed,
+      new_stood_out,
+    }
   })
 
   var tally = Tally {}
   for sample in samples { tally.add(Tally { samples: [sample] }) }
 
+  ranked = samples.sorted_by(sample => {
+    (not sample.old_copies_agreed, not sample.new_stood_out, sample.request[..])
+  })
+
   var expected = List<Sample>()
-  for sample in samples.sorted_by(sample => (not sample.old_copies_agreed, sample.request[..])) {
+  for sample in ranked {
     if not expected.any(kept => kept.request == sample.request) { expected.push(sample) }
   }
 

@@ -48,6 +48,17 @@ test "a name on which the old copies always agreed is shown first, muted or not"
     == [`r050 $.h[="Cache"].value`, `r010 $.h[="T0"].value`, `r011 $.h[="T0"].value`]
 }
 
+test "a one-sided finding's samples are in that order too, even once they're saved" {
+  summary = summarize_by([], 9, (request, server) => {
+    at = if server is :new { 0 } else { Int(server) + 1 }
+    "[<'id': 1, 'at': {at}>, <'id': 2, 'at': {7 + Int(server is :new and request == 5)}>]"
+  })
+
+  finding = Summary.from_json(summary.to_json()).report().suspects[0]
+  expect finding.verdict is :one_sided
+  expect finding.samples.map(sample => sample.request) == ["r005", "r000", "r001"]
+}
+
 // The two values that each server sent under one name in one request, if it had the name.
 type Sent { request: Int, name: Int, values: List<[Int; 2]?> }
 
