@@ -1,10 +1,6 @@
 # Notes
 
 ## Open questions
-- Should muting also hide a difference where the old copies always agreed? The ticket on muting says
-  that a covered suspect becomes noise, but SPEC.md and rule 1 forbid that for such a difference,
-  and the ticket doesn't lift them. So that suspect stays, just as if nothing were muted. With
-  `$.took_ms` muted, a new version that drops the field is still reported.
 - Should "as if it had been seen once" go further? It's taken literally, so `agreed_for_key` is still
   said without a comparison wherever it would be for a key or name that was seen once. That's under a
   collapsed word that isn't made up, and where another key or name in the path has a history but

@@ -267,6 +267,8 @@ A real change can pass as noise in these cases:
 - **A longer list's extra items count only as length, unless they have names.** Where that varies, an
   appended `null` is noise.
 - **Items under `[?]` share one history, whatever their names.** Only their presence is judged by name.
+- **Once an old copy has dropped a field,** even in one error reply, muting hides the new version's
+  dropping it.
 - **Fixed fields beside changing keys count in `.?` and `key_count`.** One that comes and goes can
   excuse a lost key, and two that take turns can excuse a changed value. They can also lower a
   collapsed path's score.
