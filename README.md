@@ -184,6 +184,7 @@ keys as the report does. In the path, `[]` is any item and `.*` is any key, as i
 - **History.** Findings keep `[]` in their paths, and treat names as they do collapsed keys. Counts
   take a request once for each name, and names that move together count for less. A name that was
   seen there in more than one request is also judged by itself, on its own path and all below it.
+  If the old copies never both had it, only its presence is.
   Names that were seen once, nameless items and items that were counted without an identity, as in
   an earlier saved summary, are judged with the others. With
   `Options { interchangeable: ["$.headers[]"] }`, items are still paired by name, but no name there
@@ -261,7 +262,8 @@ A real change can pass as noise in these cases:
   `order_id` beside a varying `worker.name`, and for a feed whose members vary and whose items have
   both a position and a cursor.
 - **Without an identity, the guess can be wrong where noisy fields outnumber steady ones,** and in a
-  long list that's reordered and has no telling field.
+  long list that's reordered and has no telling field. A noisy field that's unique, such as a counter
+  that starts one later, can pass for an id. Items then go under `[?]`, and their order isn't checked.
 - **Without an identity, lists that share no id are still compared on `[]`.** One request in which the
   old copies return wholly different items can make every field noisy.
 - **A longer list's extra items count only as length, unless they have names.** Where that varies, an
