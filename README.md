@@ -64,6 +64,11 @@ among changing keys for its `key_count`. So a noisy timestamp is still reported 
 | `one_sided` | The path would be noise, but the new version is too often the only one with a blank there, or the only one without |
 | `noise` | Anything else that varies, and what was muted. It isn't a suspect |
 
+In a request, a reply is the **odd one out** on a path if it's further from both others than they are
+from each other. That goes by the number of values that differ, or by length, and not by how far apart
+two numbers are. "New differed" counts the requests in which the new version matched neither old copy,
+or differed from the only one that had the path.
+
 Suspects are ranked by score. If the new version was the odd one out in n requests, and the noisier
 old copy in m, that's (n − m) / √(n + m), and less where many collapsed keys move together. A noisy
 path becomes a suspect at a score of 3, or at `Options.threshold`. If one key of a collapsed path is
@@ -128,7 +133,7 @@ Write a muted path as a finding's is, with any route, as in `GET /carts/:id $.it
 - **What can't be muted.** A difference where the old copies always agreed stays a suspect. So if
   they always send a number for `took_ms`, you're still told when it goes missing or becomes null.
   Such a difference under a single key or name with a history keeps its whole finding a suspect,
-  unless you declare the keys or names interchangeable.
+  with its verdict and all of its items, unless you declare the keys or names interchangeable.
 - **Unused.** A muted path that covers no path that was compared is listed in `unused`.
 
 ## Saying what identifies items
@@ -280,9 +285,19 @@ copies sometimes disagree on it, so among thousands, one can reach the threshold
 random ad that only the new version happens to send twice is a suspect. Declare such lists
 interchangeable.
 
+A key counts once for each named item that holds it, while a name counts once for each request. So if
+two named items hold a key that only one request had, it gets a history, and noise under it can be
+`agreed_for_key`.
+
 `always_agreed` includes a path on which the old copies were never compared, as when one of them
-failed each request that had it. `agreed_for_key` can too, under a collapsed word, or where keys or
-names are nested.
+failed each request that had it. `agreed_for_key` can too, under a collapsed word that isn't made up,
+or where another key or name in the path has a history.
+
+A sample's `old_copies_agreed` is also true if one old copy lacked the path's parent. Such a sample
+may show only noise, and still come before one in which the new version was the odd one out.
+
+An id that's a list includes its order. If that order varies and the item has other differences too,
+the item can be compared under `[?]`.
 
 ## What's proved
 These hold for every call that returns. The claims are in shadow.stet, proved.stet and
