@@ -1,10 +1,12 @@
 // A field that varies by itself can still be one that the new version forgot, or always fills in.
 
-import shadow { Options, Summary, Triple }
+import random
+import shadow { Options, Summary }
 import ./helpers { Server, sites, summarize, suspects }
 
 test "a field that the old copies often send, and the new version never does, is a suspect" {
-  summary = summarize(10_000, 1, (_, server, edit rng) => {
+  var rng = random.new(1)
+  summary = summarize(10_000, (_, server) => {
     if server is not :new and rng.chance(0.4) { "<'promo': 'x'>" } else { "<>" }
   })
 
@@ -12,9 +14,8 @@ test "a field that the old copies often send, and the new version never does, is
 }
 
 test "a timestamp that is now always zero is a suspect" {
-  summary = summarize(1000, 1, (_, server, edit rng) => {
-    "<'at': {if server is :new { 0 } else { rng.next() }}>"
-  })
+  var rng = random.new(1)
+  summary = summarize(1000, (_, server) => "<'at': {if server is :new { 0 } else { rng.next() }}>")
 
   expect suspects(summary) == ["$.at value one_sided"]
 }
@@ -36,7 +37,7 @@ fn is_sent(request: Int, server: Server, both: Int) -> Bool {
 }
 
 fn promos(both: Int, sent: Str, otherwise: Str) -> Summary {
-  summarize(both + 20, 1, (request, server, _) => {
+  summarize(both + 20, (request, server) => {
     if is_sent(request, server, both) { sent } else { otherwise }
   })
 }
@@ -56,7 +57,7 @@ test "each kind of blank is a suspect once the new version is alone often enough
 }
 
 test "a field that a shuffled list's items have lost is a suspect" {
-  summary = summarize(30, 1, (request, server, _) => {
+  summary = summarize(30, (request, server) => {
     promo = if is_sent(request, server, 10) { ", 'promo': 'x'" } else { "" }
     ids = if server is :second_old { [2, 1] } else { [1, 2] }
     "[{ids.map(id => "<'id': {id}{promo}>").join(",")}]"
@@ -68,15 +69,9 @@ test "a field that a shuffled list's items have lost is a suspect" {
 
 test "the samples are of requests in which the new version was alone" {
   (first, second, usual, blank) = each(("101", "102", "103", "0"), (`"a"`, `"b"`, `"c"`, `""`))
-  var summary = Summary.new()
-  for request in 0..100 {
-    summary.add(Triple {
-      request: "r{request.zero_pad(3)}",
-      first_old: "\{\"at\": {first}}",
-      second_old: "\{\"at\": {second}}",
-      new: "\{\"at\": {if request < 91 { usual } else { blank }}}",
-    })
-  }
+  summary = summarize(100, (request, server) => {
+    "<'at': {[first, second, if request < 91 { usual } else { blank }][Int(server)]}>"
+  })
 
   expect summary.report().suspects[0].score == 3.0
   expect "{summary.report()}" == """
@@ -93,7 +88,7 @@ test "the samples are of requests in which the new version was alone" {
 
 test "blanks are weighed against the old copy that had more of them" {
   zeros = each(12, 21)
-  summary = summarize(100, 1, (request, server, _) => {
+  summary = summarize(100, (request, server) => {
     is_zero = [request < 4, 4 <= request < 6, request >= 100 - zeros][Int(server)]
     "<'at': {if is_zero { 0 } else { 101 + Int(server) }}>"
   })
@@ -104,7 +99,7 @@ test "blanks are weighed against the old copy that had more of them" {
 
 test "keys that go blank together count as one request" {
   zeros = each(1, 16)
-  summary = summarize(20, 1, (request, server, _) => {
+  summary = summarize(20, (request, server) => {
     at = if server is :new and request < zeros { 0 } else { 101 + Int(server) }
     "<{List.filled_by(100, key => "'u{100 * request + key}': <'at': {at}>").join(",")}>"
   })
@@ -114,7 +109,7 @@ test "keys that go blank together count as one request" {
 }
 
 test "blanks under other keys don't excuse those under a key that keeps coming back" {
-  summary = summarize(45, 1, (request, server, _) => {
+  summary = summarize(45, (request, server) => {
     key = request % 5
     is_zero = if key == 3 { server is :new } else { server is :first_old }
     "<'host{key}': {if is_zero { 0 } else { 101 + Int(server) }}>"
@@ -129,13 +124,13 @@ test "blanks under other keys don't excuse those under a key that keeps coming b
 test "the direction with the higher score is given, and blank on a tie" {
   // As floats, 45 / √135 is a little more than 15 / √15.
   (filled, expected) = each((90, "blank 15 0 3.873"), (91, "filled 91 45 3.944"))
-  summary = summarize(60 + filled, 1, (request, server, _) => {
+  summary = summarize(60 + filled, (request, server) => {
     sent = if request < 15 { [1, 2, 0] } else if request < 60 { [1, 0, 0] } else { [0, 0, 1] }
     "{sent[Int(server)]}"
   })
 
   // These keep the new version from being the odd one out too often.
-  var noisy = summarize(60, 1, (_, server, _) => "{1 + Int(server is :first_old)}")
+  var noisy = summarize(60, (_, server) => "{1 + Int(server is :first_old)}")
   noisy.merge(summary)
   expect one_sided(noisy) == ["$ value: {expected}"]
 }
@@ -147,30 +142,23 @@ fn saved_and_merged(batches: [Summary], order: [Int]) -> Summary {
 }
 
 test "batches that are saved, loaded and merged in any order give the report of one" {
-  (sent, otherwise) = (`{"promo": "x"}`, `{}`)
-  var whole = Summary.new(), batches = List.filled(3, Summary.new())
-  for request in 0..30 {
-    name = "request {request}"
-    triple = Triple {
-      request: name,
-      first_old: if is_sent(request, :first_old, 10) { sent } else { otherwise },
-      second_old: if is_sent(request, :second_old, 10) { sent } else { otherwise },
-      new: otherwise,
-    }
-
-    whole.add(triple)
-    batches[request / 10].add(triple)
-  }
+  (sent, otherwise) = ("<'promo': 'x'>", "<>")
+  whole = promos(10, sent, otherwise)
+  batches = [0, 10, 20].map(first_request => {
+    summarize(10, (request, server) => {
+      if is_sent(request, server, 10) { sent } else { otherwise }
+    }, first_request: first_request)
+  })
 
   merged = saved_and_merged(
     batches,
     each([0, 1, 2], [0, 2, 1], [1, 0, 2], [1, 2, 0], [2, 0, 1], [2, 1, 0]),
   )
-  expect merged == whole and merged.report() == promos(10, sent, otherwise).report()
+  expect merged == whole and merged.report() == whole.report()
 }
 
 test "of two keys that tie, the same one is shown whichever came first" {
-  batches = List.filled_by(4, key => summarize(9, 1, (_, server, _) => {
+  batches = List.filled_by(4, key => summarize(9, (_, server) => {
     is_zero = if key < 2 { server is :new } else { server is :first_old }
     "<'host{key}': {if is_zero { 0 } else { 101 + Int(server) }}>"
   }))

@@ -89,7 +89,7 @@ fn expect_as_modeled(report: Report, batch: Batch, options: Options) {
     )
     expect finding.samples.size == min(3, best.new_alone_on.count(paths => not paths.is_empty()))
     for sample in finding.samples {
-      request = sample.request.trim_prefix("request ").to_int() else panic("not a request")
+      request = sample.request.trim_prefix("r").to_int() else panic("not a request")
       expect best.new_alone_on[request].has(sample.path)
       shown = if best.direction == "blank" { sample.new_value } else { sample.old_value }
       expect is_blank(finding.aspect, if shown == "0 items" { "[]" } else { shown })
@@ -155,8 +155,8 @@ test "no path is noise if the new version is too often alone blank or alone fill
       interchangeable: if place is :keys(_) and rng.chance(0.3) { ["$.*"] } else { [] },
     }
 
-    summary = summarize(batch.size, seed, (request, server, edit same) => {
-      reply(place, batch[request], Int(server), edit same)
+    summary = summarize(batch.size, (request, server) => {
+      reply(place, batch[request], Int(server), edit rng)
     })
 
     expect_as_modeled(summary.report(options), batch, options)

@@ -1,8 +1,10 @@
+import random
 import shadow { Options, Verdict }
 import ./helpers { sites, summarize, suspects }
 
 test "a change under many ids is one suspect, whose samples name the ids" {
-  summary = summarize(40, 1, (request, server, edit rng) => {
+  var rng = random.new(1)
+  summary = summarize(40, (request, server) => {
     "<'users': <'u{request}': <'hit': {rng.chance(0.2)}, 'admin': {server is :new}>>>"
   })
 
@@ -14,7 +16,8 @@ test "a change under many ids is one suspect, whose samples name the ids" {
 }
 
 test "noise under other keys doesn't excuse a key on which the old copies always agreed" {
-  summary = summarize(400, 1, (request, server, edit rng) => {
+  var rng = random.new(1)
+  summary = summarize(400, (request, server) => {
     key = request % 20
     level = if key == 7 { Int(server is :new and request == 207) } else { rng.below(2) }
     "<'host{key}': {level}>"
@@ -32,20 +35,21 @@ test "a key that keeps coming back has a history, even above or below keys that 
     ("<'JOB': <'HOST': LEVEL>>", "$.*.*"),
   )
 
-  summary = summarize(400, 1, (request, server, edit rng) => {
+  var rng = random.new(1)
+  summary = summarize(400, (request, server) => {
     key = request % 20
     level = if key == 7 { Int(server is :new and request == 207) } else { rng.below(2) }
     shape.replace("HOST", "host{key}").replace("JOB", "job{request}").replace("LEVEL", "{level}")
   })
 
   expect suspects(summary) == ["{expected} value agreed_for_key"]
-  expect summary.report().suspects[0].samples.map(sample => sample.request) == ["request 207"]
+  expect summary.report().suspects[0].samples.map(sample => sample.request) == ["r207"]
 }
 
 test "noise under other keys doesn't excuse a key on which the old copies seldom disagreed" {
   // The new version is steady on the other keys, where the old copies take turns to stand out.
   (wrong, expected) = each((11, 0), (12, 1))
-  summary = summarize(400, 1, (request, server, _) => {
+  summary = summarize(400, (request, server) => {
     (turn, key) = (request / 20, request % 20)
     is_odd = if key != 7 {
       Int(server) == turn % 2
@@ -69,7 +73,7 @@ test "noise under other keys doesn't excuse a key on which the old copies seldom
 
 test "a rare word that keeps coming back isn't taken for a made-up one" {
   words = each(8, 20)  // With 20, the word is collapsed too.
-  summary = summarize(40, 1, (request, server, _) => {
+  summary = summarize(40, (request, server) => {
     if request < words {
       word = "{Char(u8(97 + request))}word"
       return if server is :first_old { "<'{word}': 1>" } else { "<>" }
@@ -84,7 +88,8 @@ test "a rare word that keeps coming back isn't taken for a made-up one" {
 }
 
 test "a field beside changing keys isn't collapsed with them, however rare it is" {
-  summary = summarize(200, 1, (request, server, edit rng) => {
+  var rng = random.new(1)
+  summary = summarize(200, (request, server) => {
     error = if request == 9 { ", 'error': {Int(server is :new)}" } else { "" }
     "<'job{request}': {rng.below(3)}, 'total': {Int(server is :new and request == 5)} {error}>"
   })
@@ -93,13 +98,15 @@ test "a field beside changing keys isn't collapsed with them, however rare it is
 }
 
 test "keys that each copy makes up are noise" {
-  summary = summarize(100, each(0..5), (_, _, edit rng) => "<'sessions': <'s{rng.next()}': 1>>")
+  var rng = random.new(each(0..5))
+  summary = summarize(100, (_, _) => "<'sessions': <'s{rng.next()}': 1>>")
   expect suspects(summary).is_empty()
   expect sites(summary.report().noise) == ["$.sessions.* presence"]
 }
 
 test "many keys that move together count as one request" {
-  summary = summarize(30, each(0..10), (request, _, edit rng) => {
+  var rng = random.new(each(0..10))
+  summary = summarize(30, (request, _) => {
     is_cached = rng.chance(0.3)
     "<{List.filled_by(60, at => "'u{request}-{at}': {is_cached}").join(",")}>"
   })
@@ -109,7 +116,7 @@ test "many keys that move together count as one request" {
 
 test "a collapsed path's score is that of its requests, however many keys move together" {
   keys = each(1, 4, 25)
-  summary = summarize(16, 1, (request, server, _) => {
+  summary = summarize(16, (request, server) => {
     "<{List.filled_by(keys, at => "'u{request}-{at}': {server is :new}").join(",")}>"
   })
 
@@ -117,7 +124,8 @@ test "a collapsed path's score is that of its requests, however many keys move t
 }
 
 test "a collapsed path is still a suspect if the new version is much noisier" {
-  summary = summarize(60, each(0..3), (request, server, edit rng) => {
+  var rng = random.new(each(0..3))
+  summary = summarize(60, (request, server) => {
     chance = if server is :new { 0.5 } else { 0.03 }
     "<{List.filled_by(20, at => "'u{request}-{at}': {rng.chance(chance)}").join(",")}>"
   })
@@ -126,7 +134,8 @@ test "a collapsed path is still a suspect if the new version is much noisier" {
 }
 
 test "what made-up keys hold is still checked, and so is their number" {
-  summary = summarize(50, each(0..3), (request, server, edit rng) => {
+  var rng = random.new(each(0..3))
+  summary = summarize(50, (request, server) => {
     sessions = ["reader", "writer"].map(role => {
       is_wrong = server is :new and request == 9 and role == "reader"
       "'s{rng.next()}': <'role': '{if is_wrong { "admin" } else { role }}', 'at': {rng.next()}>"
@@ -141,17 +150,14 @@ test "what made-up keys hold is still checked, and so is their number" {
 }
 
 test "a renamed field is reported by its two names alone" {
-  summary = summarize(10, 1, (_, server, _) => if server is :new {
-    "<'b': <'x': 2>>"
-  } else {
-    "<'a': <'x': 1>>"
-  })
+  summary =
+    summarize(10, (_, server) => if server is :new { "<'b': <'x': 2>>" } else { "<'a': <'x': 1>>" })
 
   expect sites(summary.report().suspects) == ["$.a presence", "$.b presence"]
 }
 
 test "keys that are declared interchangeable share their noise" {
-  summary = summarize(10, 1, (request, server, _) => {
+  summary = summarize(10, (request, server) => {
     "<'ann': {server is :first_old and request == 1}, 'bo': {server is :new and request == 2}>"
   })
 
@@ -162,7 +168,8 @@ test "keys that are declared interchangeable share their noise" {
 
 test "what made-up keys hold is checked under collapsed keys too, and for each of them" {
   (users, wrong) = (each(5, 50), each(0..4))
-  summary = summarize(50, 1, (request, server, edit rng) => {
+  var rng = random.new(1)
+  summary = summarize(50, (request, server) => {
     sessions = List.filled_by(4, n => {
       is_wrong = server is :new and request == 9 and n == wrong
       "'s{n}-{rng.next()}': <'n': {n}, 'admin': {is_wrong}>"
@@ -175,7 +182,7 @@ test "what made-up keys hold is checked under collapsed keys too, and for each o
 }
 
 test "paths that can't be collapsed together don't lower each other's score" {
-  summary = summarize(16, 1, (request, server, _) => {
+  summary = summarize(16, (request, server) => {
     is_new = server is :new
     "<'u{request}': {is_new}, 'deep': <'a': {is_new}>, 'list': [0{",0".repeat(Int(is_new))}]>"
   })
@@ -185,7 +192,7 @@ test "paths that can't be collapsed together don't lower each other's score" {
 
 test "one key is a suspect from the threshold on, and only then lends its score to the path" {
   (wrong, verdict, score) = each((8, Verdict.noise, 0.0), (9, Verdict.beyond_noise_for_key, 3.0))
-  summary = summarize(50, 1, (request, server, _) => {
+  summary = summarize(50, (request, server) => {
     (turn, key) = (request / 5, request % 5)
     if key != 0 { return "<'host{key}': {server is :first_old}>" }
     "<'host0': {if turn == 9 { Int(server) } else { Int(server is :new and turn < wrong) }}>"
@@ -198,7 +205,7 @@ test "one key is a suspect from the threshold on, and only then lends its score 
 
 test "a fault in many fields of a record is as much a suspect as a fault in one" {
   fields = each(1, 30)
-  summary = summarize(50, 1, (request, server, _) => {
+  summary = summarize(50, (request, server) => {
     is_stale = if server is :new { request >= 15 } else { server is :first_old and request == 0 }
     "<'u{request}': <{List.filled_by(fields, at => "'field{at}': {is_stale}").join(",")}>>"
   })

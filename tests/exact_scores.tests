@@ -2,13 +2,13 @@
 
 import random
 import shadow { Identity, Options, Summary }
-import ./helpers { summarize_by, suspects }
+import ./helpers { by_id, summarize, suspects }
 
 fn scores(summary: Summary) -> List<F64> { summary.report().suspects.map(each => each.score) }
 
 test "collapsed keys that go blank reach the threshold exactly, however many a request has" {
   (keys, blanks) = (each(5, 7, 20), each(8, 9))
-  summary = summarize_by([], 20, (request, server) => {
+  summary = summarize(20, (request, server) => {
     at = if server is :new and request < blanks { 0 } else { 101 + Int(server) }
     "<{List.filled_by(keys, key => "'u{request * keys + key}': <'at': {at}>").join(",")}>"
   })
@@ -21,19 +21,20 @@ test "collapsed keys that go blank reach the threshold exactly, however many a r
 }
 
 test "so do named items that stand out" {
-  summary = summarize_by([Identity.new("$", "id")], 20, (request, server) => {
+  summary = summarize(20, (request, server) => {
     c = if request < 9 { [1, 1, 2][Int(server)] } else { Int(server) + 1 }
     "[{List.filled_by(5, at => "<'id': {request * 5 + at}, 'c': {c}>").join(",")}]"
-  })
+  }, by_id)
 
   expect suspects(summary) == ["$[].c value beyond_noise"] and scores(summary) == [3.0]
 }
 
 test "equal scores are ranked by how often the new version differed" {
-  summary = summarize_by([Identity.new("$.items", "id")], 1, (_, server) => {
+  identities = [Identity.new("$.items", "id")]
+  summary = summarize(1, (_, server) => {
     x = 1 + Int(server is :new)
     "<'z': {x}, 'items': [<'id': 1, 'c': {x}>, <'id': 2, 'c': {x}>]>"
-  })
+  }, identities)
 
   expect suspects(summary) == ["$.items[].c value always_agreed", "$.z value always_agreed"]
   expect scores(summary) == [1.0, 1.0]
@@ -59,7 +60,7 @@ test "however many items move together, a score is just what the formula gives" 
   more = fewer + 1 + rng.below(6)
 
   identities = [Identity.new("$.*", "id"), Identity.new("$.*[].parts", "id")]
-  summary = summarize_by(identities, n + m, (request, server) => {
+  summary = summarize(n + m, (request, server) => {
     is_odd = if request < n { server is :new } else { server is :first_old }
     usual = if is_blank { Int(server) + 1 } else { 1 }
     lists = [fewer, more].map(size => {
@@ -74,7 +75,7 @@ test "however many items move together, a score is just what the formula gives" 
     })
 
     "<'a': {lists[0]}, 'b': {lists[1]}>"
-  })
+  }, identities)
 
   found = summary.report(Options { threshold: score }).suspects
   expect found.map(each => (each.path, each.score))
@@ -85,7 +86,7 @@ test "however many items move together, a score is just what the formula gives" 
 
 test "a threshold that a caller works out by the formula is reached, however it was rounded" {
   (n, m) = (each(4..16), each(1..4))
-  summary = summarize_by([], n + m, (request, server) => {
+  summary = summarize(n + m, (request, server) => {
     "{if request < n { server is :new } else { server is :first_old }}"
   })
 

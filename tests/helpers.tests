@@ -3,36 +3,22 @@ import shadow { Finding, Identity, Summary, Triple }
 
 pub type Server = first_old | second_old | new
 
-// Makes the triples for `count` requests. `reply` may write ' for ", and < and > for braces.
+pub const by_id: List<Identity> = [Identity.new("$", "id")]
+
+// Makes the triples for `count` requests, which are called r000, r001 and so on. `reply` may write
+// ' for ", and < and > for braces.
 pub fn summarize(
   count: Int,
-  seed: Int,
-  reply: fn(Int, Server, edit random.Rng) -> Text,
-) -> Summary {
-  var summary = Summary.new(), rng = random.new(seed)
-  for request in 0..count {
-    summary.add(Triple {
-      request: "request {request}",
-      first_old: as_json(reply(request, :first_old, edit rng)),
-      second_old: as_json(reply(request, :second_old, edit rng)),
-      new: as_json(reply(request, :new, edit rng)),
-    })
-  }
-
-  summary
-}
-
-// The same, with identities. The requests are called r000, r001 and so on.
-pub fn summarize_by(
-  identities: [Identity],
-  count: Int,
   reply: fn(Int, Server) -> Text,
+  identities: [Identity] = [],
+  route: Str = "",
   first_request: Int = 0,
 ) -> Summary {
   var summary = Summary.new()
   for request in first_request..first_request + count {
     summary.add(Triple {
       request: "r{request.zero_pad(3)}",
+      route,
       first_old: as_json(reply(request, :first_old)),
       second_old: as_json(reply(request, :second_old)),
       new: as_json(reply(request, :new)),

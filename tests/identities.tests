@@ -1,5 +1,5 @@
-import shadow { BadIdentity, Finding, Identity, OneSided, Options, Report, Summary, Triple, Unused }
-import ./helpers { Server, sites, summarize_by, suspects }
+import shadow { BadIdentity, Finding, Identity, OneSided, Options, Report, Summary, Unused }
+import ./helpers { Server, by_id, sites, summarize, suspects }
 
 fn only_suspect(summary: Summary) -> Finding {
   [finding] = summary.report().suspects else panic("not one suspect in {summary.report()}")
@@ -14,7 +14,7 @@ fn is_root_of(score: F64, square: F64) -> Bool { (score - square.sqrt()).abs() <
 
 // One request in which the old copies agree, with `$` by `id`.
 fn changed(old: Text, new: Text) -> Summary {
-  summarize_by([Identity.new("$", "id")], 1, (_, server) => if server is :new { new } else { old })
+  summarize(1, (_, server) => if server is :new { new } else { old }, by_id)
 }
 
 fn differences(old: Text, new: Text) -> Text {
@@ -27,12 +27,13 @@ test "an identity that isn't well formed is refused before it can be given" {
 }
 
 test "a row number called id doesn't hide a changed price" {
-  summary = summarize_by([Identity.new("$", "product.id")], 10, (request, server) => {
+  identities = [Identity.new("$", "product.id")]
+  summary = summarize(10, (request, server) => {
     a = "'product': <'id': 'a'>, 'cents': 100"
     b = "'product': <'id': 'b'>, 'cents': {200 + Int(server is :new and request < 2)}"
     (first, second) = if server is :second_old { (b, a) } else { (a, b) }
     "[<'id': 0, {first}>, <'id': 1, {second}>]"
-  })
+  }, identities)
 
   expect suspects(summary) == ["$[].cents value always_agreed"]
   expect is_root_of(only_suspect(summary).score, 2.0)
@@ -67,19 +68,15 @@ test "items with a repeated name are paired by the guess, but are never stranger
 test "the first identity that matches a list decides, whatever the route" {
   (first, second, expected) =
     each(("a", "b", "GET /x $.l[].b value"), ("b", "a", "GET /x $.l[].a value"))
-  old = `{"l": [{"a": 1, "b": 1}, {"a": 2, "b": 2}]}`
-  var summary = Summary.new()
-  summary.add(Triple {
-    request: "r",
-    route: "GET /x",
-    first_old: old,
-    second_old: old,
-    new: `{"l": [{"a": 1, "b": 2}, {"a": 2, "b": 1}]}`,
-    identities: [Identity.new("$.*", first), Identity.new("$.l", second)],
-  })
-
+  old = "<'l': [<'a': 1, 'b': 1>, <'a': 2, 'b': 2>]>"
+  new = "<'l': [<'a': 1, 'b': 2>, <'a': 2, 'b': 1>]>"
+  identities = [Identity.new("$.*", first), Identity.new("$.l", second)]
+  summary =
+    summarize(1, (_, server) => if server is :new { new } else { old }, identities, "GET /x")
   expect sites(summary.report().suspects.filter(each => each.aspect is :value)) == [expected]
 }
+
+const by_header_name: List<Identity> = [Identity.new("$.headers", "name")]
 
 fn headers(date: Str, cache_control: Str) -> Text {
   "<'headers': [<'name': 'Date', 'value': '{date}'>,"
@@ -92,7 +89,7 @@ fn goes_public(request: Int, server: Server) -> Text {
 }
 
 test "a noisy header doesn't hide a changed one" {
-  summary = summarize_by([Identity.new("$.headers", "name")], 100, goes_public)
+  summary = summarize(100, goes_public, by_header_name)
   expect suspects(summary) == ["$.headers[].value value agreed_for_key"]
 
   finding = only_suspect(summary)
@@ -103,17 +100,17 @@ test "a noisy header doesn't hide a changed one" {
   expect listed(summary) == [`$.headers[="Cache-Control"].value 8`]
 
   expect summary.report(Options { interchangeable: ["$.headers[]"] }).suspects.is_empty()
-  expect suspects(summarize_by([], 100, goes_public)).is_empty()
+  expect suspects(summarize(100, goes_public)).is_empty()
 }
 
 test "one header's blanks don't excuse another's" {
-  summary = summarize_by([Identity.new("$.headers", "name")], 100, (request, server) => {
+  summary = summarize(100, (request, server) => {
     date = "{Int(server) + 1}"
     headers(
       if server is :new and request < 9 { "" } else { date },
       if server is :first_old and 9 <= request < 18 { "" } else { date },
     )
-  })
+  }, by_header_name)
 
   expect suspects(summary) == ["$.headers[].value value one_sided"]
   finding = only_suspect(summary)
@@ -124,12 +121,14 @@ test "one header's blanks don't excuse another's" {
 
 test "a suspect lists an item that's only one-sided, and is otherwise the same" {
   found = ["3", ""].map(odd_date => {
-    only_suspect(summarize_by([Identity.new("$.headers", "name")], 100, (request, server) => {
-      headers(
-        if server is :new and request < 9 { odd_date } else { "{Int(server) + 1}" },
-        if server is :new and request == 50 { "public" } else { "private" },
-      )
-    }))
+    only_suspect(
+      summarize(100, (request, server) => {
+        headers(
+          if server is :new and request < 9 { odd_date } else { "{Int(server) + 1}" },
+          if server is :new and request == 50 { "public" } else { "private" },
+        )
+      }, by_header_name)
+    )
   })
 
   (plain, with_blanks) = (found[0], found[1])
@@ -142,11 +141,11 @@ test "a suspect lists an item that's only one-sided, and is otherwise the same" 
 
 test "a name that was seen once is judged with the others" {
   is_same_name = each(false, true)
-  summary = summarize_by([Identity.new("$", "id")], 100, (request, server) => {
+  summary = summarize(100, (request, server) => {
     is_odd = if server is :new { request < 8 } else { request == 50 }
     id = if is_same_name and request < 8 { 0 } else { request }
     "[<'id': {id}, 'c': {if is_odd { Int(server) + 1 } else { 1 }}>]"
-  })
+  }, by_id)
 
   if is_same_name {
     expect suspects(summary) == ["$[].c value agreed_for_key"]
@@ -161,19 +160,19 @@ test "a list inside a named item has names of its own" {
     Identity.new("$.shops.*.orders", "id"),
     Identity.new("$.shops.*.orders[].lines", "sku"),
   ]
-  summary = summarize_by(identities, 2, (_, server) => {
+  summary = summarize(2, (_, server) => {
     (a, b) = (1 + Int(server is :second_old), 1 + Int(server is :new))
     lines = "[<'sku': 'a', 'qty': {a}>, <'sku': 'b', 'qty': {b}>]"
     "<'shops': <'north': <'orders': [<'id': 7, 'lines': {lines}>]>>>"
-  })
+  }, identities)
 
   expect suspects(summary) == ["$.shops.north.orders[].lines[].qty value agreed_for_key"]
   expect listed(summary) == [`$.shops.north.orders[=7].lines[="b"].qty 2`]
 }
 
 test "noise that was counted without an identity doesn't excuse a named item" {
-  var summary = Summary.from_json(summarize_by([], 90, goes_public).to_json())
-  summary.merge(summarize_by([Identity.new("$.headers", "name")], 10, goes_public, 90))
+  var summary = Summary.from_json(summarize(90, goes_public).to_json())
+  summary.merge(summarize(10, goes_public, by_header_name, first_request: 90))
   expect suspects(summary) == ["$.headers[].value value agreed_for_key"]
   expect only_suspect(summary).seen == 90 + 2 * 10
 }
@@ -186,12 +185,12 @@ fn among_ads(request: Int, server: Server) -> Text {
 }
 
 test "an item can't vanish among others that come and go" {
-  summary = summarize_by([Identity.new("$", "id")], 20, among_ads)
+  summary = summarize(20, among_ads, by_id)
   expect suspects(summary) == ["$[] presence agreed_for_key"]
   expect is_root_of(only_suspect(summary).score, 2.0)
   expect "{summary.report()}".contains(`r000 at $[=1]: {"id":1} -> absent`)
   expect listed(summary) == ["$[=1] 2"]
-  expect suspects(summarize_by([], 20, among_ads)).is_empty()
+  expect suspects(summarize(20, among_ads)).is_empty()
 }
 
 test "items that are left over differ in presence, and are compared with each other" {
@@ -208,22 +207,21 @@ test "items that are left over differ in presence, and are compared with each ot
 
 test "having no item with a name is its blank, and having fewer isn't" {
   in_new = each(0, 1)
-  summary = summarize_by([Identity.new("$", "id")], 9, (_, server) => {
-    "[0{", <'id': 1>".repeat([2, 5, in_new][Int(server)])}]"
-  })
+  summary =
+    summarize(9, (_, server) => "[0{", <'id': 1>".repeat([2, 5, in_new][Int(server)])}]", by_id)
 
   expect summary.report().suspects.map(finding => finding.one_sided)
     == if in_new == 0 { [OneSided { direction: :blank, new_alone: 9, old_alone: 0 }] } else { [] }
 }
 
 test "names that move together count for less, but an item's other fields don't" {
-  summary = summarize_by([Identity.new("$", "id")], 4, (request, server) => {
+  summary = summarize(4, (request, server) => {
     items = List.filled_by(25, at => {
       "<'id': {request * 25 + at}, 'a': {server is :new}, 'b': {server is :new}>"
     })
 
     "[{items.join(",")}]"
-  })
+  }, by_id)
 
   expect summary.report().suspects.map(each => (each.counts.new_differed, each.score))
     == [(100, 2.0), (100, 2.0)]
@@ -232,7 +230,7 @@ test "names that move together count for less, but an item's other fields don't"
 test "a name has a history once two requests had it, and not once two lists did" {
   (again_in, is_in_both) = (each(0, 1), each(false, true))
   identities = [Identity.new("$", "id"), Identity.new("$[].lines", "sku")]
-  summary = summarize_by(identities, 2, (request, server) => {
+  summary = summarize(2, (request, server) => {
     orders = [0, 1].map(order => {
       a = "<'sku': 'a', 'qty': {Int(server is :second_old)}>"
       b = "<'sku': 'b', 'qty': {Int(server is :new)}>"
@@ -241,20 +239,20 @@ test "a name has a history once two requests had it, and not once two lists did"
     })
 
     "[{orders.join(",")}]"
-  })
+  }, identities)
 
   expect suspects(Summary.from_json(summary.to_json()))
     == if again_in == 1 { ["$[].lines[].qty value agreed_for_key"] } else { [] }
 }
 
 test "a one-sided item is listed beside one with another verdict" {
-  summary = summarize_by([Identity.new("$.headers", "name")], 100, (request, server) => {
+  summary = summarize(100, (request, server) => {
     if server is :new and request < 9 {
       headers("", "private")
     } else {
       goes_public(request, server)
     }
-  })
+  }, by_header_name)
 
   expect suspects(summary) == ["$.headers[].value value agreed_for_key"]
   expect is_root_of(only_suspect(summary).score, 8.0)
@@ -264,11 +262,9 @@ test "a one-sided item is listed beside one with another verdict" {
 test "neither a name that was seen once nor a key is listed" {
   expect listed(changed("[<'id': 1, 'x': 1>]", "[<'id': 1, 'x': 2>]")).is_empty()
 
-  var summary = Summary.new()
-  for request in 0..8 {
-    (old, new) = ("\{\"u{request % 4}\": 1}", "\{\"u{request % 4}\": 2}")
-    summary.add(Triple { request: "r", route: "[=1]", first_old: old, second_old: old, new })
-  }
+  summary = summarize(8, (request, server) => {
+    "<'u{request % 4}': {1 + Int(server is :new)}>"
+  }, route: "[=1]")
 
   expect listed(summary).is_empty()
 }
@@ -276,9 +272,9 @@ test "neither a name that was seen once nor a key is listed" {
 test "saved batches merge in any order to the same findings, and the same unused" {
   identities = [Identity.new("$.headers", "name"), Identity.new("$.header", "name")]
   batches = [
-    summarize_by(identities, 95, goes_public),
-    summarize_by(identities, 5, goes_public, 95),
-    summarize_by(identities, 1, (_, _) => "<>", 100),
+    summarize(95, goes_public, identities),
+    summarize(5, goes_public, identities, first_request: 95),
+    summarize(1, (_, _) => "<>", identities, first_request: 100),
   ]
 
   var merged = Summary.new()
@@ -287,7 +283,7 @@ test "saved batches merge in any order to the same findings, and the same unused
   }
 
   expect merged.report(Options { interchangeable: ["$.user.*"] }) == Report {
-    ..summarize_by(identities[..1], 100, goes_public).report(),
+    ..summarize(100, goes_public, identities[..1]).report(),
     requests: 101,
     unused: [Unused { path: "$.header", field: "name" }, Unused { path: "$.user.*" }],
   }

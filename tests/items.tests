@@ -34,7 +34,7 @@ fn item(id_key: Str, id: Str, cents: Int, fields: [Text], edit rng: random.Rng) 
 }
 
 fn differences(old: Text, new: Text) -> List<Text> {
-  summary = summarize(1, 1, (_, server, _) => if server is :new { new } else { old })
+  summary = summarize(1, (_, server) => if server is :new { new } else { old })
   sites(summary.report().suspects)
 }
 
@@ -95,7 +95,7 @@ test "an item is compared with itself, whatever else it holds" (seed: Int) {
 
 test "an item's own id decides, even if it's an object or a list" {
   (a, b) = each(("<'$oid': 'a'>", "<'$oid': 'b'>"), ("['a']", "['b']"))
-  summary = summarize(100, 1, (_, server, _) => {
+  summary = summarize(100, (_, server) => {
     (first, second) = if server is :second_old { ("w2", "w1") } else { ("w1", "w2") }
     cents = if server is :new { 99 } else { 100 }
     "[<'_id': {a}, 'cents': {cents}, 'worker': <'name': '{first}'>>,"

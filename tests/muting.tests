@@ -1,5 +1,5 @@
-import shadow { Finding, Identity, Options, Report, Summary, Triple, Unused }
-import ./helpers { Server, sites, summarize_by }
+import shadow { Finding, Options, Report, Summary, Unused }
+import ./helpers { Server, by_id, sites, summarize }
 
 // The old copies vary a little, and the new version is usually faster.
 fn took(request: Int, server: Server) -> Int {
@@ -16,7 +16,7 @@ fn only(findings: [Finding]) -> Finding {
 }
 
 test "a muted suspect is noise, and keeps its score, counts and samples" {
-  summary = summarize_by([], 100, timed)
+  summary = summarize(100, timed)
   suspect = only(summary.report().suspects)
   expect suspect.path == "$.took_ms" and suspect.aspect is :value and not suspect.is_muted
   expect suspect.verdict is :beyond_noise and suspect.score == 8.0
@@ -35,7 +35,7 @@ test "a muted suspect is noise, and keeps its score, counts and samples" {
 }
 
 test "a muted path covers what's below it, and not a longer key" {
-  summary = summarize_by([], 100, (request, server) => {
+  summary = summarize(100, (request, server) => {
     "<'timing': <'db_ms': {took(request, server)}>, 'timing_ms': {took(request, server)}>"
   })
 
@@ -46,19 +46,8 @@ test "a muted path covers what's below it, and not a longer key" {
 }
 
 test "a muted path has its route" {
-  var summary = Summary.new()
-  for route in ["GET /a", "GET /b"] {
-    for request in 0..100 {
-      summary.add(Triple {
-        request: "r{request.zero_pad(3)}",
-        route,
-        first_old: "\{\"took_ms\": {took(request, :first_old)}}",
-        second_old: "\{\"took_ms\": {took(request, :second_old)}}",
-        new: "\{\"took_ms\": {took(request, :new)}}",
-      })
-    }
-  }
-
+  var summary = summarize(100, timed, route: "GET /a")
+  summary.merge(summarize(100, timed, route: "GET /b"))
   expect sites(muting(summary, ["GET /a $.took_ms"]).suspects) == ["GET /b $.took_ms value"]
 
   report = muting(summary, ["$.took_ms"])
@@ -67,7 +56,7 @@ test "a muted path has its route" {
 }
 
 fn with_zeros(count: Int) -> Summary {
-  summarize_by([], 100, (request, server) => {
+  summarize(100, (request, server) => {
     "<'at': {if server is :new and request < count { 0 } else { 101 + Int(server) }}>"
   })
 }
@@ -90,9 +79,7 @@ test "what was noise anyway isn't marked" {
 }
 
 test "named items are muted by their finding's path, and then aren't listed" {
-  summary = summarize_by([Identity.new("$", "id")], 100, (request, server) => {
-    "[<'id': 1, 'ms': {took(request, server)}>]"
-  })
+  summary = summarize(100, (request, server) => "[<'id': 1, 'ms': {took(request, server)}>]", by_id)
 
   report = muting(summary, ["$[].ms"])
   expect report.suspects.is_empty()
@@ -111,7 +98,7 @@ fn priced(request: Int, server: Server) -> Text {
 }
 
 test "muting belongs to one report of merged batches" {
-  saved = [0, 50].map(first => summarize_by([], 50, priced, first).to_json())
+  saved = [0, 50].map(first => summarize(50, priced, first_request: first).to_json())
   first = each(0, 1)
   var summary = Summary.from_json(saved[first])
   summary.merge(Summary.from_json(saved[1 - first]))
@@ -125,7 +112,7 @@ test "muting belongs to one report of merged batches" {
 }
 
 test "muted noise is ranked by its score among the rest" {
-  summary = summarize_by([], 100, (request, server) => {
+  summary = summarize(100, (request, server) => {
     slightly_off = took(if request < 14 { request } else { 0 }, server)
     "<'a': {slightly_off}, 'b': {took(request, server)}, 'c': {Int(server)}>"
   })
@@ -135,13 +122,13 @@ test "muted noise is ranked by its score among the rest" {
 }
 
 test "a muted path on which the old copies always agreed is still a suspect" {
-  report = muting(summarize_by([], 100, priced), [each("$.cents", "$")])
+  report = muting(summarize(100, priced), [each("$.cents", "$")])
   expect report.suspects.any(each => each.path == "$.cents" and each.verdict is :always_agreed)
 }
 
 test "a muted value that goes missing or becomes null is still a suspect" {
   (broken, aspect) = each(("<>", "presence"), ("<'took_ms': null>", "json_type"))
-  summary = summarize_by([], 100, (request, server) => {
+  summary = summarize(100, (request, server) => {
     if server is :new and request == 99 { broken } else { timed(request, server) }
   })
 
@@ -152,10 +139,10 @@ test "a muted value that goes missing or becomes null is still a suspect" {
 
 test "muting doesn't let one item's noise hide a change in an item that was steady" {
   (is_faster, verdict) = each((true, "beyond_noise"), (false, "agreed_for_key"))
-  summary = summarize_by([Identity.new("$", "id")], 100, (request, server) => {
+  summary = summarize(100, (request, server) => {
     noisy = if is_faster { took(request, server) } else { Int(server) + 1 }
     "[<'id': 1, 'ms': {noisy}>, <'id': 2, 'ms': {Int(server is :new and request == 50)}>]"
-  })
+  }, by_id)
 
   report = muting(summary, ["$[].ms"])
   expect report == summary.report() and only(report.suspects).verdict.name == verdict

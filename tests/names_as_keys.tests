@@ -3,7 +3,7 @@
 
 import random
 import shadow { Finding, Identity, Options, Report }
-import ./helpers { Server, summarize_by }
+import ./helpers { Server, summarize }
 
 // For each of a record's fields, what each server sent.
 type Record { id: Text, fields: List<List<Text>>, parts: List<Record> }
@@ -71,8 +71,8 @@ test "named items have the findings that they would have under collapsed keys" (
   declared = lists.filter(_ => rng.chance(0.2))
 
   identities = [Identity.new("$", "id"), Identity.new("$[].parts", "id")]
-  named = summarize_by(identities, batch.size, (at, server) => written(batch[at], server, true))
-  keyed = summarize_by([], batch.size, (at, server) => written(batch[at], server, false))
+  named = summarize(batch.size, (at, server) => written(batch[at], server, true), identities)
+  keyed = summarize(batch.size, (at, server) => written(batch[at], server, false))
 
   found = named.report(Options { threshold, interchangeable: declared })
   expected =

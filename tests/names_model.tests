@@ -3,7 +3,7 @@
 
 import random
 import shadow { Aspect, Identity, Options }
-import ./helpers { shuffled, summarize_by }
+import ./helpers { shuffled, summarize }
 
 // What each server sent for one name in one request. It's none if the item was missing.
 type Sent = List<Int?>
@@ -62,7 +62,8 @@ test "each name that comes back is a suspect just when it would be one alone" (s
   requests = 1 + rng.below(25)
   histories = List.filled_by(1 + rng.below(12), _ => draw_history(requests, edit rng))
   threshold = if rng.chance(0.5) { 1.5 } else { 3.0 }
-  summary = summarize_by([Identity.new("$", "of.n")], requests, (request, server) => {
+  identities = [Identity.new("$", "of.n")]
+  summary = summarize(requests, (request, server) => {
     var items = List<Text>()
     for name, history in histories {
       sent = history[request][Int(server)] else continue
@@ -70,7 +71,7 @@ test "each name that comes back is a suspect just when it would be one alone" (s
     }
 
     shuffled(items, edit rng)
-  })
+  }, identities)
 
   report = summary.report(Options { threshold })
   all_muted = summary.report(Options { threshold, muted: ["$"] })

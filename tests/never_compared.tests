@@ -2,7 +2,7 @@
 
 import random
 import shadow { Identity, Summary }
-import ./helpers { Server, summarize_by, suspects }
+import ./helpers { Server, by_id, summarize, suspects }
 
 fn has_extra(request: Int, server: Server) -> Bool { request < 2 and server is not :second_old }
 
@@ -12,12 +12,12 @@ fn items(request: Int, server: Server) -> List<Text> {
   if has_extra(request, server) { [item(1, server), item(2, server)] } else { [item(1, server)] }
 }
 
-fn by_id(count: Int, reply: fn(Int, Server) -> List<Text>, first_request: Int = 0) -> Summary {
-  summarize_by(
-    [Identity.new("$", "id")],
+fn of_items(count: Int, reply: fn(Int, Server) -> List<Text>, first_request: Int = 0) -> Summary {
+  summarize(
     count,
     (request, server) => "[{reply(request, server).join(",")}]",
-    first_request,
+    by_id,
+    first_request: first_request,
   )
 }
 
@@ -33,11 +33,11 @@ fn expect_only_noise(summary: Summary, path: Str) {
 }
 
 test "what an item holds is judged with the others, if the old copies never both had it" {
-  expect_only_noise(by_id(100, items), "$[].at")
+  expect_only_noise(of_items(100, items), "$[].at")
 }
 
 test "so is what a collapsed key holds" {
-  summary = summarize_by([], 100, (request, server) => {
+  summary = summarize(100, (request, server) => {
     held = "<'at': {Int(server) + 1}>"
     "<'u{request % 10}': {held}{if has_extra(request, server) { ", 'u77': {held}" } else { "" }}>"
   })
@@ -50,20 +50,20 @@ fn agreeing_once(request: Int, server: Server) -> List<Text> {
 }
 
 test "one request in which both had the item is enough, even in another batch" {
-  summary = by_id(100, agreeing_once)
+  summary = of_items(100, agreeing_once)
   expect suspects(summary) == ["$[].at value agreed_for_key"]
   expect listed(summary) == ["$[=2].at 2"]
 
   var merged = Summary.new()
   for (first, count) in [(0, 2), (3, 97), (2, 1)] {
-    merged.merge(Summary.from_json(by_id(count, agreeing_once, first).to_json()))
+    merged.merge(Summary.from_json(of_items(count, agreeing_once, first).to_json()))
   }
 
   expect merged.report() == summary.report()
 }
 
 test "a path on which the old copies never disagreed is still a suspect" {
-  summary = by_id(100, (request, server) => {
+  summary = of_items(100, (request, server) => {
     items(request, server).map(each => {
       each.replace(">", ", 'cents': {if each == item(2, :new) { 6 } else { 5 }}>")
     })
@@ -73,7 +73,7 @@ test "a path on which the old copies never disagreed is still a suspect" {
 }
 
 test "an item's presence is still judged by itself" {
-  summary = by_id(100, (request, server) => {
+  summary = of_items(100, (request, server) => {
     is_added = request >= 98 and server is :new
     if is_added { [item(1, server), item(3, server)] } else { items(request, server) }
   })
@@ -94,7 +94,7 @@ const saved_earlier = `{"requests":2,"paths":{`
 test "in an earlier saved summary, both old copies had every name" {
   var summary = Summary.from_json(saved_earlier)
   expect suspects(summary) == ["$[].at value agreed_for_key"]
-  summary.merge(by_id(100, items))
+  summary.merge(of_items(100, items))
   expect listed(Summary.from_json(summary.to_json())) == ["$[=2].at 4"]
 }
 
@@ -105,11 +105,11 @@ test "a key or name that both old copies had under one parent has a history unde
   )
 
   identities = [Identity.new("$", "id"), Identity.new("$[].hosts", "id")]
-  summary = summarize_by(identities, 20, (request, server) => {
+  summary = summarize(20, (request, server) => {
     if request == 5 and server is :second_old { return "Bad gateway" }
     sent = if request % 5 == 0 and request != 5 { 1 } else { Int(server) + 1 }
     shape.replace("N", "{request}").replace("K", "{request % 5}").replace("V", "{sent}")
-  })
+  }, identities)
 
   expect suspects(summary) == ["{expected} value agreed_for_key"]
 }
@@ -132,10 +132,10 @@ test "a value that always varies is no suspect, whichever requests the old copie
   failing = List.filled_by(30, at => if at < 4 or rng.chance(0.6) { -1 } else { rng.below(2) })
   shape = shapes[rng.below(shapes.size)]
   identities = [Identity.new("$", "id"), Identity.new("$.*", "id")]
-  summary = summarize_by(identities, 30, (request, server) => {
+  summary = summarize(30, (request, server) => {
     if failing[request] == Int(server) { return "Bad gateway" }
     shape.replace("K", "{asked[request]}").replace("V", "{Int(server) + 1}")
-  })
+  }, identities)
 
   expect suspects(summary) == []
 }

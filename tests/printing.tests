@@ -1,8 +1,8 @@
-import shadow { Identity, Summary, Triple }
-import ./helpers { summarize, summarize_by }
+import shadow { Summary, Triple }
+import ./helpers { by_id, summarize }
 
 test "a report prints its suspects, and then the noise" {
-  summary = summarize(20, 1, (request, server, _) => {
+  summary = summarize(20, (request, server) => {
     is_stale = if server is :new { request >= 4 } else { server is :first_old and request == 0 }
     "<'at': {Int(server)}, 'stale': {is_stale}, 'u{request}': {server is :new and request == 3}>"
   })
@@ -12,13 +12,13 @@ test "a report prints its suspects, and then the noise" {
 
     1. $.stale (value): new stood out 16 times, against 1 (score 3.6)
        seen 20, old differed 1, new differed 16
-       request 10: false -> true
-       request 11: false -> true
-       request 12: false -> true
+       r004: false -> true
+       r005: false -> true
+       r006: false -> true
 
     2. $.* (value): the old copies always agreed (score 1.0)
        seen 20, old differed 0, new differed 1
-       request 3 at $.u3: false -> true
+       r003 at $.u3: false -> true
 
     Noise
        $.at (value): seen 20, old differed 20, new differed 20
@@ -47,7 +47,7 @@ test "a sample of two long pages shows how they differ" {
 }
 
 test "a sample of a change in order tells the two items apart" {
-  summary = summarize(1, 1, (_, server, _) => {
+  summary = summarize(1, (_, server) => {
     ids = if server is :new { [2, 1] } else { [1, 2] }
     "[{ids.map(id => "<'avatar': '{"x".repeat(60)}', 'id': {id}>").join(",")}]"
   })
@@ -57,13 +57,13 @@ test "a sample of a change in order tells the two items apart" {
 }
 
 test "a suspect prints its first five items, and how many more there are" {
-  summary = summarize_by([Identity.new("$", "id")], 2, (request, server) => {
+  summary = summarize(2, (request, server) => {
     items = [8, 9, 10, 11, 12, 13, 14].map(id => {
       "<'id': {id}, 'ok': {server is not :new or (request == 1 and id != 9)}>"
     })
 
     "[{items.join(",")}]"
-  })
+  }, by_id)
 
   expect summary.report().suspects[0].items.size == 7
   expect "{summary.report()}" == """

@@ -1,14 +1,15 @@
 // Which requests a finding quotes, and in what order.
 
 import random
-import shadow { Identity, Options, Report, Summary }
-import ./helpers { Server, summarize_by }
+import shadow { Identity, Options, Report, Summary, Triple }
+import ./helpers { Server, by_id, summarize }
 
 fn with_headers(headers: fn(Int, Server) -> List<(Text, Text)>) -> Summary {
-  summarize_by([Identity.new("$.h", "name")], 100, (request, server) => {
+  identities = [Identity.new("$.h", "name")]
+  summarize(100, (request, server) => {
     items = headers(request, server).map(((name, value)) => "<'name': '{name}', 'value': {value}>")
     "<'h': [{items.join(",")}]>"
-  })
+  }, identities)
 }
 
 fn samples_of_values(report: Report) -> List<Text> {
@@ -48,8 +49,17 @@ test "a name on which the old copies always agreed is shown first, muted or not"
     == [`r050 $.h[="Cache"].value`, `r010 $.h[="T0"].value`, `r011 $.h[="T0"].value`]
 }
 
+test "samples that tie go by their requests' text, and not by when they came" {
+  var summary = Summary.new()
+  for request in 8..13 {
+    summary.add(Triple { request: "{request}", first_old: "1", second_old: "1", new: "2" })
+  }
+
+  expect summary.report().suspects[0].samples.map(sample => sample.request) == ["10", "11", "12"]
+}
+
 test "a one-sided finding's samples are in that order too, even once they're saved" {
-  summary = summarize_by([], 9, (request, server) => {
+  summary = summarize(9, (request, server) => {
     at = if server is :new { 0 } else { Int(server) + 1 }
     "[<'id': 1, 'at': {at}>, <'id': 2, 'at': {7 + Int(server is :new and request == 5)}>]"
   })
@@ -103,14 +113,14 @@ test "samples are the clearest cases of a finding, each from another request" (s
   var rng = random.new(seed)
   (requests, names) = (1 + rng.below(10), 1 + rng.below(4))
   batch = List.filled_by(names, name => draw_name(name, requests, edit rng)).flat_map(each => each)
-  summary = summarize_by([Identity.new("$", "id")], requests, (request, server) => {
+  summary = summarize(requests, (request, server) => {
     items = batch.filter(sent => sent.request == request).filter_map(sent => {
       [a, b] = try sent.values[Int(server)]
       "<'id': {sent.name}, 'v': [<'id': 0, 'n': {a}>, <'id': 1, 'n': {b}>]>"
     })
 
     "[{items.join(",")}]"
-  })
+  }, by_id)
 
   is_steady = List.filled_by(names, name => has_steady_history(batch, name))
   for threshold in [0.1, 100.0] {

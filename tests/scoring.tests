@@ -37,7 +37,7 @@ fn expect_same_without_other_fields(levels: [Level], edit rng: random.Rng) {
 
   var reports = List<List<Finding>>()
   for shape in [copy levels, cut_down] {
-    reports.push(findings(summarize(20, 1, (request, server, _) => {
+    reports.push(findings(summarize(20, (request, server) => {
       reply(shape, request, "$", path => {
         cause = "{request} {server.name} {if move_together { "" } else { path }}"
         drawn.get_or_insert(cause, rng.chance(if server is :new { 0.6 } else { 0.1 }))

@@ -1,8 +1,8 @@
 import shadow { BadSummary, Identity, Options, Summary }
-import ./helpers { summarize_by }
+import ./helpers { by_id, summarize }
 
 fn unused(identities: [Identity], reply: Text, interchangeable: List<Text> = []) -> List<Text> {
-  summary = summarize_by(identities, 2, (_, _) => reply)
+  summary = summarize(2, (_, _) => reply, identities)
   summary.report(Options { interchangeable }).unused.map(each => "{each}")
 }
 
@@ -19,10 +19,12 @@ test "an identity that always loses to an earlier one is unused, unless it's the
 test "one item, in one reply of one batch, is enough to use an identity" {
   identities = [Identity.new("$.*[].parts", "id")]
   holder = each(0..3)
-  var summary = summarize_by(identities, 1, (_, _) => "<>")
-  summary.merge(summarize_by(identities, 1, (_, server) => {
-    if Int(server) == holder { "<'a': [0, <'parts': [0, <'id': 1>]>]>" } else { "<>" }
-  }))
+  var summary = summarize(1, (_, _) => "<>", identities)
+  summary.merge(
+    summarize(1, (_, server) => {
+      if Int(server) == holder { "<'a': [0, <'parts': [0, <'id': 1>]>]>" } else { "<>" }
+    }, identities)
+  )
 
   expect summary.report().unused.is_empty()
 }
@@ -34,21 +36,21 @@ test "an interchangeable path is unused unless it stands for some keys or items"
 }
 
 test "a muted path is unused unless a report could show it" {
-  summary = summarize_by([], 8, (request, _) => "<'list': [], 'users': <'u{request}': <'n': 1>>>")
+  summary = summarize(8, (request, _) => "<'list': [], 'users': <'u{request}': <'n': 1>>>")
   used: List<Text> = ["$", "$.list", "$.users", "$.users.*", "$.users.*.n"]
   idle: List<Text> = ["", "$.", "$.*", "$.list[]", "$.user", "$.users.*.n.m", "$.users.u1", "users"]
   expect summary.report(Options { muted: used + idle }).unused.map(each => each.path) == idle
 }
 
 test "an unused muted path is listed once, in order among the others" {
-  summary = summarize_by([Identity.new("$.b", "id")], 1, (_, _) => "1")
+  summary = summarize(1, (_, _) => "1", [Identity.new("$.b", "id")])
   options = Options { interchangeable: ["$.d[]", "$.a.*"], muted: ["$.c", "$.d[]", "$.a", "$.c"] }
   expect summary.report(options).unused.map(each => "{each}")
     == ["$.a", "$.a.*", "$.b by id", "$.c", "$.d[]"]
 }
 
 test "what's unused is printed last, in order as text, and can't forge a line" {
-  summary = summarize_by([Identity.new("$.c", "id"), Identity.new("$.a", "id")], 1, (_, _) => "1")
+  summary = summarize(1, (_, _) => "1", [Identity.new("$.c", "id"), Identity.new("$.a", "id")])
   expect "{summary.report(Options { interchangeable: ["$.b\n.*"] })}" == """
     0 suspects in 1 request
 
@@ -61,7 +63,7 @@ test "what's unused is printed last, in order as text, and can't forge a line" {
 }
 
 test "a summary whose counts for an identity are impossible is refused" {
-  saved = summarize_by([Identity.new("$", "id")], 1, (_, _) => "1").to_json()
+  saved = summarize(1, (_, _) => "1", by_id).to_json()
   bad = each(
     `"given":2,"used":0`,
     `"given":0,"used":0`,

@@ -1,3 +1,4 @@
+import random
 import shadow { Counts, Options, Summary, Triple }
 import ./helpers { shuffled, sites, summarize, suspects }
 
@@ -7,7 +8,8 @@ test "an empty summary has nothing to report" {
 }
 
 test "each kind of noise is learned, and none is a suspect" {
-  report = summarize(100, each(0..5), (_, _, edit rng) => {
+  var rng = random.new(each(0..5))
+  report = summarize(100, (_, _) => {
     "<'at': {rng.next()}, 'tags': {shuffled(["1", "2", "3"], edit rng)},"
       + " 'pad': [0{",0".repeat(rng.below(3))}] {if rng.chance(0.3) { ", 'hit': true" } else { "" }}>"
   }).report()
@@ -17,19 +19,20 @@ test "each kind of noise is learned, and none is a suspect" {
 }
 
 test "one difference in a thousand is reported if the old copies always agreed" {
-  summary = summarize(1000, 1, (request, server, edit rng) => {
+  var rng = random.new(1)
+  summary = summarize(1000, (request, server) => {
     "<'at': {rng.next()}, 'cents': {if server is :new and request == 617 { 4 } else { 5 }}>"
   })
 
   [finding] = summary.report(Options { threshold: each(3.0, 1e300) }).suspects else panic("not one")
   expect finding.path == "$.cents" and finding.verdict == :always_agreed and finding.seen == 1000
   expect finding.counts == Counts { new_differed: 1, new_stood_out: 1 }
-  expect finding.samples.map(s => "{s.request}: {s.old_value} {s.new_value}")
-    == ["request 617: 5 4"]
+  expect finding.samples.map(s => "{s.request}: {s.old_value} {s.new_value}") == ["r617: 5 4"]
 }
 
 test "a shuffled list with noisy items is still checked for its contents" {
-  summary = summarize(50, each(0..5), (request, server, edit rng) => {
+  var rng = random.new(each(0..5))
+  summary = summarize(50, (request, server) => {
     items = List.filled_by(6, n => {
       cents = if server is :new and request == 20 and n == 3 { 0 } else { n % 3 + 1 }
       "<'n': {n}, 'cents': {cents}, 'ms': {rng.below(40)}>"
@@ -43,7 +46,8 @@ test "a shuffled list with noisy items is still checked for its contents" {
 
 test "an item that is lost or doubled in a shuffled list is found" {
   (changed, expected) = each(("1,2", "$ length"), ("1,2,2", "$[] value"))
-  summary = summarize(30, 1, (request, server, edit rng) => {
+  var rng = random.new(1)
+  summary = summarize(30, (request, server) => {
     items = if server is :new and request == 7 { changed } else { "1,2,3" }
     shuffled(items.split(',').map(item => "{item}"), edit rng)
   })
@@ -54,7 +58,8 @@ test "an item that is lost or doubled in a shuffled list is found" {
 test "noise in a value doesn't excuse its loss" {
   (broken, expected) =
     each(("<'at': null>", "$.at json_type"), ("<>", "$.at presence"), ("502!", "$ json_type"))
-  summary = summarize(30, 1, (request, server, edit rng) => {
+  var rng = random.new(1)
+  summary = summarize(30, (request, server) => {
     if server is :new and request == 7 { broken } else { "<'at': {rng.next()}>" }
   })
 
@@ -62,7 +67,8 @@ test "noise in a value doesn't excuse its loss" {
 }
 
 test "a noisy path is a suspect if the new version is much noisier" {
-  summary = summarize(300, each(0..5), (_, server, edit rng) => {
+  var rng = random.new(each(0..5))
+  summary = summarize(300, (_, server) => {
     "<'stale': {rng.chance(if server is :new { 0.3 } else { 0.05 })}, 'hit': {rng.chance(0.3)}>"
   })
 
@@ -71,7 +77,8 @@ test "a noisy path is a suspect if the new version is much noisier" {
 }
 
 test "a list whose length varies a little can't be emptied" {
-  summary = summarize(30, 1, (_, server, edit rng) => {
+  var rng = random.new(1)
+  summary = summarize(30, (_, server) => {
     if server is :new { "[]" } else { "[0{",0".repeat(rng.between(8, 12))}]" }
   })
 
@@ -79,12 +86,12 @@ test "a list whose length varies a little can't be emptied" {
 }
 
 test "a clock that ticks between the three calls isn't a suspect" {
-  summary = summarize(1000, 1, (request, server, _) => "{(request * 7 + Int(server)) / 5}")
+  summary = summarize(1000, (request, server) => "{(request * 7 + Int(server)) / 5}")
   expect suspects(summary).is_empty()
 }
 
 test "suspects are ranked by their evidence" {
-  summary = summarize(100, 1, (request, server, _) => {
+  summary = summarize(100, (request, server) => {
     is_new = server is :new
     is_flaky = server is :first_old and request == 99
     "<'a': {is_new and request < 2}, 'b': {is_new and request < 90},"
@@ -124,7 +131,8 @@ test "a triple that is refused isn't counted" {
 
 test "fields that match by chance don't outvote an item's id" {
   size = each(2, 3)
-  report = summarize(500, 1, (_, _, edit rng) => {
+  var rng = random.new(1)
+  report = summarize(500, (_, _) => {
     items = List.filled_by(
       size,
       id => "<'id': {id}, 'f': {rng.below(2)}, 'g': {rng.below(3)}, 'h': {rng.below(5)}>",
@@ -137,7 +145,8 @@ test "fields that match by chance don't outvote an item's id" {
 }
 
 test "a list whose members vary is still checked on the items that stay" {
-  summary = summarize(100, each(0..3), (request, server, edit rng) => {
+  var rng = random.new(each(0..3))
+  summary = summarize(100, (request, server) => {
     items = [1, 2, 3, 10 + rng.below(5)].map(id => {
       "<'id': {id}, 'cents': {if server is :new and request == 7 and id == 2 { 0 } else { id }}>"
     })
@@ -150,12 +159,12 @@ test "a list whose members vary is still checked on the items that stay" {
 
 test "a key that changes only in half a surrogate pair is a suspect" {
   summary =
-    summarize(1, 1, (_, server, _) => if server is :new { `<'\ud801':1>` } else { `<'\ud800':1>` })
+    summarize(1, (_, server) => if server is :new { `<'\ud801':1>` } else { `<'\ud800':1>` })
   expect sites(summary.report().suspects) == [`$.�"\ud800" presence`, `$.�"\ud801" presence`]
 }
 
 test "a list whose members mostly vary is still checked on the items that stay" {
-  summary = summarize(20, 1, (request, server, _) => {
+  summary = summarize(20, (request, server) => {
     // In one request, the item that stays is closed, and a newcomer is open in its place.
     open = if server is :new and request == 7 { 1 } else { 0 }
     items = List.filled_by(4, at => {
@@ -170,7 +179,7 @@ test "a list whose members mostly vary is still checked on the items that stay" 
 }
 
 test "every suspect is listed and printed, however many there are" {
-  summary = summarize(1, 1, (_, server, _) => {
+  summary = summarize(1, (_, server) => {
     "<{List.filled_by(1500, at => "'field{at}': {server is :new}").join(",")}>"
   })
 
@@ -180,7 +189,7 @@ test "every suspect is listed and printed, however many there are" {
 
 test "a noisy path is a suspect from the ninth time that the new version alone stands out" {
   wrong = each(8, 9)
-  summary = summarize(10, 1, (request, server, _) => {
+  summary = summarize(10, (request, server) => {
     "{if request == 9 { Int(server) } else { Int(server is :new and request < wrong) }}"
   })
 
@@ -188,7 +197,7 @@ test "a noisy path is a suspect from the ninth time that the new version alone s
 }
 
 test "equal scores are ranked by how often the new version differed, and then by path" {
-  summary = summarize(2, 1, (request, server, _) => {
+  summary = summarize(2, (request, server) => {
     once = Int(server) * request
     "<'c': {once}, 'b': {Int(server)}, 'a': {once}>"
   })
@@ -197,7 +206,8 @@ test "equal scores are ranked by how often the new version differed, and then by
 }
 
 test "a noisy part of an item doesn't outvote its id" {
-  summary = summarize(20, 1, (request, server, edit rng) => {
+  var rng = random.new(1)
+  summary = summarize(20, (request, server) => {
     items = List.filled_by(3, id => {
       cents = 100 * id + Int(server is :new and request == 7 and id == 1)
       worker = (id + Int(server)) % 3
@@ -211,7 +221,8 @@ test "a noisy part of an item doesn't outvote its id" {
 }
 
 test "two items aren't the same one just because a part of them is" {
-  summary = summarize(20, 1, (request, server, edit rng) => {
+  var rng = random.new(1)
+  summary = summarize(20, (request, server) => {
     items = [1, 2, 3 + Int(server)].map(id => {
       cents = 100 * id + Int(server is :new and request == 7 and id == 1)
       "<'id': {id}, 'cents': {cents}, 'category': <'id': {min(id, 3)}>>"
@@ -224,7 +235,7 @@ test "two items aren't the same one just because a part of them is" {
 }
 
 test "noise in one of two equal items doesn't excuse a change in order" {
-  summary = summarize(2, 1, (request, server, _) => {
+  summary = summarize(2, (request, server) => {
     (tea, bun) = ("<'item': 'tea'>", "<'item': 'bun'>")
     if request == 1 {
       return if server is :new { "[{bun}, {tea}]" } else { "[{tea}, {bun}]" }
