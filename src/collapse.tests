@@ -1,6 +1,5 @@
 import ./evidence { Triple }
-
-fn word(n: Int) -> Text { "{Char(u8(97 + n / 26))}{Char(u8(97 + n % 26))}" }
+import /tests/helpers { word }
 
 fn object(keys: [Text], value: Str = "0") -> Text {
   `{` + keys.map(key => "\"{key}\": {value}").join(",") + `}`

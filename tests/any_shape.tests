@@ -4,6 +4,7 @@
 import json { Sample }
 import random
 import shadow { Aspect, Finding, Identity, Options, Report, Summary, Triple }
+import ./helpers { saved_and_merged }
 
 // Makes a reply out of few parts, so that two of them have much in common.
 fn draw(edit rng: random.Rng, levels: Int) -> Sample {
@@ -138,11 +139,8 @@ fn draw_batch(edit rng: random.Rng) -> List<(Sample, Sample, Sample)> {
 test "with identities too, saved batches merge backwards to the report of one" (seed: Int) {
   var rng = random.new(seed)
   (batch, identities) = (draw_batch(edit rng), draw_identities(edit rng))
-  var merged = Summary.new()
-  for at in reverse 0..batch.size {
-    merged.merge(Summary.from_json(summary_of(batch[at..at + 1], identities).to_json()))
-  }
-
+  singles = batch.map(replies => summary_of([replies], identities))
+  merged = saved_and_merged(singles, List.filled_by(batch.size, at => Int(at)).reversed())
   options = Options { threshold: 1.0 }
   expect merged.report(options) == report_of(batch, identities, options)
 }

@@ -2,7 +2,7 @@
 
 import random
 import shadow { Options, Summary }
-import ./helpers { Server, sites, summarize, suspects }
+import ./helpers { Server, orders_of_three, saved_and_merged, sites, summarize, suspects }
 
 test "a field that the old copies often send, and the new version never does, is a suspect" {
   var rng = random.new(1)
@@ -135,12 +135,6 @@ test "the direction with the higher score is given, and blank on a tie" {
   expect one_sided(noisy) == ["$ value: {expected}"]
 }
 
-fn saved_and_merged(batches: [Summary], order: [Int]) -> Summary {
-  var total = Summary.new()
-  for at in order { total.merge(Summary.from_json(batches[at].to_json())) }
-  total
-}
-
 test "batches that are saved, loaded and merged in any order give the report of one" {
   (sent, otherwise) = ("<'promo': 'x'>", "<>")
   whole = promos(10, sent, otherwise)
@@ -150,10 +144,7 @@ test "batches that are saved, loaded and merged in any order give the report of 
     }, first_request: first_request)
   })
 
-  merged = saved_and_merged(
-    batches,
-    each([0, 1, 2], [0, 2, 1], [1, 0, 2], [1, 2, 0], [2, 0, 1], [2, 1, 0]),
-  )
+  merged = saved_and_merged(batches, orders_of_three[each(0..6)])
   expect merged == whole and merged.report() == whole.report()
 }
 

@@ -31,6 +31,30 @@ pub fn summarize(
 
 fn as_json(text: Str) -> Text { text.replace("'", `"`).replace("<", `{`).replace(">", `}`) }
 
+// One request in which the old copies agree.
+pub fn changed(old: Text, new: Text, identities: [Identity] = [], route: Str = "") -> Summary {
+  summarize(1, (_, server) => if server is :new { new } else { old }, identities, route)
+}
+
+// Saves and loads each batch, and merges them in the given order.
+pub fn saved_and_merged(batches: [Summary], order: [Int]) -> Summary {
+  var total = Summary.new()
+  for at in order { total.merge(Summary.from_json(batches[at].to_json())) }
+  total
+}
+
+pub const orders_of_three: List<[Int; 3]> = [
+  [0, 1, 2],
+  [0, 2, 1],
+  [1, 0, 2],
+  [1, 2, 0],
+  [2, 0, 1],
+  [2, 1, 0],
+]
+
+// A different key with no digit for each number below 26 * 26.
+pub fn word(n: Int) -> Text { "{Char(u8(97 + n / 26))}{Char(u8(97 + n % 26))}" }
+
 pub fn shuffled(take items: List<Text>, edit rng: random.Rng) -> Text {
   rng.shuffle(edit items)
   "[{items.join(",")}]"
@@ -43,4 +67,14 @@ pub fn sites(findings: [Finding]) -> List<Text> {
 // The suspects, in the order of their rank.
 pub fn suspects(summary: Summary) -> List<Text> {
   summary.report().suspects.map(each => "{each.path} {each.aspect.name} {each.verdict.name}")
+}
+
+pub fn only(findings: [Finding]) -> Finding {
+  [finding] = findings else panic("not one finding in {sites(findings)}")
+  finding
+}
+
+// The items that the only suspect lists, each with how often the new version differed.
+pub fn listed(summary: Summary) -> List<Text> {
+  only(summary.report().suspects).items.map(item => "{item.path} {item.new_differed}")
 }

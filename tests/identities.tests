@@ -1,24 +1,11 @@
 import shadow { BadIdentity, Finding, Identity, OneSided, Options, Report, Summary, Unused }
-import ./helpers { Server, by_id, sites, summarize, suspects }
-
-fn only_suspect(summary: Summary) -> Finding {
-  [finding] = summary.report().suspects else panic("not one suspect in {summary.report()}")
-  finding
-}
-
-fn listed(summary: Summary) -> List<Text> {
-  only_suspect(summary).items.map(item => "{item.path} {item.new_differed}")
-}
-
-fn is_root_of(score: F64, square: F64) -> Bool { (score - square.sqrt()).abs() < 1e-9 }
-
-// One request in which the old copies agree, with `$` by `id`.
-fn changed(old: Text, new: Text) -> Summary {
-  summarize(1, (_, server) => if server is :new { new } else { old }, by_id)
+import ./helpers {
+  Server, by_id, changed, listed, only, orders_of_three, saved_and_merged, sites, summarize,
+  suspects,
 }
 
 fn differences(old: Text, new: Text) -> Text {
-  report = changed(old, new).report()
+  report = changed(old, new, by_id).report()
   sites(report.suspects + report.noise).join(", ")
 }
 
@@ -36,14 +23,14 @@ test "a row number called id doesn't hide a changed price" {
   }, identities)
 
   expect suspects(summary) == ["$[].cents value always_agreed"]
-  expect is_root_of(only_suspect(summary).score, 2.0)
+  expect only(summary.report().suspects).score == 2.0.sqrt()
   expect sites(summary.report().noise) == ["$ order", "$[].id value"]
 }
 
 test "names are compared by value" { expect differences("[<'id': 1>]", "[<'id': 1.0>]") == "" }
 
 test "nameless items are paired among themselves, by the guess" {
-  summary = changed("[<'id': null, 'x': 1>]", "[<'id': null, 'x': 2>]")
+  summary = changed("[<'id': null, 'x': 1>]", "[<'id': null, 'x': 2>]", by_id)
   expect suspects(summary) == ["$[].x value always_agreed"]
   expect summary.report().unused == [Unused { path: "$", field: "id" }]
 
@@ -71,8 +58,7 @@ test "the first identity that matches a list decides, whatever the route" {
   old = "<'l': [<'a': 1, 'b': 1>, <'a': 2, 'b': 2>]>"
   new = "<'l': [<'a': 1, 'b': 2>, <'a': 2, 'b': 1>]>"
   identities = [Identity.new("$.*", first), Identity.new("$.l", second)]
-  summary =
-    summarize(1, (_, server) => if server is :new { new } else { old }, identities, "GET /x")
+  summary = changed(old, new, identities, "GET /x")
   expect sites(summary.report().suspects.filter(each => each.aspect is :value)) == [expected]
 }
 
@@ -92,8 +78,8 @@ test "a noisy header doesn't hide a changed one" {
   summary = summarize(100, goes_public, by_header_name)
   expect suspects(summary) == ["$.headers[].value value agreed_for_key"]
 
-  finding = only_suspect(summary)
-  expect is_root_of(finding.score, 8.0)
+  finding = only(summary.report().suspects)
+  expect finding.score == 8.0.sqrt()
   expect (finding.seen, finding.counts.old_differed, finding.counts.new_differed) == (200, 100, 108)
   expect finding.samples.map(sample => sample.request) == ["r092", "r093", "r094"]
   expect finding.samples.all(sample => sample.path == `$.headers[="Cache-Control"].value`)
@@ -113,7 +99,7 @@ test "one header's blanks don't excuse another's" {
   }, by_header_name)
 
   expect suspects(summary) == ["$.headers[].value value one_sided"]
-  finding = only_suspect(summary)
+  finding = only(summary.report().suspects)
   expect finding.one_sided == OneSided { direction: :blank, new_alone: 9, old_alone: 0 }
   expect finding.score == 3.0
   expect listed(summary) == [`$.headers[="Date"].value 100`]
@@ -121,14 +107,14 @@ test "one header's blanks don't excuse another's" {
 
 test "a suspect lists an item that's only one-sided, and is otherwise the same" {
   found = ["3", ""].map(odd_date => {
-    only_suspect(
-      summarize(100, (request, server) => {
-        headers(
-          if server is :new and request < 9 { odd_date } else { "{Int(server) + 1}" },
-          if server is :new and request == 50 { "public" } else { "private" },
-        )
-      }, by_header_name)
-    )
+    summary = summarize(100, (request, server) => {
+      headers(
+        if server is :new and request < 9 { odd_date } else { "{Int(server) + 1}" },
+        if server is :new and request == 50 { "public" } else { "private" },
+      )
+    }, by_header_name)
+
+    only(summary.report().suspects)
   })
 
   (plain, with_blanks) = (found[0], found[1])
@@ -149,7 +135,7 @@ test "a name that was seen once is judged with the others" {
 
   if is_same_name {
     expect suspects(summary) == ["$[].c value agreed_for_key"]
-    expect is_root_of(only_suspect(summary).score, 8.0)
+    expect only(summary.report().suspects).score == 8.0.sqrt()
   } else {
     expect suspects(summary).is_empty()
   }
@@ -174,7 +160,7 @@ test "noise that was counted without an identity doesn't excuse a named item" {
   var summary = Summary.from_json(summarize(90, goes_public).to_json())
   summary.merge(summarize(10, goes_public, by_header_name, first_request: 90))
   expect suspects(summary) == ["$.headers[].value value agreed_for_key"]
-  expect only_suspect(summary).seen == 90 + 2 * 10
+  expect only(summary.report().suspects).seen == 90 + 2 * 10
 }
 
 // Items 1 and 2 stay among ads that vary, but the new version loses item 1 twice.
@@ -187,7 +173,7 @@ fn among_ads(request: Int, server: Server) -> Text {
 test "an item can't vanish among others that come and go" {
   summary = summarize(20, among_ads, by_id)
   expect suspects(summary) == ["$[] presence agreed_for_key"]
-  expect is_root_of(only_suspect(summary).score, 2.0)
+  expect only(summary.report().suspects).score == 2.0.sqrt()
   expect "{summary.report()}".contains(`r000 at $[=1]: {"id":1} -> absent`)
   expect listed(summary) == ["$[=1] 2"]
   expect suspects(summarize(20, among_ads)).is_empty()
@@ -200,7 +186,7 @@ test "items that are left over differ in presence, and are compared with each ot
   )
 
   expect differences(old, new) == "$[?].id {aspect}, $[] presence"
-  report = changed(old, new).report()
+  report = changed(old, new, by_id).report()
   finding = try report.suspects.first_where(each => each.aspect is :presence)
   expect finding.verdict == :always_agreed and finding.counts.new_differed == 2
 }
@@ -255,12 +241,12 @@ test "a one-sided item is listed beside one with another verdict" {
   }, by_header_name)
 
   expect suspects(summary) == ["$.headers[].value value agreed_for_key"]
-  expect is_root_of(only_suspect(summary).score, 8.0)
+  expect only(summary.report().suspects).score == 8.0.sqrt()
   expect listed(summary) == [`$.headers[="Date"].value 100`, `$.headers[="Cache-Control"].value 8`]
 }
 
 test "neither a name that was seen once nor a key is listed" {
-  expect listed(changed("[<'id': 1, 'x': 1>]", "[<'id': 1, 'x': 2>]")).is_empty()
+  expect listed(changed("[<'id': 1, 'x': 1>]", "[<'id': 1, 'x': 2>]", by_id)).is_empty()
 
   summary = summarize(8, (request, server) => {
     "<'u{request % 4}': {1 + Int(server is :new)}>"
@@ -277,11 +263,7 @@ test "saved batches merge in any order to the same findings, and the same unused
     summarize(1, (_, _) => "<>", identities, first_request: 100),
   ]
 
-  var merged = Summary.new()
-  for at in each([0, 1, 2], [0, 2, 1], [1, 0, 2], [1, 2, 0], [2, 0, 1], [2, 1, 0]) {
-    merged.merge(Summary.from_json(batches[at].to_json()))
-  }
-
+  merged = saved_and_merged(batches, orders_of_three[each(0..6)])
   expect merged.report(Options { interchangeable: ["$.user.*"] }) == Report {
     ..summarize(100, goes_public, identities[..1]).report(),
     requests: 101,

@@ -2,8 +2,7 @@
 // finds, whatever else the items hold.
 
 import random
-import shadow { Summary }
-import ./helpers { sites, summarize, suspects }
+import ./helpers { changed, sites, summarize, suspects }
 
 // Fields that could be mistaken for what tells items apart. Each N is one drawn number.
 const decoys: List<Text> = [
@@ -33,10 +32,7 @@ fn item(id_key: Str, id: Str, cents: Int, fields: [Text], edit rng: random.Rng) 
   text + ">"
 }
 
-fn differences(old: Text, new: Text) -> List<Text> {
-  summary = summarize(1, (_, server) => if server is :new { new } else { old })
-  sites(summary.report().suspects)
-}
+fn differences(old: Text, new: Text) -> List<Text> { sites(changed(old, new).report().suspects) }
 
 fn expect_paired_by_id(
   old_ids: [Int],

@@ -3,6 +3,7 @@
 
 import random
 import shadow { Aspect, Counts, Direction, OneSided, Options, Summary, Triple }
+import ./helpers { word }
 
 type Keys = List<Text>
 type Reply = Map<Text, Map<Text, Int>>
@@ -287,8 +288,6 @@ fn draw_style(edit rng: random.Rng) -> Style {
     made_up_chance: [0.0, 0.0, 0.1, 0.4][rng.below(4)],
   }
 }
-
-fn word(n: Int) -> Text { "{Char(u8(97 + n / 26))}{Char(u8(97 + n % 26))}" }
 
 fn Style.keys(self, edit rng: random.Rng) -> Keys {
   var keys = List.filled_by(@fields, at => "field_{word(at)}")

@@ -1,5 +1,5 @@
 import shadow { Finding, Options, Report, Summary, Unused }
-import ./helpers { Server, by_id, sites, summarize }
+import ./helpers { Server, by_id, only, saved_and_merged, sites, summarize }
 
 // The old copies vary a little, and the new version is usually faster.
 fn took(request: Int, server: Server) -> Int {
@@ -9,11 +9,6 @@ fn took(request: Int, server: Server) -> Int {
 fn timed(request: Int, server: Server) -> Text { "<'took_ms': {took(request, server)}>" }
 
 fn muting(summary: Summary, muted: List<Text>) -> Report { summary.report(Options { muted }) }
-
-fn only(findings: [Finding]) -> Finding {
-  [finding] = findings else panic("not one finding in {sites(findings)}")
-  finding
-}
 
 test "a muted suspect is noise, and keeps its score, counts and samples" {
   summary = summarize(100, timed)
@@ -98,11 +93,8 @@ fn priced(request: Int, server: Server) -> Text {
 }
 
 test "muting belongs to one report of merged batches" {
-  saved = [0, 50].map(first => summarize(50, priced, first_request: first).to_json())
-  first = each(0, 1)
-  var summary = Summary.from_json(saved[first])
-  summary.merge(Summary.from_json(saved[1 - first]))
-
+  batches = [0, 50].map(first => summarize(50, priced, first_request: first))
+  summary = saved_and_merged(batches, each([0, 1], [1, 0]))
   report = muting(summary, ["$.took_ms", "$.tok_ms", "$.ok"])
   suspect = only(report.suspects)
   expect suspect.path == "$.cents" and suspect.aspect is :value

@@ -2,7 +2,7 @@
 
 import random
 import shadow { Identity, Summary }
-import ./helpers { Server, by_id, summarize, suspects }
+import ./helpers { Server, by_id, listed, only, saved_and_merged, summarize, suspects }
 
 fn has_extra(request: Int, server: Server) -> Bool { request < 2 and server is not :second_old }
 
@@ -21,13 +21,9 @@ fn of_items(count: Int, reply: fn(Int, Server) -> List<Text>, first_request: Int
   )
 }
 
-fn listed(summary: Summary) -> List<Text> {
-  summary.report().suspects[0].items.map(each => "{each.path} {each.new_differed}")
-}
-
 fn expect_only_noise(summary: Summary, path: Str) {
   expect suspects(summary) == []
-  [finding] = summary.report().noise.filter(each => each.path == path) else panic("not one finding")
+  finding = only(summary.report().noise.filter(each => each.path == path))
   expect finding.aspect is :value
   expect (finding.seen, finding.counts.old_differed, finding.counts.new_differed) == (102, 100, 102)
 }
@@ -54,12 +50,8 @@ test "one request in which both had the item is enough, even in another batch" {
   expect suspects(summary) == ["$[].at value agreed_for_key"]
   expect listed(summary) == ["$[=2].at 2"]
 
-  var merged = Summary.new()
-  for (first, count) in [(0, 2), (3, 97), (2, 1)] {
-    merged.merge(Summary.from_json(of_items(count, agreeing_once, first).to_json()))
-  }
-
-  expect merged.report() == summary.report()
+  batches = [(0, 2), (2, 1), (3, 97)].map(((first, count)) => of_items(count, agreeing_once, first))
+  expect saved_and_merged(batches, [0, 2, 1]).report() == summary.report()
 }
 
 test "a path on which the old copies never disagreed is still a suspect" {

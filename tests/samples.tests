@@ -2,7 +2,7 @@
 
 import random
 import shadow { Identity, Options, Report, Summary, Triple }
-import ./helpers { Server, by_id, summarize }
+import ./helpers { Server, by_id, only, summarize }
 
 fn with_headers(headers: fn(Int, Server) -> List<(Text, Text)>) -> Summary {
   identities = [Identity.new("$.h", "name")]
@@ -13,7 +13,7 @@ fn with_headers(headers: fn(Int, Server) -> List<(Text, Text)>) -> Summary {
 }
 
 fn samples_of_values(report: Report) -> List<Text> {
-  [finding] = report.suspects else panic("not one suspect in {report}")
+  finding = only(report.suspects)
   expect finding.path == "$.h[].value" and finding.aspect is :value
   expect finding.verdict is :beyond_noise
   finding.samples.map(sample => "{sample.request} {sample.path}")

@@ -2,7 +2,7 @@
 
 import random
 import shadow { Finding, Summary }
-import ./helpers { summarize }
+import ./helpers { only, summarize }
 
 // The keys of the objects at one level of a reply, and how many each has.
 type Level = fields(Int) | ids(Int) | words(Int)
@@ -45,7 +45,7 @@ fn expect_same_without_other_fields(levels: [Level], edit rng: random.Rng) {
     })))
   }
 
-  [alone] = reports[1] else panic("not one finding")
+  alone = only(reports[1])
   expect reports[0].filter(finding => finding.path == alone.path) == [alone]
 }
 

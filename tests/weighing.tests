@@ -1,6 +1,6 @@
 import random
 import shadow { Counts, Options, Summary, Triple }
-import ./helpers { shuffled, sites, summarize, suspects }
+import ./helpers { only, shuffled, sites, summarize, suspects }
 
 test "an empty summary has nothing to report" {
   report = Summary.new().report()
@@ -24,7 +24,7 @@ test "one difference in a thousand is reported if the old copies always agreed" 
     "<'at': {rng.next()}, 'cents': {if server is :new and request == 617 { 4 } else { 5 }}>"
   })
 
-  [finding] = summary.report(Options { threshold: each(3.0, 1e300) }).suspects else panic("not one")
+  finding = only(summary.report(Options { threshold: each(3.0, 1e300) }).suspects)
   expect finding.path == "$.cents" and finding.verdict == :always_agreed and finding.seen == 1000
   expect finding.counts == Counts { new_differed: 1, new_stood_out: 1 }
   expect finding.samples.map(s => "{s.request}: {s.old_value} {s.new_value}") == ["r617: 5 4"]
