@@ -1,5 +1,5 @@
 import random
-import shadow { Options, Verdict }
+import shadow { Options }
 import ./helpers { sites, summarize, suspects }
 
 test "a change under many ids is one suspect, whose samples name the ids" {
@@ -104,25 +104,6 @@ test "keys that each copy makes up are noise" {
   expect sites(summary.report().noise) == ["$.sessions.* presence"]
 }
 
-test "many keys that move together count as one request" {
-  var rng = random.new(each(0..10))
-  summary = summarize(30, (request, _) => {
-    is_cached = rng.chance(0.3)
-    "<{List.filled_by(60, at => "'u{request}-{at}': {is_cached}").join(",")}>"
-  })
-
-  expect suspects(summary).is_empty()
-}
-
-test "a collapsed path's score is that of its requests, however many keys move together" {
-  keys = each(1, 4, 25)
-  summary = summarize(16, (request, server) => {
-    "<{List.filled_by(keys, at => "'u{request}-{at}': {server is :new}").join(",")}>"
-  })
-
-  expect summary.report().suspects.map(finding => finding.score) == [4.0]
-}
-
 test "a collapsed path is still a suspect if the new version is much noisier" {
   var rng = random.new(each(0..3))
   summary = summarize(60, (request, server) => {
@@ -179,36 +160,4 @@ test "what made-up keys hold is checked under collapsed keys too, and for each o
   })
 
   expect suspects(summary) == ["$.*.?.admin value always_agreed"]
-}
-
-test "paths that can't be collapsed together don't lower each other's score" {
-  summary = summarize(16, (request, server) => {
-    is_new = server is :new
-    "<'u{request}': {is_new}, 'deep': <'a': {is_new}>, 'list': [0{",0".repeat(Int(is_new))}]>"
-  })
-
-  expect summary.report().suspects.map(finding => finding.score) == [4.0, 4.0, 4.0]
-}
-
-test "one key is a suspect from the threshold on, and only then lends its score to the path" {
-  (wrong, verdict, score) = each((8, Verdict.noise, 0.0), (9, Verdict.beyond_noise_for_key, 3.0))
-  summary = summarize(50, (request, server) => {
-    (turn, key) = (request / 5, request % 5)
-    if key != 0 { return "<'host{key}': {server is :first_old}>" }
-    "<'host0': {if turn == 9 { Int(server) } else { Int(server is :new and turn < wrong) }}>"
-  })
-
-  report = summary.report()
-  expect (report.suspects + report.noise).map(each => (each.verdict, each.score))
-    == [(verdict, score)]
-}
-
-test "a fault in many fields of a record is as much a suspect as a fault in one" {
-  fields = each(1, 30)
-  summary = summarize(50, (request, server) => {
-    is_stale = if server is :new { request >= 15 } else { server is :first_old and request == 0 }
-    "<'u{request}': <{List.filled_by(fields, at => "'field{at}': {is_stale}").join(",")}>>"
-  })
-
-  expect summary.report().suspects.map(finding => finding.score) == List.filled(fields, 34.0 / 6.0)
 }

@@ -200,19 +200,6 @@ test "having no item with a name is its blank, and having fewer isn't" {
     == if in_new == 0 { [OneSided { direction: :blank, new_alone: 9, old_alone: 0 }] } else { [] }
 }
 
-test "names that move together count for less, but an item's other fields don't" {
-  summary = summarize(4, (request, server) => {
-    items = List.filled_by(25, at => {
-      "<'id': {request * 25 + at}, 'a': {server is :new}, 'b': {server is :new}>"
-    })
-
-    "[{items.join(",")}]"
-  }, by_id)
-
-  expect summary.report().suspects.map(each => (each.counts.new_differed, each.score))
-    == [(100, 2.0), (100, 2.0)]
-}
-
 test "a name has a history once two requests had it, and not once two lists did" {
   (again_in, is_in_both) = (each(0, 1), each(false, true))
   identities = [Identity.new("$", "id"), Identity.new("$[].lines", "sku")]

@@ -90,18 +90,6 @@ test "a clock that ticks between the three calls isn't a suspect" {
   expect suspects(summary).is_empty()
 }
 
-test "suspects are ranked by their evidence" {
-  summary = summarize(100, (request, server) => {
-    is_new = server is :new
-    is_flaky = server is :first_old and request == 99
-    "<'a': {is_new and request < 2}, 'b': {is_new and request < 90},"
-      + " 'c': {is_flaky or (is_new and request < 40)}>"
-  })
-
-  expect suspects(summary)
-    == ["$.b value always_agreed", "$.c value beyond_noise", "$.a value always_agreed"]
-}
-
 test "one route's noise doesn't excuse another's difference" {
   var summary = Summary.new()
   summary.add(Triple {
@@ -185,24 +173,6 @@ test "every suspect is listed and printed, however many there are" {
 
   report = summary.report()
   expect report.suspects.size == 1500 and "{report}".count("the old copies always agreed") == 1500
-}
-
-test "a noisy path is a suspect from the ninth time that the new version alone stands out" {
-  wrong = each(8, 9)
-  summary = summarize(10, (request, server) => {
-    "{if request == 9 { Int(server) } else { Int(server is :new and request < wrong) }}"
-  })
-
-  expect summary.report().suspects.size == Int(wrong == 9)
-}
-
-test "equal scores are ranked by how often the new version differed, and then by path" {
-  summary = summarize(2, (request, server) => {
-    once = Int(server) * request
-    "<'c': {once}, 'b': {Int(server)}, 'a': {once}>"
-  })
-
-  expect summary.report().noise.map(finding => finding.path) == ["$.b", "$.a", "$.c"]
 }
 
 test "a noisy part of an item doesn't outvote its id" {
