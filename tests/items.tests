@@ -1,8 +1,117 @@
-// Where items have ids, what is found under `[]` must be what comparing each item with itself
-// finds, whatever else the items hold.
+// How a list's items are paired when no identity is given.
 
 import random
-import ./helpers { changed, sites, summarize, suspects }
+import ./helpers { changed, shuffled, sites, summarize, suspects }
+
+test "a shuffled list with noisy items is still checked for its contents" {
+  var rng = random.new(each(0..5))
+  summary = summarize(50, (request, server) => {
+    items = List.filled_by(6, n => {
+      cents = if server is :new and request == 20 and n == 3 { 0 } else { n % 3 + 1 }
+      "<'n': {n}, 'cents': {cents}, 'ms': {rng.below(40)}>"
+    })
+
+    shuffled(items, edit rng)
+  })
+
+  expect suspects(summary) == ["$[].cents value always_agreed"]
+}
+
+test "an item that is lost or doubled in a shuffled list is found" {
+  (changed, expected) = each(("1,2", "$ length"), ("1,2,2", "$[] value"))
+  var rng = random.new(1)
+  summary = summarize(30, (request, server) => {
+    items = if server is :new and request == 7 { changed } else { "1,2,3" }
+    shuffled(items.split(',').map(item => "{item}"), edit rng)
+  })
+
+  expect sites(summary.report().suspects) == [expected]
+}
+
+test "fields that match by chance don't outvote an item's id" {
+  size = each(2, 3)
+  var rng = random.new(1)
+  report = summarize(500, (_, _) => {
+    items = List.filled_by(
+      size,
+      id => "<'id': {id}, 'f': {rng.below(2)}, 'g': {rng.below(3)}, 'h': {rng.below(5)}>",
+    )
+    shuffled(items, edit rng)
+  }).report()
+
+  expect report.suspects.is_empty()
+  expect sites(report.noise) == ["$ order", "$[].f value", "$[].g value", "$[].h value"]
+}
+
+test "a list whose members vary is still checked on the items that stay" {
+  var rng = random.new(each(0..3))
+  summary = summarize(100, (request, server) => {
+    items = [1, 2, 3, 10 + rng.below(5)].map(id => {
+      "<'id': {id}, 'cents': {if server is :new and request == 7 and id == 2 { 0 } else { id }}>"
+    })
+
+    shuffled(items, edit rng)
+  })
+
+  expect suspects(summary) == ["$[].cents value always_agreed"]
+}
+
+test "a list whose members mostly vary is still checked on the items that stay" {
+  summary = summarize(20, (request, server) => {
+    // In one request, the item that stays is closed, and a newcomer is open in its place.
+    open = if server is :new and request == 7 { 1 } else { 0 }
+    items = List.filled_by(4, at => {
+      is_open = at == open or (at == 3 and request == 0 and server is :first_old)
+      "<'id': {if at == 0 { 0 } else { 10 * Int(server) + at }}, 'open': {is_open}>"
+    })
+
+    "[{items.join(",")}]"
+  })
+
+  expect sites(summary.report().suspects) == ["$[].open value"]
+}
+
+test "a noisy part of an item doesn't outvote its id" {
+  var rng = random.new(1)
+  summary = summarize(20, (request, server) => {
+    items = List.filled_by(3, id => {
+      cents = 100 * id + Int(server is :new and request == 7 and id == 1)
+      worker = (id + Int(server)) % 3
+      "<'id': {id}, 'cents': {cents}, 'worker': <'id': {worker}, 'name': 'w{worker}'>>"
+    })
+
+    shuffled(items, edit rng)
+  })
+
+  expect suspects(summary) == ["$[].cents value always_agreed"]
+}
+
+test "two items aren't the same one just because a part of them is" {
+  var rng = random.new(1)
+  summary = summarize(20, (request, server) => {
+    items = [1, 2, 3 + Int(server)].map(id => {
+      cents = 100 * id + Int(server is :new and request == 7 and id == 1)
+      "<'id': {id}, 'cents': {cents}, 'category': <'id': {min(id, 3)}>>"
+    })
+
+    shuffled(items, edit rng)
+  })
+
+  expect suspects(summary) == ["$[].cents value always_agreed"]
+}
+
+test "noise in one of two equal items doesn't excuse a change in order" {
+  summary = summarize(2, (request, server) => {
+    (tea, bun) = ("<'item': 'tea'>", "<'item': 'bun'>")
+    if request == 1 {
+      return if server is :new { "[{bun}, {tea}]" } else { "[{tea}, {bun}]" }
+    }
+
+    "[{if server is :first_old { "<'item': 'tea', 'hit': true>" } else { tea }}, {bun}, {tea}]"
+  })
+
+  expect suspects(summary) == ["$ order always_agreed"]
+}
 
 // Fields that could be mistaken for what tells items apart. Each N is one drawn number.
 const decoys: List<Text> = [
@@ -34,6 +143,8 @@ fn item(id_key: Str, id: Str, cents: Int, fields: [Text], edit rng: random.Rng) 
 
 fn differences(old: Text, new: Text) -> List<Text> { sites(changed(old, new).report().suspects) }
 
+// Where items have ids, what is found under `[]` must be what comparing each item with itself
+// finds, whatever else the items hold.
 fn expect_paired_by_id(
   old_ids: [Int],
   new_ids: [Int],

@@ -82,3 +82,12 @@ test "a suspect prints its first five items, and how many more there are" {
 
     """
 }
+
+test "every suspect is listed and printed, however many there are" {
+  summary = summarize(1, (_, server) => {
+    "<{List.filled_by(1500, at => "'field{at}': {server is :new}").join(",")}>"
+  })
+
+  report = summary.report()
+  expect report.suspects.size == 1500 and "{report}".count("the old copies always agreed") == 1500
+}
