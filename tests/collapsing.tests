@@ -15,78 +15,6 @@ test "a change under many ids is one suspect, whose samples name the ids" {
   expect report.suspects[0].samples[0].path == "$.users.u0.admin"
 }
 
-test "noise under other keys doesn't excuse a key on which the old copies always agreed" {
-  var rng = random.new(1)
-  summary = summarize(400, (request, server) => {
-    key = request % 20
-    level = if key == 7 { Int(server is :new and request == 207) } else { rng.below(2) }
-    "<'host{key}': {level}>"
-  })
-
-  expect suspects(summary) == ["$.* value agreed_for_key"]
-  expect summary.report().suspects[0].samples.map(sample => sample.path) == ["$.host7"]
-  expect "{summary.report()}".contains("$.* (value): the old copies always agreed under these keys")
-}
-
-test "a key that keeps coming back has a history, even above or below keys that have none" {
-  (shape, expected) = each(
-    ("<'HOST': <'up': LEVEL>>", "$.*.up"),
-    ("<'HOST': <'JOB': LEVEL>>", "$.*.*"),
-    ("<'JOB': <'HOST': LEVEL>>", "$.*.*"),
-  )
-
-  var rng = random.new(1)
-  summary = summarize(400, (request, server) => {
-    key = request % 20
-    level = if key == 7 { Int(server is :new and request == 207) } else { rng.below(2) }
-    shape.replace("HOST", "host{key}").replace("JOB", "job{request}").replace("LEVEL", "{level}")
-  })
-
-  expect suspects(summary) == ["{expected} value agreed_for_key"]
-  expect summary.report().suspects[0].samples.map(sample => sample.request) == ["r207"]
-}
-
-test "noise under other keys doesn't excuse a key on which the old copies seldom disagreed" {
-  // The new version is steady on the other keys, where the old copies take turns to stand out.
-  (wrong, expected) = each((11, 0), (12, 1))
-  summary = summarize(400, (request, server) => {
-    (turn, key) = (request / 20, request % 20)
-    is_odd = if key != 7 {
-      Int(server) == turn % 2
-    } else if server is :new {
-      1 <= turn <= wrong
-    } else {
-      server is :first_old and turn == 0
-    }
-
-    "<'host{key}': {is_odd}>"
-  })
-
-  expect summary.report().suspects.size == expected
-  finding = summary.report().suspects.first() else return
-  expect finding.verdict == :beyond_noise_for_key and finding.score.to_fixed(2) == "3.05"
-  expect finding.samples.map(sample => sample.path) == ["$.host7", "$.host7", "$.host7"]
-  expect "{summary.report()}".contains("$.* (value): new stood out too often under these keys")
-  expect summary.report(Options { threshold: 3.1 }).suspects.is_empty()
-  expect summary.report(Options { interchangeable: ["$.*"] }).suspects.is_empty()
-}
-
-test "a rare word that keeps coming back isn't taken for a made-up one" {
-  words = each(8, 20)  // With 20, the word is collapsed too.
-  summary = summarize(40, (request, server) => {
-    if request < words {
-      word = "{Char(u8(97 + request))}word"
-      return if server is :first_old { "<'{word}': 1>" } else { "<>" }
-    }
-
-    is_lost = request == 31 and server is :new
-    if 30 <= request <= 31 and not is_lost { "<'coupon': 1>" } else { "<>" }
-  })
-
-  findings = summary.report().suspects.filter(finding => finding.aspect is :presence)
-  expect findings.flat_map(finding => finding.samples).map(sample => sample.path) == ["$.coupon"]
-}
-
 test "a field beside changing keys isn't collapsed with them, however rare it is" {
   var rng = random.new(1)
   summary = summarize(200, (request, server) => {
@@ -135,16 +63,6 @@ test "a renamed field is reported by its two names alone" {
     summarize(10, (_, server) => if server is :new { "<'b': <'x': 2>>" } else { "<'a': <'x': 1>>" })
 
   expect sites(summary.report().suspects) == ["$.a presence", "$.b presence"]
-}
-
-test "keys that are declared interchangeable share their noise" {
-  summary = summarize(10, (request, server) => {
-    "<'ann': {server is :first_old and request == 1}, 'bo': {server is :new and request == 2}>"
-  })
-
-  expect suspects(summary) == ["$.bo value always_agreed"]
-  report = summary.report(Options { interchangeable: ["$.*"] })
-  expect report.suspects.is_empty() and sites(report.noise) == ["$.* value"]
 }
 
 test "what made-up keys hold is checked under collapsed keys too, and for each of them" {

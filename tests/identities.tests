@@ -125,22 +125,6 @@ test "a suspect lists an item that's only one-sided, and is otherwise the same" 
     == [`$.headers[="Date"].value`, `$.headers[="Cache-Control"].value`]
 }
 
-test "a name that was seen once is judged with the others" {
-  is_same_name = each(false, true)
-  summary = summarize(100, (request, server) => {
-    is_odd = if server is :new { request < 8 } else { request == 50 }
-    id = if is_same_name and request < 8 { 0 } else { request }
-    "[<'id': {id}, 'c': {if is_odd { Int(server) + 1 } else { 1 }}>]"
-  }, by_id)
-
-  if is_same_name {
-    expect suspects(summary) == ["$[].c value agreed_for_key"]
-    expect only(summary.report().suspects).score == 8.0.sqrt()
-  } else {
-    expect suspects(summary).is_empty()
-  }
-}
-
 test "a list inside a named item has names of its own" {
   identities = [
     Identity.new("$.shops.*.orders", "id"),
@@ -198,24 +182,6 @@ test "having no item with a name is its blank, and having fewer isn't" {
 
   expect summary.report().suspects.map(finding => finding.one_sided)
     == if in_new == 0 { [OneSided { direction: :blank, new_alone: 9, old_alone: 0 }] } else { [] }
-}
-
-test "a name has a history once two requests had it, and not once two lists did" {
-  (again_in, is_in_both) = (each(0, 1), each(false, true))
-  identities = [Identity.new("$", "id"), Identity.new("$[].lines", "sku")]
-  summary = summarize(2, (request, server) => {
-    orders = [0, 1].map(order => {
-      a = "<'sku': 'a', 'qty': {Int(server is :second_old)}>"
-      b = "<'sku': 'b', 'qty': {Int(server is :new)}>"
-      has_b = request == 0 or (request == again_in and (order == 0 or is_in_both))
-      "<'id': {2 * request + order}, 'lines': [{a}{if has_b { ", {b}" } else { "" }}]>"
-    })
-
-    "[{orders.join(",")}]"
-  }, identities)
-
-  expect suspects(Summary.from_json(summary.to_json()))
-    == if again_in == 1 { ["$[].lines[].qty value agreed_for_key"] } else { [] }
 }
 
 test "a one-sided item is listed beside one with another verdict" {

@@ -1,9 +1,126 @@
-// Keys and names that the old copies never both had.
+// Which collapsed keys and names have a history, and so are judged by themselves too.
 
 import random
-import shadow { Identity, Summary }
-import ./helpers { Server, by_id, listed, only, saved_and_merged, summarize, suspects }
+import shadow { Identity, Options, Summary }
+import ./helpers { Server, by_id, listed, only, saved_and_merged, sites, summarize, suspects }
 
+test "noise under other keys doesn't excuse a key on which the old copies always agreed" {
+  var rng = random.new(1)
+  summary = summarize(400, (request, server) => {
+    key = request % 20
+    level = if key == 7 { Int(server is :new and request == 207) } else { rng.below(2) }
+    "<'host{key}': {level}>"
+  })
+
+  expect suspects(summary) == ["$.* value agreed_for_key"]
+  expect summary.report().suspects[0].samples.map(sample => sample.path) == ["$.host7"]
+  expect "{summary.report()}".contains("$.* (value): the old copies always agreed under these keys")
+}
+
+test "a key that keeps coming back has a history, even above or below keys that have none" {
+  (shape, expected) = each(
+    ("<'HOST': <'up': LEVEL>>", "$.*.up"),
+    ("<'HOST': <'JOB': LEVEL>>", "$.*.*"),
+    ("<'JOB': <'HOST': LEVEL>>", "$.*.*"),
+  )
+
+  var rng = random.new(1)
+  summary = summarize(400, (request, server) => {
+    key = request % 20
+    level = if key == 7 { Int(server is :new and request == 207) } else { rng.below(2) }
+    shape.replace("HOST", "host{key}").replace("JOB", "job{request}").replace("LEVEL", "{level}")
+  })
+
+  expect suspects(summary) == ["{expected} value agreed_for_key"]
+  expect summary.report().suspects[0].samples.map(sample => sample.request) == ["r207"]
+}
+
+test "noise under other keys doesn't excuse a key on which the old copies seldom disagreed" {
+  // The new version is steady on the other keys, where the old copies take turns to stand out.
+  (wrong, expected) = each((11, 0), (12, 1))
+  summary = summarize(400, (request, server) => {
+    (turn, key) = (request / 20, request % 20)
+    is_odd = if key != 7 {
+      Int(server) == turn % 2
+    } else if server is :new {
+      1 <= turn <= wrong
+    } else {
+      server is :first_old and turn == 0
+    }
+
+    "<'host{key}': {is_odd}>"
+  })
+
+  expect summary.report().suspects.size == expected
+  finding = summary.report().suspects.first() else return
+  expect finding.verdict == :beyond_noise_for_key and finding.score.to_fixed(2) == "3.05"
+  expect finding.samples.map(sample => sample.path) == ["$.host7", "$.host7", "$.host7"]
+  expect "{summary.report()}".contains("$.* (value): new stood out too often under these keys")
+  expect summary.report(Options { threshold: 3.1 }).suspects.is_empty()
+  expect summary.report(Options { interchangeable: ["$.*"] }).suspects.is_empty()
+}
+
+test "a rare word that keeps coming back isn't taken for a made-up one" {
+  words = each(8, 20)  // With 20, the word is collapsed too.
+  summary = summarize(40, (request, server) => {
+    if request < words {
+      word = "{Char(u8(97 + request))}word"
+      return if server is :first_old { "<'{word}': 1>" } else { "<>" }
+    }
+
+    is_lost = request == 31 and server is :new
+    if 30 <= request <= 31 and not is_lost { "<'coupon': 1>" } else { "<>" }
+  })
+
+  findings = summary.report().suspects.filter(finding => finding.aspect is :presence)
+  expect findings.flat_map(finding => finding.samples).map(sample => sample.path) == ["$.coupon"]
+}
+
+test "keys that are declared interchangeable share their noise" {
+  summary = summarize(10, (request, server) => {
+    "<'ann': {server is :first_old and request == 1}, 'bo': {server is :new and request == 2}>"
+  })
+
+  expect suspects(summary) == ["$.bo value always_agreed"]
+  report = summary.report(Options { interchangeable: ["$.*"] })
+  expect report.suspects.is_empty() and sites(report.noise) == ["$.* value"]
+}
+
+test "a name that was seen once is judged with the others" {
+  is_same_name = each(false, true)
+  summary = summarize(100, (request, server) => {
+    is_odd = if server is :new { request < 8 } else { request == 50 }
+    id = if is_same_name and request < 8 { 0 } else { request }
+    "[<'id': {id}, 'c': {if is_odd { Int(server) + 1 } else { 1 }}>]"
+  }, by_id)
+
+  if is_same_name {
+    expect suspects(summary) == ["$[].c value agreed_for_key"]
+    expect only(summary.report().suspects).score == 8.0.sqrt()
+  } else {
+    expect suspects(summary).is_empty()
+  }
+}
+
+test "a name has a history once two requests had it, and not once two lists did" {
+  (again_in, is_in_both) = (each(0, 1), each(false, true))
+  identities = [Identity.new("$", "id"), Identity.new("$[].lines", "sku")]
+  summary = summarize(2, (request, server) => {
+    orders = [0, 1].map(order => {
+      a = "<'sku': 'a', 'qty': {Int(server is :second_old)}>"
+      b = "<'sku': 'b', 'qty': {Int(server is :new)}>"
+      has_b = request == 0 or (request == again_in and (order == 0 or is_in_both))
+      "<'id': {2 * request + order}, 'lines': [{a}{if has_b { ", {b}" } else { "" }}]>"
+    })
+
+    "[{orders.join(",")}]"
+  }, identities)
+
+  expect suspects(Summary.from_json(summary.to_json()))
+    == if again_in == 1 { ["$[].lines[].qty value agreed_for_key"] } else { [] }
+}
+
+// Twice, the first old copy and the new version have something that the old copies never both have.
 fn has_extra(request: Int, server: Server) -> Bool { request < 2 and server is not :second_old }
 
 fn item(id: Int, server: Server) -> Text { "<'id': {id}, 'at': {Int(server) + 1}>" }
