@@ -47,6 +47,24 @@ test "the saved form stays readable" {
   expect Summary.from_json(saved).to_json() == saved
 }
 
+test "a summary is saved as just this text" {
+  text = `{"requests":1,"paths":{"$":{"seen":{"requests":1,"as_object":1},"tallies":[["key_count",`
+    + `{"counts":{"old_differed":1,"new_differed":0,"first_old_stood_out":0,`
+    + `"second_old_stood_out":1,"new_stood_out":0},"crowding":1}]]},`
+    + `"$.a":{"seen":{"requests":1,"as_object":0},"tallies":[["presence",`
+    + `{"counts":{"old_differed":1,"new_differed":0,"first_old_stood_out":0,`
+    + `"second_old_stood_out":1,"new_stood_out":0},"crowding":1,`
+    + `"blank":{"second_old":1,"crowding":1}}],["value",`
+    + `{"counts":{"old_differed":0,"new_differed":1,"first_old_stood_out":0,`
+    + `"second_old_stood_out":0,"new_stood_out":0},"samples":[{"request":"r000","path":"$.a",`
+    + `"old_value":"1","new_value":"0","old_copies_agreed":true}]}]],"uncompared":1}}}`
+
+  var summary = Summary.new()
+  summary.add(Triple { request: "r000", first_old: `{"a": 1}`, second_old: `{}`, new: `{"a": 0}` })
+  expect summary.to_json() == text
+  expect Summary.from_json(text).to_json() == text
+}
+
 test "a damaged summary is refused" {
   (good, bad) = each(
     (`}}}`, `}`),

@@ -120,6 +120,21 @@ test "a name has a history once two requests had it, and not once two lists did"
     == if again_in == 1 { ["$[].lines[].qty value agreed_for_key"] } else { [] }
 }
 
+test "a key has a history once two named items had it, even in one request" {
+  is_named = each(false, true)
+  identities: List<Identity> = if is_named { by_id } else { [] }
+  summary = summarize(100, (request, server) => {
+    by = "'by': <'u{request}': {1 + Int(request % 3 == Int(server))}>"
+    "[<'id': 1, {by}>, <'id': 2, {by}>]"
+  }, identities)
+
+  if is_named {
+    expect suspects(summary) == ["$[].by.* value agreed_for_key"] and listed(summary).size == 66
+  } else {
+    expect suspects(summary) == []
+  }
+}
+
 // Twice, the first old copy and the new version have something that the old copies never both have.
 fn has_extra(request: Int, server: Server) -> Bool { request < 2 and server is not :second_old }
 
@@ -156,6 +171,20 @@ test "so is what a collapsed key holds" {
   })
 
   expect_only_noise(summary, "$.*.at")
+}
+
+test "but a word that isn't made up keeps its history" {
+  summary = summarize(100, (request, server) => {
+    held = "<'at': {Int(server) + 1}>"
+    extra = if has_extra(request, server) { ", 'zebra': {held}" } else { "" }
+    "<'{Char(u8(97 + request % 20))}': {held}{extra}>"
+  })
+
+  expect suspects(summary) == ["$.*.at value agreed_for_key"]
+  finding = only(summary.report().suspects)
+  expect finding.score == 0.0
+  expect finding.samples.map(sample => "{sample.request} {sample.path}")
+    == ["r000 $.zebra.at", "r001 $.zebra.at"]
 }
 
 fn agreeing_once(request: Int, server: Server) -> List<Text> {

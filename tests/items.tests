@@ -218,3 +218,11 @@ test "a list that's only shuffled isn't taken for another id" {
   expect differences("[<'sku': [1, 2]>, <'sku': [3]>]", "[<'sku': [2, 1]>, <'sku': [3]>]")
     == ["$[].sku order"]
 }
+
+test "a shuffled id is another id if its item has changed too" {
+  old = "[<'sku': [1, 2], 'ms': 1>, <'sku': [3, 4], 'ms': 2>]"
+  new = "[<'sku': [2, 1], 'ms': MS>, <'sku': [3, 4], 'ms': 2>]"
+  expect suspects(changed(old, new.replace("MS", "5")))
+    == ["$[?].ms value always_agreed", "$[?].sku order always_agreed"]
+  expect differences(old, new.replace("MS", "1")) == ["$[].sku order"]
+}

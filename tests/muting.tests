@@ -129,6 +129,21 @@ test "a muted value that goes missing or becomes null is still a suspect" {
   expect sites(report.noise) == ["$.took_ms value"] and report.noise[0].is_muted
 }
 
+test "once an old copy has dropped a field, muting hides the new version's dropping it" {
+  summary = summarize(100, (request, server) => {
+    if server is :new { return "<>" }
+    if server is :second_old and request == 50 { "<'error': 'busy'>" } else { "<'took_ms': 20>" }
+  })
+
+  suspect = only(summary.report().suspects)
+  expect suspect.path == "$.took_ms" and suspect.aspect is :presence
+  expect suspect.verdict is :beyond_noise and suspect.score.to_fixed(1) == "9.8"
+
+  report = muting(summary, ["$.took_ms"])
+  expect report.suspects.is_empty()
+  expect report.noise.has(Finding { ..suspect, verdict: :noise, is_muted: true })
+}
+
 test "muting doesn't let one item's noise hide a change in an item that was steady" {
   (is_faster, verdict) = each((true, "beyond_noise"), (false, "agreed_for_key"))
   summary = summarize(100, (request, server) => {

@@ -49,6 +49,21 @@ test "a name on which the old copies always agreed is shown first, muted or not"
     == [`r050 $.h[="Cache"].value`, `r010 $.h[="T0"].value`, `r011 $.h[="T0"].value`]
 }
 
+test "a request that one old copy failed is a sample in which the old copies agreed" {
+  summary = summarize(3, (request, server) => {
+    if request == 1 and server is :second_old { return "Bad gateway" }
+    "<'n': {if request == 0 { Int(server) + 1 } else { 1 + Int(server is :new) }}>"
+  })
+
+  report = summary.report()
+  expect report.suspects.is_empty()
+  finding = only(report.noise.filter(each => each.path == "$.n"))
+  expect finding.aspect is :value
+  expect (finding.seen, finding.counts.old_differed, finding.counts.new_differed) == (3, 1, 3)
+  expect finding.samples.map(sample => "{sample.request} {sample.old_copies_agreed}")
+    == ["r002 true", "r001 true", "r000 false"]
+}
+
 test "samples that tie go by their requests' text, and not by when they came" {
   var summary = Summary.new()
   for request in 8..13 {
