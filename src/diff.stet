@@ -42,8 +42,8 @@ pub fn Difference.toward(self, direction: Direction) -> read Quotes? {
 }
 
 pub data Visit {
-  is_in_both: Bool = false,  // Both replies had the path, so what it holds was compared.
-  is_object: Bool = false,   // It held objects with keys to compare.
+  is_in_both_old_copies: Bool = false,  // So they were compared on what it holds.
+  is_object: Bool = false,              // It held objects with keys to compare.
 }
 
 // The paths that have been looked at.
@@ -82,23 +82,39 @@ pub fn compare(
   root: Str,
   edit visited: Visited,
   identities: [Identity] = [],
+  are_old_copies: Bool = false,
 ) -> Map<Site, Difference> {
   // However lists are ordered, and however their items are paired, a change in contents is found.
   claim if contents_agree(result) { same_contents(left, right) }
 
-  var walk = Walk { identities, here: root, visited: replace(edit visited, Map()), found: Map() }
+  var walk = Walk {
+    identities,
+    are_old_copies,
+    here: root,
+    visited: replace(edit visited, Map()),
+    found: Map(),
+  }
+
   walk.compare(left, right)
   visited = take walk.visited
   take walk.found
 }
 
-type Walk { identities: [Identity], here: Text, visited: Visited, found: Map<Site, Difference> }
+type Walk {
+  identities: [Identity],
+  are_old_copies: Bool,
+  here: Text,
+  visited: Visited,
+  found: Map<Site, Difference>,
+}
 
 // allow(may-not-terminate): each call is on a part of the last one's values, within `max_levels`.
 fn Walk.compare(edit self, left: Value, right: Value) {
   claim if contents_agree(@found) { contents_agree(old @found) and same_contents(left, right) }
 
-  @visited.get_or_insert(@here, Visit {}).is_in_both = true
+  edit visit = @visited.get_or_insert(@here, Visit {})
+  if @are_old_copies { visit.is_in_both_old_copies = true }
+
   match (left, right) {
     (:object(a), :object(b)) => @compare_objects(a, b)
     (:list(a), :list(b)) => @compare_lists(a, b)

@@ -67,8 +67,8 @@ pub fn of_triple(triple: Triple) -> Evidence {
   root = path.root(triple.route)
 
   var visited = diff.Visited()
-  between_old = diff.compare(first, second, root, edit visited, triple.identities)
-  old_visits = visited.values()  // A path keeps its position in the map as others are added.
+  between_old =
+    diff.compare(first, second, root, edit visited, triple.identities, are_old_copies: true)
   first_to_new = diff.compare(first, new, root, edit visited, triple.identities)
   second_to_new = diff.compare(second, new, root, edit visited, triple.identities)
 
@@ -76,11 +76,10 @@ pub fn of_triple(triple: Triple) -> Evidence {
 
   var seen = Map<Text, Seen>()
   for each_path, visit in visited {
-    is_compared = old_visits.get(seen.size) is some(earlier) and earlier.is_in_both
     seen[each_path] = Seen {
       requests: 1,
       as_object: Int(visit.is_object),
-      uncompared: Int(not is_compared),
+      uncompared: Int(not visit.is_in_both_old_copies),
     }
   }
 
