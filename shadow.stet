@@ -3,6 +3,7 @@
 
 pub module
 
+import ./src/comparing
 import ./src/diff
 import ./src/evidence { Counted, Evidence }
 import ./src/identity
@@ -15,7 +16,7 @@ import ./src/value
 
 pub type Threshold = report.Threshold
 
-pub type Triple = evidence.Triple
+pub type Triple = comparing.Triple
 pub type Identity = identity.Identity
 pub type BadIdentity = identity.BadIdentity
 pub type Unreadable = value.Unreadable
@@ -47,18 +48,18 @@ pub fn Summary.add(edit self, triple: Triple) fails Unreadable {
   claim if fails { identical(self, old self) }
   claim if succeeds {
     every what: Counted {
-      @count(what) == (old self).count(what) + evidence.of_triple(triple).count(what)
+      @count(what) == (old self).count(what) + comparing.of_triple(triple).count(what)
     }
   }
 
   // However its lists are ordered, a change in contents is counted as more than a change in order.
-  claim if succeeds and evidence.changes_contents(triple) {
+  claim if succeeds and comparing.changes_contents(triple) {
     any site: diff.Site {
       diff.is_of_contents(site.aspect) and @evidence.differed(site) > (old @evidence).differed(site)
     }
   }
 
-  @evidence.merge(evidence.of_triple(triple))
+  @evidence.merge(comparing.of_triple(triple))
 }
 
 // Adds another batch, as if each of its triples had been added here.

@@ -1,4 +1,4 @@
-import ./evidence { Triple }
+import ./comparing { Triple }
 import /tests/helpers { word }
 
 fn object(keys: [Text], value: Str = "0") -> Text {
@@ -9,7 +9,7 @@ fn object(keys: [Text], value: Str = "0") -> Text {
 fn learn(requests: Int, reply: fn(Int, Int) -> Text) -> Collapsed {
   var all = Evidence {}
   for n in 0..requests {
-    all.merge(evidence.of_triple(Triple {
+    all.merge(comparing.of_triple(Triple {
       request: "",
       first_old: reply(n, 0),
       second_old: reply(n, 1),

@@ -2,7 +2,10 @@
 // one. Which keys will be collapsed isn't known until the report, so each path records where the
 // rest of its crowd parts from it.
 
+import ./diff { Aspect, Direction, Site }
+import ./evidence
 import ./path
+import ./tally { ByCopy, Tally }
 
 // For one step of a path, how many paths of its crowd differ from it.
 pub data Parting {
@@ -82,4 +85,60 @@ pub fn outsiders(all: [Parting], collapsed: Str, named_levels: [Size]) -> Size {
   }
 
   most
+}
+
+// Which paths will be collapsed together isn't known yet, so a crowd is all that could be.
+type Crowd { depth: Int, aspect: Aspect, of_copy: Int }
+
+// Adds the site to the crowd of each copy that was counted there.
+fn join_crowds(edit crowds: Map<Crowd, List<Site>>, site: Site, by_copy: ByCopy) {
+  for of_copy, count in by_copy {
+    if count == 0 { continue }
+    joined = Crowd { depth: path.depth(site.path), aspect: site.aspect, of_copy }
+    crowds.get_or_insert(joined, []).push(site)
+  }
+}
+
+pub fn count_crowds(edit tallies: Map<Site, Tally>) {
+  claim every site, tally in old tallies {
+    tallies.get(site) is some(now) and now.counts == tally.counts
+  }
+
+  claim if evidence.is_consistent(old tallies) { evidence.is_consistent(tallies) }
+
+  var crowds = Map<Crowd, List<Site>>()
+  for site, tally in tallies { join_crowds(edit crowds, site, tally.counts.stood_out()) }
+
+  for _, sites in crowds {
+    for at, partings in partings(sites.map(site => site.path[..])) {
+      edit tally = tallies[sites[at]]
+      tally.crowding = sites.size
+      tally.partings = partings
+    }
+  }
+
+  count_alone_crowds(edit tallies, :blank)
+  count_alone_crowds(edit tallies, :filled)
+}
+
+fn count_alone_crowds(edit tallies: Map<Site, Tally>, direction: Direction) {
+  claim every site, tally in old tallies {
+    tallies.get(site) is some(now) and now.counts == tally.counts
+  }
+
+  claim if evidence.is_consistent(old tallies) { evidence.is_consistent(tallies) }
+
+  var crowds = Map<Crowd, List<Site>>()
+  for site, tally in tallies {
+    if tally.alone(direction) is some(alone) { join_crowds(edit crowds, site, alone.by_copy()) }
+  }
+
+  for _, sites in crowds {
+    for at, partings in partings(sites.map(site => site.path[..])) {
+      edit alone = tallies[sites[at]].alone(direction)
+        else panic("a crowd only has sites where a copy was alone")
+      alone.crowding += sites.size
+      add(edit alone.partings, partings)
+    }
+  }
 }

@@ -1,4 +1,4 @@
-import ./evidence { Triple }
+import ./comparing { Triple }
 import ./value
 
 test "a path that a report wouldn't write for a list is refused" {
@@ -35,7 +35,7 @@ test "a refusal quotes the identity" {
 fn expect_can_be_given(key: Str) {
   object = "\{{json.quote(key)}: 7}"
   triple = Triple { request: "", first_old: object, second_old: object, new: object }
-  [_, reported] = evidence.of_triple(triple).seen.keys() else panic("not the root and one key")
+  [_, reported] = comparing.of_triple(triple).seen.keys() else panic("not the root and one key")
 
   given = Identity.new(reported, "item{reported[1..]}")
   expect find_deciding([given], reported) == 0
