@@ -1,7 +1,6 @@
 // The counts for a batch of requests. Nothing here depends on what has been learned so far, and
 // every decision waits for the report. That is why batches can be merged in any order.
 
-import json { Json }
 import ./diff { Site }
 import ./identity { Written }
 import ./namesakes
@@ -12,9 +11,6 @@ pub data Seen {
   as_object: Size = 0,   // In how many of those it held an object with keys.
   uncompared: Size = 0,  // In how many of those the old copies didn't both have it.
 }
-
-// `uncompared` is saved beside these, where it's left out if it's zero.
-pub Seen is Json { skip uncompared }
 
 // Whether both old copies ever had the path in one request.
 pub fn Seen.is_compared(self) -> Bool { @uncompared < @requests }

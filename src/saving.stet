@@ -1,4 +1,6 @@
 // Writes evidence as JSON and reads it back, so that batches can be gathered on separate machines.
+// The text has to stay as earlier releases wrote it, so it has types of its own, and only this
+// module knows where they differ from the evidence's.
 
 import json { Json }
 import ./crowd { Parting }
@@ -18,11 +20,15 @@ pub BadSummary is Shown {
 data Saved { requests: Size, paths: Map<Text, SavedPath>, identities: List<(Written, Usage)> = [] }
 
 data SavedPath {
-  seen: Seen,
+  seen: SavedSeen,
   tallies: List<(Aspect, Tally)>,
   mark: u64? = none,
   uncompared: Size = 0,
 }
+
+// Both of these are written even if they're zero. A Seen's `uncompared` came later, and is left out
+// if it's zero, which JSON can only do for all of a record's fields. So it's saved in SavedPath.
+data SavedSeen { requests: Size = 0, as_object: Size = 0 }
 
 Saved is Json {
   is_saved = true
@@ -31,12 +37,18 @@ Saved is Json {
 
 SavedPath is Json { omits_defaults = true }
 
+fn SavedPath.from_seen(seen: Seen) -> SavedPath {
+  Seen { requests, as_object, uncompared } = seen
+  SavedPath { seen: SavedSeen { requests, as_object }, tallies: [], uncompared }
+}
+
+fn SavedPath.to_seen(self) -> Seen {
+  Seen { requests: @seen.requests, as_object: @seen.as_object, uncompared: @uncompared }
+}
+
 pub fn encode(gathered: Evidence) -> Text {
   var paths = Map<Text, SavedPath>()
-  for each_path, seen in gathered.seen {
-    paths[each_path] = SavedPath { seen, tallies: [], uncompared: seen.uncompared }
-  }
-
+  for each_path, seen in gathered.seen { paths[each_path] = SavedPath.from_seen(seen) }
   for site, each in gathered.tallies { paths[site.path].tallies.push((site.aspect, each)) }
   for each_path, mark in gathered.marks { paths[each_path].mark = mark }
   identities = gathered.identities.map((written, usage) => (written, usage))
@@ -67,7 +79,7 @@ pub fn decode(text: [u8]) -> Evidence fails BadSummary {
       fail BadSummary { reason: "the counts for {each_path} are impossible" }
     }
 
-    gathered.seen[each_path] = Seen { ..entry.seen, uncompared: entry.uncompared }
+    gathered.seen[each_path] = entry.to_seen()
     if entry.mark is some(mark) { gathered.marks[each_path] = mark }
     total += entry.seen.requests
     for (aspect, each) in entry.tallies {
