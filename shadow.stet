@@ -74,7 +74,7 @@ pub fn Summary.report(self, options: Options = Options {}) -> Report {
   // is the same apart from keys and items with no history. So a list's order never excuses its
   // contents, and one item's noise never excuses another whose name keeps coming back.
   claim every site, tally in @evidence.tallies {
-    if tally.counts.new_differed > 0 and report.is_always_judged(site) {
+    if tally.new_differed > 0 and report.is_always_judged(site) {
       report.is_suspected(result, site) or report.is_explained(result, site, @evidence, options)
     }
   }
@@ -83,8 +83,8 @@ pub fn Summary.report(self, options: Options = Options {}) -> Report {
   // a suspect. The exceptions are a nameless item among named ones, and what's held by a key or
   // name that the old copies never both had.
   claim every site, tally in @evidence.tallies {
-    if tally.counts.new_differed > 0
-        and tally.counts.old_differed == 0
+    if tally.new_differed > 0
+        and tally.old_differed == 0
         and report.is_always_judged(site)
         and rules.keeps_coming_back(
           site.path,
@@ -115,7 +115,7 @@ pub fn Summary.report(self, options: Options = Options {}) -> Report {
   }
 
   // Nothing is a suspect unless the new version was counted as differing.
-  claim if (every _, tally in @evidence.tallies { tally.counts.is_blameless() }) {
+  claim if (every _, tally in @evidence.tallies { tally.counts().is_blameless() }) {
     result.suspects.is_empty()
   }
 

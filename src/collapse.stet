@@ -240,7 +240,7 @@ fn study_objects(
     history.seen += evidence.seen[each_path].requests
     if evidence.seen[each_path].is_compared() { history.is_compared = true }
     if evidence.tallies.get(Site { path: each_path, aspect: :presence }) is some(tally) {
-      history.in_one_old_copy += tally.counts.old_differed
+      history.in_one_old_copy += tally.old_differed
     }
   }
 

@@ -6,7 +6,7 @@ import ./evidence { Evidence, Seen, Usage }
 import ./identity { Identity, Written }
 import ./namesakes
 import ./path
-import ./tally { Alone, Counts, Sample, Tally }
+import ./tally { Counts, Outliers, Sample, Tally }
 import ./value { Value }
 
 // One request, and the three replies to it.
@@ -88,7 +88,7 @@ fn tally_up(
     invariant every done in sites[..at] { tallies.has(done) }
     invariant every done, tally in tallies {
       if amount(first_to_new, done) + amount(second_to_new, done) > 0 {
-        tally.counts.old_differed + tally.counts.new_differed > 0
+        tally.old_differed + tally.new_differed > 0
       }
     }
 
@@ -99,12 +99,6 @@ fn tally_up(
       amount(second_to_new, site),
     )
 
-    var samples = List<Sample>()
-    if counts.new_differed > 0
-        and (first_to_new.get(site) else second_to_new.get(site)) is some(shown) {
-      samples.push(sample_of(request, site.path, shown.left, shown.right, counts))
-    }
-
     found = Differences {
       between_old: between_old.get(site),
       first_to_new: first_to_new.get(site),
@@ -112,8 +106,9 @@ fn tally_up(
     }
 
     tallies[site] = Tally {
-      counts,
-      samples,
+      old_differed: counts.old_differed,
+      new_differed: counts.new_differed,
+      stood_out: found.stood_out(request, site.path, counts),
       blank: found.alone(:blank, request, site.path, counts),
       filled: found.alone(:filled, request, site.path, counts),
     }
@@ -142,21 +137,36 @@ type Differences {
   second_to_new: read Difference?,
 }
 
-fn Differences.alone(self, direction: Direction, request: Str, at: Str, counts: Counts) -> Alone? {
+fn Differences.stood_out(self, request: Str, at: Str, counts: Counts) -> Outliers? {
+  var outliers = Outliers.standing_out(counts)
+  if counts.new_differed > 0 and (@first_to_new else @second_to_new) is some(shown) {
+    outliers.samples = [sample_of(request, at, shown.left, shown.right, counts)]
+  }
+
+  outliers.unless_empty()
+}
+
+fn Differences.alone(
+  self,
+  direction: Direction,
+  request: Str,
+  at: Str,
+  counts: Counts,
+) -> Outliers? {
   // A difference's direction is that of its right reply, so the left one's is the opposite.
   back = direction.opposite
-  var alone = Alone {
+  var outliers = Outliers {
     first_old: Int(goes(@between_old, back) and goes(@first_to_new, back)),
     second_old: Int(goes(@between_old, direction) and goes(@second_to_new, back)),
   }
 
   if goes(@second_to_new, direction)
       and @first_to_new?.toward(direction) is some((old_value, new_value)) {
-    alone.new = 1
-    alone.samples = [sample_of(request, at, old_value, new_value, counts)]
+    outliers.new = 1
+    outliers.samples = [sample_of(request, at, old_value, new_value, counts)]
   }
 
-  if alone.by_copy().sum() > 0 { alone } else { none }
+  outliers.unless_empty()
 }
 
 fn goes(difference: read Difference?, direction: Direction) -> Bool {
@@ -180,7 +190,7 @@ fn amount(differences: Map<Site, Difference>, site: Site) -> Int {
 }
 
 spec fn is_noted(all: Map<Site, Tally>, site: Site) -> Bool {
-  all.get(site) is some(each) and each.counts.old_differed + each.counts.new_differed > 0
+  all.get(site) is some(each) and each.old_differed + each.new_differed > 0
 }
 
 // Whether the new reply differs from an old one by more than the order of its lists.

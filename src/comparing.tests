@@ -1,3 +1,5 @@
+import ./tally { alone_in }
+
 fn of_replies(first_old: Str, second_old: Str, new: Str) -> Evidence {
   of_triple(Triple { request: "r", first_old, second_old, new })
 }
@@ -8,8 +10,8 @@ test "a request counts once, however many items differ" {
     == [("$", 1, 1), ("$.a", 1, 0), ("$.a[]", 1, 0)]
   expect found.tallies.size == 1
   tally = found.tallies[Site { path: "$.a[]", aspect: :value }]
-  expect tally.counts == Counts { new_differed: 1, new_stood_out: 1 }
-  expect tally.samples == [
+  expect tally.counts() == Counts { new_differed: 1, new_stood_out: 1 }
+  expect tally.samples() == [
     Sample {
       request: "r",
       path: "$.a[]",
@@ -24,14 +26,14 @@ test "a request counts once, however many items differ" {
 test "a path that one old copy lacks is compared with the other" {
   found = of_replies(`{}`, `{"a": {"b": 1}}`, `{"a": {"b": 2}}`)
   tally = found.tallies[Site { path: "$.a.b", aspect: :value }]
-  expect tally.counts == Counts { new_differed: 1 }
-  expect tally.samples[0].old_value == "1"
+  expect tally.counts() == Counts { new_differed: 1 }
+  expect tally.samples()[0].old_value == "1"
 }
 
 // Which copies were alone blank, and which alone filled.
 fn alone(at: Str, first_old: Str, second_old: Str, new: Str) -> Text {
   tally = of_replies(first_old, second_old, new).tallies[Site { path: at, aspect: :value }]
-  Direction.all.map(each => "{tally.alone(each)?.by_copy() else [0, 0, 0]}").join(" ")
+  Direction.all.map(each => "{tally.outliers(alone_in(each))?.by_copy() else [0, 0, 0]}").join(" ")
 }
 
 test alone {

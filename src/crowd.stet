@@ -1,11 +1,11 @@
-// A crowd is the paths on which a copy stood out in one request, and that might be collapsed into
-// one. Which keys will be collapsed isn't known until the report, so each path records where the
-// rest of its crowd parts from it.
+// A crowd is the paths on which a copy was the outlier in one way in one request, and that might be
+// collapsed into one. Which keys will be collapsed isn't known until the report, so each path
+// records where the rest of its crowd parts from it.
 
-import ./diff { Aspect, Direction, Site }
+import ./diff { Aspect, Site }
 import ./evidence
 import ./path
-import ./tally { ByCopy, Tally }
+import ./tally { Tally, Way }
 
 // For one step of a path, how many paths of its crowd differ from it.
 pub data Parting {
@@ -13,8 +13,45 @@ pub data Parting {
   elsewhere: Size = 0,  // In some other step.
 }
 
+// What the paths of a crowd have in common.
+type Crowd { depth: Int, aspect: Aspect, way: Way, of_copy: Int }
+
+// Records its crowds in each tally of one request.
+pub fn count_crowds(edit tallies: Map<Site, Tally>) {
+  claim every site, tally in old tallies {
+    tallies.get(site) is some(now) and now.counts() == tally.counts()
+  }
+
+  claim if evidence.is_consistent(old tallies) { evidence.is_consistent(tallies) }
+
+  for crowd, sites in form_crowds(tallies) {
+    for at, partings in partings_of(sites.map(site => site.path[..])) {
+      edit outliers =
+        tallies[sites[at]].outliers(crowd.way) else panic("a crowd only has sites with an outlier")
+      outliers.crowding += sites.size
+      add(edit outliers.partings, partings)
+    }
+  }
+}
+
+fn form_crowds(tallies: Map<Site, Tally>) -> Map<Crowd, List<Site>> {
+  var crowds = Map<Crowd, List<Site>>()
+  for site, tally in tallies {
+    for way in Way.all {
+      outliers = tally.outliers(way) else continue
+      for of_copy, count in outliers.by_copy() {
+        if count == 0 { continue }
+        joined = Crowd { depth: path.depth(site.path), aspect: site.aspect, way, of_copy }
+        crowds.get_or_insert(joined, []).push(site)
+      }
+    }
+  }
+
+  crowds
+}
+
 // For each of some different paths of one depth, a Parting for each step.
-pub fn partings(crowd: [Str]) -> List<List<Parting>> {
+fn partings_of(crowd: [Str]) -> List<List<Parting>> {
   var all = List.filled(crowd.size, List<Parting>())
   if crowd.size < 2 { return all }
 
@@ -85,60 +122,4 @@ pub fn outsiders(all: [Parting], collapsed: Str, named_levels: [Size]) -> Size {
   }
 
   most
-}
-
-// Which paths will be collapsed together isn't known yet, so a crowd is all that could be.
-type Crowd { depth: Int, aspect: Aspect, of_copy: Int }
-
-// Adds the site to the crowd of each copy that was counted there.
-fn join_crowds(edit crowds: Map<Crowd, List<Site>>, site: Site, by_copy: ByCopy) {
-  for of_copy, count in by_copy {
-    if count == 0 { continue }
-    joined = Crowd { depth: path.depth(site.path), aspect: site.aspect, of_copy }
-    crowds.get_or_insert(joined, []).push(site)
-  }
-}
-
-pub fn count_crowds(edit tallies: Map<Site, Tally>) {
-  claim every site, tally in old tallies {
-    tallies.get(site) is some(now) and now.counts == tally.counts
-  }
-
-  claim if evidence.is_consistent(old tallies) { evidence.is_consistent(tallies) }
-
-  var crowds = Map<Crowd, List<Site>>()
-  for site, tally in tallies { join_crowds(edit crowds, site, tally.counts.stood_out()) }
-
-  for _, sites in crowds {
-    for at, partings in partings(sites.map(site => site.path[..])) {
-      edit tally = tallies[sites[at]]
-      tally.crowding = sites.size
-      tally.partings = partings
-    }
-  }
-
-  count_alone_crowds(edit tallies, :blank)
-  count_alone_crowds(edit tallies, :filled)
-}
-
-fn count_alone_crowds(edit tallies: Map<Site, Tally>, direction: Direction) {
-  claim every site, tally in old tallies {
-    tallies.get(site) is some(now) and now.counts == tally.counts
-  }
-
-  claim if evidence.is_consistent(old tallies) { evidence.is_consistent(tallies) }
-
-  var crowds = Map<Crowd, List<Site>>()
-  for site, tally in tallies {
-    if tally.alone(direction) is some(alone) { join_crowds(edit crowds, site, alone.by_copy()) }
-  }
-
-  for _, sites in crowds {
-    for at, partings in partings(sites.map(site => site.path[..])) {
-      edit alone = tallies[sites[at]].alone(direction)
-        else panic("a crowd only has sites where a copy was alone")
-      alone.crowding += sites.size
-      add(edit alone.partings, partings)
-    }
-  }
 }

@@ -8,6 +8,6 @@ test "merging adds up the counts" {
   }
 
   expect total.requests == 3 and total.seen["$"].requests == 3
-  expect total.tallies[Site { path: "$", aspect: :value }].counts
+  expect total.tallies[Site { path: "$", aspect: :value }].counts()
     == Counts { old_differed: 1, new_differed: 1, first_old_stood_out: 1, new_stood_out: 1 }
 }

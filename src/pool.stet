@@ -4,7 +4,7 @@ import big { Integer }
 import ./crowd
 import ./diff { Direction }
 import ./path { has_name }
-import ./tally { Alone, ByCopy, Sample, Tally, max_samples }
+import ./tally { Sample, Tally, Way, alone_in, max_samples }
 
 pub type Verdict =
   | always_agreed  // The old copies never disagreed here, and the new version did.
@@ -33,9 +33,9 @@ pub data Leaning { one_sided: OneSided, score: F64, samples: List<Sample> }
 pub data Group {
   tally: Tally = Tally {},
   members: Int = 0,
-  crowding: Size = 0,        // The tally's, without the paths that are known not to be members.
-  blank_crowding: Size = 0,  // The same for each direction.
-  filled_crowding: Size = 0,
+
+  // For each way, the tally's crowding without the paths that are known not to be members.
+  crowding: [Size; 3] = [0; 3],
 }
 
 pub data Pool {
@@ -52,9 +52,9 @@ pub fn Pool.add(edit self, member: Tally, path: Str, own_path: Str?) {
   claim every part: Text? {
     is_added = part is none or (part is some(a) and own_path is some(b) and a == b)
     @old_differed(part)
-        == (old self).old_differed(part) + if is_added { member.counts.old_differed } else { 0 }
+        == (old self).old_differed(part) + if is_added { member.old_differed } else { 0 }
       and @new_differed(part)
-        == (old self).new_differed(part) + if is_added { member.counts.new_differed } else { 0 }
+        == (old self).new_differed(part) + if is_added { member.new_differed } else { 0 }
   }
 
   claim if (old self).is_blameless() and member.is_blameless() { @is_blameless() }
@@ -73,9 +73,9 @@ pub fn Pool.verdict(self, threshold: F64) -> Verdict {
   claim if @is_blameless() and threshold > 0.0 { result is :noise }
 
   if @all.is_unexplained() { return :always_agreed }
-  if reaches(@all.score(), threshold) { return :beyond_noise }
+  if reaches(@all.score(:stood_out), threshold) { return :beyond_noise }
   if @by_key.any((_, group) => group.is_unexplained()) { return :agreed_for_key }
-  if @by_key.any((_, group) => reaches(group.score(), threshold)) {
+  if @by_key.any((_, group) => reaches(group.score(:stood_out), threshold)) {
     :beyond_noise_for_key
   } else {
     :noise
@@ -89,9 +89,9 @@ pub fn Pool.has_unexplained(self) -> Bool {
 }
 
 pub fn Pool.score(self, threshold: F64) -> F64 {
-  var best = @all.score()
+  var best = @all.score(:stood_out)
   for _, group in @by_key {
-    if group.is_suspect(threshold) { best = max(best, group.score()) }
+    if group.is_suspect(threshold) { best = max(best, group.score(:stood_out)) }
   }
 
   best
@@ -105,10 +105,11 @@ pub fn Pool.samples(self, verdict: Verdict, threshold: F64) -> List<Sample> {
     :beyond_noise => {
       // A change under a steady key is the surest, and is why muting leaves the finding a suspect.
       surest = @samples_under(group => group.is_unexplained())
-      others = @all.tally.samples.filter(each => surest.all(shown => shown.request != each.request))
+      others =
+        @all.tally.samples().filter(each => surest.all(shown => shown.request != each.request))
       surest + others.first_items(max_samples - surest.size)
     }
-    :always_agreed | :one_sided | :noise => @all.tally.samples
+    :always_agreed | :one_sided | :noise => @all.tally.samples()
   }
 }
 
@@ -119,14 +120,14 @@ fn Pool.samples_under(self, is_shown: fn(Group) -> Bool) -> List<Sample> {
     if is_shown(group) { shown.add(group.tally) }
   }
 
-  shown.samples
+  shown.samples()
 }
 
 pub fn Pool.suspect_items(self, threshold: F64) -> List<SuspectItem> {
   var items = List<SuspectItem>()
   for own_path, group in @by_key {
     if has_name(own_path) and (group.is_suspect(threshold) or group.is_one_sided(threshold)) {
-      items.push(SuspectItem { path: own_path, new_differed: group.tally.counts.new_differed })
+      items.push(SuspectItem { path: own_path, new_differed: group.tally.new_differed })
     }
   }
 
@@ -160,58 +161,48 @@ fn reaches(score: F64, threshold: F64) -> Bool { score * (1.0 + rounding_error) 
 fn Group.add(edit self, member: Tally, path: Str, named_levels: [Size]) {
   @tally.add(member)
   @members += 1
-  @crowding += member.crowding - crowd.outsiders(member.partings, path, named_levels)
-  @blank_crowding += crowding_within(path, named_levels, member.blank)
-  @filled_crowding += crowding_within(path, named_levels, member.filled)
+  for way in Way.all {
+    outliers = member.outliers(way) else continue
+    @crowding[Int(way)] += outliers.crowding
+      - crowd.outsiders(outliers.partings, path, named_levels)
+  }
 }
 
-fn crowding_within(path: Str, named_levels: [Size], member: Alone?) -> Size {
-  alone = member else return 0
-  alone.crowding - crowd.outsiders(alone.partings, path, named_levels)
-}
-
-fn Group.is_unexplained(self) -> Bool { @tally.counts.is_unexplained() }
+fn Group.is_unexplained(self) -> Bool { @tally.counts().is_unexplained() }
 
 fn Group.is_suspect(self, threshold: F64) -> Bool {
-  @is_unexplained() or reaches(@score(), threshold)
+  @is_unexplained() or reaches(@score(:stood_out), threshold)
 }
 
 fn Group.is_one_sided(self, threshold: F64) -> Bool {
   Direction.all.any(direction => @leaning(direction, threshold) is not none)
 }
 
-fn Group.score(self) -> F64 {
-  claim if @tally.counts.is_blameless() { not (result > 0.0) }
-
-  @score_of(@tally.counts.stood_out(), @crowding)
-}
-
 fn Group.leaning(self, direction: Direction, threshold: F64) -> Leaning? {
   claim if @tally.is_blameless() and threshold > 0.0 { result is none }
 
-  alone = try @tally.alone(direction)
-  crowding = if direction is :blank { @blank_crowding } else { @filled_crowding }
-  score = @score_of(alone.by_copy(), crowding)
-  old_alone = max(alone.first_old, alone.second_old)
-  one_sided = OneSided { direction, new_alone: alone.new, old_alone }
-  if reaches(score, threshold) {
-    Leaning { one_sided, score, samples: alone.samples }
-  } else {
-    none
-  }
+  way = alone_in(direction)
+  alone = try @tally.outliers(way)
+  score = @score(way)
+  if not reaches(score, threshold) { return none }
+  one_sided = OneSided { direction, new_alone: alone.new, old_alone: alone.by_old() }
+  Leaning { one_sided, score, samples: alone.samples }
 }
 
 // Tests the new version against the noisier old copy. Taking the noisier one allows for copies that
 // aren't quite alike, as when the one that's asked second is seldom alone in its clock's reading.
-fn Group.score_of(self, counts: ByCopy, crowding: Size) -> F64 {
-  [first_old, second_old, by_new] = counts
-  by_old = max(first_old, second_old)
+fn Group.score(self, way: Way) -> F64 {
+  claim if @tally.is_blameless() { not (result > 0.0) }
+
+  outliers = @tally.outliers(way) else return 0.0
+  (by_new, by_old, crowding) = (outliers.new, outliers.by_old(), @crowding[Int(way)])
   if crowding == 0 or by_new <= by_old { return 0.0 }
 
   // Members that are counted in the same request aren't independent, so the variance is taken to be
   // larger by the size of the average crowd, which is `together / times`.
-  (together, times) = if crowding / counts.sum() < @members {
-    (Int(crowding), counts.sum())
+  by_any = outliers.by_copy().sum()
+  (together, times) = if crowding / by_any < @members {
+    (Int(crowding), by_any)
   } else {
     (@members, 1)
   }
@@ -235,13 +226,13 @@ fn root_of_quotient(multiple: Integer, factor: Integer) -> F64 {
 
 // These count the part of the pool that has an own path, or for none, all of it.
 pub spec fn Pool.old_differed(self, part: Text?) -> Int {
-  key = part else return @all.tally.counts.old_differed
-  if @by_key.get(key) is some(group) { group.tally.counts.old_differed } else { 0 }
+  key = part else return @all.tally.old_differed
+  if @by_key.get(key) is some(group) { group.tally.old_differed } else { 0 }
 }
 
 pub spec fn Pool.new_differed(self, part: Text?) -> Int {
-  key = part else return @all.tally.counts.new_differed
-  if @by_key.get(key) is some(group) { group.tally.counts.new_differed } else { 0 }
+  key = part else return @all.tally.new_differed
+  if @by_key.get(key) is some(group) { group.tally.new_differed } else { 0 }
 }
 
 pub spec fn Pool.is_blameless(self) -> Bool {

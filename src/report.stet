@@ -62,7 +62,7 @@ pub data Report {
 
 pub fn build(evidence: Evidence, options: Options) -> Report {
   claim every site, tally in evidence.tallies {
-    if tally.counts.new_differed > 0 and is_always_judged(site) {
+    if tally.new_differed > 0 and is_always_judged(site) {
       is_suspected(result, site) or is_explained(result, site, evidence, options)
     }
   }
@@ -125,7 +125,7 @@ pub spec fn is_suspected(report: Report, site: Site) -> Bool {
 pub spec fn is_explained(report: Report, site: Site, evidence: Evidence, options: Options) -> Bool {
   any finding in report.noise {
     finding.covers(site) and any other, tally in evidence.tallies {
-      tally.counts.old_differed > 0
+      tally.old_differed > 0
         and finding.covers(other)
         and rules.shares_history(
           site.path,
@@ -153,7 +153,7 @@ fn weigh(
 
   // A difference is reported, unless the old copies disagreed on a path that is judged with it.
   claim every site, tally in evidence.tallies {
-    if tally.counts.new_differed > 0 and collapsed.placed(site) is some(placement) {
+    if tally.new_differed > 0 and collapsed.placed(site) is some(placement) {
       shown = Site { path: placement.path, aspect: site.aspect }
       has(result.suspects, shown)
         or (has(result.noise, shown)
@@ -209,7 +209,7 @@ spec fn part_of(placement: Placement) -> Text? {
 spec fn has_background(evidence: Evidence, collapsed: Collapsed, shown: Site, part: Text?) -> Bool {
   any site, tally in evidence.tallies {
     site.aspect == shown.aspect
-      and tally.counts.old_differed > 0
+      and tally.old_differed > 0
       and collapsed.placed(site) is some(placement)
       and placement.path == shown.path
       and (part is none or part == part_of(placement))
@@ -261,7 +261,7 @@ fn pools(evidence: Evidence, collapsed: Collapsed) -> Map<Site, Pool> {
 spec fn is_pooled(site: Site, tally: Tally, collapsed: Collapsed, found: Map<Site, Pool>) -> Bool {
   placement = collapsed.placed(site) else return true
   found.get(Site { path: placement.path, aspect: site.aspect }) is some(each)
-    and each.new_differed(part_of(placement)) >= tally.counts.new_differed
+    and each.new_differed(part_of(placement)) >= tally.new_differed
 }
 
 fn judge(site: Site, pooled: Pool, seen: Size, threshold: Threshold) -> Finding {
@@ -272,7 +272,7 @@ fn judge(site: Site, pooled: Pool, seen: Size, threshold: Threshold) -> Finding 
     verdict,
     score: pooled.score(threshold),
     seen,
-    counts: pooled.all.tally.counts,
+    counts: pooled.all.tally.counts(),
     samples: pooled.samples(verdict, threshold),
     items: pooled.suspect_items(threshold),
   }

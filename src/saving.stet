@@ -8,7 +8,7 @@ import ./diff { Aspect, Site }
 import ./evidence { Evidence, Seen, Usage }
 import ./identity { Written }
 import ./path
-import ./tally { Alone, Counts, Tally }
+import ./tally { Counts, Outliers, Sample, Tally, Way }
 
 // The text isn't a summary that this package wrote.
 pub data BadSummary { reason: Text }
@@ -21,7 +21,7 @@ data Saved { requests: Size, paths: Map<Text, SavedPath>, identities: List<(Writ
 
 data SavedPath {
   seen: SavedSeen,
-  tallies: List<(Aspect, Tally)>,
+  tallies: List<(Aspect, SavedTally)>,
   mark: u64? = none,
   uncompared: Size = 0,
 }
@@ -30,12 +30,24 @@ data SavedPath {
 // if it's zero, which JSON can only do for all of a record's fields. So it's saved in SavedPath.
 data SavedSeen { requests: Size = 0, as_object: Size = 0 }
 
+// The counts of the copies that stood out are in `counts`, and the rest about them is beside it.
+data SavedTally {
+  counts: Counts = Counts {},
+  crowding: Size = 0,
+  partings: List<Parting> = [],
+  samples: List<Sample> = [],
+  blank: Outliers? = none,
+  filled: Outliers? = none,
+}
+
 Saved is Json {
   is_saved = true
   omits_defaults = true
 }
 
 SavedPath is Json { omits_defaults = true }
+
+SavedTally is Json { omits_defaults = true }
 
 fn SavedPath.from_seen(seen: Seen) -> SavedPath {
   Seen { requests, as_object, uncompared } = seen
@@ -46,10 +58,41 @@ fn SavedPath.to_seen(self) -> Seen {
   Seen { requests: @seen.requests, as_object: @seen.as_object, uncompared: @uncompared }
 }
 
+fn SavedTally.from_tally(each: Tally) -> SavedTally {
+  SavedTally {
+    counts: each.counts(),
+    crowding: each.stood_out?.crowding else 0,
+    partings: each.stood_out?.partings else [],
+    samples: each.samples(),
+    blank: each.blank,
+    filled: each.filled,
+  }
+}
+
+fn SavedTally.to_tally(self) -> Tally {
+  stood_out = Outliers {
+    ..Outliers.standing_out(@counts),
+    crowding: @crowding,
+    partings: @partings,
+    samples: @samples,
+  }
+
+  Tally {
+    old_differed: @counts.old_differed,
+    new_differed: @counts.new_differed,
+    stood_out: stood_out.unless_empty(),
+    blank: @blank,
+    filled: @filled,
+  }
+}
+
 pub fn encode(gathered: Evidence) -> Text {
   var paths = Map<Text, SavedPath>()
   for each_path, seen in gathered.seen { paths[each_path] = SavedPath.from_seen(seen) }
-  for site, each in gathered.tallies { paths[site.path].tallies.push((site.aspect, each)) }
+  for site, each in gathered.tallies {
+    paths[site.path].tallies.push((site.aspect, SavedTally.from_tally(each)))
+  }
+
   for each_path, mark in gathered.marks { paths[each_path].mark = mark }
   identities = gathered.identities.map((written, usage) => (written, usage))
   json.encode(Saved { requests: gathered.requests, paths, identities })
@@ -75,18 +118,19 @@ pub fn decode(text: [u8]) -> Evidence fails BadSummary {
       }
     }
 
-    if not entry.is_possible(chances, path.depth(each_path)) {
-      fail BadSummary { reason: "the counts for {each_path} are impossible" }
-    }
+    if not entry.is_possible(chances) { fail impossible(each_path) }
 
     gathered.seen[each_path] = entry.to_seen()
     if entry.mark is some(mark) { gathered.marks[each_path] = mark }
     total += entry.seen.requests
-    for (aspect, each) in entry.tallies {
+    depth = path.depth(each_path)
+    for (aspect, saved_tally) in entry.tallies {
       invariant evidence.is_consistent(gathered.tallies)
 
+      each = saved_tally.to_tally()
+      if not is_possible(each, entry.seen.requests, depth) { fail impossible(each_path) }
+      for way in Way.all { total += each.outliers(way)?.crowding else 0 }
       gathered.tallies[Site { path: each_path, aspect }] = each
-      total += each.crowding + (each.blank?.crowding else 0) + (each.filled?.crowding else 0)
     }
   }
 
@@ -104,37 +148,31 @@ pub fn decode(text: [u8]) -> Evidence fails BadSummary {
   gathered
 }
 
+fn impossible(at: Str) -> BadSummary { BadSummary { reason: "the counts for {at} are impossible" } }
+
 // `chances` is how many requests could have had the path.
-fn SavedPath.is_possible(self, chances: Size, depth: Int) -> Bool {
+fn SavedPath.is_possible(self, chances: Size) -> Bool {
   seen = @seen.requests
   if seen == 0 or seen > chances or max(@seen.as_object, @uncompared) > seen { return false }
-  if Set.of(@tallies.map(each => each.0)).size < @tallies.size { return false }
-  @tallies.all(((_, each)) => is_possible(each, seen, depth))
+  Set.of(@tallies.map(each => each.0)).size == @tallies.size
 }
 
 fn is_possible(each: Tally, seen: Size, depth: Int) -> Bool {
-  counts = each.counts
-  stood_out = counts.any_stood_out()
-  1 <= max(counts.old_differed, counts.new_differed) <= seen
-    and counts.first_old_stood_out + counts.second_old_stood_out <= counts.old_differed
-    and counts.new_stood_out <= counts.new_differed
-    and stood_out <= seen
-    and is_possible_crowd(stood_out, each.crowding, each.partings, depth)
-    and is_possible_alone(each.blank, counts, depth)
-    and is_possible_alone(each.filled, counts, depth)
+  // Only one copy can stand out in a request, though several can be alone.
+  counts = each.counts()
+  1 <= max(each.old_differed, each.new_differed) <= seen
+    and counts.first_old_stood_out + counts.second_old_stood_out <= each.old_differed
+    and counts.any_stood_out() <= seen
+    and Way.all.all(way => are_outliers_possible(each, way, depth))
 }
 
-fn is_possible_alone(saved: Alone?, counts: Counts, depth: Int) -> Bool {
-  alone = saved else return true
-  max(alone.first_old, alone.second_old) <= counts.old_differed
-    and alone.new <= counts.new_differed
-    and is_possible_crowd(alone.by_copy().sum(), alone.crowding, alone.partings, depth)
-}
-
-// `times` is how many crowds the path was in.
-fn is_possible_crowd(times: Int, crowding: Size, partings: [Parting], depth: Int) -> Bool {
-  times <= crowding
-    and (times > 0 or crowding == 0)
-    and (partings.is_empty() or partings.size == depth)
-    and partings.all(step => max(step.here, step.elsewhere) <= crowding - times)
+fn are_outliers_possible(each: Tally, way: Way, depth: Int) -> Bool {
+  outliers = each.outliers(way) else return true
+  (crowds, crowding) = (outliers.by_copy().sum(), outliers.crowding)
+  outliers.by_old() <= each.old_differed
+    and outliers.new <= each.new_differed
+    and crowds <= crowding
+    and (crowds > 0 or crowding == 0)
+    and (outliers.partings.is_empty() or outliers.partings.size == depth)
+    and outliers.partings.all(step => max(step.here, step.elsewhere) <= crowding - crowds)
 }

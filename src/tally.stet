@@ -33,42 +33,87 @@ pub data Sample {
 
 pub Sample is Json { omits_defaults = true }
 
-pub data Tally {
-  counts: Counts = Counts {},
+// The ways in which one copy can be the outlier in a request. A new version that is stuck on a
+// blank needn't stand out any more than the old copies do, but it's *alone* more often: it differs
+// from both of them in one direction.
+pub type Way = stood_out | alone_blank | alone_filled
 
-  // For each request in which a copy stood out here, the number of paths like this one on which it
-  // did. A hundred keys that hold one timestamp are one piece of evidence, and not a hundred.
-  crowding: Size = 0,
-  partings: List<Parting> = [],  // For each step of the path, or empty if none is known.
-  samples: List<Sample> = [],
-
-  // Each is none until some copy has been alone in its direction.
-  blank: Alone? = none,
-  filled: Alone? = none,
+pub table alone_in(direction: Direction) -> Way {
+  :blank  => :alone_blank
+  :filled => :alone_filled
 }
 
-pub Tally is Json { omits_defaults = true }
-
-// In how many requests each copy differed from both others in one direction. A new version that is
-// stuck on a blank needn't stand out any more than the old copies do, but it's alone more often.
-pub data Alone {
+// In how many requests each copy was the outlier in one way. In a list, several copies can be alone
+// at once.
+pub data Outliers {
   first_old: Size = 0,
   second_old: Size = 0,
   new: Size = 0,
 
-  // As in a Tally, but added up for each copy that was alone. In a list, several can be at once.
+  // For each of those times, the number of paths like this one on which that copy was the outlier.
+  // A hundred keys that hold one timestamp are one piece of evidence, and not a hundred.
   crowding: Size = 0,
-  partings: List<Parting> = [],
-  samples: List<Sample> = [],  // Of requests in which the new version was alone.
+  partings: List<Parting> = [],  // For each step of the path, or empty if none is known.
+
+  // Of requests in which the new version was alone. For standing out, it only has to have differed.
+  samples: List<Sample> = [],
 }
 
-pub Alone is Json { omits_defaults = true }
+pub Outliers is Json { omits_defaults = true }
 
-pub fn Tally.alone(self, direction: Direction) -> edit Alone? {
-  if direction is :blank { @blank } else { @filled }
+pub data Tally {
+  old_differed: Size = 0,
+  new_differed: Size = 0,
+
+  // Each is none until it has a count or a sample.
+  stood_out: Outliers? = none,
+  blank: Outliers? = none,
+  filled: Outliers? = none,
 }
 
-pub fn Alone.by_copy(self) -> ByCopy { [@first_old, @second_old, @new] }
+pub fn Tally.outliers(self, way: Way) -> edit Outliers? {
+  match way {
+    :stood_out => @stood_out
+    :alone_blank => @blank
+    :alone_filled => @filled
+  }
+}
+
+// The tally's numbers, as a finding shows them.
+pub fn Tally.counts(self) -> Counts {
+  Counts {
+    old_differed: @old_differed,
+    new_differed: @new_differed,
+    first_old_stood_out: @stood_out?.first_old else 0,
+    second_old_stood_out: @stood_out?.second_old else 0,
+    new_stood_out: @stood_out?.new else 0,
+  }
+}
+
+// The best of the requests in which the new version differed.
+pub fn Tally.samples(self) -> List<Sample> { @stood_out?.samples else [] }
+
+// The copies that stood out in `counts`, with no crowds or samples yet.
+pub fn Outliers.standing_out(counts: Counts) -> Outliers {
+  Outliers {
+    first_old: counts.first_old_stood_out,
+    second_old: counts.second_old_stood_out,
+    new: counts.new_stood_out,
+  }
+}
+
+pub fn Outliers.by_copy(self) -> ByCopy { [@first_old, @second_old, @new] }
+
+// How often the noisier of the old copies was the outlier.
+pub fn Outliers.by_old(self) -> Size { max(@first_old, @second_old) }
+
+pub fn Outliers.unless_empty(take self) -> Outliers? {
+  if @by_copy().sum() == 0 and @crowding == 0 and @partings.is_empty() and @samples.is_empty() {
+    none
+  } else {
+    self
+  }
+}
 
 // Counts one request, from how far apart each two of its replies are.
 pub fn Counts.of_request(between_old: Int, first_to_new: Int, second_to_new: Int) -> Counts {
@@ -112,10 +157,6 @@ pub fn Counts.any_stood_out(self) -> Int {
   @first_old_stood_out + @second_old_stood_out + @new_stood_out
 }
 
-internal fn Counts.stood_out(self) -> ByCopy {
-  [@first_old_stood_out, @second_old_stood_out, @new_stood_out]
-}
-
 pub fn Counts.add(edit self, other: Counts) {
   @old_differed += other.old_differed
   @new_differed += other.new_differed
@@ -124,33 +165,25 @@ pub fn Counts.add(edit self, other: Counts) {
   @new_stood_out += other.new_stood_out
 }
 
-pub spec fn Tally.is_blameless(self) -> Bool { @counts.is_blameless() and @is_consistent() }
-
-// The new version can only be alone in a request in which it differed.
-pub spec fn Tally.is_consistent(self) -> Bool {
-  max(count_alone(@blank, :new), count_alone(@filled, :new)) <= @counts.new_differed
-}
-
 pub fn Tally.add(edit self, other: Tally) {
   claim every measure: Measure {
     @count(measure) == (old self).count(measure) + other.count(measure)
   }
 
-  @counts.add(other.counts)
-  @crowding += other.crowding
-  crowd.add(edit @partings, other.partings)
-  for sample in other.samples { keep_sample(edit @samples, sample) }
-  add_alone(edit @blank, other.blank)
-  add_alone(edit @filled, other.filled)
+  @old_differed += other.old_differed
+  @new_differed += other.new_differed
+  add_outliers(edit @stood_out, other.stood_out)
+  add_outliers(edit @blank, other.blank)
+  add_outliers(edit @filled, other.filled)
 }
 
-fn add_alone(edit total: Alone?, other: Alone?) {
-  claim every measure: AloneMeasure {
-    count_alone(total, measure) == count_alone(old total, measure) + count_alone(other, measure)
+fn add_outliers(edit total: Outliers?, other: Outliers?) {
+  claim every part: Part {
+    count_part(total, part) == count_part(old total, part) + count_part(other, part)
   }
 
   more = other else return
-  var sum = total.take() else Alone {}
+  var sum = total.take() else Outliers {}
   sum.first_old += more.first_old
   sum.second_old += more.second_old
   sum.new += more.new
@@ -178,43 +211,29 @@ fn Sample.rank(self) -> (Bool, Bool, Str, Str, Str, Str) {
   (not @old_copies_agreed, not @new_stood_out, @request, @path, @old_value, @new_value)
 }
 
-// Names each number in a Tally, for claims.
-pub type Measure =
-  | old_differed
-  | new_differed
-  | first_old
-  | second_old
-  | new
-  | crowding
-  | parting_here(Int)
-  | parting_elsewhere(Int)
-  | alone(Direction, AloneMeasure)
+pub spec fn Tally.is_blameless(self) -> Bool { @new_differed == 0 and @is_consistent() }
 
-pub type AloneMeasure =
-  | first_old
-  | second_old
-  | new
-  | crowding
-  | parting_here(Int)
-  | parting_elsewhere(Int)
+// The new version can only be the outlier in a request in which it differed.
+pub spec fn Tally.is_consistent(self) -> Bool {
+  every way: Way { count_part(@outliers(way), :new) <= @new_differed }
+}
+
+// Names each number in a Tally, for claims.
+pub type Measure = old_differed | new_differed | outliers(Way, Part)
+
+pub type Part = first_old | second_old | new | crowding | parting_here(Int) | parting_elsewhere(Int)
 
 pub spec fn Tally.count(self, measure: Measure) -> Int {
   match measure {
-    :old_differed => @counts.old_differed
-    :new_differed => @counts.new_differed
-    :first_old => @counts.first_old_stood_out
-    :second_old => @counts.second_old_stood_out
-    :new => @counts.new_stood_out
-    :crowding => @crowding
-    :parting_here(level) => crowd.at_level(@partings, level).here
-    :parting_elsewhere(level) => crowd.at_level(@partings, level).elsewhere
-    :alone(direction, part) => count_alone(@alone(direction), part)
+    :old_differed => @old_differed
+    :new_differed => @new_differed
+    :outliers(way, part) => count_part(@outliers(way), part)
   }
 }
 
-spec fn count_alone(alone: Alone?, measure: AloneMeasure) -> Int {
-  found = alone else return 0
-  match measure {
+spec fn count_part(outliers: Outliers?, part: Part) -> Int {
+  found = outliers else return 0
+  match part {
     :first_old => found.first_old
     :second_old => found.second_old
     :new => found.new

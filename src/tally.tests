@@ -11,6 +11,20 @@ test "the new version stands out if it is further off than the old copies are" {
   expect Counts.of_request(2, 9, 8) == Counts { old_differed: 1, new_differed: 1, new_stood_out: 1 }
 }
 
+test "a caller can add up findings' counts" {
+  more = Counts {
+    old_differed: 5,
+    new_differed: 4,
+    first_old_stood_out: 1,
+    second_old_stood_out: 2,
+    new_stood_out: 3,
+  }
+
+  var total = Counts { new_differed: 1, new_stood_out: 1 }
+  total.add(more)
+  expect total == Counts { ..more, new_differed: 5, new_stood_out: 4 }
+}
+
 type Request = a | b | c | d | e
 
 test "samples are the best of the best requests, in any order" (
@@ -28,7 +42,9 @@ test "samples are the best of the best requests, in any order" (
   })
 
   var tally = Tally {}
-  for sample in samples { tally.add(Tally { samples: [sample] }) }
+  for sample in samples {
+    tally.add(Tally { stood_out: Outliers { samples: [sample] } })
+  }
 
   ranked = samples.sorted_by(sample => {
     (not sample.old_copies_agreed, not sample.new_stood_out, sample.request[..])
@@ -39,5 +55,5 @@ test "samples are the best of the best requests, in any order" (
     if not expected.any(kept => kept.request == sample.request) { expected.push(sample) }
   }
 
-  expect tally.samples == expected.first_items(3)
+  expect tally.samples() == expected.first_items(3)
 }
