@@ -12,6 +12,7 @@ import ./src/report
 import ./src/rules
 import ./src/saving
 import ./src/tally
+import ./src/unused
 import ./src/value
 
 pub type Threshold = report.Threshold
@@ -24,7 +25,7 @@ pub type BadSummary = saving.BadSummary
 pub type Options = report.Options
 pub type Report = report.Report
 pub type Finding = report.Finding
-pub type Unused = report.Unused
+pub type Unused = unused.Unused
 pub type Verdict = pool.Verdict
 pub type OneSided = pool.OneSided
 pub type SuspectItem = pool.SuspectItem

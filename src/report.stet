@@ -5,8 +5,10 @@ import ./diff { Aspect, Site }
 import ./evidence { Evidence }
 import ./path { is_within }
 import ./pool { Leaning, OneSided, Pool, SuspectItem, Verdict }
+import ./printing
 import ./rules
 import ./tally { Counts, Sample, Tally }
+import ./unused { Unused }
 
 pub type Threshold = F64 where it > 0.0
 
@@ -41,23 +43,15 @@ pub data Finding {
   is_muted: Bool = false,  // It's noise only because a muted path covers it.
 }
 
-// An identity that named no item, or an interchangeable or muted path that matched nothing.
-pub data Unused {
-  path: Text,
-  field: Text? = none,  // Only an identity has one.
-}
-
-pub Unused is Shown {
-  fn text(self) -> Text {
-    if @field is some(field) { "{@path} by {field}" } else { @path }
-  }
-}
-
 pub data Report {
   requests: Size,
   suspects: List<Finding>,    // What the new version adds, with the strongest evidence first.
   noise: List<Finding>,       // What else varies, in the same order.
   unused: List<Unused> = [],  // Probably mistyped. They're in order as text.
+}
+
+pub Report is Shown {
+  fn text(self) -> Text { printing.text_of(self) }
 }
 
 pub fn build(evidence: Evidence, options: Options) -> Report {
@@ -75,32 +69,8 @@ pub fn build(evidence: Evidence, options: Options) -> Report {
 
   collapsed = collapse.collapse(evidence, options.interchangeable)
   var report = weigh(evidence, collapsed, options.threshold, Set.of(options.muted))
-  report.unused = unused(evidence, collapsed, options)
+  report.unused = unused.find(evidence, collapsed, options)
   report
-}
-
-fn unused(evidence: Evidence, collapsed: Collapsed, options: Options) -> List<Unused> {
-  var found = List<Unused>()
-  for written, usage in evidence.identities {
-    if usage.used == 0 {
-      found.push(Unused { path: written.path, field: written.field })
-    }
-  }
-
-  for path in options.interchangeable {
-    can_match = path.ends_with(".*") or path.ends_with("[]")
-    if not (can_match and collapsed.seen.has(path)) { found.push(Unused { path }) }
-  }
-
-  // If a path was compared, so was each one above it.
-  for path in options.muted {
-    if not collapsed.seen.has(path) { found.push(Unused { path }) }
-  }
-
-  // A key can have " by " in it, so two of these can have the same text.
-  found.sort_by(each => ("{each}", each.path.size))
-  found.dedup()
-  found
 }
 
 // The rest only matter among changing keys, and are left out elsewhere.
@@ -288,77 +258,4 @@ fn mute(take finding: Finding, pooled: Pool, muted: Set<Text>) -> Finding {
   if muted.is_empty() or finding.verdict is :noise { return finding }
   if not is_within(finding.path, muted) or pooled.has_unexplained() { return finding }
   Finding { ..finding, verdict: :noise, one_sided: none, items: [], is_muted: true }
-}
-
-pub Report is Shown {
-  fn text(self) -> Text {
-    suspects = @suspects.size.with_noun("suspect", "suspects")
-    var out = "{suspects} in {@requests.with_noun("request", "requests")}\n"
-    for at, finding in @suspects { out.add("\n{at + 1}. {describe(finding)}") }
-
-    if not @noise.is_empty() { out.add("\nNoise\n") }
-    for finding in @noise {
-      mark = if finding.is_muted { " (muted)" } else { "" }
-      out.add("   {title(finding)}: {counts_text(finding)}{mark}\n")
-    }
-
-    if not @unused.is_empty() { out.add("\nUnused\n") }
-    for each in @unused { out.add("   {printable("{each}")}\n") }
-    out
-  }
-}
-
-const max_printed_items = 5
-
-fn describe(finding: Finding) -> Text {
-  var out = "{title(finding)}: {reason(finding)} (score {finding.score.to_fixed(1)})\n"
-  out.add("   {counts_text(finding)}\n")
-  for sample in finding.samples {
-    place = if sample.path == finding.path { "" } else { " at {sample.path}" }
-    change = "{sample.old_value} -> {sample.new_value}"
-    out.add("   {printable("{sample.request}{place}: {change}")}\n")
-  }
-
-  for item in finding.items.first_items(max_printed_items) {
-    out.add("   {item.path}: new differed {item.new_differed}\n")
-  }
-
-  more = finding.items.size - max_printed_items
-  if more > 0 {
-    out.add("   and {more.with_noun("more item", "more items")}\n")
-  }
-
-  out
-}
-
-fn title(finding: Finding) -> Text { "{finding.path} ({finding.aspect.name.replace("_", " ")})" }
-
-fn reason(finding: Finding) -> Text {
-  counts = finding.counts
-  match finding.verdict {
-    :always_agreed => "the old copies always agreed"
-    :agreed_for_key => "the old copies always agreed under these keys"
-    :beyond_noise => "new stood out {counts.new_stood_out} times, against {counts.old_stood_out()}"
-    :beyond_noise_for_key => "new stood out too often under these keys"
-    :one_sided => {
-      side = finding.one_sided else return "new was alone too often"
-      "new was alone {side.direction.name} {side.new_alone} times, against {side.old_alone}"
-    }
-    :noise => "noise"
-  }
-}
-
-fn counts_text(finding: Finding) -> Text {
-  counts = finding.counts
-  "seen {finding.seen}, old differed {counts.old_differed}, new differed {counts.new_differed}"
-}
-
-// Requests and replies come from outside, and mustn't be able to forge a line or drive a terminal.
-fn printable(text: Str) -> Text {
-  var out = ""
-  for char in text.chars {
-    out.push_char(if char.is_unsafe_to_print() or char is '\n' | '\t' { '\u{fffd}' } else { char })
-  }
-
-  out
 }
