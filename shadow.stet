@@ -7,7 +7,9 @@ import ./src/comparing
 import ./src/diff
 import ./src/evidence { Counted, Evidence }
 import ./src/identity
+import ./src/judging
 import ./src/pool
+import ./src/promises
 import ./src/report
 import ./src/rules
 import ./src/saving
@@ -15,7 +17,7 @@ import ./src/tally
 import ./src/unused
 import ./src/value
 
-pub type Threshold = report.Threshold
+pub type Threshold = judging.Threshold
 
 pub type Triple = comparing.Triple
 pub type Identity = identity.Identity
@@ -24,7 +26,7 @@ pub type Unreadable = value.Unreadable
 pub type BadSummary = saving.BadSummary
 pub type Options = report.Options
 pub type Report = report.Report
-pub type Finding = report.Finding
+pub type Finding = judging.Finding
 pub type Unused = unused.Unused
 pub type Verdict = pool.Verdict
 pub type OneSided = pool.OneSided
@@ -75,8 +77,8 @@ pub fn Summary.report(self, options: Options = Options {}) -> Report {
   // is the same apart from keys and items with no history. So a list's order never excuses its
   // contents, and one item's noise never excuses another whose name keeps coming back.
   claim every site, tally in @evidence.tallies {
-    if tally.new_differed > 0 and report.is_always_judged(site) {
-      report.is_suspected(result, site) or report.is_explained(result, site, @evidence, options)
+    if tally.new_differed > 0 and promises.is_always_judged(site) {
+      promises.is_suspected(result, site) or promises.is_explained(result, site, @evidence, options)
     }
   }
 
@@ -86,7 +88,7 @@ pub fn Summary.report(self, options: Options = Options {}) -> Report {
   claim every site, tally in @evidence.tallies {
     if tally.new_differed > 0
         and tally.old_differed == 0
-        and report.is_always_judged(site)
+        and promises.is_always_judged(site)
         and rules.keeps_coming_back(
           site.path,
           rules.subject_of(site.aspect),
@@ -96,7 +98,7 @@ pub fn Summary.report(self, options: Options = Options {}) -> Report {
         and (every other, _ in @evidence.tallies {
           not rules.is_nameless_beside(site.path, other.path)
         }) {
-      report.is_suspected(result, site)
+      promises.is_suspected(result, site)
     }
   }
 

@@ -6,13 +6,14 @@ import ./diff { Direction }
 import ./path { has_name }
 import ./tally { Sample, Tally, Way, alone_in, max_samples }
 
+// The two that end in `_for_key` are given for a named item just as for a collapsed key.
 pub type Verdict =
   | always_agreed  // The old copies never disagreed here, and the new version did.
   | beyond_noise  // The old copies vary here, but the new version stands out too often.
-  | agreed_for_key  // They vary under other keys of this collapsed path, but not under this one.
-  | beyond_noise_for_key  // Under one key, the new version stands out too often.
+  | agreed_for_key  // They vary here, but not under a key or name where the new version differs.
+  | beyond_noise_for_key  // Under one key or name, the new version stands out too often.
   | one_sided  // None of those, but the new version is alone blank, or alone filled, too often.
-  | noise  // The new version varies here no more than the old copies do.
+  | noise  // The new version varies here no more than the old copies do, or the path is muted.
 
 pub data OneSided {
   direction: Direction,
@@ -135,7 +136,7 @@ pub fn Pool.suspect_items(self, threshold: F64) -> List<SuspectItem> {
   items
 }
 
-// The strongest leaning of the pool or one of its keys, if any reaches the threshold.
+// The strongest leaning of the pool or one of its keys or names, if any reaches the threshold.
 pub fn Pool.leaning(self, threshold: F64) -> Leaning? {
   claim if @is_blameless() and threshold > 0.0 { result is none }
 

@@ -1,6 +1,7 @@
 // Writes a report for a person to read.
 
-import ./report { Finding, Report }
+import ./judging { Finding }
+import ./report { Report }
 
 const max_printed_items = 5
 
