@@ -16,16 +16,16 @@ const min_made_up_words = 8
 // Where the report counts a path.
 pub data Placement {
   path: Text,
-  // The same, but with each key or name that has a history left in. Paths that share this are
-  // judged by themselves too, so that noise under one that keeps coming back can't excuse another.
-  own_path: Text,
-  // If the last key or name has a history only of its presence, the own path for that.
-  presence_path: Text? = none,
+
+  // An *own path* is the same, but with each key or name that has a history left in. Paths that
+  // share one are judged by themselves too, so that noise under one key can't excuse another's.
+  // These two differ if the last key or name has a history only of its presence.
+  for_presence: Text,
+  for_contents: Text,
 }
 
-pub fn Placement.for_aspect(self, aspect: Aspect) -> Placement {
-  own_path = if aspect is :presence { @presence_path else @own_path } else { @own_path }
-  Placement { path: @path, own_path }
+pub fn Placement.own_path(self, aspect: Aspect) -> Str {
+  if aspect is :presence { @for_presence } else { @for_contents }
 }
 
 pub data Collapsed {
@@ -37,12 +37,12 @@ pub data Collapsed {
 }
 
 // Returns none for what only matters among changing keys, if the object has none.
-pub fn Collapsed.placement(self, site: Site) -> Placement? {
+pub fn Collapsed.placement(self, site: Site) -> read Placement? {
   claim @placements.has(site.path) and result == @placed(site)
 
   found = try @placements[site.path]
   if site.aspect is :key_count and not @with_changing_keys.has(found.path) { return none }
-  found.for_aspect(site.aspect)
+  found
 }
 
 // The positions of the steps in a collapsed path that lead into a list with names.
@@ -61,7 +61,7 @@ pub fn Collapsed.named_levels(self, collapsed_path: Str) -> List<Size> {
 pub spec fn Collapsed.placed(self, site: Site) -> Placement? {
   some(some(found)) = @placements.get(site.path) else return none
   if site.aspect is :key_count and not @with_changing_keys.has(found.path) { return none }
-  found.for_aspect(site.aspect)
+  found
 }
 
 // The path is only changed as the rules allow, and is only left out if it goes through a `.?`.
@@ -72,12 +72,11 @@ pub spec fn is_fair(
   interchangeable: [Text],
 ) -> Bool {
   found = placement else return rules.is_among_unmatched_keys(of_path)
-  presence_path = found.presence_path else found.own_path
   rules.stands_for(found.path, of_path)
-    and rules.stands_for(found.own_path, of_path)
-    and rules.stands_for(presence_path, of_path)
-    and rules.keeps_history(found.own_path, of_path, :contents, evidence.seen, interchangeable)
-    and rules.keeps_history(presence_path, of_path, :presence, evidence.seen, interchangeable)
+    and rules.stands_for(found.for_contents, of_path)
+    and rules.stands_for(found.for_presence, of_path)
+    and rules.keeps_history(found.for_contents, of_path, :contents, evidence.seen, interchangeable)
+    and rules.keeps_history(found.for_presence, of_path, :presence, evidence.seen, interchangeable)
 }
 
 pub spec fn Collapsed.is_fair(self, evidence: Evidence, interchangeable: [Text]) -> Bool {
@@ -127,7 +126,7 @@ fn Collapsed.add_level(edit self, level: [Str], evidence: Evidence, interchangea
     placed.push((each_path, place(each_path, objects, lists, self, evidence, interchangeable)))
   }
 
-  for (each_path, placement) in placed {
+  for (each_path, placement) in take placed {
     invariant @is_fair(evidence, interchangeable)
 
     if placement is some(found) {
@@ -152,7 +151,7 @@ fn place(
   claim is_fair(result, each_path, evidence, interchangeable)
 
   (parent_path, step) = path.split_last(each_path)
-    else return Placement { path: each_path, own_path: each_path }
+    else return Placement { path: each_path, for_presence: each_path, for_contents: each_path }
   parent = try collapsed.placements[parent_path]
   if step is :unmatched_key and not collapsed.with_changing_keys.has(parent.path) { return none }
 
@@ -165,19 +164,20 @@ fn place(
   }
 
   proof rules.add_step(parent.path, each_path, parent_path.size)
-  proof rules.add_step(parent.own_path, each_path, parent_path.size)
+  proof rules.add_step(parent.for_contents, each_path, parent_path.size)
   proof rules.add_own_step(
-    parent.own_path, each_path, parent_path.size, :presence, evidence.seen, interchangeable,
+    parent.for_contents, each_path, parent_path.size, :presence, evidence.seen, interchangeable,
   )
   proof rules.add_own_step(
-    parent.own_path, each_path, parent_path.size, :contents, evidence.seen, interchangeable,
+    parent.for_contents, each_path, parent_path.size, :contents, evidence.seen, interchangeable,
   )
 
   wildcard: Str = if step is :named(_) { "[]" } else { ".*" }
   Placement {
     path: parent.path + if role is :fixed { last } else { wildcard },
-    own_path: parent.own_path + if role is :anonymous | :uncompared { wildcard } else { last },
-    presence_path: if role is :uncompared { parent.own_path + last } else { none },
+    for_presence: parent.for_contents + if role is :anonymous { wildcard } else { last },
+    for_contents: parent.for_contents
+      + if role is :anonymous | :uncompared { wildcard } else { last },
   }
 }
 

@@ -20,16 +20,28 @@ fn learn(requests: Int, reply: fn(Int, Int) -> Text) -> Collapsed {
   collapse(all)
 }
 
+fn placed(path: Text, own_path: Text) -> Placement {
+  Placement { path, for_presence: own_path, for_contents: own_path }
+}
+
 test "ids are collapsed, and the fields beside and under them are kept" {
   learned = learn(4, (n, _) => object(["total", "u{n}"], `{"name": 1}`))
   expect learned.seen.keys().sorted() == ["$", "$.*", "$.*.name", "$.total", "$.total.name"]
-  expect learned.placements["$.u2.name"] == Placement { path: "$.*.name", own_path: "$.*.name" }
+  expect learned.placements["$.u2.name"] == placed("$.*.name", "$.*.name")
   expect learned.seen["$.*.name"].requests == 4
 }
 
 test "an id that comes back has a history of its own" {
   learned = learn(8, (n, _) => object(["u{n % 4}"]))
-  expect learned.placements["$.u2"] == Placement { path: "$.*", own_path: "$.u2" }
+  expect learned.placements["$.u2"] == placed("$.*", "$.u2")
+}
+
+test "an id that the old copies never both had has a history only of its presence" {
+  learned =
+    learn(8, (n, server) => if server == 1 { `{}` } else { object(["u{n % 4}"], `{"a": 1}`) })
+  expect learned.placements["$.u2"]
+    == Placement { path: "$.*", for_presence: "$.u2", for_contents: "$.*" }
+  expect learned.placements["$.u2.a"] == placed("$.*.a", "$.*.a")
 }
 
 test "a few ids, or the same ones each time, are not changing keys" {
@@ -48,8 +60,7 @@ test "objects under collapsed keys are studied together" {
 }
 
 test "many words are collapsed, but each keeps its history" {
-  expect learn(16, (n, _) => object([word(n)])).placements["$.ab"]
-    == Placement { path: "$.*", own_path: "$.ab" }
+  expect learn(16, (n, _) => object([word(n)])).placements["$.ab"] == placed("$.*", "$.ab")
   expect not learn(15, (n, _) => object([word(n)])).seen.has("$.*")
 }
 
@@ -60,5 +71,5 @@ test "the optional fields of a large record are kept" {
 
 test "words that each copy makes up have no history" {
   learned = learn(4, (n, server) => object([word(n * 3 + server)]))
-  expect learned.placements["$.ac"] == Placement { path: "$.*", own_path: "$.*" }
+  expect learned.placements["$.ac"] == placed("$.*", "$.*")
 }

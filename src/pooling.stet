@@ -1,7 +1,7 @@
 // Gathers the tallies into one pool for each aspect of each collapsed path.
 
 import ./collapse { Collapsed, Placement }
-import ./diff { Site }
+import ./diff { Aspect, Site }
 import ./evidence { Evidence }
 import ./pool { Pool }
 import ./promises { is_blameless }
@@ -42,8 +42,8 @@ pub fn pools(evidence: Evidence, collapsed: Collapsed) -> Map<Site, Pool> {
       Pool { named_levels: collapsed.named_levels(placement.path) }
     })
 
-    own_path: Str? = if placement.own_path == placement.path { none } else { placement.own_path }
-    each.add(tally, placement.path, own_path)
+    own_path = placement.own_path(site.aspect)
+    each.add(tally, placement.path, if own_path == placement.path { none } else { own_path })
   }
 
   found
@@ -52,12 +52,13 @@ pub fn pools(evidence: Evidence, collapsed: Collapsed) -> Map<Site, Pool> {
 spec fn is_pooled(site: Site, tally: Tally, collapsed: Collapsed, found: Map<Site, Pool>) -> Bool {
   placement = collapsed.placed(site) else return true
   found.get(Site { path: placement.path, aspect: site.aspect }) is some(each)
-    and each.new_differed(part_of(placement)) >= tally.new_differed
+    and each.new_differed(part_of(placement, site.aspect)) >= tally.new_differed
 }
 
 // The part of its pool by which a path is judged, or none for the whole.
-pub spec fn part_of(placement: Placement) -> Text? {
-  if placement.own_path == placement.path { none } else { placement.own_path }
+pub spec fn part_of(placement: Placement, aspect: Aspect) -> Text? {
+  own_path = if aspect is :presence { placement.for_presence } else { placement.for_contents }
+  if own_path == placement.path { none } else { own_path }
 }
 
 // Whether the old copies disagreed anywhere in this part of a collapsed path.
@@ -72,6 +73,6 @@ pub spec fn has_background(
       and tally.old_differed > 0
       and collapsed.placed(site) is some(placement)
       and placement.path == shown.path
-      and (part is none or part == part_of(placement))
+      and (part is none or part == part_of(placement, site.aspect))
   }
 }

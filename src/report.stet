@@ -77,7 +77,7 @@ fn weigh(
       shown = Site { path: placement.path, aspect: site.aspect }
       has(result.suspects, shown)
         or (has(result.noise, shown)
-          and has_background(evidence, collapsed, shown, part_of(placement)))
+          and has_background(evidence, collapsed, shown, part_of(placement, site.aspect)))
     }
   }
 
