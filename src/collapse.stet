@@ -1,17 +1,12 @@
-// Learns which keys are data, such as ids, and not the names of fields. Each such key is replaced
-// by `*`, so that the paths under all of them become one. Every item's name is replaced by `[]`.
+// Replaces each key that's data, such as an id, by `*`, so that the paths under all of them become
+// one. Every item's name is replaced by `[]`.
 
+import ./census { Census, is_id }
 import ./diff { Aspect, Site }
 import ./evidence { Evidence, Seen }
+import ./history { Extent, History }
 import ./path
 import ./rules
-
-// A key with a digit in it is called an id here, and any other a word. A record can have many
-// optional fields, so it takes much more to show that words are data. The README gives these rules.
-const min_ids = 4
-const min_words = 16
-const min_word_turnover = 5  // Times as many different words as an object has keys.
-const min_made_up_words = 8
 
 // Where the report counts a path.
 pub data Placement {
@@ -98,6 +93,7 @@ pub fn collapse(evidence: Evidence, interchangeable: [Text] = []) -> Collapsed {
   }
 
   var collapsed = Collapsed {}
+  collapsed.placements.reserve(evidence.seen.size)
   for level in levels { collapsed.add_level(level, evidence, interchangeable) }
 
   collapsed
@@ -107,15 +103,11 @@ fn Collapsed.add_level(edit self, level: [Str], evidence: Evidence, interchangea
   proved require @is_fair(evidence, interchangeable)
   claim @is_fair(evidence, interchangeable)
 
-  objects = study_objects(level, evidence, self, interchangeable)
-  for object_path, census in objects {
-    if census.keys.any((key, _) => census.role(key) is not :fixed) {
-      @with_changing_keys.add(object_path)
-    }
+  censuses = take_censuses(level, evidence, self, interchangeable)
+  for parent_path, census in censuses {
+    if census.has_changing_keys() { @with_changing_keys.add(parent_path) }
+    if not census.names.is_empty() { @with_names.add(parent_path) }
   }
-
-  lists = study_lists(level, evidence, self)
-  for list_path, _ in lists { @with_names.add(list_path) }
 
   var placed = List<(Str, Placement?)>()
   for each_path in level {
@@ -123,7 +115,7 @@ fn Collapsed.add_level(edit self, level: [Str], evidence: Evidence, interchangea
       is_fair(placement, done, evidence, interchangeable)
     }
 
-    placed.push((each_path, place(each_path, objects, lists, self, evidence, interchangeable)))
+    placed.push((each_path, place(each_path, censuses, self, evidence, interchangeable)))
   }
 
   for (each_path, placement) in take placed {
@@ -139,15 +131,14 @@ fn Collapsed.add_level(edit self, level: [Str], evidence: Evidence, interchangea
 
 fn place(
   each_path: Str,
-  objects: Map<Text, Census>,
-  lists: Map<Text, Roll>,
+  censuses: Map<Text, Census>,
   collapsed: Collapsed,
   evidence: Evidence,
   interchangeable: [Text],
 ) -> Placement? {
   proved require collapsed.is_fair(evidence, interchangeable)
-  proved require is_counted(each_path, objects, evidence, collapsed)
-  proved require are_declared(objects, interchangeable)
+  proved require is_counted(each_path, censuses, evidence, collapsed)
+  proved require are_declared(censuses, interchangeable)
   claim is_fair(result, each_path, evidence, interchangeable)
 
   (parent_path, step) = path.split_last(each_path)
@@ -156,11 +147,10 @@ fn place(
   if step is :unmatched_key and not collapsed.with_changing_keys.has(parent.path) { return none }
 
   last = each_path[parent_path.size..]
-  role: Role = match step {
-    :key(key) => objects[parent.path].role(key)
-    :named(_) if interchangeable.has(parent.path + "[]") => :anonymous
-    :named(_) => lists[parent.path].role(last, evidence.seen[each_path])
-    else => :fixed
+  extent: Extent? = match step {
+    :key(key) => censuses[parent.path].extent_of_key(key)
+    :named(_) => censuses[parent.path].extent_of_name(last)
+    else => none
   }
 
   proof rules.add_step(parent.path, each_path, parent_path.size)
@@ -172,50 +162,19 @@ fn place(
     parent.for_contents, each_path, parent_path.size, :contents, evidence.seen, interchangeable,
   )
 
+  // A step with no extent isn't collapsed, and so stays in all three paths.
   wildcard: Str = if step is :named(_) { "[]" } else { ".*" }
   Placement {
-    path: parent.path + if role is :fixed { last } else { wildcard },
-    for_presence: parent.for_contents + if role is :anonymous { wildcard } else { last },
+    path: parent.path + if extent is none { last } else { wildcard },
+    for_presence: parent.for_contents + if extent is some(:nothing) { wildcard } else { last },
     for_contents: parent.for_contents
-      + if role is :anonymous | :uncompared { wildcard } else { last },
+      + if extent is some(:nothing | :presence) { wildcard } else { last },
   }
 }
 
-// The names in the lists at one path, as their steps are written.
-type Roll {
-  first_marks: Map<Text, u64?> = Map(),
-  recurring: Set<Text> = Set(),
-  compared: Set<Text> = Set(),  // Both old copies have had these in some list.
-}
-
-// `seen` is of the name in just one of the lists.
-fn Roll.role(self, name: Str, seen: Seen) -> Role {
-  if seen.requests <= 1 and not @recurring.has(name) { return :anonymous }
-  if seen.is_compared() or @compared.has(name) { :changing } else { :uncompared }
-}
-
-// Takes a roll of the names that end the paths in `level`, for each collapsed path above them.
-fn study_lists(level: [Str], evidence: Evidence, collapsed: Collapsed) -> Map<Text, Roll> {
-  var lists = Map<Text, Roll>()
-  for each_path in level {
-    (parent_path, name) = path.split_name(each_path) else continue
-    parent = collapsed.placements[parent_path]?.path else continue
-    edit roll = lists.get_or_insert(parent, Roll {})
-    mark = evidence.marks.get(each_path)
-    if evidence.seen[each_path].requests > 1
-        or (roll.first_marks.get(name) is some(first) and (mark is none or mark != first)) {
-      roll.recurring.add(name)
-    }
-
-    if evidence.seen[each_path].is_compared() { roll.compared.add(name) }
-    _ = roll.first_marks.get_or_insert(name, mark)
-  }
-
-  lists
-}
-
-// Takes a census of the keys that end the paths in `level`, for each collapsed path above them.
-fn study_objects(
+// Takes a census of the keys and names that end the paths in `level`, for each collapsed path above
+// them.
+fn take_censuses(
   level: [Str],
   evidence: Evidence,
   collapsed: Collapsed,
@@ -224,112 +183,65 @@ fn study_objects(
   claim every each_path in level { is_counted(each_path, result, evidence, collapsed) }
   claim are_declared(result, interchangeable)
 
-  var objects = Map<Text, Census>()
+  var censuses = Map<Text, Census>()
   for at, each_path in level {
-    invariant every done in level[..at] { is_counted(done, objects, evidence, collapsed) }
-    invariant are_declared(objects, interchangeable)
+    invariant every done in level[..at] { is_counted(done, censuses, evidence, collapsed) }
+    invariant are_declared(censuses, interchangeable)
 
-    some((parent_path, :key(key))) = path.split_last(each_path) else continue
+    (parent_path, step) = path.split_last(each_path) else continue
+    if step is not :key(_) | :named(_) { continue }
     parent = collapsed.placements[parent_path]?.path else continue
-    edit census = objects.get_or_insert_by(parent, () => Census {
+    edit census = censuses.get_or_insert_by(parent, () => Census {
       objects: collapsed.seen[parent].as_object,
-      is_interchangeable: interchangeable.has(parent + ".*"),
+      are_keys_interchangeable: interchangeable.has(parent + ".*"),
+      are_names_interchangeable: interchangeable.has(parent + "[]"),
     })
 
-    edit history = census.keys.get_or_insert(key, History {})
-    history.seen += evidence.seen[each_path].requests
-    if evidence.seen[each_path].is_compared() { history.is_compared = true }
-    if evidence.tallies.get(Site { path: each_path, aspect: :presence }) is some(tally) {
-      history.in_one_old_copy += tally.old_differed
+    seen = evidence.seen[each_path]
+    if step is :key(key) {
+      census.keys.get_or_insert(key, History {}).add(seen, mark: none)
+      if not is_id(key) and is_disputed(each_path, evidence) { census.disputed_words.add(key) }
+    } else {
+      name = each_path[parent_path.size..]
+      census.names.get_or_insert(name, History {}).add(seen, evidence.marks.get(each_path))
     }
   }
 
-  for _, edit census in objects { census.count_rare_keys() }
-  objects
+  for _, edit census in censuses { census.totals = census.count_totals() }
+  censuses
 }
 
-// If the path ends in a key, that key's history includes the path's requests.
+// Whether only one old copy had the path, in some request.
+fn is_disputed(each_path: Str, evidence: Evidence) -> Bool {
+  evidence.tallies.get(Site { path: each_path, aspect: :presence }) is some(tally)
+    and tally.old_differed > 0
+}
+
+// If the path ends in a key or a name, that one's history includes what was seen of the path.
 spec fn is_counted(
   each_path: Str,
-  objects: Map<Text, Census>,
+  censuses: Map<Text, Census>,
   evidence: Evidence,
   collapsed: Collapsed,
 ) -> Bool {
-  some((parent_path, :key(key))) = path.split_last(each_path) else return true
+  (parent_path, step) = path.split_last(each_path) else return true
+  if step is not :key(_) | :named(_) { return true }
   some(some(parent)) = collapsed.placements.get(parent_path) else return true
-  objects.get(parent.path) is some(census)
-    and census.keys.get(key) is some(history)
-    and evidence.seen.get(each_path) is some(seen)
-    and history.seen >= seen.requests
-    and (history.is_compared or seen.uncompared >= seen.requests)
-}
-
-spec fn are_declared(objects: Map<Text, Census>, interchangeable: [Text]) -> Bool {
-  every object_path, census in objects {
-    not census.is_interchangeable
-      or any declared in interchangeable { declared == object_path + ".*" }
-  }
-}
-
-type Role =
-  | fixed       // It stays in the path.
-  | changing    // It's collapsed, but what the old copies did under it still counts by itself.
-  | uncompared  // The old copies never both had it, so only its presence counts by itself.
-  | anonymous   // It's collapsed, and is judged with all the others.
-
-type History { seen: Size = 0, in_one_old_copy: Int = 0, is_compared: Bool = false }
-
-// The keys of the objects at one path.
-type Census {
-  objects: Int,
-  is_interchangeable: Bool = false,
-  keys: Map<Text, History> = Map(),
-  total_seen: Int = 0,
-  ids: Int = 0,  // These three count different rare keys.
-  words: Int = 0,
-  made_up_words: Int = 0,
-}
-
-fn Census.count_rare_keys(edit self) {
-  claim identical(@keys, old @keys) and @is_interchangeable == old @is_interchangeable
-
-  for key, history in @keys {
-    @total_seen += history.seen
-    if not is_rare(history, @objects) { continue }
-    if is_id(key) {
-      @ids += 1
-    } else {
-      @words += 1
-      if history.seen == 1 and history.in_one_old_copy == 1 { @made_up_words += 1 }
-    }
-  }
-}
-
-fn Census.role(self, key: Str) -> Role {
-  claim if result is :anonymous {
-    @is_interchangeable or (@keys.get(key) is some(known) and known.seen == 1)
+  census = censuses.get(parent.path) else return false
+  found = if step is :key(key) {
+    census.keys.get(key)
+  } else {
+    census.names.get(each_path[parent_path.size..])
   }
 
-  claim if result is :uncompared { @keys.get(key) is some(known) and not known.is_compared }
-
-  if @is_interchangeable { return :anonymous }
-
-  history = @keys[key]
-  if not is_rare(history, @objects) { return :fixed }
-
-  if is_id(key) {
-    if @ids < min_ids { return :fixed }
-    if history.seen == 1 { return :anonymous }
-    return if history.is_compared { :changing } else { :uncompared }
-  }
-
-  // Unless words are made up, even one that was seen once is judged by itself.
-  are_made_up = @made_up_words >= min_made_up_words
-  if history.seen == 1 and are_made_up { return :anonymous }
-  if @words < min_words or @words < min_word_turnover * (@total_seen / @objects) { return :fixed }
-  if are_made_up and not history.is_compared { :uncompared } else { :changing }
+  found is some(history) and evidence.seen.get(each_path) is some(seen) and history.includes(seen)
 }
 
-fn is_rare(history: History, objects: Int) -> Bool { history.seen <= objects / 2 }
-
-fn is_id(key: Str) -> Bool { key.bytes.any(byte => byte.is_digit()) }
+spec fn are_declared(censuses: Map<Text, Census>, interchangeable: [Text]) -> Bool {
+  every parent, census in censuses {
+    (not census.are_keys_interchangeable
+        or any declared in interchangeable { declared == parent + ".*" })
+      and (not census.are_names_interchangeable
+        or any declared in interchangeable { declared == parent + "[]" })
+  }
+}
