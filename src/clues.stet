@@ -1,11 +1,12 @@
 // Measures how alike the items of two lists are. A clue is one scalar in one field of an item, such
 // as `"cents": 7`, or the whole of an id. Items that share telling clues are probably the same.
+// An id here is always a guess. What a caller gives is an identity, and the items then have names.
 
 import splitmix
 import ./value { Value, hash }
 
 // Fields that usually say which item is meant. If one is unique, it outweighs several others.
-const naming_keys: List<Text> = ["id", "_id", "uuid", "key", "name", "sku"]
+const id_keys: List<Text> = ["id", "_id", "uuid", "key", "name", "sku"]
 
 pub data Clue {
   field: Size,
@@ -15,14 +16,14 @@ pub data Clue {
 
 // What a field says of its item, to judge by its key.
 type Meaning =
-  | id
-  | name        // An item can be renamed, so this is less sure than an id.
-  | inner_name  // An id or a name further in, which may be of something else, such as an owner.
+  | own_id
+  | label     // A field called "name". An item can be renamed, so this is less sure than an id.
+  | inner_id  // Either of those further in, which may be of something else, such as an owner.
   | other
 
 fn meaning_of(key: Str, is_inner: Bool) -> Meaning {
-  if not naming_keys.has(key) { return :other }
-  if is_inner { :inner_name } else if key == "name" { :name } else { :id }
+  if not id_keys.has(key) { return :other }
+  if is_inner { :inner_id } else if key == "name" { :label } else { :own_id }
 }
 
 type Field {
@@ -33,7 +34,7 @@ type Field {
   has_repeats: Bool = false,  // Two items of one list have the same clue in it.
 }
 
-fn Field.names_items(self) -> Bool {
+fn Field.is_trusted_id(self) -> Bool {
   @meaning is not :other and not @has_repeats and @shared_count > 0
 }
 
@@ -42,7 +43,7 @@ pub type Clues {
   pub readonly of_left: List<List<Size>>,  // For each item, its clues' indexes in order.
   pub readonly of_right: List<List<Size>>,
   pub readonly weights: List<F64>,  // For each clue, what it says for a pair that shares it.
-  identifies: List<Bool>,           // For each field, whether it tells which item this is.
+  holds_ids: List<Bool>,  // For each field, whether it's taken to tell which item this is.
 }
 
 pub fn gather(left: [Value], right: [Value]) -> Clues {
@@ -72,37 +73,53 @@ pub fn gather(left: [Value], right: [Value]) -> Clues {
 
   list_size = max(left.size, right.size)
   weights = all.map(clue => weight(clue, fields[clue.field], list_size, most_clues))
-  Clues { all, of_left, of_right, weights, identifies: identifying(fields) }
+  Clues { all, of_left, of_right, weights, holds_ids: guess_id_fields(fields) }
 }
 
-// A field can identify items if no two in a list have the same value there, and enough of its
-// values are in both lists to show that they aren't made up for each reply.
-fn identifying(fields: [Field]) -> List<Bool> {
-  has_id = fields.any(field => field.names_items() and field.meaning is :id)
-  named = fields.map(field => field.names_items() and not (has_id and field.meaning is :inner_name))
-  if named.has(true) { return named }
+// Without a trusted id, a field is taken for one if no two items in a list have the same value
+// there, and enough of its values are in both lists to show that they aren't made up for each
+// reply.
+fn guess_id_fields(fields: [Field]) -> List<Bool> {
+  has_own_id = fields.any(field => field.is_trusted_id() and field.meaning is :own_id)
+  trusted =
+    fields.map(field => field.is_trusted_id() and not (has_own_id and field.meaning is :inner_id))
+  if trusted.has(true) { return trusted }
   fields.map(field => {
     not field.has_repeats
       and field.shared_count >= max(2, min(field.left_count, field.right_count) / 2)
   })
 }
 
+// Added to a list's size, so that a clue which every item has still counts for a little.
+const rarity_margin = 0.5
+
+// So high that a field with half of its values in both lists has a 64th of a steady one's weight.
+const steadiness_power = 6
+
+// How much a match in a field with no repeats counts, against 1 for a steady field that has some.
+const unique_field_factor = 1.25
+const id_factor = 8.0
+const min_id_factor = 1.5  // This has to be more than `unique_field_factor`.
+
 // A clue counts for more if few items have it. It counts for far less if its field holds different
 // values in the two lists, as a timestamp does, since a match there is probably chance. No two
 // items share more than `most_clues`.
 fn weight(clue: Clue, field: Field, list_size: Int, most_clues: Int) -> F64 {
   if not clue.is_shared() { return 0.0 }
-  rarity = ((F64(list_size) + 0.5) / F64(max(clue.left.size, clue.right.size))).log2()
+  rarity = ((F64(list_size) + rarity_margin) / F64(max(clue.left.size, clue.right.size))).log2()
   steadiness = F64(field.shared_count) / F64(min(field.left_count, field.right_count))
-  if field.has_repeats { return rarity * steadiness.powi(6) }
-  if field.meaning is :other { return rarity * steadiness.powi(6) * 1.25 }
+  trust = steadiness.powi(steadiness_power)
+  if field.has_repeats { return rarity * trust }
+  if field.meaning is :other { return rarity * trust * unique_field_factor }
 
   // If one list has every id of the other, an id outweighs all of its item's other fields together.
-  if steadiness == 1.0 and field.meaning is :id | :name { return rarity * 8.0 * F64(most_clues) }
+  if steadiness == 1.0 and field.meaning is :own_id | :label {
+    return rarity * id_factor * F64(most_clues)
+  }
 
   // However few ids the lists share, one outweighs any other value. Otherwise an item would be
   // parted from itself by a change in that value, which would pass for the noise among strangers.
-  rarity * max(steadiness.powi(6) * 8.0, 1.5)
+  rarity * max(trust * id_factor, min_id_factor)
 }
 
 pub fn Clue.is_shared(self) -> Bool { not @left.is_empty() and not @right.is_empty() }
@@ -131,18 +148,18 @@ pub fn Clues.shared_count(self, left: Size, right: Size) -> Int {
 
 // Whether these are two different things, and not two versions of one thing.
 pub fn Clues.are_strangers(self, left: Size, right: Size) -> Bool {
-  if not @of_left[left].any(clue => @is_identity(clue)) { return false }
-  if not @of_right[right].any(clue => @is_identity(clue)) { return false }
-  not @share_identity(left, right)
+  if not @of_left[left].any(clue => @is_id(clue)) { return false }
+  if not @of_right[right].any(clue => @is_id(clue)) { return false }
+  not @share_id(left, right)
 }
 
-pub fn Clues.share_identity(self, left: Size, right: Size) -> Bool {
+pub fn Clues.share_id(self, left: Size, right: Size) -> Bool {
   var is_shared = false
-  @each_shared(left, right, clue => if @is_identity(clue) { is_shared = true })
+  @each_shared(left, right, clue => if @is_id(clue) { is_shared = true })
   is_shared
 }
 
-fn Clues.is_identity(self, clue: Size) -> Bool { @identifies[@all[clue].field] }
+fn Clues.is_id(self, clue: Size) -> Bool { @holds_ids[@all[clue].field] }
 
 fn Clues.each_shared(self, left: Size, right: Size, visit: fn(Size)) {
   others = @of_right[right]
@@ -197,7 +214,7 @@ fn Index.collect(
 // the other list has too. It tells the ids [1, 2] and [2, 1] from one list that was shuffled.
 pub fn shared_compound_ids(left: [Value], right: [Value]) -> (List<u64>, List<u64>) {
   var of_left = List.filled(left.size, u64(0)), of_right = List.filled(right.size, u64(0))
-  for key in naming_keys {
+  for key in id_keys {
     on_left = compound_ids(left, key) else continue
     on_right = compound_ids(right, key) else continue
     for id, at in on_left {

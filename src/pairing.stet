@@ -16,18 +16,18 @@ pub type Bond =
 pub data Pair { left: Size, right: Size, bond: Bond }
 
 // The positions of some items of each list, in order.
-pub data Group { left: List<Size> = [], right: List<Size> = [] }
+pub data Positions { left: List<Size> = [], right: List<Size> = [] }
 
 // The names of two lists' items.
 pub type Names {
   pub readonly of_left: List<Name?>,
-  pub readonly groups: Map<Name?, Group>,  // The items with each name, and those with none.
+  pub readonly groups: Map<Name?, Positions>,  // The items with each name, and those with none.
 }
 
 pub fn Names.new(take of_left: List<Name?>, of_right: [Name?]) -> Names {
-  var groups = Map<Name?, Group>()
-  for at, name in of_left { groups.get_or_insert(name, Group {}).left.push(at) }
-  for at, name in of_right { groups.get_or_insert(name, Group {}).right.push(at) }
+  var groups = Map<Name?, Positions>()
+  for at, name in of_left { groups.get_or_insert(name, Positions {}).left.push(at) }
+  for at, name in of_right { groups.get_or_insert(name, Positions {}).right.push(at) }
   Names { of_left, groups }
 }
 
@@ -89,13 +89,13 @@ pub fn pair_by_name(left: [Value], right: [Value], names: Names) -> List<Pair> {
     }
   }
 
-  rest = Group { left: pairing.free_left(), right: pairing.free_right() }
+  rest = Positions { left: pairing.free_left(), right: pairing.free_right() }
   for pair in rest.pairs(left, right) { pairing.join(pair.left, pair.right, :strangers) }
   pairing.finish()
 }
 
 // Pairs these items of the two lists by a guess.
-fn Group.pairs(self, left: [Value], right: [Value]) -> List<Pair> {
+fn Positions.pairs(self, left: [Value], right: [Value]) -> List<Pair> {
   claim result.size == min(@left.size, @right.size)
 
   if @left.is_empty() or @right.is_empty() { return [] }
@@ -267,8 +267,11 @@ fn Pairing.pair_equal(edit self, left_hash: fn(Size) -> u64, right_hash: fn(Size
 
   if @missing == 0 { return }
 
-  var groups = Map<u64, Group>()
-  for at in @free_left() { groups.get_or_insert(left_hash(at), Group {}).left.push(at) }
+  var groups = Map<u64, Positions>()
+  for at in @free_left() {
+    groups.get_or_insert(left_hash(at), Positions {}).left.push(at)
+  }
+
   for at in @free_right() {
     if edit groups.get(right_hash(at)) is some(group) { group.right.push(at) }
   }
@@ -368,7 +371,7 @@ fn Pairing.may_part(self, place: Offer?, rival: Offer, found: Clues, are_unmoved
   // A rare value that matches by chance can outweigh several steady ones, so clues are counted too.
   // But in a shuffled list, it's the items in the same position that match by chance.
   not are_unmoved
-    or found.share_identity(rival.left, rival.right)
+    or found.share_id(rival.left, rival.right)
     or rival.shared_count(found) >= own.shared_count(found)
 }
 
