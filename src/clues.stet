@@ -134,6 +134,13 @@ pub fn Clues.digest(self, clues: [Size]) -> u64 {
   sum
 }
 
+// A left and a right item that could be paired.
+pub data Offer { left: Size, right: Size, likeness: F64 }
+
+pub fn Clues.offer(self, left: Size, right: Size) -> Offer {
+  Offer { left, right, likeness: @likeness(left, right) }
+}
+
 pub fn Clues.likeness(self, left: Size, right: Size) -> F64 {
   var total = 0.0
   @each_shared(left, right, clue => total += @weights[clue])

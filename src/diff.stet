@@ -2,7 +2,8 @@
 
 import ./excerpt
 import ./identity { Identity }
-import ./pairing { Names, Pair }
+import ./pairing { Names }
+import ./pairs { Pair, is_complete }
 import ./path { Step }
 import ./value { Value }
 
@@ -58,7 +59,7 @@ pub spec fn same_contents(left: Value, right: Value) -> Bool {
 
   if left is :list(a) and right is :list(b) {
     return a.size == b.size and any pairs: List<Pair> {
-      pairing.is_complete(pairs, a.size, b.size)
+      is_complete(pairs, a.size, b.size)
         and every pair in pairs { same_contents(a[pair.left], b[pair.right]) }
     }
   }

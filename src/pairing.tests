@@ -105,7 +105,7 @@ test "in any two lists, items in one position are only parted for one as alike" 
 
 test "rows that never move are only parted for one with as many equal fields" (seed: Int) {
   var rng = random.new(seed)
-  size = [60, 3 * max_candidates][rng.below(2)]
+  size = [60, 3 * alike.max_candidates][rng.below(2)]
   (width, spread) = (12 + rng.below(10), 2 + rng.below(40))
   rows = Set.of(List.filled_by(size, _ => List.filled_by(width, _ => Int(rng.below(2))))).keys()
   sent = List.filled_by(2, _ => rows.map(row => row + [rng.below(spread)]))
