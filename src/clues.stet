@@ -10,8 +10,8 @@ const id_keys: List<Text> = ["id", "_id", "uuid", "key", "name", "sku"]
 
 pub data Clue {
   field: Size,
-  left: List<Size> = [],  // The items that have this clue, on each side.
-  right: List<Size> = [],
+  left_count: Int = 0,     // How many items on the left have this clue.
+  right: List<Size> = [],  // Which items on the right do.
 }
 
 // What a field says of its item, to judge by its key.
@@ -43,17 +43,22 @@ pub type Clues {
   pub readonly of_left: List<List<Size>>,  // For each item, its clues' indexes in order.
   pub readonly of_right: List<List<Size>>,
   pub readonly weights: List<F64>,  // For each clue, what it says for a pair that shares it.
+  fields: List<Field>,
   holds_ids: List<Bool>,  // For each field, whether it's taken to tell which item this is.
 }
 
-pub fn gather(left: [Value], right: [Value]) -> Clues {
+// Which of the items' clues to gather. Reading only their own ids that are objects or lists is far
+// quicker.
+pub type Scope = all | compound_ids
+
+pub fn gather(left: [Value], right: [Value], scope: Scope = :all) -> Clues {
   var index = Index {}
-  of_left = left.map(item => index.clues_of(item))
-  of_right = right.map(item => index.clues_of(item))
+  of_left = left.map(item => index.clues_of(item, scope))
+  of_right = right.map(item => index.clues_of(item, scope))
 
   var all = index.clues.values(), fields = index.fields.values()
-  for item, clues in of_left {
-    for clue in clues { all[clue].left.push(item) }
+  for clues in of_left {
+    for clue in clues { all[clue].left_count += 1 }
   }
 
   for item, clues in of_right {
@@ -62,10 +67,10 @@ pub fn gather(left: [Value], right: [Value]) -> Clues {
 
   for clue in all {
     edit field = fields[clue.field]
-    field.left_count += clue.left.size
+    field.left_count += clue.left_count
     field.right_count += clue.right.size
-    field.shared_count += min(clue.left.size, clue.right.size)
-    if max(clue.left.size, clue.right.size) > 1 { field.has_repeats = true }
+    field.shared_count += min(clue.left_count, clue.right.size)
+    if max(clue.left_count, clue.right.size) > 1 { field.has_repeats = true }
   }
 
   var most_clues = 0
@@ -73,7 +78,7 @@ pub fn gather(left: [Value], right: [Value]) -> Clues {
 
   list_size = max(left.size, right.size)
   weights = all.map(clue => weight(clue, fields[clue.field], list_size, most_clues))
-  Clues { all, of_left, of_right, weights, holds_ids: guess_id_fields(fields) }
+  Clues { all, of_left, of_right, weights, holds_ids: guess_id_fields(fields), fields }
 }
 
 // Without a trusted id, a field is taken for one if no two items in a list have the same value
@@ -106,7 +111,7 @@ const min_id_factor = 1.5  // This has to be more than `unique_field_factor`.
 // items share more than `most_clues`.
 fn weight(clue: Clue, field: Field, list_size: Int, most_clues: Int) -> F64 {
   if not clue.is_shared() { return 0.0 }
-  rarity = ((F64(list_size) + rarity_margin) / F64(max(clue.left.size, clue.right.size))).log2()
+  rarity = ((F64(list_size) + rarity_margin) / F64(max(clue.left_count, clue.right.size))).log2()
   steadiness = F64(field.shared_count) / F64(min(field.left_count, field.right_count))
   trust = steadiness.powi(steadiness_power)
   if field.has_repeats { return rarity * trust }
@@ -122,13 +127,22 @@ fn weight(clue: Clue, field: Field, list_size: Int, most_clues: Int) -> F64 {
   rarity * max(trust * id_factor, min_id_factor)
 }
 
-pub fn Clue.is_shared(self) -> Bool { not @left.is_empty() and not @right.is_empty() }
+pub fn Clue.is_shared(self) -> Bool { @left_count > 0 and not @right.is_empty() }
 
 // Items with the same digest differ only in clues that the other list doesn't have at all.
 pub fn Clues.digest(self, clues: [Size]) -> u64 {
+  digest_where(clues, clue => @all[clue].is_shared())
+}
+
+// The same, but only of the fields in which no two items of a list have the same value.
+pub fn Clues.digest_of_unique(self, clues: [Size]) -> u64 {
+  digest_where(clues, clue => @all[clue].is_shared() and not @fields[@all[clue].field].has_repeats)
+}
+
+fn digest_where(clues: [Size], counts: fn(Size) -> Bool) -> u64 {
   var sum: u64 = 0
   for clue in clues {
-    if @all[clue].is_shared() { sum = sum +% splitmix.mix(u64(clue) +% splitmix.increment) }
+    if counts(clue) { sum = sum +% splitmix.mix(u64(clue) +% splitmix.increment) }
   }
 
   sum
@@ -180,9 +194,13 @@ type Index { fields: Map<u64, Field> = Map(), clues: Map<u64, Clue> = Map() }
 
 const whole_item: u64 = 0  // The hash of the field that holds all the others.
 
-fn Index.clues_of(edit self, item: Value) -> List<Size> {
+fn Index.clues_of(edit self, item: Value, scope: Scope) -> List<Size> {
   var clues = List<Size>()
-  _ = @collect(item, whole_item, :other, edit clues)
+  match scope {
+    :all => _ = @collect(item, whole_item, :other, edit clues)
+    :compound_ids => @collect_compound_ids(item, edit clues)
+  }
+
   clues.sort()
   clues.dedup()
   clues
@@ -210,38 +228,23 @@ fn Index.collect(
   }
 
   if meaning is not :other or value is not :object(_) | :list(_) {
-    clue = Clue { field: @fields.position_or_insert(field, Field { meaning }) }
-    clues.push(@clues.position_or_insert(whole, clue))
+    clues.push(@number(whole, field, meaning))
   }
 
   whole
 }
 
-// For each item of the two lists, a hash of its own unique ids that are objects or lists, and that
-// the other list has too. It tells the ids [1, 2] and [2, 1] from one list that was shuffled.
-pub fn shared_compound_ids(left: [Value], right: [Value]) -> (List<u64>, List<u64>) {
-  var of_left = List.filled(left.size, u64(0)), of_right = List.filled(right.size, u64(0))
+fn Index.collect_compound_ids(edit self, item: Value, edit clues: List<Size>) {
+  :object(members) = item else return
   for key in id_keys {
-    on_left = compound_ids(left, key) else continue
-    on_right = compound_ids(right, key) else continue
-    for id, at in on_left {
-      other = on_right.get(id) else continue
-      of_left[at] = of_left[at] +% id
-      of_right[other] = of_right[other] +% id
+    if members.get(key) is some(id) and id is :object(_) | :list(_) {
+      clues.push(@number(hash(key, id.digest()), hash(key), meaning_of(key, is_inner: false)))
     }
   }
-
-  (of_left, of_right)
 }
 
-// Which item has each object or list in this field. Returns none if two have the same.
-fn compound_ids(items: [Value], key: Str) -> Map<u64, Size>? {
-  var holders = Map<u64, Size>()
-  for at, item in items {
-    if item is :object(members) and members.get(key) is some(id) and id is :object(_) | :list(_) {
-      if holders.get_or_insert(hash(key, id.digest()), at) != at { return none }
-    }
-  }
-
-  holders
+fn Index.number(edit self, clue: u64, field: u64, meaning: Meaning) -> Size {
+  @clues.position_or_insert(clue, Clue {
+    field: @fields.position_or_insert(field, Field { meaning }),
+  })
 }

@@ -105,10 +105,11 @@ fn pair_from_left(left: Side, right: Side) -> List<Pair> {
   if pairing.missing <= 0 { return pairing.finish() }
 
   // 2. Items that differ only in the order of their lists, unless that makes them different ids.
-  (left_ids, right_ids) = clues.shared_compound_ids(left.items, right.items)
+  // [1, 2] and [2, 1] are taken for two ids if the other list has either of them as it is.
+  ids = clues.gather(left.items, right.items, :compound_ids)
   pairing.pair_equal(
-    at => left.items[at].digest(ignores_order: true) +% left_ids[at],
-    at => right.items[at].digest(ignores_order: true) +% right_ids[at],
+    at => left.items[at].digest(ignores_order: true) +% ids.digest_of_unique(ids.of_left[at]),
+    at => right.items[at].digest(ignores_order: true) +% ids.digest_of_unique(ids.of_right[at]),
   )
   if pairing.missing <= 0 { return pairing.finish() }
 
@@ -139,6 +140,7 @@ fn loosen_repeats(pairs: [Pair], left: Side, right: Side) -> List<Pair> {
 // firm partners, in the same order. Returns the digests of the repeated items that don't.
 fn doubtful_repeats(digests: [u64], pairs: [Pair], position: fn(Pair) -> Size) -> Set<u64> {
   var copies = Map<u64, Int>()
+  copies.reserve(digests.size)
   for digest in digests { copies.increment(digest) }
   if copies.size == digests.size { return Set() }
 

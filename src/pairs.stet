@@ -112,6 +112,7 @@ pub fn Pairing.pair_equal(edit self, left_hash: fn(Size) -> u64, right_hash: fn(
   if @missing == 0 { return }
 
   var groups = Map<u64, Positions>()
+  groups.reserve(@missing)
   for at in @free_left() {
     groups.get_or_insert(left_hash(at), Positions {}).left.push(at)
   }
