@@ -3,6 +3,8 @@
 import ./diff { Aspect, Site }
 import ./path { is_within }
 import ./pool { Leaning, OneSided, Pool, SuspectItem, Verdict }
+import ./promises { as_muted }
+import ./rules
 import ./tally { Counts, Sample }
 
 pub type Threshold = F64 where it > 0.0
@@ -24,6 +26,10 @@ pub data Finding {
 }
 
 pub fn judge(site: Site, pooled: Pool, seen: Size, threshold: Threshold) -> Finding {
+  claim result.path == site.path and result.aspect == site.aspect and not result.is_muted
+  claim if pooled.is_blameless() { result.verdict is :noise }
+  claim if result.verdict is :noise { not result.counts.is_unexplained() }
+
   verdict = pooled.verdict(threshold)
   finding = Finding {
     path: site.path,
@@ -44,13 +50,18 @@ pub fn judge(site: Site, pooled: Pool, seen: Size, threshold: Threshold) -> Find
 // Muting is for what's known to vary. Where the old copies always agreed, a difference is never
 // dismissed as noise.
 pub fn mute(take finding: Finding, pooled: Pool, muted: Set<Text>) -> Finding {
+  claim identical(result, old finding)
+    or (identical(result, as_muted(old finding))
+      and (old finding).verdict is not :noise
+      and not pooled.has_unexplained()
+      and any top in muted { rules.is_at_or_below(result.path, top) })
+
   if muted.is_empty() or finding.verdict is :noise { return finding }
   if not is_within(finding.path, muted) or pooled.has_unexplained() { return finding }
   Finding { ..finding, verdict: :noise, one_sided: none, items: [], is_muted: true }
 }
 
-pub fn rank(edit findings: List<Finding>) {
-  findings.sort_by(each => {
-    (-each.score, -each.counts.new_differed, each.path[..], Int(each.aspect))
-  })
+// The key by which findings are sorted, from the strongest evidence.
+pub fn rank(finding: Finding) -> (F64, Int, Str, Int) {
+  (-finding.score, -finding.counts.new_differed, finding.path, Int(finding.aspect))
 }

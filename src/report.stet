@@ -97,7 +97,13 @@ fn weigh(
     mute(finding, each, muted)
   })
 
-  rank(edit findings)
+  prove every finding in findings {
+    if finding.verdict is :noise {
+      finding.counts.old_differed > 0 or finding.counts.new_differed == 0
+    }
+  }
+
+  findings.sort_by(finding => rank(finding))
   Report {
     requests: evidence.requests,
     suspects: findings.filter(finding => finding.verdict is not :noise),
