@@ -118,7 +118,7 @@ pub fn Summary.report(self, options: Options = Options {}) -> Report {
   }
 
   // Nothing is a suspect unless the new version was counted as differing.
-  claim if (every _, tally in @evidence.tallies { tally.counts().is_blameless() }) {
+  claim if (every _, tally in @evidence.tallies { tally.new_differed == 0 }) {
     result.suspects.is_empty()
   }
 

@@ -42,7 +42,7 @@ pub fn pair_by_name(left: [Value], right: [Value], names: Names) -> List<Pair> {
     }
 
     for pair in guess_among(group, left, right) {
-      // As strangers, namesakes would be judged with items of other names, and share their noise.
+      // As strangers, these would be judged with items of other names, and share their noise.
       bond: Bond = if name is not none and pair.bond is :strangers { :loose } else { pair.bond }
       pairing.join(pair.left, pair.right, bond)
     }
@@ -126,6 +126,7 @@ fn pair_from_left(left: Side, right: Side) -> List<Pair> {
     .map(pair => Pair { ..pair, bond: checked_bond(pair, left.items[pair.left], found) })
 }
 
+// Keeps items that are repeated from counting as a change in order, where that's in doubt.
 fn loosen_repeats(pairs: [Pair], left: Side, right: Side) -> List<Pair> {
   doubtful_left = doubtful_repeats(left.digests, pairs, pair => pair.left)
   doubtful_right = doubtful_repeats(right.digests, pairs, pair => pair.right)

@@ -193,7 +193,7 @@ fn Group.leaning(self, direction: Direction, threshold: F64) -> Leaning? {
 // Tests the new version against the noisier old copy. Taking the noisier one allows for copies that
 // aren't quite alike, as when the one that's asked second is seldom alone in its clock's reading.
 fn Group.score(self, way: Way) -> F64 {
-  claim if @tally.is_blameless() { not (result > 0.0) }
+  claim if (@tally.outliers(way)?.new else 0) == 0 { not (result > 0.0) }
 
   outliers = @tally.outliers(way) else return 0.0
   (by_new, by_old, crowding) = (outliers.new, outliers.by_old(), @crowding[Int(way)])

@@ -33,9 +33,9 @@ pub data Sample {
 
 pub Sample is Json { omits_defaults = true }
 
-// The ways in which one copy can be the outlier in a request. A new version that is stuck on a
-// blank needn't stand out any more than the old copies do, but it's *alone* more often: it differs
-// from both of them in one direction.
+// The ways in which one copy can be the outlier in a request. It can stand out, or it can
+// be *alone*, by differing from both others in one direction. A new version that's stuck on a blank
+// may be only the latter.
 pub type Way = stood_out | alone_blank | alone_filled
 
 pub table alone_in(direction: Direction) -> Way {
@@ -148,8 +148,6 @@ pub fn Counts.of_request(between_old: Int, first_to_new: Int, second_to_new: Int
 // Whether the new version differed where the old copies always agreed.
 pub fn Counts.is_unexplained(self) -> Bool { @old_differed == 0 and @new_differed > 0 }
 
-pub spec fn Counts.is_blameless(self) -> Bool { @new_differed == 0 and @new_stood_out == 0 }
-
 // How often the noisier of the old copies stood out.
 pub fn Counts.old_stood_out(self) -> Size { max(@first_old_stood_out, @second_old_stood_out) }
 
@@ -157,6 +155,7 @@ pub fn Counts.any_stood_out(self) -> Int {
   @first_old_stood_out + @second_old_stood_out + @new_stood_out
 }
 
+// Adds another finding's counts. This and `is_blameless` are only here for callers.
 pub fn Counts.add(edit self, other: Counts) {
   @old_differed += other.old_differed
   @new_differed += other.new_differed
@@ -164,6 +163,8 @@ pub fn Counts.add(edit self, other: Counts) {
   @second_old_stood_out += other.second_old_stood_out
   @new_stood_out += other.new_stood_out
 }
+
+pub spec fn Counts.is_blameless(self) -> Bool { @new_differed == 0 and @new_stood_out == 0 }
 
 pub fn Tally.add(edit self, other: Tally) {
   claim every measure: Measure {
