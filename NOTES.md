@@ -4,9 +4,10 @@ README.md explains the terms that are used here.
 
 ## Rules that must always hold
 1. A difference on a path where the old copies always agreed is never dismissed as noise, even if the
-   path is muted or they were never compared there. The same goes for a difference under a collapsed
-   key or a name that has a history. Noise under the others never excuses that, even if the old copies
-   sometimes disagree under it too. Only what README.md says has no history is judged with the others.
+   path is muted or they were never compared there. A collapsed key or a name with a history counts
+   as a path of its own, and noise under the others never excuses a difference under it, even if the
+   old copies sometimes disagree there too. The only exceptions are what README.md lists as having no
+   history.
 2. A change in a list's contents is counted however its order varies, and whatever identities are
    given, even wrong ones. More widely, one kind of noise on a path never excuses another kind of
    difference there.
@@ -80,7 +81,8 @@ README.md explains the terms that are used here.
 - Each rule on the order of samples breaks the ties of the one before. Samples of one request go by
   their paths, and then their values.
 - A sample quotes the first value that differs on its path. Among items with one name or none, that
-  may be a noisy one. Values are cut to about 60 bytes, which include the place where they first differ.
+  may be a noisy one. Values are cut to about 60 bytes, which include the place where they first
+  differ.
 - A character that isn't safe to print, such as a direction mark, is printed as U+FFFD. So two values
   that differ only there look the same in a printed sample.
 
@@ -95,3 +97,6 @@ README.md explains the terms that are used here.
 
 ### Saved summaries
 - A saved summary is refused if a path's counts contradict each other or its parent's.
+- What an earlier release didn't save is taken as follows. No copy was alone blank or alone filled,
+  both old copies had every key and name, items had no identity, and a sample's `new_stood_out` is
+  false.
