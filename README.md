@@ -76,14 +76,15 @@ One path can stand for many places in the replies.
 - All of a list's items share one path, as in `$.items[]`. If you give an **identity**, which says what
   field tells the items apart, then the value in that field is an item's **name**.
 - A collapsed key or a name that keeps coming back has a **history**. It's judged by itself as well as
-  with the others, so their noise can't excuse a change under it.
+  with the others, so their noise can't excuse a change under it. You can turn that off, by
+  declaring the keys or names at a path **interchangeable**.
 
 Later sections give the exact rules for each of these.
 
 | In a path | Means |
 |-|-|
 | `$.items[]` | Any item. Items are paired by name, or else by a guess from what they hold, whatever their order |
-| `$.items[=7]`, `$.items[="a"]` | In a sample or a listed item, the items with that name |
+| `$.items[=7]`, `$.items[="a"]` | The items with that name, where a finding quotes or lists them |
 | `$.items[?]` | Items that only one reply has, compared with each other |
 | `$.users.*` | Any collapsed key |
 | `$.users.?` | Among collapsed keys, any keys that only one reply has, compared with each other |
@@ -246,7 +247,7 @@ The rest are only judged with the others in their place:
 - A name, a made-up word or a collapsed key with a digit has none if it was seen just once.
 - What one of those holds has none either, if the old copies never both had it in one
   request, since they were never compared on that. Its own presence keeps its history.
-- Keys and names that you declare **interchangeable** have none. If histories give false alarms and you
+- Keys and names that you declare interchangeable have none. If histories give false alarms and you
   know that the keys or items are alike, report with
   `Options { interchangeable: ["$.users.*", "$.ads[]"] }`, writing each path as the report does, with
   any route. All of those keys are then collapsed, and those items are still paired by name.
